@@ -1,0 +1,26 @@
+// The names of tables, records and chunks, and how they're written in the protocol.
+import bytes { Bytes }
+
+pub type TableName = Text where is_table_name(it)
+
+fn is_table_name(text: Str) -> Bool {
+  1 <= text.size <= 64 and text.bytes.all(c => c is 'a'..='z' | 'A'..='Z' | '0'..='9' | '_')
+}
+
+// A chunk covers the keys from `first` to `last` of one table, including both.
+pub data ChunkId { table: TableName, first: Int, last: Int }
+pub ChunkId is Ordered, Bytes
+
+pub ChunkId is Shown {
+  fn text(self) -> Text { "{@table} {@first} {@last}" }
+}
+
+pub fn parse_chunk_id(table: Str, first: Str, last: Str) -> ChunkId? {
+  id = ChunkId {
+    table: try TableName.of(table),
+    first: try first.to_int(),
+    last: try last.to_int(),
+  }
+
+  if id.first <= id.last { id } else { none }
+}

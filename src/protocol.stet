@@ -1,0 +1,20 @@
+// Parses the first line of a request. README.md lists the commands.
+
+pub const max_line_size = 1_024
+pub const max_body_size = 16 << 20
+
+pub type BodySize = Int where 0 <= it <= max_body_size
+
+pub type Request = plan(size: BodySize) | query(Query)
+
+pub type Query = | status
+
+pub fn parse(line: [u8]) -> Request? {
+  match (try line.utf8()).words().list() {
+    ["PLAN", size] => :plan(try parse_body_size(size))
+    ["STATUS"] => :query(:status)
+    else => none
+  }
+}
+
+fn parse_body_size(word: Str) -> BodySize? { BodySize.of(try word.parse_digits(10)) }
