@@ -24,3 +24,19 @@ pub fn parse_chunk_id(table: Str, first: Str, last: Str) -> ChunkId? {
 
   if id.first <= id.last { id } else { none }
 }
+
+pub data RecordId { table: TableName, key: Int }
+pub RecordId is Ordered, Bytes
+
+pub RecordId is Shown {
+  fn text(self) -> Text { "{@table}:{@key}" }
+}
+
+pub fn parse_record_id(word: Str) -> RecordId? {
+  (table, key) = word.cut(':')
+  RecordId { table: try TableName.of(table), key: try (try key).to_int() }
+}
+
+pub fn ChunkId.covers(self, id: RecordId) -> Bool {
+  id.table == @table and @first <= id.key <= @last
+}

@@ -1,5 +1,5 @@
 // These tests run the real main on a simulated network, disk and clock.
-import server/scenarios { checkpoint, power_loss, send_sigterm, start, write_bytes }
+import server/scenarios { checkpoint, close, power_loss, send_sigterm, start, write_bytes }
 import ./samples { department, plan_body, Sample, sites }
 
 with scenarios
@@ -21,6 +21,10 @@ fn send_plan(connection: Str, chunks: [Sample]) -> Text {
   send(connection, "PLAN {body.size}\n{body}")
 }
 
+fn send_chunk(connection: Str, chunk: Sample) -> Text {
+  send(connection, "CHUNK {chunk.id} {chunk.body.size}\n{chunk.body}")
+}
+
 test "a plan replaces the one before it, and survives a power failure" {
   with_server(() => {
     expect ask("a", "STATUS") == "ERR no_plan send a PLAN first"
@@ -30,12 +34,31 @@ test "a plan replaces the one before it, and survives a power failure" {
 
     power_loss()
     start([])
-    expect ask("b", "STATUS") == "OK missing=1"
+    expect ask("b", "STATUS") == "OK missing=1 arrived=0 held=0"
+  })
+}
+
+test "a chunk that's cut off leaves no trace, and a rejected one leaves the connection usable" {
+  with_server(() => {
+    expect send_plan("a", department()) == "OK 3"
+    expect send("a", "CHUNK sites 1 9 {sites().body.size}\n{sites().body[..20]}") == ""
+    close("a")
+
+    expect send("b", "CHUNK sites 1 9 7\nSTATUS\n").starts_with("ERR checksum ")
+    expect send_chunk("b", sites()) == "OK accepted"
   })
 }
 
 test "a bad line closes the connection, and what follows it isn't run" {
-  line = each("HELLO", "PLAN", "PLAN -1", "PLAN 16777217", "STATUS now", "x".repeat(2_000))
+  line = each(
+    "HELLO",
+    "PLAN",
+    "PLAN -1",
+    "PLAN 16777217",
+    "CHUNK a 9 1 0",
+    "STATUS now",
+    "x".repeat(2_000),
+  )
   with_server(() => {
     reply = write_bytes("a", "{line}\nSTATUS\n", 1s)
     expect reply.bytes() == "ERR bad_request the command is unknown, or its arguments are wrong\n"

@@ -1,17 +1,23 @@
 // Parses the first line of a request. README.md lists the commands.
+import ./ids { ChunkId }
 
 pub const max_line_size = 1_024
 pub const max_body_size = 16 << 20
 
 pub type BodySize = Int where 0 <= it <= max_body_size
 
-pub type Request = plan(size: BodySize) | query(Query)
+// A command is followed by a body of that size.
+pub type Request = command(Command, BodySize) | query(Query)
+
+pub type Command = plan | chunk(ChunkId)
 
 pub type Query = | status
 
 pub fn parse(line: [u8]) -> Request? {
   match (try line.utf8()).words().list() {
-    ["PLAN", size] => :plan(try parse_body_size(size))
+    ["PLAN", size] => :command(:plan, try parse_body_size(size))
+    ["CHUNK", table, first, last, size] =>
+      :command(:chunk(try ids.parse_chunk_id(table, first, last)), try parse_body_size(size))
     ["STATUS"] => :query(:status)
     else => none
   }

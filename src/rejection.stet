@@ -2,12 +2,18 @@
 
 pub type Rejection =
   | no_plan
+  | plan_fixed
+  | unknown_chunk
+  | checksum
   | malformed(Text)  // The text says what's wrong with the body.
 
 // The client gets this after "ERR". Its first word is for programs, and the rest is for people.
 pub fn Rejection.message(self) -> Text {
   match self {
     :no_plan => "no_plan send a PLAN first"
+    :plan_fixed => "plan_fixed chunks have arrived, so only a missing chunk's checksum may change"
+    :unknown_chunk => "unknown_chunk the plan has no chunk with that table and range"
+    :checksum => "checksum the body doesn't have the SHA-256 that the plan gives"
     :malformed(problem) => "malformed {problem}"
   }
 }

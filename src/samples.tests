@@ -1,6 +1,11 @@
-// Chunks for tests, written as a sender would write them.
+// Chunks for tests, written as a sender would write them, and a server to send them to.
 import codec
 import sha256
+import server/saved_state
+import ./commands
+import ./protocol
+import ./queries
+import ./state { State }
 
 // `id` is "TABLE FIRST LAST".
 pub data Sample { id: Text, body: Text }
@@ -28,3 +33,39 @@ pub fn inspections() -> Sample {
 
 // Site 2, permit 11 and inspection 20 refer to one another in a circle.
 pub fn department() -> List<Sample> { [sites(), permits(), inspections()] }
+
+// Handles requests as talk.stet does, but with no network and no disk.
+pub data Server { state: State = State.new() }
+
+pub fn Server.planned(chunks: [Sample]) -> Server {
+  var server = Server {}
+  expect server.send_plan(chunks) == "OK {chunks.size}"
+  server
+}
+
+pub fn Server.send_plan(edit self, chunks: [Sample]) -> Text {
+  body = plan_body(chunks)
+  @ask("PLAN {body.size}", body)
+}
+
+pub fn Server.send_chunk(edit self, chunk: Sample) -> Text {
+  @ask("CHUNK {chunk.id} {chunk.body.size}", chunk.body)
+}
+
+pub fn Server.ask(edit self, line: Str, body: Str = "") -> Text {
+  @respond(protocol.parse(line) else panic("a bad request"), body) catch e { "ERR {e.message()}" }
+}
+
+fn Server.respond(edit self, request: protocol.Request, body: Str) -> Text {
+  match request {
+    :command(command, _) => {
+      var draft = copy @state, tx = saved_state.fake_tx("", Moment.epoch())
+      reply = commands.run(edit draft, command, body)
+      saved_state.run_rules(@state, draft, edit tx)
+      expect tx.broken_rule is none
+      @state = draft
+      reply
+    }
+    :query(query) => queries.run(@state, query)
+  }
+}

@@ -4,7 +4,7 @@ import error
 import net
 import server/listener
 import server/rules
-import ./plan
+import ./commands
 import ./protocol { Request }
 import ./queries
 import ./rejection { Rejection }
@@ -44,10 +44,9 @@ const bad_request = "ERR bad_request the command is unknown, or its arguments ar
 
 fn respond(edit connection: listener.Connection, request: Request) -> Text {
   match request {
-    :plan(size) => {
-      new_plan = plan.parse(connection.read_exact(size))
-      database.change(rules.no_caller(), (state, _) => state.set_plan(new_plan))
-      "OK {new_plan.checksums.size}"
+    :command(command, size) => {
+      body = connection.read_exact(size)
+      database.change(rules.no_caller(), (state, _) => commands.run(edit state, command, body))
     }
     :query(query) => queries.run(database.state(), query)
   }

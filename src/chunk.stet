@@ -1,0 +1,44 @@
+// The body of a chunk. Each line is one record: "KEY <tab> REFERENCES <tab> DATA".
+import ./ids { ChunkId, RecordId }
+import ./rejection { malformed_line, Rejection }
+
+pub const max_records = 100_000
+pub const max_references = 10_000
+
+pub data Line { id: RecordId, references: List<RecordId>, data: Text }
+
+pub fn parse(chunk: ChunkId, body: [u8]) -> List<Line> fails Rejection {
+  text = body.utf8() else fail Rejection.malformed("it isn't UTF-8")
+  var lines = List<Line>(), keys = Set<Int>()
+  for index, line_text in text.lines() {
+    if index == max_records {
+      fail Rejection.malformed("it has over {max_records} records")
+    }
+
+    line = parse_line(chunk, index, line_text)
+    if not chunk.covers(line.id) { fail malformed_line(index, "the key is out of range") }
+    if not keys.add(line.id.key) { fail malformed_line(index, "the key is repeated") }
+    lines.push(line)
+  }
+
+  lines
+}
+
+fn parse_line(chunk: ChunkId, index: Int, text: Str) -> Line fails Rejection {
+  (key_text, some(rest)) = text.cut('\t') else fail malformed_line(index, "it needs two tabs")
+  (words, some(data)) = rest.cut('\t') else fail malformed_line(index, "it needs two tabs")
+  key = key_text.to_int() else fail malformed_line(index, "the key isn't a 64-bit integer")
+
+  var references = List<RecordId>()
+  for word in words.words() {
+    if references.size == max_references {
+      fail malformed_line(index, "it has over {max_references} references")
+    }
+
+    reference =
+      ids.parse_record_id(word) else fail malformed_line(index, "a reference isn't TABLE:KEY")
+    references.push(reference)
+  }
+
+  Line { id: RecordId { table: chunk.table, key }, references, data }
+}

@@ -1,0 +1,29 @@
+// The commands that write. Each edits a draft of the State, which is discarded if it's rejected.
+import sha256
+import ./chunk
+import ./ids { ChunkId }
+import ./plan
+import ./protocol { Command }
+import ./rejection { Rejection }
+import ./state { State }
+
+// Returns the reply.
+pub fn run(edit state: State, command: Command, body: [u8]) -> Text fails Rejection {
+  match command {
+    :plan => {
+      state.set_plan(plan.parse(body))
+      "OK {state.chunk_count()}"
+    }
+    :chunk(id) => receive(edit state, id, body)
+  }
+}
+
+fn receive(edit state: State, id: ChunkId, body: [u8]) -> Text fails Rejection {
+  if state.chunk_count() == 0 { fail Rejection.no_plan }
+  checksum = state.checksums.get(id) else fail Rejection.unknown_chunk
+  if sha256.sha256(body) != checksum { fail Rejection.checksum }
+  if state.arrivals.has(id) { return "OK duplicate" }
+
+  state.add_chunk(id, chunk.parse(id, body))
+  "OK accepted"
+}
