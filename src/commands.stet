@@ -1,5 +1,6 @@
 // The commands that write. Each edits a draft of the State, which is discarded if it's rejected.
 import sha256
+import ./admission
 import ./chunk
 import ./ids { ChunkId }
 import ./plan
@@ -24,6 +25,8 @@ fn receive(edit state: State, id: ChunkId, body: [u8]) -> Text fails Rejection {
   if sha256.sha256(body) != checksum { fail Rejection.checksum }
   if state.arrivals.has(id) { return "OK duplicate" }
 
-  state.add_chunk(id, chunk.parse(id, body))
+  lines = chunk.parse(id, body)
+  state.add_chunk(id, lines)
+  admission.admit_freed_records(edit state, lines.map(line => line.id))
   "OK accepted"
 }

@@ -11,7 +11,7 @@ pub type Request = command(Command, BodySize) | query(Query)
 
 pub type Command = plan | chunk(ChunkId)
 
-pub type Query = | status
+pub type Query = status | feed(after: Int)
 
 pub fn parse(line: [u8]) -> Request? {
   match (try line.utf8()).words().list() {
@@ -19,6 +19,7 @@ pub fn parse(line: [u8]) -> Request? {
     ["CHUNK", table, first, last, size] =>
       :command(:chunk(try ids.parse_chunk_id(table, first, last)), try parse_body_size(size))
     ["STATUS"] => :query(:status)
+    ["FEED", after] => :query(:feed(try after.parse_digits(10)))
     else => none
   }
 }

@@ -11,7 +11,7 @@ import ./state { State }
 pub data Sample { id: Text, body: Text }
 
 // Each line's fields are separated by "|" in place of a tab, to be easier to read.
-pub fn sample(id: Str, lines: [Str]) -> Sample {
+pub fn sample(id: Str, lines: [Text]) -> Sample {
   Sample { id, body: lines.map(line => "{line.replace("|", "\t")}\n").join("") }
 }
 
@@ -50,6 +50,36 @@ pub fn Server.send_plan(edit self, chunks: [Sample]) -> Text {
 
 pub fn Server.send_chunk(edit self, chunk: Sample) -> Text {
   @ask("CHUNK {chunk.id} {chunk.body.size}", chunk.body)
+}
+
+pub fn Server.deliver(edit self, chunks: [Sample]) {
+  for chunk in chunks { expect @send_chunk(chunk) == "OK accepted" }
+}
+
+// Returns the lines of a listing.
+pub fn Server.list(edit self, request: Str) -> List<Text> {
+  reply = @ask(request)
+  lines = reply.lines()
+  expect lines[0] == "OK {lines.size - 1}"
+  lines[1..].map(line => "{line}")
+}
+
+// Returns the ids on the feed's first page, in its order.
+pub fn Server.admitted(edit self) -> List<Text> {
+  @list("FEED 0").map(line => "{line.split('\t').list()[2]}")
+}
+
+// The same ids in their groups, with each group sorted.
+pub fn Server.groups(edit self) -> List<List<Text>> {
+  var groups = List<List<Text>>(), group = List<Text>()
+  for line in @list("FEED 0") {
+    [position, group_end, id, ..] = line.split('\t').list() else panic("a bad line")
+    group.push(id)
+    if position == group_end { groups.push(replace(edit group, []).sorted()) }
+  }
+
+  expect group.is_empty()
+  groups
 }
 
 pub fn Server.ask(edit self, line: Str, body: Str = "") -> Text {

@@ -1,4 +1,4 @@
-// The saved data.
+// The saved data, and the rules that every change to it has to follow.
 import server/saved_state
 import server/store
 import ./chunk
@@ -8,13 +8,37 @@ import ./rejection { Rejection }
 
 pub data Arrival {}
 
-pub data Record { references: List<RecordId> }
+// Positions count from 1, in the order of admission. The members of a group have consecutive ones,
+// and `group_end` is the last of those.
+pub type Status = held | admitted(position: Int, group_end: Int)
+
+pub data Record { references: List<RecordId>, status: Status = :held }
+
+pub data RecordIndexes {
+  status: store.Index<Text>,      // records that aren't admitted
+  target: store.Index<RecordId>,  // held records, by each id that they refer to
+  position: store.Index<Int>,     // admitted records
+}
+
+pub RecordIndexes is store.Indexes<RecordId, Record> {
+  fn add_keys(edit self, _id: RecordId, record: Record) {
+    match record.status {
+      :held => {
+        @status.add("held")
+        for target in record.references { @target.add(target) }
+      }
+      :admitted(position, _) => @position.add_unique(position)
+    }
+  }
+}
 
 pub type State {
   ranges: store.Table<TableName, Ranges> = store.Table(),
   pub readonly checksums: store.Table<ChunkId, Checksum> = store.Table(),
   pub readonly arrivals: store.Table<ChunkId, Arrival> = store.Table(),
-  pub readonly records: store.Table<RecordId, Record> = store.Table(),
+  pub readonly records: store.Table<RecordId, Record, store.InMemory, RecordIndexes> =
+    store.Table(),
+  pub readonly admitted_count: Size = 0,
 
   // A record's data is kept apart, so that following references doesn't read or rewrite it.
   pub readonly contents: store.Table<RecordId, Text> = store.Table(),
@@ -23,12 +47,30 @@ pub type State {
 pub State is store.Tables
 
 pub State is saved_state.Stored {
-  fn rules(_before: State, _after: State, edit _tx: saved_state.Tx) {}
+  // This runs after every change, and nothing is saved if a rule is broken.
+  fn rules(before: State, after: State, edit tx: saved_state.Tx) {
+    outcomes_are_final = after.records.all_changes(before.records, (_, was, now) => {
+      earlier = was else return true
+      now is some(later) and earlier.status is :held and later.references == earlier.references
+    })
+
+    tx.guard_rule("a record only ever changes by ceasing to be held", outcomes_are_final)
+
+    admitted_are_complete = after.records.all_changes(before.records, (_, _, now) => {
+      record = now else return true
+      record.status is not :admitted(_, _)
+        or record.references.all(target => after.is_admitted(target))
+    })
+
+    tx.guard_rule("an admitted record refers only to admitted ones", admitted_are_complete)
+  }
 }
 
 pub const database = saved_state.Database<State>.new()
 
 pub fn State.new() -> State { State {} }
+
+// ## The plan
 
 pub fn State.chunk_count(self) -> Size { @checksums.size() }
 
@@ -50,10 +92,47 @@ fn State.only_corrects_missing_chunks(self, plan: Plan) -> Bool {
   })
 }
 
+// ## Records
+
+// Returns a record that's known to have arrived.
+pub fn State.record(self, id: RecordId) -> Record {
+  @records.get(id) else panic("the record has arrived")
+}
+
+pub fn State.status(self, id: RecordId) -> Status? { @records.read(id, record => record.status) }
+
+pub fn State.is_admitted(self, id: RecordId) -> Bool { @status(id) is some(:admitted(_, _)) }
+
+pub fn State.held_count(self) -> Int { @records.count_by(it => it.status, "held") }
+
+pub fn State.held_referrers(self, target: RecordId) -> List<RecordId> {
+  @records.all_with_key(it => it.target, target).keys()
+}
+
+// The new records start out held.
 pub fn State.add_chunk(edit self, id: ChunkId, lines: [chunk.Line]) {
   @arrivals.insert(id, Arrival {})
   for line in lines {
     @records.insert(line.id, Record { references: line.references })
     @contents.insert(line.id, line.data)
   }
+}
+
+// Admits all of these held records if each of their references is to another of them or to an
+// admitted record. Otherwise it admits none.
+pub fn State.admit_if_ready(edit self, group: [RecordId]) -> Bool {
+  members = Set.of(group)
+  is_ready = group.all(id => {
+    @record(id).references.all(target => members.has(target) or @is_admitted(target))
+  })
+
+  if not is_ready { return false }
+
+  group_end = @admitted_count + group.size
+  for id in group {
+    @admitted_count += 1
+    @records.put(id, Record { ..@record(id), status: :admitted(@admitted_count, group_end) })
+  }
+
+  true
 }

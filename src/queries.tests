@@ -1,0 +1,27 @@
+import ./samples { department, permits, sample, Server, sites }
+
+test "the feed has each admitted record whole, and goes on from a position" {
+  var server = Server.planned(department())
+  server.deliver([permits(), sites()])
+  expect server.ask("FEED 0")
+    == "OK 2\n1\t1\tsites:1\t\tMill Lane\n2\t2\tpermits:10\tsites:1\tFence"
+  expect server.ask("FEED 1") == "OK 1\n2\t2\tpermits:10\tsites:1\tFence"
+  expect server.ask("FEED 2") == "OK 0"
+  expect server.ask("FEED 9223372036854775807") == "OK 0"
+}
+
+test "a circle may be longer than a page" {
+  chunks = [sample("a 0 1000", List.filled_by(1_001, key => "{key}|a:{(key + 1) % 1_001}|"))]
+  var server = Server.planned(chunks)
+  server.deliver(chunks)
+  expect server.ask("FEED 0").starts_with("OK 1000\n1\t1001\t")
+  expect server.ask("FEED 1000").starts_with("OK 1\n1001\t1001\t")
+}
+
+test "a page of large records ends early" {
+  chunks = [sample("a 0 9", List.filled_by(3, key => "{key}||{"x".repeat(600_000)}"))]
+  var server = Server.planned(chunks)
+  server.deliver(chunks)
+  expect server.ask("FEED 0").starts_with("OK 2\n")
+  expect server.ask("FEED 2").starts_with("OK 1\n")
+}

@@ -1,0 +1,34 @@
+// These tests break each rule in `State.rules` on purpose, which the commands never do.
+import ./samples { department, permits, Server, sites }
+
+fn id(word: Str) -> RecordId { ids.parse_record_id(word) else panic("a bad id") }
+
+// Returns the rule that the edit breaks, or "". It starts with site 1 and permit 10 admitted, and
+// with site 2 and permit 11 held for the inspections.
+fn broken_rule(make_edit: fn(edit State)) -> Text {
+  var server = Server.planned(department())
+  server.deliver([sites(), permits()])
+
+  var after = copy server.state, tx = saved_state.fake_tx("", Moment.epoch())
+  make_edit(edit after)
+  saved_state.run_rules(server.state, after, edit tx)
+  tx.broken_rule?.text() else ""
+}
+
+fn set_status(edit state: State, word: Str, status: Status) {
+  expect state.records.update(id(word), record => { record.status = status })
+}
+
+test "a record can't be admitted ahead of one that it refers to" {
+  word = each("permits:11", "sites:2")
+  expect broken_rule(state => set_status(edit state, word, :admitted(3, 3)))
+    == "an admitted record refers only to admitted ones"
+}
+
+test "a record can't be removed, rewritten or sent back" {
+  rule = "a record only ever changes by ceasing to be held"
+  expect broken_rule(state => state.records.remove(id("sites:2"))) == rule
+  expect broken_rule(state => set_status(edit state, "sites:1", :held)) == rule
+  expect broken_rule(state => state.records.put(id("sites:2"), Record { references: [] })) == rule
+  expect broken_rule(_ => {}) == ""
+}
