@@ -7,6 +7,7 @@ import ./plan
 import ./protocol { Command }
 import ./rejection { Rejection }
 import ./state { State }
+import ./stranding
 
 // Returns the reply.
 pub fn run(edit state: State, command: Command, body: [u8]) -> Text fails Rejection {
@@ -26,7 +27,9 @@ fn receive(edit state: State, id: ChunkId, body: [u8]) -> Text fails Rejection {
   if state.arrivals.has(id) { return "OK duplicate" }
 
   lines = chunk.parse(id, body)
+  arrived = lines.map(line => line.id)
   state.add_chunk(id, lines)
-  admission.admit_freed_records(edit state, lines.map(line => line.id))
+  stranding.strand_records(edit state, id, arrived)
+  admission.admit_freed_records(edit state, arrived.filter(each => state.standing(each) is :held))
   "OK accepted"
 }

@@ -17,7 +17,7 @@ test "a chunk may be sent twice, but only with the same contents" {
   expect server.send_chunk(permits()) == "OK accepted"
   expect server.send_chunk(permits()) == "OK duplicate"
   expect server.send_chunk(sample("permits 10 19", [])).starts_with("ERR checksum ")
-  expect server.ask("STATUS") == "OK missing=2 arrived=1 admitted=0 held=2"
+  expect server.ask("STATUS") == "OK missing=2 arrived=1 admitted=0 held=2 stranded=0"
 }
 
 test "a chunk that was exported badly can be corrected by a new plan" {

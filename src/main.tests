@@ -34,7 +34,7 @@ test "a plan replaces the one before it, and survives a power failure" {
 
     power_loss()
     start([])
-    expect ask("b", "STATUS") == "OK missing=1 arrived=0 admitted=0 held=0"
+    expect ask("b", "STATUS") == "OK missing=1 arrived=0 admitted=0 held=0 stranded=0"
   })
 }
 

@@ -17,6 +17,11 @@ fn are_in_order(items: [Range]) -> Bool {
   every i in 1..items.size { items[i - 1].last < items[i].first }
 }
 
+pub fn Ranges.covering(self, key: Int) -> Range? {
+  range = try @items.get(@items.partition_point(each => each.last < key))
+  if range.first <= key { range } else { none }
+}
+
 pub data Plan { ranges: Map<TableName, Ranges>, checksums: Map<ChunkId, Checksum> }
 
 // Each line is "TABLE FIRST LAST SHA256", and they may come in any order.

@@ -1,5 +1,5 @@
 // Parses the first line of a request. README.md lists the commands.
-import ./ids { ChunkId }
+import ./ids { ChunkId, RecordId }
 
 pub const max_line_size = 1_024
 pub const max_body_size = 16 << 20
@@ -11,7 +11,7 @@ pub type Request = command(Command, BodySize) | query(Query)
 
 pub type Command = plan | chunk(ChunkId)
 
-pub type Query = status | feed(after: Int)
+pub type Query = status | feed(after: Int) | broken(after: RecordId?)
 
 pub fn parse(line: [u8]) -> Request? {
   match (try line.utf8()).words().list() {
@@ -20,6 +20,8 @@ pub fn parse(line: [u8]) -> Request? {
       :command(:chunk(try ids.parse_chunk_id(table, first, last)), try parse_body_size(size))
     ["STATUS"] => :query(:status)
     ["FEED", after] => :query(:feed(try after.parse_digits(10)))
+    ["BROKEN"] => :query(:broken(none))
+    ["BROKEN", after] => :query(:broken(try ids.parse_record_id(after)))
     else => none
   }
 }

@@ -11,13 +11,14 @@ pub fn run(state: State, query: Query) -> Text fails Rejection {
   match query {
     :status => status(state)
     :feed(after) => feed(state, after)
+    :broken(after) => broken(state, after)
   }
 }
 
 fn status(state: State) -> Text {
   arrived = state.arrivals.size()
   "OK missing={state.chunk_count() - arrived} arrived={arrived}"
-    + " admitted={state.admitted_count} held={state.held_count()}"
+    + " admitted={state.admitted_count} held={state.held_count()} stranded={state.stranded_count()}"
 }
 
 fn feed(state: State, after: Int) -> Text {
@@ -25,6 +26,21 @@ fn feed(state: State, after: Int) -> Text {
   for row in state.records.all_by(it => it.position).after(after) {
     :admitted(position, group_end) = row.value().status else panic("only these have a position")
     page.add("{position}\t{group_end}\t{record_line(state, row.key())}")
+    if page.is_full() { break }
+  }
+
+  page.reply()
+}
+
+// Every broken reference belongs to a stranded record. A page has all of a record's or none.
+fn broken(state: State, after: RecordId?) -> Text {
+  var page = Listing()
+  for row in state.records.all_with_key(it => it.status, "stranded").after(after) {
+    for target in Set.of(row.value().references) {
+      standing = state.standing(target)
+      if standing.is_broken() { page.add("{row.key()} {target} {standing.word()}") }
+    }
+
     if page.is_full() { break }
   }
 

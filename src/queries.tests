@@ -25,3 +25,15 @@ test "a page of large records ends early" {
   expect server.ask("FEED 0").starts_with("OK 2\n")
   expect server.ask("FEED 2").starts_with("OK 1\n")
 }
+
+test "the list of broken references comes in pages that don't split a record" {
+  chunks = [sample("a 1 400", List.filled_by(400, i => "{i + 1}|x:1 x:2 x:3|"))]
+  var server = Server.planned(chunks)
+  server.deliver(chunks)
+  first_page = server.list("BROKEN")
+  expect first_page.size == 1_002 and first_page[1_001] == "a:334 x:3 unplanned"
+
+  second_page = server.list("BROKEN a:334")
+  expect second_page.size == 198 and second_page[0] == "a:335 x:1 unplanned"
+  expect server.list("BROKEN a:400") == []
+}

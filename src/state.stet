@@ -1,16 +1,44 @@
 // The saved data, and the rules that every change to it has to follow.
 import server/saved_state
 import server/store
-import ./chunk
+import ./chunk { Line }
 import ./ids { ChunkId, RecordId, TableName }
 import ./plan { Checksum, Plan, Ranges }
 import ./rejection { Rejection }
 
 pub data Arrival {}
 
-// Positions count from 1, in the order of admission. The members of a group have consecutive ones,
-// and `group_end` is the last of those.
-pub type Status = held | admitted(position: Int, group_end: Int)
+pub type Status =
+  | held
+  // Positions count from 1, in the order of admission. The members of a group have consecutive
+  // ones, and `group_end` is the last of those.
+  | admitted(position: Int, group_end: Int)
+  // It can never be admitted. Following `distance` references from it leads to a key that will
+  // never have a record. There may be a shorter way.
+  | stranded(distance: Size)
+
+// Where the target of a reference stands.
+pub type Standing =
+  | admitted
+  | held
+  | awaited(ChunkId)  // The chunk that covers it hasn't arrived.
+  | stranded
+  | absent     // The chunk that covers it has arrived without it.
+  | unplanned  // No chunk covers it.
+
+pub table Standing.is_broken(self) -> Bool {
+  :admitted or :held or :awaited(_)  => false
+  :stranded or :absent or :unplanned => true
+}
+
+pub table Standing.word(self) -> Str {
+  :admitted   => "admitted"
+  :held       => "held"
+  :awaited(_) => "awaited"
+  :stranded   => "stranded"
+  :absent     => "absent"
+  :unplanned  => "unplanned"
+}
 
 pub data Record { references: List<RecordId>, status: Status = :held }
 
@@ -28,6 +56,7 @@ pub RecordIndexes is store.Indexes<RecordId, Record> {
         for target in record.references { @target.add(target) }
       }
       :admitted(position, _) => @position.add_unique(position)
+      :stranded(_) => @status.add("stranded")
     }
   }
 }
@@ -63,6 +92,22 @@ pub State is saved_state.Stored {
     })
 
     tx.guard_rule("an admitted record refers only to admitted ones", admitted_are_complete)
+
+    stranded_have_cause = after.records.all_changes(before.records, (_, _, now) => {
+      record = now else return true
+      :stranded(distance) = record.status else return true
+      record.references.any(target => {
+        after.distance_to_gap(target) is some(rest) and rest < distance
+      })
+    })
+
+    tx.guard_rule("a stranded record leads to a key that will never exist", stranded_have_cause)
+
+    is_finished = after.arrivals.size() == after.chunk_count()
+    tx.guard_rule(
+      "nothing is held after the last chunk",
+      not is_finished or after.held_count() == 0,
+    )
   }
 }
 
@@ -92,6 +137,11 @@ fn State.only_corrects_missing_chunks(self, plan: Plan) -> Bool {
   })
 }
 
+fn State.chunk_covering(self, id: RecordId) -> ChunkId? {
+  range = try try @ranges.read(id.table, ranges => ranges.covering(id.key))
+  ChunkId { table: id.table, first: range.first, last: range.last }
+}
+
 // ## Records
 
 // Returns a record that's known to have arrived.
@@ -103,14 +153,49 @@ pub fn State.status(self, id: RecordId) -> Status? { @records.read(id, record =>
 
 pub fn State.is_admitted(self, id: RecordId) -> Bool { @status(id) is some(:admitted(_, _)) }
 
+pub fn State.standing(self, id: RecordId) -> Standing {
+  match @status(id) {
+    some(:admitted(_, _)) => :admitted
+    some(:held) => :held
+    some(:stranded(_)) => :stranded
+    none => {
+      chunk = @chunk_covering(id) else return :unplanned
+      if @arrivals.has(chunk) { :absent } else { :awaited(chunk) }
+    }
+  }
+}
+
+// A gap is a key that will never have a record. Returns none unless `id` is a gap or is stranded.
+fn State.distance_to_gap(self, id: RecordId) -> Size? {
+  match @status(id) {
+    some(:stranded(distance)) => distance
+    some(:admitted(_, _)) | some(:held) => none
+    none => if @standing(id).is_broken() { 0 } else { none }
+  }
+}
+
+pub fn State.stranded_count(self) -> Int { @records.count_by(it => it.status, "stranded") }
+
 pub fn State.held_count(self) -> Int { @records.count_by(it => it.status, "held") }
 
 pub fn State.held_referrers(self, target: RecordId) -> List<RecordId> {
   @records.all_with_key(it => it.target, target).keys()
 }
 
+// Returns the held records that refer to a key which this chunk covers but didn't bring.
+pub fn State.held_referrers_to_gaps(self, chunk: ChunkId) -> List<RecordId> {
+  first = RecordId { table: chunk.table, key: chunk.first }
+  last = RecordId { table: chunk.table, key: chunk.last }
+  var referrers = List<RecordId>()
+  for row in @records.all_by(it => it.target).from(first).through(last) {
+    if not @records.has(row.walk_key()) { referrers.push(row.key()) }
+  }
+
+  referrers
+}
+
 // The new records start out held.
-pub fn State.add_chunk(edit self, id: ChunkId, lines: [chunk.Line]) {
+pub fn State.add_chunk(edit self, id: ChunkId, lines: [Line]) {
   @arrivals.insert(id, Arrival {})
   for line in lines {
     @records.insert(line.id, Record { references: line.references })
@@ -135,4 +220,18 @@ pub fn State.admit_if_ready(edit self, group: [RecordId]) -> Bool {
   }
 
   true
+}
+
+// Strands a record if it's held and has a broken reference, and returns whether it did.
+pub fn State.strand_if_broken(edit self, id: RecordId) -> Bool {
+  if @status(id) is not some(:held) { return false }
+  record = @record(id)
+  for target in record.references {
+    if @distance_to_gap(target) is some(distance) {
+      @records.put(id, Record { ..record, status: :stranded(distance + 1) })
+      return true
+    }
+  }
+
+  false
 }

@@ -32,3 +32,15 @@ test "a record can't be removed, rewritten or sent back" {
   expect broken_rule(state => state.records.put(id("sites:2"), Record { references: [] })) == rule
   expect broken_rule(_ => {}) == ""
 }
+
+test "a record can't be stranded while what it needs may still come" {
+  expect broken_rule(state => {
+    set_status(edit state, "sites:2", :stranded(1))
+    set_status(edit state, "permits:11", :stranded(2))
+  }) == "a stranded record leads to a key that will never exist"
+}
+
+test "the last chunk can't leave records held" {
+  last = ChunkId { table: "inspections", first: 20, last: 29 }
+  expect broken_rule(state => state.add_chunk(last, [])) == "nothing is held after the last chunk"
+}
