@@ -11,7 +11,12 @@ pub type Request = command(Command, BodySize) | query(Query)
 
 pub type Command = plan | chunk(ChunkId)
 
-pub type Query = status | feed(after: Int) | broken(after: RecordId?)
+pub type Query =
+  | status
+  | get(RecordId)
+  | why(RecordId)
+  | feed(after: Int)
+  | broken(after: RecordId?)
 
 pub fn parse(line: [u8]) -> Request? {
   match (try line.utf8()).words().list() {
@@ -19,6 +24,8 @@ pub fn parse(line: [u8]) -> Request? {
     ["CHUNK", table, first, last, size] =>
       :command(:chunk(try ids.parse_chunk_id(table, first, last)), try parse_body_size(size))
     ["STATUS"] => :query(:status)
+    ["GET", id] => :query(:get(try ids.parse_record_id(id)))
+    ["WHY", id] => :query(:why(try ids.parse_record_id(id)))
     ["FEED", after] => :query(:feed(try after.parse_digits(10)))
     ["BROKEN"] => :query(:broken(none))
     ["BROKEN", after] => :query(:broken(try ids.parse_record_id(after)))

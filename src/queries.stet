@@ -3,13 +3,15 @@ import ./ids { RecordId }
 import ./listing { Listing }
 import ./protocol { Query }
 import ./rejection { Rejection }
-import ./state { State }
+import ./state { Standing, State }
 
 // Returns the reply.
 pub fn run(state: State, query: Query) -> Text fails Rejection {
   if state.chunk_count() == 0 { fail Rejection.no_plan }
   match query {
     :status => status(state)
+    :get(id) => get(state, id)
+    :why(id) => why(state, id)
     :feed(after) => feed(state, after)
     :broken(after) => broken(state, after)
   }
@@ -19,6 +21,27 @@ fn status(state: State) -> Text {
   arrived = state.arrivals.size()
   "OK missing={state.chunk_count() - arrived} arrived={arrived}"
     + " admitted={state.admitted_count} held={state.held_count()} stranded={state.stranded_count()}"
+}
+
+fn get(state: State, id: RecordId) -> Text fails Rejection {
+  standing = state.standing(id)
+  if standing is not :admitted { fail Rejection.not_admitted(describe(standing)) }
+  "OK {record_line(state, id)}"
+}
+
+// Lists where the record stands, and then where each one that it refers to does.
+fn why(state: State, id: RecordId) -> Text {
+  var lines = Listing()
+  lines.add("{id} {describe(state.standing(id))}")
+  if state.records.get(id) is some(record) {
+    for target in record.references { lines.add("{target} {describe(state.standing(target))}") }
+  }
+
+  lines.reply()
+}
+
+fn describe(standing: Standing) -> Text {
+  if standing is :awaited(chunk) { "{standing.word()} {chunk}" } else { standing.word() }
 }
 
 fn feed(state: State, after: Int) -> Text {

@@ -37,3 +37,21 @@ test "the list of broken references comes in pages that don't split a record" {
   expect second_page.size == 198 and second_page[0] == "a:335 x:1 unplanned"
   expect server.list("BROKEN a:400") == []
 }
+
+test "only an admitted record can be fetched" {
+  var server = Server.planned(department())
+  server.deliver([permits(), sites()])
+  expect server.ask("GET permits:10") == "OK permits:10\tsites:1\tFence"
+  expect server.ask("GET permits:11") == "ERR not_admitted held"
+  expect server.ask("GET permits:12") == "ERR not_admitted absent"
+  expect server.ask("GET permits:20") == "ERR not_admitted unplanned"
+  expect server.ask("GET inspections:20") == "ERR not_admitted awaited inspections 20 29"
+}
+
+test "a held record can be traced to the chunk that it's waiting on" {
+  var server = Server.planned(department())
+  server.deliver([permits(), sites()])
+  expect server.list("WHY permits:11") == ["permits:11 held", "sites:2 held"]
+  expect server.list("WHY sites:2") == ["sites:2 held", "inspections:20 awaited inspections 20 29"]
+  expect server.list("WHY sites:3") == ["sites:3 absent"]
+}

@@ -5,6 +5,7 @@ pub type Rejection =
   | plan_fixed
   | unknown_chunk
   | checksum
+  | not_admitted(standing: Text)
   | malformed(Text)  // The text says what's wrong with the body.
 
 // The client gets this after "ERR". Its first word is for programs, and the rest is for people.
@@ -14,6 +15,7 @@ pub fn Rejection.message(self) -> Text {
     :plan_fixed => "plan_fixed chunks have arrived, so only a missing chunk's checksum may change"
     :unknown_chunk => "unknown_chunk the plan has no chunk with that table and range"
     :checksum => "checksum the body doesn't have the SHA-256 that the plan gives"
+    :not_admitted(standing) => "not_admitted {standing}"
     :malformed(problem) => "malformed {problem}"
   }
 }
