@@ -1,0 +1,28 @@
+import random
+
+// Marks the goal's nodes, and then whatever has an edge to a marked node, until nothing changes.
+fn plain_count(node_count: Size, edges: [(Int, Int)], goal: [Int]) -> Int {
+  var marked = Set.of(goal)
+  for _ in 0..node_count {
+    for (from, to) in edges {
+      if marked.has(to) { marked.add(from) }
+    }
+  }
+
+  marked.size
+}
+
+test "a node counts once, however many ways it leads to the goal" {
+  links = Graph.of_lists([[1, 2], [3], [3], [4], [3], []])
+  expect count_leading_to(links, [[4, 3, 4], [1], [5], []]) == [5, 2, 1, 0]
+  expect count_leading_to(Graph(), []) == []
+}
+
+test "counts agree with a plain search, over several batches of goals" {
+  var rng = random.new(each(0..20))
+  node_count = 1 + rng.below(30)
+  edges = List.filled_by(rng.below(50), _ => (rng.below(node_count), rng.below(node_count)))
+  goals = List.filled_by(150, _ => List.filled_by(rng.below(3), _ => rng.below(node_count)))
+  links = Graph.from_edges(node_count, edges) else panic("the edges are in range")
+  expect count_leading_to(links, goals) == goals.map(goal => plain_count(node_count, edges, goal))
+}
