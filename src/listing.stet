@@ -3,7 +3,7 @@
 pub const page_lines = 1_000
 const page_bytes = 1 << 20
 
-pub type Listing { count: Size = 0, lines: Text = "" }
+pub type Listing { pub readonly count: Size = 0, lines: Text = "" }
 
 pub fn Listing.new() -> Listing { Listing {} }
 

@@ -1,10 +1,12 @@
 // Parses the first line of a request. README.md lists the commands.
-import ./ids { ChunkId, RecordId }
+import ./ids { ChunkId, RecordId, TableName }
+import ./listing
 
 pub const max_line_size = 1_024
 pub const max_body_size = 16 << 20
 
 pub type BodySize = Int where 0 <= it <= max_body_size
+pub type WantCount = Int where 1 <= it <= listing.page_lines
 
 // A command is followed by a body of that size.
 pub type Request = command(Command, BodySize) | query(Query)
@@ -13,6 +15,7 @@ pub type Command = plan | chunk(ChunkId)
 
 pub type Query =
   | status
+  | want(count: WantCount, table: TableName?)
   | get(RecordId)
   | why(RecordId)
   | feed(after: Int)
@@ -24,6 +27,9 @@ pub fn parse(line: [u8]) -> Request? {
     ["CHUNK", table, first, last, size] =>
       :command(:chunk(try ids.parse_chunk_id(table, first, last)), try parse_body_size(size))
     ["STATUS"] => :query(:status)
+    ["WANT"] => :query(:want(1, none))
+    ["WANT", count] => :query(:want(try parse_want_count(count), none))
+    ["WANT", count, table] => :query(:want(try parse_want_count(count), try TableName.of(table)))
     ["GET", id] => :query(:get(try ids.parse_record_id(id)))
     ["WHY", id] => :query(:why(try ids.parse_record_id(id)))
     ["FEED", after] => :query(:feed(try after.parse_digits(10)))
@@ -34,3 +40,5 @@ pub fn parse(line: [u8]) -> Request? {
 }
 
 fn parse_body_size(word: Str) -> BodySize? { BodySize.of(try word.parse_digits(10)) }
+
+fn parse_want_count(word: Str) -> WantCount? { WantCount.of(try word.parse_digits(10)) }

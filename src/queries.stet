@@ -1,7 +1,8 @@
 // The commands that only read.
-import ./ids { RecordId }
+import ./ids { RecordId, TableName }
 import ./listing { Listing }
-import ./protocol { Query }
+import ./protocol { Query, WantCount }
+import ./ranking { Want }
 import ./rejection { Rejection }
 import ./state { Standing, State }
 
@@ -10,6 +11,7 @@ pub fn run(state: State, query: Query) -> Text fails Rejection {
   if state.chunk_count() == 0 { fail Rejection.no_plan }
   match query {
     :status => status(state)
+    :want(count, table) => want(ranking.rank(state), count, table)
     :get(id) => get(state, id)
     :why(id) => why(state, id)
     :feed(after) => feed(state, after)
@@ -21,6 +23,16 @@ fn status(state: State) -> Text {
   arrived = state.arrivals.size()
   "OK missing={state.chunk_count() - arrived} arrived={arrived}"
     + " admitted={state.admitted_count} held={state.held_count()} stranded={state.stranded_count()}"
+}
+
+fn want(ranked: [Want], count: WantCount, table: TableName?) -> Text {
+  var lines = Listing()
+  for each in ranked {
+    if table is none or table == each.chunk.table { lines.add("{each.chunk} {each.waiting}") }
+    if lines.count == count { break }
+  }
+
+  lines.reply()
 }
 
 fn get(state: State, id: RecordId) -> Text fails Rejection {

@@ -137,6 +137,10 @@ fn State.only_corrects_missing_chunks(self, plan: Plan) -> Bool {
   })
 }
 
+pub fn State.missing_chunks(self) -> List<ChunkId> {
+  @checksums.all().keys().filter(id => not @arrivals.has(id))
+}
+
 fn State.chunk_covering(self, id: RecordId) -> ChunkId? {
   range = try try @ranges.read(id.table, ranges => ranges.covering(id.key))
   ChunkId { table: id.table, first: range.first, last: range.last }
@@ -177,6 +181,10 @@ fn State.distance_to_gap(self, id: RecordId) -> Size? {
 pub fn State.stranded_count(self) -> Int { @records.count_by(it => it.status, "stranded") }
 
 pub fn State.held_count(self) -> Int { @records.count_by(it => it.status, "held") }
+
+pub fn State.held_ids(self) -> List<RecordId> {
+  @records.all_with_key(it => it.status, "held").keys()
+}
 
 pub fn State.held_referrers(self, target: RecordId) -> List<RecordId> {
   @records.all_with_key(it => it.target, target).keys()
