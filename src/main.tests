@@ -1,6 +1,9 @@
 // These tests run the real main on a simulated network, disk and clock.
-import server/scenarios { checkpoint, close, power_loss, send_sigterm, start, write_bytes }
-import ./samples { department, plan_body, Sample, sites }
+import tasks
+import server/scenarios {
+  set_disk_fault, checkpoint, close, power_loss, send_sigterm, start, write_bytes,
+}
+import ./samples { department, inspections, permits, plan_body, Sample, sites }
 
 with scenarios
 
@@ -73,5 +76,64 @@ test "a shutdown doesn't wait for an idle client" {
     send_sigterm()
     expect since.exit_codes() == [0]
     expect checkpoint().at - since.at < 1_000
+  })
+}
+
+const all_admitted = "OK missing=0 arrived=3 admitted=6 held=0 stranded=0"
+
+test "when senders race, each chunk is accepted once and the circle still closes" {
+  with_server(() => {
+    expect send_plan("planner", department()) == "OK 3"
+    chunks = department() + [sites()]
+    replies = simulate(only: [], () => tasks.map_index(4, i => send_chunk("sender-{i}", chunks[i])))
+    expect replies.sorted() == ["OK accepted", "OK accepted", "OK accepted", "OK duplicate"]
+    expect ask("planner", "STATUS") == all_admitted
+  })
+}
+
+test "when a new plan races with the first chunk, only one of them wins" {
+  with_server(() => {
+    expect send_plan("planner", department()) == "OK 3"
+    (planned, sent) = simulate(only: [], () => {
+      tasks.all(() => send_plan("planner", [permits()]), () => send_chunk("sender", sites()))
+    })
+
+    plan_won = planned == "OK 1" and sent.starts_with("ERR unknown_chunk ")
+    chunk_won = planned.starts_with("ERR plan_fixed ") and sent == "OK accepted"
+    expect plan_won or chunk_won
+  })
+}
+
+test "a chunk that can't be saved is still wanted, and can be sent again" {
+  with_server(() => {
+    expect send_plan("a", [sites()]) == "OK 1"
+    set_disk_fault(:full)
+    expect send_chunk("a", sites()).starts_with("ERR down ")
+    expect ask("a", "WANT") == "OK 1\nsites 1 9 0"
+
+    set_disk_fault(:ok)
+    expect send_chunk("a", sites()) == "OK accepted"
+  })
+}
+
+// This runs many times, with a crash, a power loss or a bad disk at each write and sync in turn.
+test "whatever fails, a chunk takes effect whole or not at all, and an accepted one is kept" {
+  set_time_limit(120s)
+  with_server(() => {
+    expect send_plan("sender", department()) == "OK 3"
+    for chunk in [sites(), permits()] { expect send_chunk("sender", chunk) == "OK accepted" }
+    reply = simulate(() => send_chunk("sender", inspections()))
+
+    status = ask("reader", "STATUS")
+    was_dropped = status == "OK missing=1 arrived=2 admitted=2 held=2 stranded=0"
+    expect status == all_admitted or (was_dropped and reply != "OK accepted")
+    expect send_chunk("retry", inspections())
+      == if was_dropped { "OK accepted" } else { "OK duplicate" }
+
+    feed = ask("reader", "FEED 0")
+    power_loss()
+    start([])
+    expect ask("later", "STATUS") == all_admitted
+    expect ask("later", "FEED 0") == feed
   })
 }
