@@ -7,9 +7,11 @@ import ./samples { department, inspections, permits, plan_body, Sample, sites }
 
 with scenarios
 
-const arguments: List<Text> = ["--listen", "127.0.0.1:8090"]
+const token = "0123456789abcdef0123456789abcdef"
 
-fn with_server(scenario: fn()) { scenarios.run(main, settings: arguments, scenario) }
+fn with_server(scenario: fn()) {
+  scenarios.run(main, settings: ["TOKENS=ann:{token}", "--listen", "127.0.0.1:8090"], scenario)
+}
 
 // Sends text on the named connection, which stays open. Returns the reply, which is empty if there
 // wasn't one.
@@ -18,6 +20,8 @@ fn send(connection: Str, text: Str) -> Text {
 }
 
 fn ask(connection: Str, command: Str) -> Text { send(connection, "{command}\n") }
+
+fn sign_in(connection: Str) { expect ask(connection, "AUTH {token}") == "OK ann" }
 
 fn send_plan(connection: Str, chunks: [Sample]) -> Text {
   body = plan_body(chunks)
@@ -28,8 +32,21 @@ fn send_chunk(connection: Str, chunk: Sample) -> Text {
   send(connection, "CHUNK {chunk.id} {chunk.body.size}\n{chunk.body}")
 }
 
+test "nothing is run for a client without a token" {
+  first_line = each("STATUS", "AUTH", "AUTH ", "AUTH ann", "AUTH {token}0")
+  with_server(() => {
+    body = plan_body(department())
+    reply = write_bytes("stranger", "{first_line}\nPLAN {body.size}\n{body}", 1s)
+    expect reply.bytes().starts_with("ERR denied ") and reply.is_closed()
+
+    sign_in("a")
+    expect ask("a", "STATUS").starts_with("ERR no_plan ")
+  })
+}
+
 test "a plan replaces the one before it, and survives a power failure" {
   with_server(() => {
+    sign_in("a")
     expect ask("a", "STATUS") == "ERR no_plan send a PLAN first"
     expect send_plan("a", department()) == "OK 3"
     expect send_plan("a", [sites()]) == "OK 1"
@@ -37,16 +54,19 @@ test "a plan replaces the one before it, and survives a power failure" {
 
     power_loss()
     start([])
+    sign_in("b")
     expect ask("b", "STATUS") == "OK missing=1 arrived=0 admitted=0 held=0 stranded=0"
   })
 }
 
 test "a chunk that's cut off leaves no trace, and a rejected one leaves the connection usable" {
   with_server(() => {
+    sign_in("a")
     expect send_plan("a", department()) == "OK 3"
     expect send("a", "CHUNK sites 1 9 {sites().body.size}\n{sites().body[..20]}") == ""
     close("a")
 
+    sign_in("b")
     expect send("b", "CHUNK sites 1 9 7\nSTATUS\n").starts_with("ERR checksum ")
     expect send_chunk("b", sites()) == "OK accepted"
   })
@@ -63,6 +83,7 @@ test "a bad line closes the connection, and what follows it isn't run" {
     "x".repeat(2_000),
   )
   with_server(() => {
+    sign_in("a")
     reply = write_bytes("a", "{line}\nSTATUS\n", 1s)
     expect reply.bytes() == "ERR bad_request the command is unknown, or its arguments are wrong\n"
     expect reply.is_closed()
@@ -71,6 +92,7 @@ test "a bad line closes the connection, and what follows it isn't run" {
 
 test "a shutdown doesn't wait for an idle client" {
   with_server(() => {
+    sign_in("a")
     expect send_plan("a", department()) == "OK 3"
     since = checkpoint()
     send_sigterm()
@@ -83,8 +105,10 @@ const all_admitted = "OK missing=0 arrived=3 admitted=6 held=0 stranded=0"
 
 test "when senders race, each chunk is accepted once and the circle still closes" {
   with_server(() => {
+    sign_in("planner")
     expect send_plan("planner", department()) == "OK 3"
     chunks = department() + [sites()]
+    for i in 0..4 { sign_in("sender-{i}") }
     replies = simulate(only: [], () => tasks.map_index(4, i => send_chunk("sender-{i}", chunks[i])))
     expect replies.sorted() == ["OK accepted", "OK accepted", "OK accepted", "OK duplicate"]
     expect ask("planner", "STATUS") == all_admitted
@@ -93,7 +117,9 @@ test "when senders race, each chunk is accepted once and the circle still closes
 
 test "when a new plan races with the first chunk, only one of them wins" {
   with_server(() => {
+    sign_in("planner")
     expect send_plan("planner", department()) == "OK 3"
+    sign_in("sender")
     (planned, sent) = simulate(only: [], () => {
       tasks.all(() => send_plan("planner", [permits()]), () => send_chunk("sender", sites()))
     })
@@ -106,6 +132,7 @@ test "when a new plan races with the first chunk, only one of them wins" {
 
 test "a chunk that can't be saved is still wanted, and can be sent again" {
   with_server(() => {
+    sign_in("a")
     expect send_plan("a", [sites()]) == "OK 1"
     set_disk_fault(:full)
     expect send_chunk("a", sites()).starts_with("ERR down ")
@@ -120,19 +147,23 @@ test "a chunk that can't be saved is still wanted, and can be sent again" {
 test "whatever fails, a chunk takes effect whole or not at all, and an accepted one is kept" {
   set_time_limit(120s)
   with_server(() => {
+    sign_in("sender")
     expect send_plan("sender", department()) == "OK 3"
     for chunk in [sites(), permits()] { expect send_chunk("sender", chunk) == "OK accepted" }
     reply = simulate(() => send_chunk("sender", inspections()))
 
+    sign_in("reader")
     status = ask("reader", "STATUS")
     was_dropped = status == "OK missing=1 arrived=2 admitted=2 held=2 stranded=0"
     expect status == all_admitted or (was_dropped and reply != "OK accepted")
+    sign_in("retry")
     expect send_chunk("retry", inspections())
       == if was_dropped { "OK accepted" } else { "OK duplicate" }
 
     feed = ask("reader", "FEED 0")
     power_loss()
     start([])
+    sign_in("later")
     expect ask("later", "STATUS") == all_admitted
     expect ask("later", "FEED 0") == feed
   })

@@ -21,6 +21,9 @@ pub type Query =
   | feed(after: Int)
   | broken(after: RecordId?)
 
+// Returns the token on a connection's first line.
+pub fn parse_sign_in(line: [u8]) -> Text? { try (try line.utf8()).strip_prefix("AUTH ") }
+
 pub fn parse(line: [u8]) -> Request? {
   match (try line.utf8()).words().list() {
     ["PLAN", size] => :command(:plan, try parse_body_size(size))

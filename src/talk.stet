@@ -2,6 +2,8 @@
 // what's on disk.
 import error
 import net
+import server/auth_throttle
+import server/config { Tokens }
 import server/listener
 import server/rules
 import ./commands
@@ -9,6 +11,9 @@ import ./protocol { Request }
 import ./queries
 import ./rejection { Rejection }
 import ./state { database }
+
+const bad_request = "ERR bad_request the command is unknown, or its arguments are wrong\n"
+const busy = "ERR busy try again later\n"
 
 pub const options: listener.Options = listener.Options {
   files_per_connection: 0,
@@ -18,7 +23,21 @@ pub const options: listener.Options = listener.Options {
   shutdown_timeout: 10s,
 }
 
-pub fn handle_connection(edit connection: listener.Connection) {
+pub fn handle_connection(edit connection: listener.Connection, tokens: Tokens) {
+  connection.mark_idle()
+  token = protocol.parse_sign_in(connection.read_line(protocol.max_line_size))
+    else return connection.send("ERR denied begin with AUTH and a token\n")
+  match auth_throttle.verify_token_text(connection.socket, token, tokens) {
+    :valid(name) => {
+      connection.send("OK {name}\n")
+      serve_requests(edit connection)
+    }
+    :invalid => connection.send("ERR denied the token is wrong\n")
+    :try_later => connection.send(busy)
+  }
+}
+
+fn serve_requests(edit connection: listener.Connection) {
   loop {
     connection.mark_idle()  // A shutdown doesn't wait for a connection that is between requests.
     line = connection.read_line(protocol.max_line_size)
@@ -40,8 +59,6 @@ pub fn handle_connection(edit connection: listener.Connection) {
   }
 }
 
-const bad_request = "ERR bad_request the command is unknown, or its arguments are wrong\n"
-
 fn respond(edit connection: listener.Connection, request: Request) -> Text {
   match request {
     :command(command, size) => {
@@ -54,7 +71,7 @@ fn respond(edit connection: listener.Connection, request: Request) -> Text {
 
 pub fn send_goodbye(socket: net.Conn, reason: listener.EndReason) {
   match reason {
-    :full => _ = Net.write(socket, "ERR busy try again later\n")
+    :full => _ = Net.write(socket, busy)
     :too_long => _ = Net.write(socket, bad_request)
     :draining | :idle | :stopped(_) | :closed | :aborted => {}
   }
