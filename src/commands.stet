@@ -28,8 +28,9 @@ fn receive(edit state: State, id: ChunkId, body: [u8]) -> Text fails Rejection {
 
   lines = chunk.parse(id, body)
   arrived = lines.map(line => line.id)
+  before = copy state
   state.add_chunk(id, lines)
   stranding.strand_records(edit state, id, arrived)
-  admission.admit_freed_records(edit state, arrived.filter(each => state.standing(each) is :held))
+  admission.admit_freed_records(edit state, before, arrived)
   "OK accepted"
 }

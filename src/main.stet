@@ -12,6 +12,9 @@ import server/saved_state
 import ./state { database }
 import ./talk
 
+// One chunk may set every other record free, and refusing it would hold them forever.
+const store_options = saved_state.Options { max_change_bytes: system.no_limit }
+
 data Options is cli.Cli {
   listen: net.Address,  // where senders connect
   data: cli.File?,      // the folder that holds the records (data by default)
@@ -36,7 +39,7 @@ fn main() {
   options = cli.read<Options>("relatives")
   tokens = config.tokens_from_env("TOKENS")
   folder: Path = options.data?.path() else "data"
-  with saved_state.Store = database.open_in(folder, saved_state.Options {}) {
+  with saved_state.Store = database.open_in(folder, store_options) {
     database.upkeep().run(() => run_listener(options.listen, tokens))
   }
 }

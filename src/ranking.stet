@@ -29,7 +29,7 @@ fn backlog_of(state: State) -> Backlog {
     for target in state.record(id).references {
       if nodes.get(target) is some(other) {
         backlog.links.add(other)
-      } else if state.standing(target) is :awaited(chunk) {
+      } else if state.awaited_chunk(target) is some(chunk) {
         backlog.referrers.get_or_insert(chunk, []).push(node)
       }
     }

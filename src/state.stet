@@ -146,6 +146,12 @@ fn State.chunk_covering(self, id: RecordId) -> ChunkId? {
   ChunkId { table: id.table, first: range.first, last: range.last }
 }
 
+// Returns the chunk that covers this id, if there is one and it hasn't arrived.
+pub fn State.awaited_chunk(self, id: RecordId) -> ChunkId? {
+  chunk = try @chunk_covering(id)
+  if @arrivals.has(chunk) { none } else { chunk }
+}
+
 // ## Records
 
 // Returns a record that's known to have arrived.
@@ -154,6 +160,8 @@ pub fn State.record(self, id: RecordId) -> Record {
 }
 
 pub fn State.status(self, id: RecordId) -> Status? { @records.read(id, record => record.status) }
+
+pub fn State.is_held(self, id: RecordId) -> Bool { @status(id) is some(:held) }
 
 pub fn State.is_admitted(self, id: RecordId) -> Bool { @status(id) is some(:admitted(_, _)) }
 
@@ -211,28 +219,27 @@ pub fn State.add_chunk(edit self, id: ChunkId, lines: [Line]) {
   }
 }
 
-// Admits all of these held records if each of their references is to another of them or to an
-// admitted record. Otherwise it admits none.
-pub fn State.admit_if_ready(edit self, group: [RecordId]) -> Bool {
+// Admits a group of held records, whose references all have to be to one another or to admitted
+// ones.
+pub fn State.admit(edit self, group: [RecordId]) {
   members = Set.of(group)
-  is_ready = group.all(id => {
-    @record(id).references.all(target => members.has(target) or @is_admitted(target))
-  })
-
-  if not is_ready { return false }
+  for id in group {
+    is_ready = @record(id).references.all(target => members.has(target) or @is_admitted(target))
+    if not is_ready {
+      panic("a group is admitted only after all that it refers to")
+    }
+  }
 
   group_end = @admitted_count + group.size
   for id in group {
     @admitted_count += 1
     @records.put(id, Record { ..@record(id), status: :admitted(@admitted_count, group_end) })
   }
-
-  true
 }
 
 // Strands a record if it's held and has a broken reference, and returns whether it did.
 pub fn State.strand_if_broken(edit self, id: RecordId) -> Bool {
-  if @status(id) is not some(:held) { return false }
+  if not @is_held(id) { return false }
   record = @record(id)
   for target in record.references {
     if @distance_to_gap(target) is some(distance) {
