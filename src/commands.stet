@@ -21,7 +21,7 @@ pub fn run(edit state: State, command: Command, body: [u8]) -> Text fails Reject
 }
 
 fn receive(edit state: State, id: ChunkId, body: [u8]) -> Text fails Rejection {
-  if state.chunk_count() == 0 { fail Rejection.no_plan }
+  state.check_has_plan()
   checksum = state.checksums.get(id) else fail Rejection.unknown_chunk
   if sha256.sha256(body) != checksum { fail Rejection.checksum }
   if state.arrivals.has(id) { return "OK duplicate" }

@@ -4,11 +4,13 @@
 // satisfied. README.md describes the protocol.
 import cli
 import net
+import semaphore { Semaphore }
 import system
 import tasks
 import server/config
 import server/listener
 import server/saved_state
+import ./latest_ranking { Latest, Slot, Turns }
 import ./state { database }
 import ./talk
 
@@ -39,7 +41,9 @@ fn main() {
   options = cli.read<Options>("relatives")
   tokens = config.tokens_from_env("TOKENS")
   folder: Path = options.data?.path() else "data"
-  with saved_state.Store = database.open_in(folder, store_options) {
+  with saved_state.Store = database.open_in(folder, store_options),
+      Latest = Slot(),
+      Turns = Semaphore.new(1) {
     database.upkeep().run(() => run_listener(options.listen, tokens))
   }
 }

@@ -168,3 +168,32 @@ test "whatever fails, a chunk takes effect whole or not at all, and an accepted 
     expect ask("later", "FEED 0") == feed
   })
 }
+
+test "what's wanted follows each new plan and each chunk" {
+  with_server(() => {
+    sign_in("a")
+    expect ask("a", "WANT").starts_with("ERR no_plan ")
+    expect send_plan("a", [sites()]) == "OK 1"
+    expect ask("a", "WANT") == "OK 1\nsites 1 9 0"
+    expect send_plan("a", department()) == "OK 3"
+    expect ask("a", "WANT") == "OK 1\ninspections 20 29 0"
+    expect send_chunk("a", permits()) == "OK accepted"
+    expect ask("a", "WANT") == "OK 1\nsites 1 9 2"
+  })
+}
+
+test "senders that ask at once are never asked for what they've just sent" {
+  with_server(() => {
+    chunks = department()
+    for chunk in chunks { sign_in(chunk.id) }
+    expect send_plan(sites().id, chunks) == "OK 3"
+    _ = simulate(only: [], () => tasks.map(chunks, chunk => {
+      expect ask(chunk.id, "WANT 3").contains(chunk.id)
+      expect send_chunk(chunk.id, chunk) == "OK accepted"
+      wanted = ask(chunk.id, "WANT 3")
+      expect wanted.starts_with("OK ") and not wanted.contains(chunk.id)
+    }))
+
+    expect ask(sites().id, "WANT 3") == "OK 0"
+  })
+}

@@ -8,14 +8,15 @@ pub const max_body_size = 16 << 20
 pub type BodySize = Int where 0 <= it <= max_body_size
 pub type WantCount = Int where 1 <= it <= listing.page_lines
 
-// A command is followed by a body of that size.
-pub type Request = command(Command, BodySize) | query(Query)
+pub type Request =
+  | command(Command, BodySize)  // A body of that size follows.
+  | want(count: WantCount, table: TableName?)
+  | query(Query)
 
 pub type Command = plan | chunk(ChunkId)
 
 pub type Query =
   | status
-  | want(count: WantCount, table: TableName?)
   | get(RecordId)
   | why(RecordId)
   | feed(after: Int)
@@ -30,9 +31,9 @@ pub fn parse(line: [u8]) -> Request? {
     ["CHUNK", table, first, last, size] =>
       :command(:chunk(try ids.parse_chunk_id(table, first, last)), try parse_body_size(size))
     ["STATUS"] => :query(:status)
-    ["WANT"] => :query(:want(1, none))
-    ["WANT", count] => :query(:want(try parse_want_count(count), none))
-    ["WANT", count, table] => :query(:want(try parse_want_count(count), try TableName.of(table)))
+    ["WANT"] => :want(1, none)
+    ["WANT", count] => :want(try parse_want_count(count), none)
+    ["WANT", count, table] => :want(try parse_want_count(count), try TableName.of(table))
     ["GET", id] => :query(:get(try ids.parse_record_id(id)))
     ["WHY", id] => :query(:why(try ids.parse_record_id(id)))
     ["FEED", after] => :query(:feed(try after.parse_digits(10)))

@@ -8,10 +8,9 @@ import ./state { Standing, State }
 
 // Returns the reply.
 pub fn run(state: State, query: Query) -> Text fails Rejection {
-  if state.chunk_count() == 0 { fail Rejection.no_plan }
+  state.check_has_plan()
   match query {
     :status => status(state)
-    :want(count, table) => want(ranking.rank(state), count, table)
     :get(id) => get(state, id)
     :why(id) => why(state, id)
     :feed(after) => feed(state, after)
@@ -25,7 +24,7 @@ fn status(state: State) -> Text {
     + " admitted={state.admitted_count} held={state.held_count()} stranded={state.stranded_count()}"
 }
 
-fn want(ranked: [Want], count: WantCount, table: TableName?) -> Text {
+pub fn want(ranked: [Want], count: WantCount, table: TableName?) -> Text {
   var lines = Listing()
   for each in ranked {
     if table is none or table == each.chunk.table { lines.add("{each.chunk} {each.waiting}") }

@@ -5,6 +5,7 @@ import server/saved_state
 import ./commands
 import ./protocol
 import ./queries
+import ./ranking
 import ./state { State }
 
 // `id` is "TABLE FIRST LAST".
@@ -96,6 +97,7 @@ fn Server.respond(edit self, request: protocol.Request, body: Str) -> Text {
       @state = draft
       reply
     }
+    :want(count, table) => queries.want(ranking.rank(@state), count, table)
     :query(query) => queries.run(@state, query)
   }
 }

@@ -62,6 +62,7 @@ pub RecordIndexes is store.Indexes<RecordId, Record> {
 }
 
 pub type State {
+  pub readonly revision: Size = 0,  // It goes up with each plan and each chunk.
   ranges: store.Table<TableName, Ranges> = store.Table(),
   pub readonly checksums: store.Table<ChunkId, Checksum> = store.Table(),
   pub readonly arrivals: store.Table<ChunkId, Arrival> = store.Table(),
@@ -119,6 +120,10 @@ pub fn State.new() -> State { State {} }
 
 pub fn State.chunk_count(self) -> Size { @checksums.size() }
 
+pub fn State.check_has_plan(self) fails Rejection {
+  if @chunk_count() == 0 { fail Rejection.no_plan }
+}
+
 pub fn State.set_plan(edit self, plan: Plan) fails Rejection {
   if @arrivals.size() == 0 {
     @ranges.clear()
@@ -129,6 +134,7 @@ pub fn State.set_plan(edit self, plan: Plan) fails Rejection {
   }
 
   for id, checksum in plan.checksums { @checksums.put(id, checksum) }
+  @revision += 1
 }
 
 fn State.only_corrects_missing_chunks(self, plan: Plan) -> Bool {
@@ -212,6 +218,7 @@ pub fn State.held_referrers_to_gaps(self, chunk: ChunkId) -> List<RecordId> {
 
 // The new records start out held.
 pub fn State.add_chunk(edit self, id: ChunkId, lines: [Line]) {
+  @revision += 1
   @arrivals.insert(id, Arrival {})
   for line in lines {
     @records.insert(line.id, Record { references: line.references })

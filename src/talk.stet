@@ -7,6 +7,7 @@ import server/config { Tokens }
 import server/listener
 import server/rules
 import ./commands
+import ./latest_ranking
 import ./protocol { Request }
 import ./queries
 import ./rejection { Rejection }
@@ -63,7 +64,13 @@ fn respond(edit connection: listener.Connection, request: Request) -> Text {
   match request {
     :command(command, size) => {
       body = connection.read_exact(size)
+      connection.flush()  // Earlier replies shouldn't wait for a long change.
       database.change(rules.no_caller(), (state, _) => commands.run(edit state, command, body))
+    }
+    :want(count, table) => {
+      database.state().check_has_plan()
+      connection.flush()
+      queries.want(latest_ranking.current().wants, count, table)
     }
     :query(query) => queries.run(database.state(), query)
   }
