@@ -1,0 +1,136 @@
+// Runs the built server at its largest sizes, with real sockets and a real kill. This starts in an
+// empty folder, with the program's path in PROGRAM and a free port in PORT.
+import codec
+import exec
+import net
+import settings
+import sha256
+import streams { LineReader }
+import tasks
+
+const circle_size = 120_000
+const circle_chunk_size = 1_000
+
+unique type Client { socket: net.Conn, lines: LineReader }
+
+fn Client.connect(port: net.Port) -> Client {
+  var client = Client { socket: net.connect("127.0.0.1", port), lines: LineReader.new(32 << 20) }
+  check(client.ask("AUTH a-token-only-for-this-test"), "OK test")
+  client
+}
+
+fn Client.read(edit self) -> Text {
+  if not @socket.next_line(edit @lines) { panic("the server closed the connection") }
+  @lines.line().utf8_lossy()
+}
+
+fn Client.ask(edit self, request: Str) -> Text {
+  @socket.add("{request}\n")
+  @read()
+}
+
+fn Client.send(edit self, command: Str, body: Str) -> Text {
+  @socket.add("{command} {body.size}\n{body}")
+  @read()
+}
+
+fn Client.list(edit self, request: Str) -> List<Text> {
+  count = @ask(request).strip_prefix("OK ")?.to_int() else panic("a listing was refused")
+  var lines = List<Text>()
+  for _ in 0..count { lines.push(@read()) }
+  lines
+}
+
+fn check(got: Str, wanted: Str) {
+  if got == wanted { return }
+  Log.line("wanted {wanted}, but got {got.first_bytes(200)}")
+  panic("a wrong reply")
+}
+
+fn start(port: net.Port) -> exec.Child {
+  program = Env.get("PROGRAM") else panic("PROGRAM isn't set")
+  tokens = exec.EnvVar { name: "TOKENS", value: "test:a-token-only-for-this-test" }
+  command = exec.any_program(program, ["--listen", "127.0.0.1:{port}"])
+  options = exec.Start { output: :pipe, error: :inherit, settings: [tokens] }
+  :started(server) = exec.start(command, options) else panic("the server didn't start")
+  if Exec.stream(server, :output)?.next() is none { panic("the server didn't start") }
+  server
+}
+
+// The most records in the most bytes. Each refers into the circle, and the first to a gap as well.
+fn largest_chunk() -> Text {
+  var body = "0\tcircle:0 empty:0\t"
+  for key in 1..100_000 { body.add("\n{key}\tcircle:{key}\t{"x".repeat(140)}") }
+  body + "x".repeat((16 << 20) - body.size)
+}
+
+// Returns each chunk's body by its id. There are as many as a plan may have.
+fn make_chunks() -> Map<Text, Text> {
+  var chunks = Map<Text, Text>()
+  chunks["large 0 99999"] = largest_chunk()
+  for first in 0..circle_size by circle_chunk_size {
+    var body = ""
+    for key in first..first + circle_chunk_size {
+      body.add("{key}\tcircle:{(key + 1) % circle_size}\tlink {key}\n")
+    }
+
+    chunks["circle {first} {first + circle_chunk_size - 1}"] = body
+  }
+
+  for key in 0..100_000 - chunks.size { chunks["empty {key} {key}"] = "" }
+  chunks
+}
+
+// Reads the whole feed, and checks that it has the circle as one group, and then the rest singly.
+fn check_feed(edit client: Client) {
+  var position = 0, ids = Set<Text>()
+  loop {
+    page = client.list("FEED {position}")
+    if page.is_empty() { break }
+    for line in page {
+      position += 1
+      fields = line.split('\t').list()
+      check("{fields[0]} {fields[1]}", "{position} {max(position, circle_size)}")
+      check(fields[2].cut(':').0, if position <= circle_size { "circle" } else { "large" })
+      ids.add(fields[2])
+    }
+  }
+
+  check("{ids.size}", "{circle_size + 99_999}")
+}
+
+fn main() {
+  port = settings.port("PORT") else panic("PORT isn't set")
+  chunks = make_chunks()
+  plan = chunks.map((id, body) => "{id} {codec.hex(sha256.sha256(body))}\n").join("")
+
+  first_server = start(port)
+  var client = Client.connect(port)
+  check(client.send("PLAN", plan), "OK 100000")
+  for id in ["large 0 99999", "empty 0 0"] {
+    check(client.send("CHUNK {id}", chunks[id]), "OK accepted")
+  }
+
+  check(client.list("WANT").join(""), "circle 1000 1999 1000")
+
+  // Many senders bring all of the circle but its first chunk at once, and then the server is
+  // killed.
+  late = "circle 0 999"
+  early = chunks.keys().filter(id => id.starts_with("circle ") and id != late)
+  _ = tasks.map(early, id => {
+    var sender = Client.connect(port)
+    check(sender.send("CHUNK {id}", chunks[id]), "OK accepted")
+  })
+
+  _ = exec.stop(first_server, :kill, 10s)
+
+  second_server = start(port)
+  client = Client.connect(port)
+  check(client.list("WANT 2").join(", "), "{late} {circle_size - 1_000 + 99_999}, empty 1 1 0")
+  check(client.send("CHUNK {late}", chunks[late]), "OK accepted")
+  check(client.ask("STATUS"), "OK missing=99878 arrived=122 admitted=219999 held=0 stranded=1")
+  check(client.list("BROKEN").join(""), "large:0 empty:0 absent")
+  check_feed(edit client)
+
+  if exec.stop(second_server, :term, 30s) is not :exited(0) { panic("it didn't stop cleanly") }
+}
