@@ -18,8 +18,13 @@ fn are_in_order(items: [Range]) -> Bool {
 }
 
 pub fn Ranges.covering(self, key: Int) -> Range? {
-  range = try @items.get(@items.partition_point(each => each.last < key))
-  if range.first <= key { range } else { none }
+  claim if result is some(found) { @items.has(found) and found.first <= key <= found.last }
+  claim every range in @items {
+    if range.first <= key <= range.last { result == range }
+  }
+
+  nearest = try @items.get(@items.partition_point(each => each.last < key))
+  if nearest.first <= key { nearest } else { none }
 }
 
 pub data Plan { ranges: Map<TableName, Ranges>, checksums: Map<ChunkId, Checksum> }

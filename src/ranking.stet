@@ -9,6 +9,13 @@ pub data Want { chunk: ChunkId, waiting: Int }
 
 // Returns every missing chunk, with the most waited for first. Ties go by table and then by key.
 pub fn rank(state: State) -> List<Want> {
+  claim every id: ChunkId {
+    result.any(want => want.chunk == id)
+      == (state.checksums.row(id) is not none and state.arrivals.row(id) is none)
+  }
+
+  claim every i in 1..result.size { result[i - 1].waiting >= result[i].waiting }
+
   backlog = backlog_of(state)
   counts = reach.count_leading_to(backlog.links, backlog.referrers.values())
   var waiting = Map<ChunkId, Int>()

@@ -2,6 +2,7 @@
 import server/saved_state
 import server/store
 import ./chunk { Line }
+import ./guarantees { is_awaited, is_gap, is_sound }
 import ./ids { ChunkId, RecordId, TableName }
 import ./plan { Checksum, Plan, Ranges }
 import ./rejection { Rejection }
@@ -63,7 +64,7 @@ pub RecordIndexes is store.Indexes<RecordId, Record> {
 
 pub type State {
   pub readonly revision: Size = 0,  // It goes up with each plan and each chunk.
-  ranges: store.Table<TableName, Ranges> = store.Table(),
+  pub readonly ranges: store.Table<TableName, Ranges> = store.Table(),
   pub readonly checksums: store.Table<ChunkId, Checksum> = store.Table(),
   pub readonly arrivals: store.Table<ChunkId, Arrival> = store.Table(),
   pub readonly records: store.Table<RecordId, Record, store.InMemory, RecordIndexes> =
@@ -109,6 +110,10 @@ pub State is saved_state.Stored {
       "nothing is held after the last chunk",
       not is_finished or after.held_count() == 0,
     )
+
+    if not tx.skips_proof {
+      proved require if is_sound(before) { is_sound(after) }
+    }
   }
 }
 
@@ -125,6 +130,8 @@ pub fn State.check_has_plan(self) fails Rejection {
 }
 
 pub fn State.set_plan(edit self, plan: Plan) fails Rejection {
+  claim if is_sound(old self) { is_sound(self) }
+
   if @arrivals.size() == 0 {
     @ranges.clear()
     @checksums.clear()
@@ -172,6 +179,11 @@ pub fn State.is_held(self, id: RecordId) -> Bool { @status(id) is some(:held) }
 pub fn State.is_admitted(self, id: RecordId) -> Bool { @status(id) is some(:admitted(_, _)) }
 
 pub fn State.standing(self, id: RecordId) -> Standing {
+  // A reference is called broken only after the chunk covering its key has arrived, or if there's
+  // no such chunk. One whose key will never have a record is always called broken.
+  claim if is_sound(self) and result.is_broken() { not is_awaited(self, id) }
+  claim (result is :absent | :unplanned) == is_gap(self, id)
+
   match @status(id) {
     some(:admitted(_, _)) => :admitted
     some(:held) => :held
@@ -218,9 +230,26 @@ pub fn State.held_referrers_to_gaps(self, chunk: ChunkId) -> List<RecordId> {
 
 // The new records start out held.
 pub fn State.add_chunk(edit self, id: ChunkId, lines: [Line]) {
+  require @awaited_chunk(RecordId { table: id.table, key: id.first }) == id
+  require lines.all(line => id.covers(line.id))
+  claim if is_sound(old self) { is_sound(self) }
+
   @revision += 1
   @arrivals.insert(id, Arrival {})
+  spec marked = self
+  prove every other: RecordId {
+    is_awaited(marked, other) == (is_awaited(old self, other) and not id.covers(other))
+  }
+
   for line in lines {
+    invariant identical(@ranges, marked.ranges) and identical(@arrivals, marked.arrivals)
+    invariant every other: RecordId {
+      @records.row(other) == marked.records.row(other)
+        or (id.covers(other)
+          and marked.records.row(other) is none
+          and @records.row(other)?.status is some(:held))
+    }
+
     @records.insert(line.id, Record { references: line.references })
     @contents.insert(line.id, line.data)
   }
@@ -229,16 +258,31 @@ pub fn State.add_chunk(edit self, id: ChunkId, lines: [Line]) {
 // Admits a group of held records, whose references all have to be to one another or to admitted
 // ones.
 pub fn State.admit(edit self, group: [RecordId]) {
+  claim if is_sound(old self) { is_sound(self) }
+
   members = Set.of(group)
-  for id in group {
-    is_ready = @record(id).references.all(target => members.has(target) or @is_admitted(target))
-    if not is_ready {
-      panic("a group is admitted only after all that it refers to")
-    }
+  is_ready = group.all(id => {
+    @records.get(id) is some(record)
+      and record.status is :held
+      and record.references.all(target => members.has(target) or @is_admitted(target))
+  })
+
+  if not is_ready {
+    panic("a group is admitted only after all that it refers to")
   }
 
   group_end = @admitted_count + group.size
-  for id in group {
+  for done, id in group {
+    invariant identical(@ranges, old @ranges) and identical(@arrivals, old @arrivals)
+    invariant every other: RecordId {
+      if group[..done].has(other) {
+        guarantees.is_admitted(self, other)
+          and @records.row(other)?.references == (old @records).row(other)?.references
+      } else {
+        @records.row(other) == (old @records).row(other)
+      }
+    }
+
     @admitted_count += 1
     @records.put(id, Record { ..@record(id), status: :admitted(@admitted_count, group_end) })
   }
@@ -246,6 +290,8 @@ pub fn State.admit(edit self, group: [RecordId]) {
 
 // Strands a record if it's held and has a broken reference, and returns whether it did.
 pub fn State.strand_if_broken(edit self, id: RecordId) -> Bool {
+  claim if is_sound(old self) { is_sound(self) }
+
   if not @is_held(id) { return false }
   record = @record(id)
   for target in record.references {
