@@ -69,6 +69,7 @@ pub proof fn order_does_not_matter(a: State, b: State, id: RecordId) {
   require is_sound(a), is_sound(b), have_same_records(a, b), holds_nothing(a), holds_nothing(b)
   claim is_admitted(a, id) == is_admitted(b, id)
 
+  // Whichever of them stranded the record, the other can't have admitted it.
   if a.records.row(id)?.status is some(:stranded(distance)) {
     stranded_in_both(a, b, id, distance + 1)
   }
