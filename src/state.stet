@@ -80,6 +80,10 @@ pub State is store.Tables
 pub State is saved_state.Stored {
   // This runs after every change, and nothing is saved if a rule is broken.
   fn rules(before: State, after: State, edit tx: saved_state.Tx) {
+    chunks_are_kept = after.arrivals.all_old_rows(before.arrivals, _ => false)
+      and after.contents.all_old_rows(before.contents, _ => false)
+    tx.guard_rule("a chunk that has arrived is never forgotten or altered", chunks_are_kept)
+
     outcomes_are_final = after.records.all_changes(before.records, (_, was, now) => {
       earlier = was else return true
       now is some(later) and earlier.status is :held and later.references == earlier.references

@@ -44,3 +44,9 @@ test "the last chunk can't leave records held" {
   last = ChunkId { table: "inspections", first: 20, last: 29 }
   expect broken_rule(state => state.add_chunk(last, [])) == "nothing is held after the last chunk"
 }
+
+test "a chunk can't be forgotten, nor a record's data altered" {
+  rule = "a chunk that has arrived is never forgotten or altered"
+  expect broken_rule(state => state.arrivals.clear()) == rule
+  expect broken_rule(state => state.contents.put(id("sites:1"), "Moved")) == rule
+}
