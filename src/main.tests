@@ -175,6 +175,7 @@ test "what's wanted follows each new plan and each chunk" {
     expect ask("a", "WANT").starts_with("ERR no_plan ")
     expect send_plan("a", [sites()]) == "OK 1"
     expect ask("a", "WANT") == "OK 1\nsites 1 9 0"
+    expect ask("a", "WANT 1 site").starts_with("ERR unknown_table ")
     expect send_plan("a", department()) == "OK 3"
     expect ask("a", "WANT") == "OK 1\ninspections 20 29 0"
     expect send_chunk("a", permits()) == "OK accepted"

@@ -24,6 +24,12 @@ fn status(state: State) -> Text {
     + " admitted={state.admitted_count} held={state.held_count()} stranded={state.stranded_count()}"
 }
 
+// An empty list tells a sender that it has finished, so a mistake mustn't get one.
+pub fn check_want(state: State, table: TableName?) fails Rejection {
+  state.check_has_plan()
+  if table is some(name) and not state.ranges.has(name) { fail Rejection.unknown_table }
+}
+
 pub fn want(ranked: [Want], count: WantCount, table: TableName?) -> Text {
   var lines = Listing()
   for each in ranked {

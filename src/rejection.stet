@@ -3,6 +3,7 @@
 pub type Rejection =
   | no_plan
   | plan_fixed
+  | unknown_table
   | unknown_chunk
   | checksum
   | not_admitted(standing: Text)
@@ -13,6 +14,7 @@ pub fn Rejection.message(self) -> Text {
   match self {
     :no_plan => "no_plan send a PLAN first"
     :plan_fixed => "plan_fixed chunks have arrived, so only a missing chunk's checksum may change"
+    :unknown_table => "unknown_table the plan has no such table"
     :unknown_chunk => "unknown_chunk the plan has no chunk with that table and range"
     :checksum => "checksum the body doesn't have the SHA-256 that the plan gives"
     :not_admitted(standing) => "not_admitted {standing}"

@@ -68,7 +68,7 @@ fn respond(edit connection: listener.Connection, request: Request) -> Text {
       database.change(rules.no_caller(), (state, _) => commands.run(edit state, command, body))
     }
     :want(count, table) => {
-      database.state().check_has_plan()
+      queries.check_want(database.state(), table)
       connection.flush()
       queries.want(latest_ranking.current().wants, count, table)
     }
