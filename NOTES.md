@@ -22,3 +22,19 @@
 4. No record is kept waiting once everything that it leads to has arrived. A circle goes in together.
 5. A chunk that I was told is accepted is never lost or altered, and a damaged one leaves no trace.
 6. The chunk that I'm asked for first is a missing one, and none has more records waiting on it.
+
+## Other rules that a user would notice
+- Until the first chunk arrives, a new plan replaces the old one completely.
+- Chunks with equal numbers waiting are asked for in order of table and then key.
+- `WANT` reserves nothing, so senders that ask at the same time are told the same chunks.
+- A chunk may be empty, and its records may come in any order. One bad line rejects all of it.
+- Lines may end in LF or CR LF, so a record's data can't hold a line break. Table names are
+  case-sensitive.
+- A record may refer to itself. Its references keep their order and their repeats, but `BROKEN`
+  lists each only once.
+- The feed's order depends on the order of arrival, but a position never changes once it's given.
+- A page ends with the record that takes it to 1,000 lines or 1 MiB. A group may span pages.
+- `BROKEN` is sorted by the referring record, and can gain lines anywhere until the last chunk has
+  arrived. Read it again from the start after that.
+- A connection is closed after 5 minutes of silence between requests, or 30 s within one. A request
+  has 10 minutes to arrive.
