@@ -1,5 +1,4 @@
 // The plan lists every chunk that exists, with the keys that it covers and its checksum.
-import arrays
 import codec
 import ./ids { ChunkId, TableName }
 import ./rejection { malformed_line, Rejection }
@@ -49,7 +48,8 @@ fn parse_line(line: Str) -> (ChunkId, Checksum)? {
   [table, first, last, hex] = line.words().list() else return none
   digest = try codec.from_hex(hex)
   if digest.size != 32 { return none }
-  checksum: Checksum = arrays.filled_by(i => digest[i])
+  var checksum: Checksum = [0; 32]
+  for index, byte in digest { checksum[index] = byte }
   (try ids.parse_chunk_id(table, first, last), checksum)
 }
 
