@@ -80,6 +80,9 @@ test "a bad line closes the connection, and what follows it isn't run" {
     "PLAN 16777217",
     "CHUNK a 9 1 0",
     "STATUS now",
+    "WANT 0",
+    "WANT 1001",
+    "FEED -1",
     "x".repeat(2_000),
   )
   with_server(() => {

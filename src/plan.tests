@@ -29,3 +29,8 @@ test "a plan has to be text, with at least one chunk" {
   expect outcome("") == "malformed it has no chunks"
   expect outcome([0xff]) == "malformed it isn't UTF-8"
 }
+
+test "a table's name may have 64 characters, and no more" {
+  expect outcome("{"a".repeat(64)} 1 9 {sum}") == "1 chunks"
+  expect outcome("{"a".repeat(65)} 1 9 {sum}").starts_with("malformed line 1: ")
+}

@@ -55,3 +55,49 @@ test "a held record can be traced to the chunk that it's waiting on" {
   expect server.list("WHY sites:2") == ["sites:2 held", "inspections:20 awaited inspections 20 29"]
   expect server.list("WHY sites:3") == ["sites:3 absent"]
 }
+
+// Follows README.md: passes the last line's first field, until the reply is "OK 0".
+fn broken_pages(edit server: Server) -> List<List<Text>> {
+  var pages = List<List<Text>>(), page = server.list("BROKEN")
+  while page.last() is some(last) {
+    request = "BROKEN {last.cut(' ').0}"
+    expect not pages.has(page)
+    pages.push(page)
+    page = server.list(request)
+  }
+
+  pages
+}
+
+// One table's name starts with the other's, and as text "a0:" would sort before "a:".
+test "paging the broken references misses none, across tables and over negative keys" {
+  // The first page ends on a negative key, on the first table's last key, or in the second table.
+  (first, last) = each((-1_200, 5), (-500, 499), (-300, 299))
+  keys = List.filled_by(last - first + 1, i => first + i)
+  tables: List<Text> = ["a", "a0"]
+  chunks = tables.map(table => sample("{table} {first} {last}", keys.map(key => "{key}|x:{key}|")))
+  var server = Server.planned(chunks)
+  server.deliver(chunks.reversed())
+
+  lines = tables.flat_map(table => keys.map(key => "{table}:{key} x:{key} unplanned"))
+  expect broken_pages(edit server) == lines.chunks(1_000).map(page => copy page)
+}
+
+test "the broken references go on from any id, even an extreme one or one with no record" {
+  (low, high) = (Int.min_value(), Int.max_value())
+  keys = [low, -10, -9, 9, 10, high]
+  tables: List<Text> = ["B", "b"]
+  chunks = tables.map(table => sample("{table} {low} {high}", keys.map(key => "{key}|x:1|")))
+  var server = Server.planned(chunks)
+  server.deliver(chunks)
+
+  lines = tables.flat_map(table => keys.map(key => "{table}:{key} x:1 unplanned"))
+  expect server.list("BROKEN") == lines
+  for index, line in lines {
+    expect server.list("BROKEN {line.cut(' ').0}") == lines[index + 1..]
+  }
+
+  for (id, skipped) in [("A:0", 0), ("B:-11", 1), ("B:0", 3), ("a:0", 6), ("c:{low}", 12)] {
+    expect server.list("BROKEN {id}") == lines[skipped..]
+  }
+}

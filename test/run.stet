@@ -99,13 +99,26 @@ fn check_feed(edit client: Client) {
   check("{ids.size}", "{circle_size + 99_999}")
 }
 
+// One record or chunk over the limit is refused, and leaves no trace.
+fn check_refusals(edit client: Client, largest_plan: Str) {
+  crowded = List.filled_by(100_001, key => "{key}\t\t\n").join("")
+  line = plan_line("crowded 0 100000", crowded)
+  check(client.send("PLAN", line), "OK 1")
+  check(client.send("CHUNK crowded 0 100000", crowded), "ERR malformed it has over 100000 records")
+  check(client.send("PLAN", largest_plan + line), "ERR malformed it has over 100000 chunks")
+  check(client.ask("STATUS"), "OK missing=1 arrived=0 admitted=0 held=0 stranded=0")
+}
+
+fn plan_line(id: Str, body: Str) -> Text { "{id} {codec.hex(sha256.sha256(body))}\n" }
+
 fn main() {
   port = settings.port("PORT") else panic("PORT isn't set")
   chunks = make_chunks()
-  plan = chunks.map((id, body) => "{id} {codec.hex(sha256.sha256(body))}\n").join("")
+  plan = chunks.map((id, body) => plan_line(id, body)).join("")
 
   first_server = start(port)
   var client = Client.connect(port)
+  check_refusals(edit client, plan)
   check(client.send("PLAN", plan), "OK 100000")
   for id in ["large 0 99999", "empty 0 0"] {
     check(client.send("CHUNK {id}", chunks[id]), "OK accepted")
