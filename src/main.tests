@@ -1,7 +1,7 @@
 // These tests run the real main on a simulated network, disk and clock.
 import tasks
 import server/scenarios {
-  set_disk_fault, checkpoint, close, power_loss, send_sigterm, start, write_bytes,
+  set_disk_fault, checkpoint, close, power_loss, send_sigterm, start, wait, write_bytes,
 }
 import ./samples { department, inspections, permits, plan_body, Sample, sites }
 
@@ -101,6 +101,69 @@ test "a shutdown doesn't wait for an idle client" {
     send_sigterm()
     expect since.exit_codes() == [0]
     expect checkpoint().at - since.at < 1_000
+  })
+}
+
+// Listens for a moment, and sends nothing.
+fn is_closed(connection: Str) -> Bool { write_bytes(connection, "", 100ms).is_closed() }
+
+// Sends part of a request, which gets no reply.
+fn send_part(connection: Str, text: Str) {
+  reply = write_bytes(connection, text, 100ms)
+  expect reply.bytes().is_empty() and not reply.is_closed()
+}
+
+test "a connection is closed after 5 minutes of silence between requests, and no sooner" {
+  with_server(() => {
+    sign_in("a")
+    wait(295s)
+    expect send_plan("a", department()) == "OK 3"
+    wait(295s)
+    expect not is_closed("a")
+    wait(10s)
+    expect is_closed("a")
+  })
+}
+
+test "a connection is closed after 30 s of silence within a request, and no sooner" {
+  start_of_request = each("CHUNK sit", "CHUNK sites 1 9 {sites().body.size}\n", "PLAN 9\nsites")
+  with_server(() => {
+    sign_in("a")
+    expect send_plan("a", department()) == "OK 3"
+    send_part("a", start_of_request)
+    wait(28s)
+    expect not is_closed("a")
+    wait(4s)
+    expect is_closed("a")
+
+    sign_in("b")
+    expect ask("b", "STATUS") == "OK missing=3 arrived=0 admitted=0 held=0 stranded=0"
+  })
+}
+
+test "a request has 10 minutes to arrive, however steadily it's sent" {
+  is_in_time = each(true, false)
+  with_server(() => {
+    sign_in("a")
+    expect send_plan("a", [sites()]) == "OK 1"
+    body = sites().body
+    send_part("a", "CHUNK sites 1 9 {body.size}\n")
+    for at in 0..29 {
+      wait(20s)
+      send_part("a", body[at..at + 1])
+    }
+
+    // About 583 s have passed.
+    if is_in_time {
+      wait(10s)
+      expect send("a", body[29..]) == "OK accepted"
+    } else {
+      wait(22s)
+      expect is_closed("a")
+    }
+
+    sign_in("b")
+    expect send_chunk("b", sites()) == if is_in_time { "OK duplicate" } else { "OK accepted" }
   })
 }
 
