@@ -6,7 +6,12 @@ import ./samples { Sample, sample, Server }
 type Place { table: Text, key: Int }
 type Row { place: Place, targets: List<Place> }
 type Part { table: Text, first: Int, last: Int, rows: List<Row> }
-type Model { missing: List<Part>, arrived: List<Part> = [] }
+
+type Model {
+  missing: List<Part>,
+  arrived: List<Part> = [],
+  targets: Map<Place, List<Place>> = Map(),  // for each row that has arrived
+}
 
 fn Place.word(self) -> Text { "{@table}:{@key}" }
 
@@ -20,19 +25,21 @@ fn Part.sample(self) -> Sample {
   sample(@name(), @rows.map(row => "{row.place.key}|{row.targets.map(to => to.word()).join(" ")}|"))
 }
 
+fn Model.receive_next(edit self) {
+  part = @missing.remove(0)
+  for row in part.rows { @targets[row.place] = row.targets }
+  @arrived.push(part)
+}
+
 fn Model.rows(self) -> List<Row> { @arrived.flat_map(part => part.rows) }
 
-fn Model.has(self, place: Place) -> Bool { @rows().any(row => row.place == place) }
+fn Model.has(self, place: Place) -> Bool { @targets.has(place) }
 
 // Returns the place, and everything that it leads to.
 fn Model.relatives(self, place: Place) -> Set<Place> {
-  rows = @rows()
-  var found = Set.of([place]), size_before = 0
-  while found.size > size_before {
-    size_before = found.size
-    for row in rows {
-      if found.has(row.place) { found.extend(row.targets) }
-    }
+  var found = Set<Place>(), unvisited: List<Place> = [place]
+  while unvisited.pop() is some(next) {
+    if found.add(next) and @targets.get(next) is some(targets) { unvisited.extend(targets) }
   }
 
   found
@@ -45,10 +52,12 @@ fn Model.is_hopeless(self, place: Place) -> Bool {
 }
 
 fn Model.groups(self) -> Set<List<Text>> {
+  admitted = @targets.keys().filter(place => @is_admitted(place))
+  relatives = Map.of(admitted, place => (place, @relatives(place)))
   var groups = Set<List<Text>>()
-  for row in @rows().filter(row => @is_admitted(row.place)) {
-    circle = @relatives(row.place).keys().filter(other => @relatives(other).has(row.place))
-    groups.add(circle.map(place => place.word()).sorted())
+  for place in admitted {
+    circle = relatives[place].keys().filter(other => relatives[other].has(place))
+    groups.add(circle.map(member => member.word()).sorted())
   }
 
   groups
@@ -87,7 +96,7 @@ fn deliver_and_compare(parts: [Part]) -> Server {
   for part in parts {
     feed_before = server.list("FEED 0")
     server.deliver([part.sample()])
-    model.arrived.push(model.missing.remove(0))
+    model.receive_next()
 
     expect server.list("FEED 0")[..feed_before.size] == feed_before
     expect Set.of(server.groups()) == model.groups()
@@ -107,11 +116,12 @@ fn deliver_and_compare(parts: [Part]) -> Server {
 
 // Someone who loads the feed a group at a time never has a reference that dangles.
 fn expect_loadable_in_order(groups: [List<Text>], rows: [Row]) {
+  targets = Map.of(rows, row => (row.place.word(), row.targets))
   var loaded = Set<Text>()
   for group in groups {
     loaded.extend(group)
-    for row in rows.filter(row => loaded.has(row.place.word())) {
-      expect row.targets.all(target => loaded.has(target.word()))
+    for word in group {
+      expect targets[word].all(target => loaded.has(target.word()))
     }
   }
 }
@@ -156,6 +166,54 @@ test "the server agrees with the model after every chunk, and ends the same in a
 
   expect one.admitted().sorted() == other.admitted().sorted()
   expect one.list("BROKEN") == other.list("BROKEN")
+}
+
+// Three tables have six chunks each, which span 0 and reach both ends of the 64-bit keys.
+fn wide_parts() -> List<Part> {
+  tables: List<Text> = ["a", "a0", "B"]
+  ranges = [
+    (Int.min_value(), Int.min_value() + 40),
+    (-(1 << 32) - 20, -(1 << 32) + 20),
+    (-20, 20),
+    (21, 61),
+    (236, 276),
+    (Int.max_value() - 40, Int.max_value()),
+  ]
+  tables.flat_map(table => ranges.map(((first, last)) => Part { table, first, last, rows: [] }))
+}
+
+// Adds up to 60 rows to a few of the parts, linked in a chain with some links across it. A link
+// may go to an earlier family, or to a key that's left without a record or a chunk.
+fn add_family(edit parts: List<Part>, edit used: Set<Place>, edit rng: random.Rng) {
+  homes = List.filled_by(1 + rng.below(3), _ => rng.below(parts.size))
+  var members = List<(Int, Place)>()
+  for _ in 0..1 + rng.below(60) {
+    home = homes[rng.below(homes.size)]
+    key = parts[home].first + [0, 40, rng.below(41), rng.below(41)][rng.below(4)]
+    place = Place { table: parts[home].table, key }
+    if used.add(place) { members.push((home, place)) }
+  }
+
+  for at, (home, place) in members {
+    if rng.below(100) == 0 { continue }
+    var targets = List<Place>()
+    if at > 0 and rng.below(30) > 0 { targets.push(members[at - 1].1) }
+    while rng.below(4) == 0 { targets.push(members[rng.below(members.size)].1) }
+    if rng.below(25) == 0 { targets.push(used.keys()[rng.below(used.size)]) }
+    if rng.below(150) == 0 { targets.push(Place { ..place, key: -21 }) }
+    rng.shuffle(edit targets)
+    parts[home].rows.push(Row { place, targets })
+  }
+}
+
+test "the server agrees with the model on hundreds of records, with keys of every size" (
+  seed: u32,
+) {
+  set_time_limit(120s)
+  var rng = random.new(seed), parts = wide_parts(), used = Set<Place>()
+  while used.size < 200 { add_family(edit parts, edit used, edit rng) }
+  rng.shuffle(edit parts)
+  _ = deliver_and_compare(parts)
 }
 
 // Since every way of linking them is tried, one order of arrival stands for all six.
