@@ -2,6 +2,7 @@
 import sha256
 import ./admission
 import ./chunk
+import ./guarantees { adds_chunk, is_missing }
 import ./ids { ChunkId }
 import ./plan
 import ./protocol { Command }
@@ -21,6 +22,23 @@ pub fn run(edit state: State, command: Command, body: [u8]) -> Text fails Reject
 }
 
 fn receive(edit state: State, id: ChunkId, body: [u8]) -> Text fails Rejection {
+  // A chunk is accepted only if it's planned, missing and undamaged, and then all of it is saved.
+  claim if succeeds and result == "OK accepted" {
+    is_missing(old state, id)
+      and (old state).checksums.row(id) == sha256.sha256(body)
+      and chunk.parse(id, body) returns lines
+      and adds_chunk(old state, state, id, lines)
+  }
+
+  claim if fails or result != "OK accepted" { identical(state, old state) }
+
+  // No good chunk is turned away.
+  claim if is_missing(old state, id)
+      and (old state).checksums.row(id) == sha256.sha256(body)
+      and chunk.parse(id, body) returns _ {
+    succeeds and result == "OK accepted"
+  }
+
   state.check_has_plan()
   checksum = state.checksums.get(id) else fail Rejection.unknown_chunk
   if sha256.sha256(body) != checksum { fail Rejection.checksum }

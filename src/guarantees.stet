@@ -1,4 +1,5 @@
 // What every saved state is proved to satisfy, and what follows from that. None of this runs.
+import ./chunk { Line }
 import ./ids { ChunkId, RecordId }
 import ./state { Record, State }
 
@@ -8,6 +9,10 @@ pub spec fn is_covered_by(state: State, id: RecordId, chunk: ChunkId) -> Bool {
     and chunk.first <= id.key <= chunk.last
     and state.ranges.row(id.table) is some(ranges)
     and any range in ranges.items { range.first == chunk.first and range.last == chunk.last }
+}
+
+pub spec fn is_missing(state: State, chunk: ChunkId) -> Bool {
+  state.checksums.row(chunk) is not none and state.arrivals.row(chunk) is none
 }
 
 pub spec fn is_awaited(state: State, id: RecordId) -> Bool {
@@ -53,6 +58,38 @@ pub spec fn is_sound(state: State) -> Bool {
 
 pub proof fn a_new_state_is_sound() { claim is_sound(State.new()) }
 
+pub spec fn have_same_plan(a: State, b: State) -> Bool {
+  identical(a.ranges, b.ranges) and identical(a.checksums, b.checksums)
+}
+
+spec fn is_saved(state: State, line: Line) -> Bool {
+  state.records.row(line.id)?.references == line.references
+    and state.contents.row(line.id) == line.data
+}
+
+// The chunk has arrived, each of its lines is saved whole, and no other record is added or altered.
+pub spec fn adds_chunk(before: State, after: State, chunk: ChunkId, lines: [Line]) -> Bool {
+  have_same_plan(before, after)
+    and after.arrivals.row(chunk) is not none
+    and after.arrivals.differs_only_at(before.arrivals, chunk)
+    and (every line in lines {
+      before.records.row(line.id) is none and is_saved(after, line)
+    })
+    and every id: RecordId {
+      (any line in lines { line.id == id })
+        or (after.records.row(id)?.references == before.records.row(id)?.references
+          and after.contents.row(id) == before.contents.row(id))
+    }
+}
+
+pub spec fn only_statuses_differ(a: State, b: State) -> Bool {
+  have_same_plan(a, b)
+    and identical(a.arrivals, b.arrivals)
+    and identical(a.contents, b.contents)
+    and a.revision == b.revision
+    and have_same_records(a, b)
+}
+
 spec fn have_same_records(a: State, b: State) -> Bool {
   every id: RecordId {
     a.records.row(id)?.references == b.records.row(id)?.references
@@ -63,11 +100,35 @@ spec fn holds_nothing(state: State) -> Bool {
   every id: RecordId { state.records.row(id)?.status is not some(:held) }
 }
 
+// Whether the saved records are just these lines.
+spec fn has_received(state: State, lines: [Line]) -> Bool {
+  (every line in lines { is_saved(state, line) }) and every id: RecordId {
+    state.records.row(id) is none or any line in lines { line.id == id }
+  }
+}
+
+pub proof fn a_new_state_has_received_nothing() { claim has_received(State.new(), []) }
+
+// So by the claims on `commands.receive`, a server has just the lines of the chunks it accepted.
+pub proof fn chunks_add_up(
+  before: State,
+  after: State,
+  earlier: [Line],
+  chunk: ChunkId,
+  lines: [Line],
+) {
+  require has_received(before, earlier), adds_chunk(before, after, chunk, lines)
+  claim has_received(after, earlier + lines)
+}
+
 // The final admitted set is the same in any arrival order: two servers that have received the same
-// records, and hold none of them any longer, have admitted the same ones.
-pub proof fn order_does_not_matter(a: State, b: State, id: RecordId) {
-  require is_sound(a), is_sound(b), have_same_records(a, b), holds_nothing(a), holds_nothing(b)
+// lines, and hold none of them any longer, have admitted the same ones.
+pub proof fn order_does_not_matter(a: State, b: State, to_a: [Line], to_b: [Line], id: RecordId) {
+  require has_received(a, to_a), has_received(b, to_b), is_permutation(to_a, to_b)
+  require is_sound(a), is_sound(b), holds_nothing(a), holds_nothing(b)
   claim is_admitted(a, id) == is_admitted(b, id)
+
+  prove have_same_records(a, b)
 
   // Whichever of them stranded the record, the other can't have admitted it.
   if a.records.row(id)?.status is some(:stranded(distance)) {

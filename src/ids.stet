@@ -32,7 +32,13 @@ pub RecordId is Shown {
   fn text(self) -> Text { "{@table}:{@key}" }
 }
 
+pub spec fn spells(word: [u8], id: RecordId) -> Bool {
+  word.cut(':') is (table, some(key)) and table == id.table and parsed_int(key) == id.key
+}
+
 pub fn parse_record_id(word: Str) -> RecordId? {
+  claim if result is some(id) { spells(word, id) }
+
   (table, key) = word.cut(':')
   RecordId { table: try TableName.of(table), key: try (try key).to_int() }
 }

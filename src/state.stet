@@ -2,7 +2,7 @@
 import server/saved_state
 import server/store
 import ./chunk { Line }
-import ./guarantees { is_awaited, is_gap, is_sound }
+import ./guarantees { is_awaited, is_gap, is_sound, only_statuses_differ }
 import ./ids { ChunkId, RecordId, TableName }
 import ./plan { Checksum, Plan, Ranges }
 import ./rejection { Rejection }
@@ -135,6 +135,8 @@ pub fn State.check_has_plan(self) fails Rejection {
 
 pub fn State.set_plan(edit self, plan: Plan) fails Rejection {
   claim if is_sound(old self) { is_sound(self) }
+  claim identical(@arrivals, old @arrivals) and identical(@records, old @records)
+  claim identical(@contents, old @contents)
 
   if @arrivals.size() == 0 {
     @ranges.clear()
@@ -237,6 +239,7 @@ pub fn State.add_chunk(edit self, id: ChunkId, lines: [Line]) {
   require @awaited_chunk(RecordId { table: id.table, key: id.first }) == id
   require lines.all(line => id.covers(line.id))
   claim if is_sound(old self) { is_sound(self) }
+  claim guarantees.adds_chunk(old self, self, id, lines)
 
   @revision += 1
   @arrivals.insert(id, Arrival {})
@@ -245,7 +248,8 @@ pub fn State.add_chunk(edit self, id: ChunkId, lines: [Line]) {
     is_awaited(marked, other) == (is_awaited(old self, other) and not id.covers(other))
   }
 
-  for line in lines {
+  for done, line in lines {
+    invariant guarantees.adds_chunk(old self, self, id, lines[..done])
     invariant identical(@ranges, marked.ranges) and identical(@arrivals, marked.arrivals)
     invariant every other: RecordId {
       @records.row(other) == marked.records.row(other)
@@ -263,6 +267,7 @@ pub fn State.add_chunk(edit self, id: ChunkId, lines: [Line]) {
 // ones.
 pub fn State.admit(edit self, group: [RecordId]) {
   claim if is_sound(old self) { is_sound(self) }
+  claim only_statuses_differ(old self, self)
 
   members = Set.of(group)
   is_ready = group.all(id => {
@@ -277,7 +282,7 @@ pub fn State.admit(edit self, group: [RecordId]) {
 
   group_end = @admitted_count + group.size
   for done, id in group {
-    invariant identical(@ranges, old @ranges) and identical(@arrivals, old @arrivals)
+    invariant only_statuses_differ(old self, self)
     invariant every other: RecordId {
       if group[..done].has(other) {
         guarantees.is_admitted(self, other)
@@ -295,6 +300,7 @@ pub fn State.admit(edit self, group: [RecordId]) {
 // Strands a record if it's held and has a broken reference, and returns whether it did.
 pub fn State.strand_if_broken(edit self, id: RecordId) -> Bool {
   claim if is_sound(old self) { is_sound(self) }
+  claim only_statuses_differ(old self, self)
 
   if not @is_held(id) { return false }
   record = @record(id)
