@@ -1,14 +1,24 @@
 // What every saved state is proved to satisfy, and what follows from that. None of this runs.
 import ./chunk { Line }
 import ./ids { ChunkId, RecordId }
+import ./plan
 import ./state { Record, State }
+
+pub spec fn is_in_ranges(state: State, chunk: ChunkId) -> Bool {
+  state.ranges.row(chunk.table) is some(ranges) and plan.has_range(ranges.items, chunk)
+}
+
+// The plan's two copies have the same chunks, and every chunk that has arrived is one of those.
+pub spec fn has_one_plan(state: State) -> Bool {
+  every chunk: ChunkId {
+    is_in_ranges(state, chunk) == (state.checksums.row(chunk) is not none)
+      and (state.arrivals.row(chunk) is none or state.checksums.row(chunk) is not none)
+  }
+}
 
 // Whether the plan has this chunk, and it covers the id.
 pub spec fn is_covered_by(state: State, id: RecordId, chunk: ChunkId) -> Bool {
-  chunk.table == id.table
-    and chunk.first <= id.key <= chunk.last
-    and state.ranges.row(id.table) is some(ranges)
-    and any range in ranges.items { range.first == chunk.first and range.last == chunk.last }
+  chunk.table == id.table and chunk.first <= id.key <= chunk.last and is_in_ranges(state, chunk)
 }
 
 pub spec fn is_missing(state: State, chunk: ChunkId) -> Bool {
@@ -56,7 +66,21 @@ pub spec fn is_sound(state: State) -> Bool {
   }
 }
 
-pub proof fn a_new_state_is_sound() { claim is_sound(State.new()) }
+pub proof fn a_new_state_is_sound() { claim is_sound(State.new()) and has_one_plan(State.new()) }
+
+pub proof fn missing_and_arrived_add_up(state: State) {
+  claim if has_one_plan(state) {
+    state.checksums.contents().keys().count(chunk => is_missing(state, chunk))
+        + state.arrivals.size()
+      == state.checksums.size()
+  }
+
+  if has_one_plan(state) {
+    arrived = state.checksums.contents().keys().filter(chunk => not is_missing(state, chunk))
+    pigeonhole(arrived, chunk => chunk, state.arrivals.contents().keys())
+    pigeonhole(state.arrivals.contents().keys(), chunk => chunk, arrived)
+  }
+}
 
 pub spec fn have_same_plan(a: State, b: State) -> Bool {
   identical(a.ranges, b.ranges) and identical(a.checksums, b.checksums)

@@ -26,10 +26,33 @@ pub fn Ranges.covering(self, key: Int) -> Range? {
   if nearest.first <= key { nearest } else { none }
 }
 
-pub data Plan { ranges: Map<TableName, Ranges>, checksums: Map<ChunkId, Checksum> }
+// Whether one of these ranges is the chunk's.
+pub spec fn has_range(items: [Range], chunk: ChunkId) -> Bool {
+  any range in items { range.first == chunk.first and range.last == chunk.last }
+}
+
+spec fn lists(ranges: Map<TableName, Ranges>, chunk: ChunkId) -> Bool {
+  ranges.get(chunk.table) is some(of_table) and has_range(of_table.items, chunk)
+}
+
+pub type Plan {
+  pub readonly ranges: Map<TableName, Ranges>,
+  pub readonly checksums: Map<ChunkId, Checksum>,
+}
+  // Both have the same chunks.
+  claim every chunk: ChunkId { lists(@ranges, chunk) == @checksums.has(chunk) }
 
 // Each line is "TABLE FIRST LAST SHA256", and they may come in any order.
 pub fn parse(body: [u8]) -> Plan fails Rejection {
+  // The plan has the chunk that each line names, with that line's checksum, and has no others.
+  claim if succeeds {
+    body.utf8() is some(text)
+      and result.checksums.size == text.lines().size
+      and every line in text.lines() {
+        parse_line(line) is some((id, checksum)) and result.checksums.get(id) == checksum
+      }
+  }
+
   text = body.utf8() else fail Rejection.malformed("it isn't UTF-8")
   var checksums = Map<ChunkId, Checksum>()
   for index, line in text.lines() {
@@ -54,8 +77,18 @@ fn parse_line(line: Str) -> (ChunkId, Checksum)? {
 }
 
 fn ranges_by_table(chunks: [ChunkId]) -> Map<TableName, Ranges> fails Rejection {
+  claim if succeeds {
+    every chunk: ChunkId { lists(result, chunk) == chunks.has(chunk) }
+  }
+
   var by_table = Map<TableName, List<Range>>()
-  for chunk in chunks.sorted() {
+  in_order = chunks.sorted()
+  for done, chunk in in_order {
+    invariant every other: ChunkId {
+      in_order[..done].has(other)
+        == (by_table.get(other.table) is some(so_far) and has_range(so_far, other))
+    }
+
     edit items = by_table.get_or_insert(chunk.table, [])
     if items.last() is some(previous) and chunk.first <= previous.last {
       fail Rejection.malformed("{chunk} overlaps {chunk.table} {previous.first} {previous.last}")
@@ -65,6 +98,13 @@ fn ranges_by_table(chunks: [ChunkId]) -> Map<TableName, Ranges> fails Rejection 
   }
 
   var ranges = Map<TableName, Ranges>()
-  for table, items in by_table { ranges[table] = Ranges { items } }
+  for table, items in by_table {
+    invariant every name: TableName {
+      ranges.get(name)?.items == if _rest.has(name) { none } else { by_table.get(name) }
+    }
+
+    ranges[table] = Ranges { items }
+  }
+
   ranges
 }

@@ -19,8 +19,7 @@ pub fn run(state: State, query: Query) -> Text fails Rejection {
 }
 
 fn status(state: State) -> Text {
-  arrived = state.arrivals.size()
-  "OK missing={state.chunk_count() - arrived} arrived={arrived}"
+  "OK missing={state.missing_count()} arrived={state.arrivals.size()}"
     + " admitted={state.admitted_count} held={state.held_count()} stranded={state.stranded_count()}"
 }
 

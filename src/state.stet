@@ -2,7 +2,7 @@
 import server/saved_state
 import server/store
 import ./chunk { Line }
-import ./guarantees { is_awaited, is_gap, is_sound, only_statuses_differ }
+import ./guarantees { has_one_plan, is_awaited, is_gap, is_missing, is_sound, only_statuses_differ }
 import ./ids { ChunkId, RecordId, TableName }
 import ./plan { Checksum, Plan, Ranges }
 import ./rejection { Rejection }
@@ -109,7 +109,7 @@ pub State is saved_state.Stored {
 
     tx.guard_rule("a stranded record leads to a key that will never exist", stranded_have_cause)
 
-    is_finished = after.arrivals.size() == after.chunk_count()
+    is_finished = after.missing_count() == 0
     tx.guard_rule(
       "nothing is held after the last chunk",
       not is_finished or after.held_count() == 0,
@@ -117,6 +117,7 @@ pub State is saved_state.Stored {
 
     if not tx.skips_proof {
       proved require if is_sound(before) { is_sound(after) }
+      proved require if has_one_plan(before) { has_one_plan(after) }
     }
   }
 }
@@ -137,23 +138,65 @@ pub fn State.set_plan(edit self, plan: Plan) fails Rejection {
   claim if is_sound(old self) { is_sound(self) }
   claim identical(@arrivals, old @arrivals) and identical(@records, old @records)
   claim identical(@contents, old @contents)
+  claim if has_one_plan(old self) { has_one_plan(self) }
+  claim if fails { identical(self, old self) }
+  claim if succeeds {
+    every chunk: ChunkId { @checksums.row(chunk) == plan.checksums.get(chunk) }
+  }
+
+  claim if old @arrivals.size() == 0 { succeeds }
 
   if @arrivals.size() == 0 {
     @ranges.clear()
     @checksums.clear()
-    for table, ranges in plan.ranges { @ranges.put(table, ranges) }
+    for table, ranges in plan.ranges {
+      invariant every name: TableName {
+        @ranges.row(name) == if _rest.has(name) { none } else { plan.ranges.get(name) }
+      }
+
+      @ranges.put(table, ranges)
+    }
   } else if not @only_corrects_missing_chunks(plan) {
     fail Rejection.plan_fixed
   }
 
-  for id, checksum in plan.checksums { @checksums.put(id, checksum) }
+  for id, checksum in plan.checksums {
+    invariant every chunk: ChunkId {
+      if plan.checksums.has(chunk) {
+        _rest.has(chunk) or @checksums.row(chunk) == plan.checksums.get(chunk)
+      } else {
+        @checksums.row(chunk) is none
+      }
+    }
+
+    @checksums.put(id, checksum)
+  }
+
   @revision += 1
 }
 
 fn State.only_corrects_missing_chunks(self, plan: Plan) -> Bool {
+  claim if result {
+    every chunk: ChunkId {
+      plan.checksums.has(chunk) == (@checksums.row(chunk) is not none)
+    }
+  } by {
+    if result {
+      pigeonhole(plan.checksums.keys(), id => id, @checksums.contents().keys())
+    }
+  }
+
   plan.checksums.size == @chunk_count() and plan.checksums.all((id, checksum) => {
     @checksums.get(id) is some(planned) and (checksum == planned or not @arrivals.has(id))
   })
+}
+
+pub fn State.missing_count(self) -> Int {
+  spec planned = @checksums.contents().keys()
+  claim if has_one_plan(self) { result == planned.count(chunk => is_missing(self, chunk)) }
+
+  proof guarantees.missing_and_arrived_add_up(self)
+  @chunk_count() - @arrivals.size()
 }
 
 pub fn State.missing_chunks(self) -> List<ChunkId> {
@@ -189,6 +232,15 @@ pub fn State.standing(self, id: RecordId) -> Standing {
   // no such chunk. One whose key will never have a record is always called broken.
   claim if is_sound(self) and result.is_broken() { not is_awaited(self, id) }
   claim (result is :absent | :unplanned) == is_gap(self, id)
+
+  // No chunk that's still wanted could mend a broken reference, and an awaited chunk is wanted.
+  claim if is_sound(self) and has_one_plan(self) and result.is_broken() {
+    every chunk: ChunkId { not (is_missing(self, chunk) and chunk.covers(id)) }
+  }
+
+  claim if has_one_plan(self) and result is :awaited(chunk) {
+    is_missing(self, chunk) and chunk.covers(id)
+  }
 
   match @status(id) {
     some(:admitted(_, _)) => :admitted
