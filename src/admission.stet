@@ -1,6 +1,6 @@
 // Finds the records that a new chunk sets free, and admits them in groups. A group is a set of
 // records that all lead to one another, or else a single record.
-import ./guarantees { is_sound, only_statuses_differ }
+import ./guarantees { has_whole_feed, is_sound, only_statuses_differ }
 import ./ids { RecordId }
 import ./state { State }
 
@@ -11,6 +11,7 @@ import ./state { State }
 // referrer that matters, and its index is much faster to walk than one that's being edited.
 pub fn admit_freed_records(edit state: State, before: State, arrived: [RecordId]) {
   claim if is_sound(old state) { is_sound(state) }
+  claim if has_whole_feed(old state) { has_whole_feed(state) }
   claim only_statuses_differ(old state, state)
 
   var suspects = Deque<RecordId>(), blocked = Set<RecordId>()

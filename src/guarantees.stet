@@ -1,4 +1,6 @@
 // What every saved state is proved to satisfy, and what follows from that. None of this runs.
+part guarantees/feed
+
 import ./chunk { Line }
 import ./ids { ChunkId, RecordId }
 import ./plan
@@ -40,6 +42,14 @@ pub spec fn is_admitted(state: State, id: RecordId) -> Bool {
   state.records.row(id) is some(record) and record.status is :admitted(_, _)
 }
 
+pub spec fn refers_to(state: State, id: RecordId, target: RecordId) -> Bool {
+  state.records.row(id) is some(record) and record.references.has(target)
+}
+
+pub spec fn is_held(state: State, id: RecordId) -> Bool {
+  state.records.row(id)?.status is some(:held)
+}
+
 pub spec fn is_stranded_nearer(state: State, id: RecordId, limit: Int) -> Bool {
   state.records.row(id) is some(record)
     and record.status is :stranded(distance)
@@ -66,7 +76,9 @@ pub spec fn is_sound(state: State) -> Bool {
   }
 }
 
-pub proof fn a_new_state_is_sound() { claim is_sound(State.new()) and has_one_plan(State.new()) }
+pub proof fn a_new_state_is_sound() {
+  claim is_sound(State.new()) and has_one_plan(State.new()) and has_whole_feed(State.new())
+}
 
 pub proof fn missing_and_arrived_add_up(state: State) {
   claim if has_one_plan(state) {

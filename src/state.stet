@@ -2,7 +2,9 @@
 import server/saved_state
 import server/store
 import ./chunk { Line }
-import ./guarantees { has_one_plan, is_awaited, is_gap, is_missing, is_sound, only_statuses_differ }
+import ./guarantees {
+  has_one_plan, has_whole_feed, is_awaited, is_gap, is_missing, is_sound, only_statuses_differ,
+}
 import ./ids { ChunkId, RecordId, TableName }
 import ./plan { Checksum, Plan, Ranges }
 import ./rejection { Rejection }
@@ -118,6 +120,7 @@ pub State is saved_state.Stored {
     if not tx.skips_proof {
       proved require if is_sound(before) { is_sound(after) }
       proved require if has_one_plan(before) { has_one_plan(after) }
+      proved require if has_whole_feed(before) { has_whole_feed(after) }
     }
   }
 }
@@ -139,6 +142,10 @@ pub fn State.set_plan(edit self, plan: Plan) fails Rejection {
   claim identical(@arrivals, old @arrivals) and identical(@records, old @records)
   claim identical(@contents, old @contents)
   claim if has_one_plan(old self) { has_one_plan(self) }
+  claim if has_whole_feed(old self) { has_whole_feed(self) } by {
+    guarantees.same_feed_stays_whole(old self, self)
+  }
+
   claim if fails { identical(self, old self) }
   claim if succeeds {
     every chunk: ChunkId { @checksums.row(chunk) == plan.checksums.get(chunk) }
@@ -292,6 +299,9 @@ pub fn State.add_chunk(edit self, id: ChunkId, lines: [Line]) {
   require lines.all(line => id.covers(line.id))
   claim if is_sound(old self) { is_sound(self) }
   claim guarantees.adds_chunk(old self, self, id, lines)
+  claim if has_whole_feed(old self) { has_whole_feed(self) } by {
+    guarantees.same_feed_stays_whole(old self, self)
+  }
 
   @revision += 1
   @arrivals.insert(id, Arrival {})
@@ -315,14 +325,18 @@ pub fn State.add_chunk(edit self, id: ChunkId, lines: [Line]) {
   }
 }
 
-// Admits a group of held records, whose references all have to be to one another or to admitted
-// ones.
+// Admits a group of distinct held records, whose references all have to be to one another or to
+// admitted ones.
 pub fn State.admit(edit self, group: [RecordId]) {
   claim if is_sound(old self) { is_sound(self) }
-  claim only_statuses_differ(old self, self)
+  claim guarantees.is_ready(old self, group)
+  claim guarantees.admits(old self, self, group, @admitted_count)
+  claim if has_whole_feed(old self) { has_whole_feed(self) } by {
+    guarantees.admitting_keeps_feed(old self, self, group)
+  }
 
   members = Set.of(group)
-  is_ready = group.all(id => {
+  is_ready = members.size == group.size and group.all(id => {
     @records.get(id) is some(record)
       and record.status is :held
       and record.references.all(target => members.has(target) or @is_admitted(target))
@@ -332,17 +346,10 @@ pub fn State.admit(edit self, group: [RecordId]) {
     panic("a group is admitted only after all that it refers to")
   }
 
+  prove group.all_distinct(id => id)
   group_end = @admitted_count + group.size
   for done, id in group {
-    invariant only_statuses_differ(old self, self)
-    invariant every other: RecordId {
-      if group[..done].has(other) {
-        guarantees.is_admitted(self, other)
-          and @records.row(other)?.references == (old @records).row(other)?.references
-      } else {
-        @records.row(other) == (old @records).row(other)
-      }
-    }
+    invariant guarantees.admits(old self, self, group[..done], group_end)
 
     @admitted_count += 1
     @records.put(id, Record { ..@record(id), status: :admitted(@admitted_count, group_end) })
@@ -353,6 +360,9 @@ pub fn State.admit(edit self, group: [RecordId]) {
 pub fn State.strand_if_broken(edit self, id: RecordId) -> Bool {
   claim if is_sound(old self) { is_sound(self) }
   claim only_statuses_differ(old self, self)
+  claim if has_whole_feed(old self) { has_whole_feed(self) } by {
+    guarantees.same_feed_stays_whole(old self, self)
+  }
 
   if not @is_held(id) { return false }
   record = @record(id)

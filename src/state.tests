@@ -1,4 +1,6 @@
 // These tests break each rule in `State.rules` on purpose, which the commands never do.
+import sim
+import tasks
 import ./samples { department, permits, Server, sites }
 
 fn id(word: Str) -> RecordId { ids.parse_record_id(word) else panic("a bad id") }
@@ -49,4 +51,18 @@ test "a chunk can't be forgotten, nor a record's data altered" {
   rule = "a chunk that has arrived is never forgotten or altered"
   expect broken_rule(state => state.arrivals.clear()) == rule
   expect broken_rule(state => state.contents.put(id("sites:1"), "Moved")) == rule
+}
+
+test "a group is refused if it isn't ready, or would leave a position empty" {
+  var server = Server.planned(department())
+  server.deliver([sites(), permits()])
+  server.state.add_chunk(ChunkId { table: "inspections", first: 20, last: 29 }, [
+    Line { id: id("inspections:20"), references: [], data: "" },
+  ])
+  words: List<Text> = each(["sites:2"], ["sites:1"], ["inspections:20", "inspections:20"])
+  sim.allow_panics(1)
+  expect tasks.isolated(() => {
+    var draft = copy server.state
+    draft.admit(words.map(word => id(word)))
+  }) fails _
 }
