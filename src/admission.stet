@@ -1,6 +1,11 @@
 // Finds the records that a new chunk sets free, and admits them in groups. A group is a set of
 // records that all lead to one another, or else a single record.
-import ./guarantees { has_whole_feed, is_sound, only_statuses_differ }
+part admission/proofs
+
+import ./guarantees {
+  has_whole_feed, is_admitted, is_blocked, is_held, is_prompt, is_sound, is_untouched, needs,
+  only_statuses_differ, refers_to,
+}
 import ./ids { RecordId }
 import ./state { State }
 
@@ -10,24 +15,102 @@ import ./state { State }
 // `before` is the state before the chunk. The new records are all suspects already, so it has every
 // referrer that matters, and its index is much faster to walk than one that's being edited.
 pub fn admit_freed_records(edit state: State, before: State, arrived: [RecordId]) {
-  claim if is_sound(old state) { is_sound(state) }
-  claim if has_whole_feed(old state) { has_whole_feed(state) }
-  claim only_statuses_differ(old state, state)
+  claim only_admits(old state, state)
+  claim if follows(before, old state, arrived) { is_prompt(state) }
 
+  spec start = state
   var suspects = Deque<RecordId>(), blocked = Set<RecordId>()
-  for id in arrived { suspects.push_back(id) }
+  push_all(edit suspects, arrived)
 
   while suspects.pop_front() is some(id) {
+    invariant only_admits(start, state)
+    invariant if is_sound(start) { are_blocked(state, blocked) }
+    invariant if follows(before, start, arrived) {
+      every other: RecordId { is_accounted_for(before, state, suspects, blocked, other) }
+    }
+
     if blocked.has(id) or not state.is_held(id) { continue }
-    var search = Search {}
-    search.enter(state, id)
-    while search.next_group(state, edit blocked) is some(group) {
-      state.admit(group)
-      for member in group {
-        for referrer in before.held_referrers(member) { suspects.push_back(referrer) }
-      }
+    search_from(edit state, id, before, edit suspects, edit blocked)
+  }
+
+  proof finish(before, start, state, arrived, suspects, blocked)
+}
+
+// Admits all that it can on the way from `root`, which ends up either admitted or blocked.
+fn search_from(
+  edit state: State,
+  root: RecordId,
+  before: State,
+  edit suspects: Deque<RecordId>,
+  edit blocked: Set<RecordId>,
+) {
+  claim only_admits(old state, state)
+  claim if is_sound(old state) and are_blocked(old state, old blocked) {
+    are_blocked(state, blocked)
+  }
+
+  claim every id: RecordId {
+    if id == root or is_accounted_for(before, old state, old suspects, old blocked, id) {
+      is_accounted_for(before, state, suspects, blocked, id)
     }
   }
+
+  var search = Search {}
+  search.enter(state, root)
+  while search.next_group(state, edit blocked) is some(group) {
+    invariant only_admits(old state, state) and search.is_valid(state)
+    invariant if is_sound(old state) and are_blocked(old state, old blocked) {
+      are_blocked(state, blocked)
+    }
+
+    invariant search.open.has(root) or not is_held(state, root)
+    invariant every id: RecordId {
+      if is_accounted_for(before, old state, old suspects, old blocked, id) {
+        is_accounted_for(before, state, suspects, blocked, id)
+      }
+    }
+
+    spec unadmitted = state
+    admit_group(edit state, group, before, edit suspects)
+    proof guarantees.statuses_do_not_matter(unadmitted, state)
+  }
+}
+
+fn admit_group(
+  edit state: State,
+  group: [RecordId],
+  before: State,
+  edit suspects: Deque<RecordId>,
+) {
+  claim only_admits(old state, state)
+  claim every id: RecordId {
+    is_held(state, id) == (is_held(old state, id) and not group.has(id))
+  }
+
+  claim every id: RecordId {
+    if (old suspects).items().has(id)
+        or (is_untouched(before, old state, id) and not is_untouched(before, state, id)) {
+      suspects.items().has(id)
+    }
+  }
+
+  state.admit(group)
+  for done, member in group {
+    invariant every id in (old suspects).items() { suspects.items().has(id) }
+    invariant every id: RecordId {
+      if is_held(before, id) and group[..done].any(target => refers_to(before, id, target)) {
+        suspects.items().has(id)
+      }
+    }
+
+    push_all(edit suspects, before.held_referrers(member))
+  }
+}
+
+fn push_all(edit suspects: Deque<RecordId>, ids: [RecordId]) {
+  claim suspects.items() == (old suspects).items() + ids
+
+  for id in ids { suspects.push_back(id) }
 }
 
 // A depth-first search along references, by Gabow's path-based algorithm for strongly connected
@@ -43,6 +126,11 @@ type Search {
 type Step { place: Size, unfollowed: List<RecordId> }
 
 fn Search.enter(edit self, state: State, id: RecordId) {
+  proved require @is_valid(state), @path.is_empty() or @can_follow(state, id)
+  claim @is_valid(state) and @open == old @open + [id]
+
+  proof leads_on(self, state, id)
+  proof guarantees.needs_itself(state, id)
   place = @open.size
   @open.push(id)
   @places[id] = place
@@ -53,12 +141,24 @@ fn Search.enter(edit self, state: State, id: RecordId) {
 // Returns a group that refers only to itself and to admitted records, which the caller has to admit
 // before it asks again. Returns none when the search is over.
 fn Search.next_group(edit self, state: State, edit blocked: Set<RecordId>) -> List<RecordId>? {
+  proved require @is_valid(state)
+  claim @is_valid(state)
+  claim if is_sound(state) and are_blocked(state, old blocked) { are_blocked(state, blocked) }
+  claim every id in old blocked { blocked.has(id) }
+  claim every id in old @open {
+    if result is some(group) { group.has(id) or @open.has(id) } else { blocked.has(id) }
+  }
+
   while not @path.is_empty() {
-    target = @path[@path.size - 1].unfollowed.pop() else { return @leave() else continue }
+    invariant @is_valid(state) and identical(blocked, old blocked)
+    invariant every id in old @open { @open.has(id) }
+
+    target = @path[@path.size - 1].unfollowed.pop() else {
+      return @leave(proof_only(state)) else continue
+    }
 
     if @places.get(target) is some(place) {
-      // This closes a circle, so everything from there on is in one group.
-      while @group_starts.last() is some(start) and start > place { _ = @group_starts.pop() }
+      @close_circle(place, proof_only(state))
       continue
     }
 
@@ -66,6 +166,7 @@ fn Search.next_group(edit self, state: State, edit blocked: Set<RecordId>) -> Li
       some(:admitted(_, _)) => {}
       some(:held) if not blocked.has(target) => @enter(state, target)
       else => {
+        proof dead_end(self, state, target)
         blocked.extend(@open)  // Every open record leads here.
         return none
       }
@@ -75,9 +176,28 @@ fn Search.next_group(edit self, state: State, edit blocked: Set<RecordId>) -> Li
   none
 }
 
+// The current record refers to the one at this place, so everything from there on is in one group.
+fn Search.close_circle(edit self, place: Size, state: ProofOnly<State>) {
+  proved require @is_valid(state), place < @open.size, @can_follow(state, @open[place])
+  claim @is_valid(state) and @open == old @open
+
+  while @group_starts.last() is some(start) and start > place {
+    invariant @group_starts.is_prefix_of(old @group_starts)
+    invariant every earlier in old @group_starts { earlier > place or @group_starts.has(earlier) }
+
+    _ = @group_starts.pop()
+  }
+
+  proof merges(old self, @group_starts, state, place)
+}
+
 // Steps back from a record whose references have all been followed. If it was the first of its
 // group to be entered, the group is complete.
-fn Search.leave(edit self) -> List<RecordId>? {
+fn Search.leave(edit self, state: ProofOnly<State>) -> List<RecordId>? {
+  proved require @is_valid(state)
+  claim @is_valid(state)
+  claim every id in old @open { @open.has(id) or (result is some(ids) and ids.has(id)) }
+
   step = @path.pop() else panic("the search is at a record")
   if @group_starts.last() != step.place { return none }
   _ = @group_starts.pop()

@@ -1,5 +1,5 @@
 // What every saved state is proved to satisfy, and what follows from that. None of this runs.
-part guarantees/feed
+part guarantees/feed, guarantees/waiting
 
 import ./chunk { Line }
 import ./ids { ChunkId, RecordId }
@@ -78,6 +78,7 @@ pub spec fn is_sound(state: State) -> Bool {
 
 pub proof fn a_new_state_is_sound() {
   claim is_sound(State.new()) and has_one_plan(State.new()) and has_whole_feed(State.new())
+  claim is_prompt(State.new())
 }
 
 pub proof fn missing_and_arrived_add_up(state: State) {
@@ -126,14 +127,16 @@ pub spec fn only_statuses_differ(a: State, b: State) -> Bool {
     and have_same_records(a, b)
 }
 
+pub spec fn only_strands(before: State, after: State) -> Bool {
+  only_statuses_differ(before, after) and have_same_feed(before, after) and every id: RecordId {
+    is_held(before, id) or after.records.row(id) == before.records.row(id)
+  }
+}
+
 spec fn have_same_records(a: State, b: State) -> Bool {
   every id: RecordId {
     a.records.row(id)?.references == b.records.row(id)?.references
   }
-}
-
-spec fn holds_nothing(state: State) -> Bool {
-  every id: RecordId { state.records.row(id)?.status is not some(:held) }
 }
 
 // Whether the saved records are just these lines.
@@ -157,35 +160,15 @@ pub proof fn chunks_add_up(
   claim has_received(after, earlier + lines)
 }
 
-// The final admitted set is the same in any arrival order: two servers that have received the same
-// lines, and hold none of them any longer, have admitted the same ones.
+// The admitted set is the same in any arrival order, and not only at the end: two servers that have
+// received the same lines have admitted the same ones.
 pub proof fn order_does_not_matter(a: State, b: State, to_a: [Line], to_b: [Line], id: RecordId) {
   require has_received(a, to_a), has_received(b, to_b), is_permutation(to_a, to_b)
-  require is_sound(a), is_sound(b), holds_nothing(a), holds_nothing(b)
+  require is_sound(a), is_sound(b), is_prompt(a), is_prompt(b)
   claim is_admitted(a, id) == is_admitted(b, id)
 
-  prove have_same_records(a, b)
-
-  // Whichever of them stranded the record, the other can't have admitted it.
-  if a.records.row(id)?.status is some(:stranded(distance)) {
-    stranded_in_both(a, b, id, distance + 1)
-  }
-
-  if b.records.row(id)?.status is some(:stranded(distance)) {
-    stranded_in_both(b, a, id, distance + 1)
-  }
-}
-
-proof fn stranded_in_both(a: State, b: State, id: RecordId, limit: Int) {
-  require is_sound(a), is_sound(b), have_same_records(a, b), is_stranded_nearer(a, id, limit)
-  claim not is_admitted(b, id)
-  decreases limit
-
-  if a.records.row(id) is some(record) and record.status is :stranded(distance) {
-    prove every target in record.references {
-      if is_stranded_nearer(a, target, distance) { not is_admitted(b, target) }
-    } by {
-      if is_stranded_nearer(a, target, distance) { stranded_in_both(a, b, target, distance) }
-    }
-  }
+  // Each has admitted just the records that aren't blocked, and those are the same in both.
+  statuses_do_not_matter(a, b)
+  if is_admitted(a, id) { admitted_is_not_blocked(a, id) }
+  if is_admitted(b, id) { admitted_is_not_blocked(b, id) }
 }

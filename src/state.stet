@@ -3,7 +3,7 @@ import server/saved_state
 import server/store
 import ./chunk { Line }
 import ./guarantees {
-  has_one_plan, has_whole_feed, is_awaited, is_gap, is_missing, is_sound, only_statuses_differ,
+  has_one_plan, has_whole_feed, is_awaited, is_gap, is_missing, is_prompt, is_sound,
 }
 import ./ids { ChunkId, RecordId, TableName }
 import ./plan { Checksum, Plan, Ranges }
@@ -53,6 +53,18 @@ pub data RecordIndexes {
 
 pub RecordIndexes is store.Indexes<RecordId, Record> {
   fn add_keys(edit self, _id: RecordId, record: Record) {
+    claim every target: RecordId {
+      @target.has(target)
+        == ((old @target).has(target) or (record.status is :held and record.references.has(target)))
+    }
+
+    claim every word: Text {
+      @status.has(word)
+        == ((old @status).has(word)
+          or (word == "held" and record.status is :held)
+          or (word == "stranded" and record.status is :stranded(_)))
+    }
+
     match record.status {
       :held => {
         @status.add("held")
@@ -121,6 +133,7 @@ pub State is saved_state.Stored {
       proved require if is_sound(before) { is_sound(after) }
       proved require if has_one_plan(before) { has_one_plan(after) }
       proved require if has_whole_feed(before) { has_whole_feed(after) }
+      proved require if is_sound(before) and is_prompt(before) { is_prompt(after) }
     }
   }
 }
@@ -142,6 +155,10 @@ pub fn State.set_plan(edit self, plan: Plan) fails Rejection {
   claim identical(@arrivals, old @arrivals) and identical(@records, old @records)
   claim identical(@contents, old @contents)
   claim if has_one_plan(old self) { has_one_plan(self) }
+  claim if is_prompt(old self) { is_prompt(self) } by {
+    guarantees.statuses_do_not_matter(old self, self)
+  }
+
   claim if has_whole_feed(old self) { has_whole_feed(self) } by {
     guarantees.same_feed_stays_whole(old self, self)
   }
@@ -278,6 +295,10 @@ pub fn State.held_ids(self) -> List<RecordId> {
 }
 
 pub fn State.held_referrers(self, target: RecordId) -> List<RecordId> {
+  claim every id: RecordId {
+    result.has(id) == (guarantees.is_held(self, id) and guarantees.refers_to(self, id, target))
+  }
+
   @records.all_with_key(it => it.target, target).keys()
 }
 
@@ -299,6 +320,11 @@ pub fn State.add_chunk(edit self, id: ChunkId, lines: [Line]) {
   require lines.all(line => id.covers(line.id))
   claim if is_sound(old self) { is_sound(self) }
   claim guarantees.adds_chunk(old self, self, id, lines)
+  claim guarantees.have_same_feed(old self, self)
+  claim every other: RecordId {
+    (old @records).row(other) is none or @records.row(other) == (old @records).row(other)
+  }
+
   claim if has_whole_feed(old self) { has_whole_feed(self) } by {
     guarantees.same_feed_stays_whole(old self, self)
   }
@@ -359,7 +385,7 @@ pub fn State.admit(edit self, group: [RecordId]) {
 // Strands a record if it's held and has a broken reference, and returns whether it did.
 pub fn State.strand_if_broken(edit self, id: RecordId) -> Bool {
   claim if is_sound(old self) { is_sound(self) }
-  claim only_statuses_differ(old self, self)
+  claim guarantees.only_strands(old self, self)
   claim if has_whole_feed(old self) { has_whole_feed(self) } by {
     guarantees.same_feed_stays_whole(old self, self)
   }

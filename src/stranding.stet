@@ -1,5 +1,5 @@
 // Finds the records that a new chunk shows can never be admitted.
-import ./guarantees { has_whole_feed, is_sound, only_statuses_differ }
+import ./guarantees { has_whole_feed, is_sound, only_strands }
 import ./ids { ChunkId, RecordId }
 import ./state { State }
 
@@ -8,7 +8,7 @@ import ./state { State }
 pub fn strand_records(edit state: State, chunk: ChunkId, arrived: [RecordId]) {
   claim if is_sound(old state) { is_sound(state) }
   claim if has_whole_feed(old state) { has_whole_feed(state) }
-  claim only_statuses_differ(old state, state)
+  claim only_strands(old state, state)
 
   var suspects = state.held_referrers_to_gaps(chunk) + arrived
   while suspects.pop() is some(id) {

@@ -1,0 +1,156 @@
+// Why the search leaves no record waiting. None of this runs.
+part of admission
+
+// `state` is `before` with these records added, and with none admitted yet.
+pub spec fn follows(before: State, state: State, arrived: [RecordId]) -> Bool {
+  is_sound(before)
+    and is_prompt(before)
+    and is_sound(state)
+    and guarantees.keeps_records(before, state)
+    and guarantees.have_same_feed(before, state)
+    and every id: RecordId {
+      if is_held(state, id) { is_held(before, id) or arrived.has(id) }
+    }
+}
+
+pub spec fn only_admits(start: State, state: State) -> Bool {
+  only_statuses_differ(start, state)
+    and (not is_sound(start) or is_sound(state))
+    and (not has_whole_feed(start) or has_whole_feed(state))
+}
+
+spec fn are_blocked(state: State, ids: Set<RecordId>) -> Bool {
+  every id: RecordId { not ids.has(id) or is_blocked(state, id) }
+}
+
+// If the record is held, it's still to be looked at, or else it has a reason to wait.
+spec fn is_accounted_for(
+  before: State,
+  state: State,
+  suspects: Deque<RecordId>,
+  blocked: Set<RecordId>,
+  id: RecordId,
+) -> Bool {
+  not is_held(state, id)
+    or suspects.items().has(id)
+    or blocked.has(id)
+    or is_untouched(before, state, id)
+}
+
+proof fn finish(
+  before: State,
+  start: State,
+  state: State,
+  arrived: [RecordId],
+  suspects: Deque<RecordId>,
+  blocked: Set<RecordId>,
+) {
+  require only_admits(start, state), suspects.items().size == 0
+  require if follows(before, start, arrived) {
+    are_blocked(state, blocked)
+      and every id: RecordId { is_accounted_for(before, state, suspects, blocked, id) }
+  }
+
+  claim if follows(before, start, arrived) { is_prompt(state) }
+
+  if follows(before, start, arrived) { guarantees.untouched_stay_blocked(before, state) }
+}
+
+// The record whose references are being followed.
+spec fn Search.current(self) -> RecordId? { @open.get(try @path.last()?.place) }
+
+// Whether the record at `to` is in the same group as the one at `from`, or in a later one.
+spec fn is_no_earlier(starts: [Size], from: Int, to: Int) -> Bool {
+  every start in starts { start > from or start <= to }
+}
+
+// Each open record needs those in its own group and in the later ones.
+spec fn groups_lead_on(state: State, open: [RecordId], starts: [Size]) -> Bool {
+  every from in 0..open.size {
+    every to in 0..open.size {
+      if is_no_earlier(starts, from, to) { needs(state, open[from], open[to]) }
+    }
+  }
+}
+
+// Each group starts at a record on the path, and the first starts at the first record.
+spec fn Search.is_in_order(self) -> Bool {
+  (every j in 0..@path.size {
+    every i in 0..j { @path[i].place < @path[j].place }
+  })
+    and (every j in 0..@group_starts.size {
+      every i in 0..j { @group_starts[i] < @group_starts[j] }
+    })
+    and (every start in @group_starts {
+      any step in @path { step.place == start }
+    })
+    and (@open.size == 0 or (@group_starts.size > 0 and @group_starts[0] == 0))
+}
+
+spec fn Search.is_valid(self, state: State) -> Bool {
+  @is_in_order()
+    and (every id: RecordId {
+      if @places.get(id) is some(place) { @open.get(place) == id }
+    })
+    and (every step in @path {
+      step.place < @open.size
+        and every target in step.unfollowed { refers_to(state, @open[step.place], target) }
+    })
+    and groups_lead_on(state, @open, @group_starts)
+}
+
+spec fn Search.can_follow(self, state: State, target: RecordId) -> Bool {
+  @current() is some(id) and refers_to(state, id, target)
+}
+
+// Every open record needs whatever the current one refers to.
+proof fn leads_on(search: Search, state: State, target: RecordId) {
+  require search.is_valid(state), search.path.is_empty() or search.can_follow(state, target)
+  claim every id in search.open { needs(state, id, target) }
+
+  if search.path.last() is some(step) {
+    prove every start in search.group_starts { start <= step.place }
+    prove every at, id in search.open { needs(state, id, target) } by {
+      prove is_no_earlier(search.group_starts, at, step.place)
+      guarantees.needs_through(state, id, search.open[step.place], target)
+    }
+  }
+}
+
+proof fn dead_end(search: Search, state: State, target: RecordId) {
+  require search.is_valid(state), search.can_follow(state, target)
+  claim if is_blocked(state, target)
+      or (is_sound(state) and not is_held(state, target) and not is_admitted(state, target)) {
+    every id in search.open { is_blocked(state, id) }
+  }
+
+  leads_on(search, state, target)
+  guarantees.the_rest_are_blocked(state, target)
+  prove every id in search.open { not is_blocked(state, target) or is_blocked(state, id) } by {
+    guarantees.blocking_spreads(state, id, target)
+  }
+}
+
+proof fn merges(search: Search, starts: [Size], state: State, place: Int) {
+  require search.is_valid(state),
+    0 <= place < search.open.size,
+    search.can_follow(state, search.open[place])
+  require every start in search.group_starts { start > place or starts.has(start) }
+  claim groups_lead_on(state, search.open, starts)
+
+  leads_on(search, state, search.open[place])
+  prove every from in 0..search.open.size {
+    every to in 0..search.open.size {
+      if is_no_earlier(starts, from, to) { needs(state, search.open[from], search.open[to]) }
+    }
+  } by {
+    if is_no_earlier(starts, from, to) {
+      if from <= place {
+        prove is_no_earlier(search.group_starts, from, to)
+      } else {
+        prove is_no_earlier(search.group_starts, place, to)
+        guarantees.needs_through(state, search.open[from], search.open[place], search.open[to])
+      }
+    }
+  }
+}

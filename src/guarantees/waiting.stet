@@ -1,0 +1,135 @@
+// No record is kept waiting once everything that it leads to has arrived.
+part of guarantees
+
+pub spec data Family { ids: List<RecordId> }
+
+// All of the family have arrived, and they refer only to one another.
+spec fn is_complete(state: State, family: Family) -> Bool {
+  every id in family.ids {
+    state.records.row(id) is some(record)
+      and every target in record.references { family.ids.has(target) }
+  }
+}
+
+// The record, or something that it leads to, hasn't arrived.
+pub spec fn is_blocked(state: State, id: RecordId) -> Bool {
+  opaque
+  every family: Family { not (is_complete(state, family) and family.ids.has(id)) }
+}
+
+pub spec fn is_prompt(state: State) -> Bool {
+  every id: RecordId { is_admitted(state, id) or is_blocked(state, id) }
+}
+
+// No family is complete with the one and without the other.
+pub spec fn needs(state: State, id: RecordId, other: RecordId) -> Bool {
+  opaque
+  every family: Family {
+    if is_complete(state, family) and family.ids.has(id) { family.ids.has(other) }
+  }
+}
+
+pub proof fn needs_itself(state: State, id: RecordId) { claim needs(state, id, id) }
+
+pub proof fn needs_through(state: State, id: RecordId, via: RecordId, target: RecordId) {
+  claim if needs(state, id, via) and (refers_to(state, via, target) or needs(state, via, target)) {
+    needs(state, id, target)
+  }
+}
+
+pub proof fn blocking_spreads(state: State, id: RecordId, other: RecordId) {
+  claim if needs(state, id, other) and is_blocked(state, other) { is_blocked(state, id) }
+}
+
+pub proof fn statuses_do_not_matter(a: State, b: State) {
+  require have_same_records(a, b)
+  claim every id: RecordId { is_blocked(a, id) == is_blocked(b, id) }
+  claim every id: RecordId {
+    every other: RecordId { needs(a, id, other) == needs(b, id, other) }
+  }
+
+  prove every family: Family { is_complete(a, family) == is_complete(b, family) }
+}
+
+pub proof fn the_rest_are_blocked(state: State, id: RecordId) {
+  claim if is_sound(state) and not is_held(state, id) and not is_admitted(state, id) {
+    is_blocked(state, id)
+  }
+
+  if is_sound(state) and state.records.row(id)?.status is some(:stranded(distance)) {
+    stranded_is_blocked(state, id, distance + 1)
+  }
+}
+
+proof fn stranded_is_blocked(state: State, id: RecordId, limit: Int) {
+  require is_sound(state), is_stranded_nearer(state, id, limit)
+  claim is_blocked(state, id)
+  decreases limit
+
+  if state.records.row(id) is some(record) and record.status is :stranded(distance) {
+    prove every target in record.references {
+      if is_stranded_nearer(state, target, distance) { is_blocked(state, target) }
+    } by {
+      if is_stranded_nearer(state, target, distance) {
+        stranded_is_blocked(state, target, distance)
+      }
+    }
+  }
+}
+
+pub proof fn admitted_is_not_blocked(state: State, id: RecordId) {
+  require is_sound(state), is_admitted(state, id)
+  claim not is_blocked(state, id)
+
+  family = Family { ids: state.records.contents().keys().filter(each => is_admitted(state, each)) }
+  prove is_complete(state, family) and family.ids.has(id)
+}
+
+// Every earlier record is still there, with the same references.
+pub spec fn keeps_records(before: State, after: State) -> Bool {
+  every id: RecordId {
+    if before.records.row(id) is some(record) {
+      after.records.row(id)?.references == record.references
+    }
+  }
+}
+
+// It was held before, and nothing that it refers to has been admitted since.
+pub spec fn is_untouched(before: State, after: State, id: RecordId) -> Bool {
+  is_held(before, id) and every target: RecordId {
+    if refers_to(before, id, target) and is_admitted(after, target) { is_admitted(before, target) }
+  }
+}
+
+// So a search can leave out the untouched records: a family that they completed was complete
+// before.
+pub proof fn untouched_stay_blocked(before: State, after: State) {
+  require is_sound(before), is_prompt(before), is_sound(after), keeps_records(before, after)
+  require every id: RecordId {
+    if is_held(after, id) { is_blocked(after, id) or is_untouched(before, after, id) }
+  }
+
+  claim is_prompt(after)
+
+  prove every id: RecordId {
+    is_held(after, id) or is_admitted(after, id) or is_blocked(after, id)
+  } by {
+    the_rest_are_blocked(after, id)
+  }
+
+  prove every family: Family {
+    if is_complete(after, family) {
+      every id in family.ids { not is_held(after, id) }
+    }
+  } by {
+    if is_complete(after, family) {
+      prove every id in family.ids { not is_blocked(after, id) }
+      earlier = Family {
+        ids: family.ids.filter(id => is_held(after, id) or is_admitted(before, id)),
+      }
+
+      prove is_complete(before, earlier)
+      prove every id in earlier.ids { not is_blocked(before, id) }
+    }
+  }
+}
