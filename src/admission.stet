@@ -3,8 +3,8 @@
 part admission/proofs
 
 import ./guarantees {
-  has_whole_feed, is_admitted, is_blocked, is_held, is_prompt, is_sound, is_untouched, needs,
-  only_statuses_differ, refers_to,
+  has_whole_feed, holds_none_in_vain, is_admitted, is_blocked, is_held, is_prompt, is_sound,
+  is_untouched, needs, only_statuses_differ, refers_to,
 }
 import ./ids { RecordId }
 import ./state { State }
@@ -95,6 +95,11 @@ fn admit_group(
   }
 
   state.admit(group)
+  proof guarantees.same_chunks_leave_same_gaps(old state, state)
+  prove every id: RecordId {
+    if guarantees.is_held_in_vain(state, id) { guarantees.is_held_in_vain(old state, id) }
+  }
+
   for done, member in group {
     invariant every id in (old suspects).items() { suspects.items().has(id) }
     invariant every id: RecordId {

@@ -2,8 +2,8 @@
 import sha256
 import ./admission
 import ./chunk
-import ./guarantees { adds_chunk, is_missing }
-import ./ids { ChunkId }
+import ./guarantees { adds_chunk, holds_none_in_vain, is_missing, is_sound, walks_miss_nothing }
+import ./ids { ChunkId, RecordId }
 import ./plan
 import ./protocol { Command }
 import ./rejection { Rejection }
@@ -39,6 +39,10 @@ fn receive(edit state: State, id: ChunkId, body: [u8]) -> Text fails Rejection {
     succeeds and result == "OK accepted"
   }
 
+  claim if is_sound(old state) and holds_none_in_vain(old state) and walks_miss_nothing(old state) {
+    holds_none_in_vain(state)
+  }
+
   state.check_has_plan()
   checksum = state.checksums.get(id) else fail Rejection.unknown_chunk
   if sha256.sha256(body) != checksum { fail Rejection.checksum }
@@ -48,7 +52,19 @@ fn receive(edit state: State, id: ChunkId, body: [u8]) -> Text fails Rejection {
   arrived = lines.map(line => line.id)
   before = copy state
   state.add_chunk(id, lines)
-  stranding.strand_records(edit state, id, arrived)
+  prove every other: RecordId {
+    arrived.has(other) == any line in lines { line.id == other }
+  }
+
+  prove every other: RecordId {
+    arrived.has(other) or state.records.row(other) == before.records.row(other)
+  }
+
+  prove if holds_none_in_vain(before) and walks_miss_nothing(before) {
+    stranding.follows(before, state, id, arrived)
+  }
+
+  stranding.strand_records(edit state, before, id, arrived)
   admission.admit_freed_records(edit state, before, arrived)
   "OK accepted"
 }

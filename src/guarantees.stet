@@ -1,5 +1,5 @@
 // What every saved state is proved to satisfy, and what follows from that. None of this runs.
-part guarantees/feed, guarantees/waiting
+part guarantees/broken, guarantees/feed, guarantees/waiting
 
 import ./chunk { Line }
 import ./ids { ChunkId, RecordId }
@@ -78,7 +78,7 @@ pub spec fn is_sound(state: State) -> Bool {
 
 pub proof fn a_new_state_is_sound() {
   claim is_sound(State.new()) and has_one_plan(State.new()) and has_whole_feed(State.new())
-  claim is_prompt(State.new())
+  claim is_prompt(State.new()) and holds_none_in_vain(State.new())
 }
 
 pub proof fn missing_and_arrived_add_up(state: State) {

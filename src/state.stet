@@ -3,7 +3,8 @@ import server/saved_state
 import server/store
 import ./chunk { Line }
 import ./guarantees {
-  has_one_plan, has_whole_feed, is_awaited, is_gap, is_missing, is_prompt, is_sound,
+  has_one_plan, has_whole_feed, holds_none_in_vain, is_awaited, is_gap, is_missing, is_prompt,
+  is_sound,
 }
 import ./ids { ChunkId, RecordId, TableName }
 import ./plan { Checksum, Plan, Ranges }
@@ -134,6 +135,11 @@ pub State is saved_state.Stored {
       proved require if has_one_plan(before) { has_one_plan(after) }
       proved require if has_whole_feed(before) { has_whole_feed(after) }
       proved require if is_sound(before) and is_prompt(before) { is_prompt(after) }
+      proved require if is_sound(before)
+          and holds_none_in_vain(before)
+          and guarantees.walks_miss_nothing(before) {
+        holds_none_in_vain(after)
+      }
     }
   }
 }
@@ -155,6 +161,7 @@ pub fn State.set_plan(edit self, plan: Plan) fails Rejection {
   claim identical(@arrivals, old @arrivals) and identical(@records, old @records)
   claim identical(@contents, old @contents)
   claim if has_one_plan(old self) { has_one_plan(self) }
+  claim if is_sound(old self) and holds_none_in_vain(old self) { holds_none_in_vain(self) }
   claim if is_prompt(old self) { is_prompt(self) } by {
     guarantees.statuses_do_not_matter(old self, self)
   }
@@ -302,16 +309,13 @@ pub fn State.held_referrers(self, target: RecordId) -> List<RecordId> {
   @records.all_with_key(it => it.target, target).keys()
 }
 
-// Returns the held records that refer to a key which this chunk covers but didn't bring.
-pub fn State.held_referrers_to_gaps(self, chunk: ChunkId) -> List<RecordId> {
-  first = RecordId { table: chunk.table, key: chunk.first }
-  last = RecordId { table: chunk.table, key: chunk.last }
-  var referrers = List<RecordId>()
-  for row in @records.all_by(it => it.target).from(first).through(last) {
-    if not @records.has(row.walk_key()) { referrers.push(row.key()) }
-  }
+// Returns the held records that refer into this span of keys, once for each key.
+pub fn State.held_referrers_in(self, span: ChunkId) -> List<RecordId> {
+  tested claim guarantees.has_referrers_in(result, self, span)
 
-  referrers
+  first = RecordId { table: span.table, key: span.first }
+  last = RecordId { table: span.table, key: span.last }
+  @records.all_by(it => it.target).from(first).through(last).keys()
 }
 
 // The new records start out held.
@@ -321,6 +325,11 @@ pub fn State.add_chunk(edit self, id: ChunkId, lines: [Line]) {
   claim if is_sound(old self) { is_sound(self) }
   claim guarantees.adds_chunk(old self, self, id, lines)
   claim guarantees.have_same_feed(old self, self)
+  claim every other: RecordId {
+    is_awaited(self, other) == (is_awaited(old self, other) and not id.covers(other))
+  }
+
+  claim every line in lines { guarantees.is_held(self, line.id) }
   claim every other: RecordId {
     (old @records).row(other) is none or @records.row(other) == (old @records).row(other)
   }
@@ -386,6 +395,13 @@ pub fn State.admit(edit self, group: [RecordId]) {
 pub fn State.strand_if_broken(edit self, id: RecordId) -> Bool {
   claim if is_sound(old self) { is_sound(self) }
   claim guarantees.only_strands(old self, self)
+  claim result == guarantees.is_held_in_vain(old self, id)
+  claim if result {
+    guarantees.is_stranded(self, id) and @records.differs_only_at(old @records, id)
+  } else {
+    identical(self, old self)
+  }
+
   claim if has_whole_feed(old self) { has_whole_feed(self) } by {
     guarantees.same_feed_stays_whole(old self, self)
   }

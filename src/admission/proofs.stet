@@ -17,6 +17,7 @@ pub spec fn only_admits(start: State, state: State) -> Bool {
   only_statuses_differ(start, state)
     and (not is_sound(start) or is_sound(state))
     and (not has_whole_feed(start) or has_whole_feed(state))
+    and (not holds_none_in_vain(start) or holds_none_in_vain(state))
 }
 
 spec fn are_blocked(state: State, ids: Set<RecordId>) -> Bool {

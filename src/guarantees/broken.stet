@@ -1,0 +1,65 @@
+// A record is stranded as soon as it has a broken reference, so none is held for ever.
+part of guarantees
+
+pub spec fn is_stranded(state: State, id: RecordId) -> Bool {
+  state.records.row(id)?.status is some(:stranded(_))
+}
+
+pub spec fn is_hopeless(state: State, id: RecordId) -> Bool {
+  is_gap(state, id) or is_stranded(state, id)
+}
+
+pub spec fn is_held_in_vain(state: State, id: RecordId) -> Bool {
+  is_held(state, id)
+    and any target: RecordId { refers_to(state, id, target) and is_hopeless(state, target) }
+}
+
+pub spec fn holds_none_in_vain(state: State) -> Bool {
+  every id: RecordId { not is_held_in_vain(state, id) }
+}
+
+pub spec fn has_referrers_in(found: [RecordId], state: State, span: ChunkId) -> Bool {
+  every id: RecordId {
+    every target: RecordId {
+      if is_held(state, id) and refers_to(state, id, target) and span.covers(target) {
+        found.has(id)
+      }
+    }
+  }
+}
+
+// The proof that every change keeps `holds_none_in_vain` supposes this. It's what the store's
+// `all_by` is documented to do, but a proof doesn't know it of an index with many keys to a row.
+pub spec fn walks_miss_nothing(state: State) -> Bool {
+  every span: ChunkId {
+    if state.held_referrers_in(span) returns found { has_referrers_in(found, state, span) }
+  }
+}
+
+// `BROKEN` only reads the stranded records, and so misses nothing.
+pub proof fn only_stranded_have_broken_references(state: State, id: RecordId, target: RecordId) {
+  require is_sound(state), holds_none_in_vain(state), refers_to(state, id, target)
+  claim if state.standing(target).is_broken() { is_stranded(state, id) }
+}
+
+// Once no chunk is missing, every record is either admitted or stranded.
+pub proof fn nothing_is_held_at_the_end(state: State, id: RecordId) {
+  require is_sound(state), has_one_plan(state), is_prompt(state), holds_none_in_vain(state)
+  require every chunk: ChunkId { not is_missing(state, chunk) }
+  claim not is_held(state, id)
+
+  // The records that aren't stranded are a complete family, so none of them is blocked.
+  family = Family {
+    ids: state.records.contents().keys().filter(each => not is_stranded(state, each)),
+  }
+
+  prove every other: RecordId { not is_awaited(state, other) }
+  prove every other in family.ids { not is_held_in_vain(state, other) }
+  prove is_complete(state, family)
+  prove if is_held(state, id) { family.ids.has(id) and not is_blocked(state, id) }
+}
+
+pub proof fn same_chunks_leave_same_gaps(a: State, b: State) {
+  require identical(a.ranges, b.ranges), identical(a.arrivals, b.arrivals), have_same_records(a, b)
+  claim every id: RecordId { is_gap(a, id) == is_gap(b, id) }
+}
