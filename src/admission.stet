@@ -4,7 +4,7 @@ part admission/proofs
 
 import ./guarantees {
   has_whole_feed, holds_none_in_vain, is_admitted, is_blocked, is_held, is_prompt, is_sound,
-  is_untouched, needs, only_statuses_differ, refers_to,
+  is_untouched, needs, only_settles, refers_to,
 }
 import ./ids { RecordId }
 import ./state { State }

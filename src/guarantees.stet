@@ -107,10 +107,13 @@ spec fn is_saved(state: State, line: Line) -> Bool {
 // The chunk has arrived, each of its lines is saved whole, and no other record is added or altered.
 pub spec fn adds_chunk(before: State, after: State, chunk: ChunkId, lines: [Line]) -> Bool {
   have_same_plan(before, after)
+    and before.arrivals.row(chunk) is none
     and after.arrivals.row(chunk) is not none
     and after.arrivals.differs_only_at(before.arrivals, chunk)
     and (every line in lines {
-      before.records.row(line.id) is none and is_saved(after, line)
+      before.records.row(line.id) is none
+        and before.contents.row(line.id) is none
+        and is_saved(after, line)
     })
     and every id: RecordId {
       (any line in lines { line.id == id })
@@ -119,18 +122,20 @@ pub spec fn adds_chunk(before: State, after: State, chunk: ChunkId, lines: [Line
     }
 }
 
-pub spec fn only_statuses_differ(a: State, b: State) -> Bool {
-  have_same_plan(a, b)
-    and identical(a.arrivals, b.arrivals)
-    and identical(a.contents, b.contents)
-    and a.revision == b.revision
-    and have_same_records(a, b)
+// Nothing changes but the statuses of records that were held.
+pub spec fn only_settles(before: State, after: State) -> Bool {
+  have_same_plan(before, after)
+    and identical(before.arrivals, after.arrivals)
+    and identical(before.contents, after.contents)
+    and before.revision == after.revision
+    and have_same_records(before, after)
+    and every id: RecordId {
+      is_held(before, id) or after.records.row(id) == before.records.row(id)
+    }
 }
 
 pub spec fn only_strands(before: State, after: State) -> Bool {
-  only_statuses_differ(before, after) and have_same_feed(before, after) and every id: RecordId {
-    is_held(before, id) or after.records.row(id) == before.records.row(id)
-  }
+  only_settles(before, after) and have_same_feed(before, after)
 }
 
 spec fn have_same_records(a: State, b: State) -> Bool {

@@ -97,14 +97,28 @@ pub State is saved_state.Stored {
   fn rules(before: State, after: State, edit tx: saved_state.Tx) {
     chunks_are_kept = after.arrivals.all_old_rows(before.arrivals, _ => false)
       and after.contents.all_old_rows(before.contents, _ => false)
-    tx.guard_rule("a chunk that has arrived is never forgotten or altered", chunks_are_kept)
+    kept_chunks =
+      tx.keeps_rule("a chunk that has arrived is never forgotten or altered", chunks_are_kept)
+    proved require kept_chunks
+
+    plan_is_fixed = before.arrivals.size() == 0
+      or (after.ranges.all_changes(before.ranges, (_, _, _) => false)
+        and after.checksums.all_changes(before.checksums, (id, was, now) => {
+          was is not none and now is not none and not before.arrivals.has(id)
+        }))
+
+    kept_plan =
+      tx.keeps_rule("after the first chunk, only a missing one's checksum changes", plan_is_fixed)
+    proved require kept_plan
 
     outcomes_are_final = after.records.all_changes(before.records, (_, was, now) => {
       earlier = was else return true
       now is some(later) and earlier.status is :held and later.references == earlier.references
     })
 
-    tx.guard_rule("a record only ever changes by ceasing to be held", outcomes_are_final)
+    kept_outcomes =
+      tx.keeps_rule("a record only ever changes by ceasing to be held", outcomes_are_final)
+    proved require kept_outcomes
 
     admitted_are_complete = after.records.all_changes(before.records, (_, _, now) => {
       record = now else return true
@@ -129,6 +143,16 @@ pub State is saved_state.Stored {
       "nothing is held after the last chunk",
       not is_finished or after.held_count() == 0,
     )
+
+    // A ranking is reused for as long as the revision stays the same.
+    is_revised = after.revision > before.revision
+      or (after.revision == before.revision
+        and after.ranges.all_changes(before.ranges, (_, _, _) => false)
+        and after.checksums.all_changes(before.checksums, (_, _, _) => false)
+        and after.arrivals.all_changes(before.arrivals, (_, _, _) => false)
+        and after.records.all_changes(before.records, (_, _, _) => false))
+    kept_revision = tx.keeps_rule("whatever could change a ranking raises the revision", is_revised)
+    proved require kept_revision
 
     if not tx.skips_proof {
       proved require if is_sound(before) { is_sound(after) }
@@ -176,6 +200,13 @@ pub fn State.set_plan(edit self, plan: Plan) fails Rejection {
   }
 
   claim if old @arrivals.size() == 0 { succeeds }
+  claim if succeeds { @revision > old @revision }
+  claim if old @arrivals.size() > 0 {
+    identical(@ranges, old @ranges) and every chunk: ChunkId {
+      (@checksums.row(chunk) is none) == ((old @checksums).row(chunk) is none)
+        and (@arrivals.row(chunk) is none or @checksums.row(chunk) == (old @checksums).row(chunk))
+    }
+  }
 
   if @arrivals.size() == 0 {
     @ranges.clear()
@@ -330,6 +361,7 @@ pub fn State.add_chunk(edit self, id: ChunkId, lines: [Line]) {
   }
 
   claim every line in lines { guarantees.is_held(self, line.id) }
+  claim @revision > old @revision
   claim every other: RecordId {
     (old @records).row(other) is none or @records.row(other) == (old @records).row(other)
   }

@@ -53,6 +53,26 @@ test "a chunk can't be forgotten, nor a record's data altered" {
   expect broken_rule(state => state.contents.put(id("sites:1"), "Moved")) == rule
 }
 
+test "once a chunk has arrived, the plan can't gain or lose a chunk, nor that one its checksum" {
+  rule = "after the first chunk, only a missing one's checksum changes"
+  arrived = ChunkId { table: "sites", first: 1, last: 9 }
+  missing = ChunkId { table: "inspections", first: 20, last: 29 }
+  expect broken_rule(state => state.ranges.remove("inspections")) == rule
+  expect broken_rule(state => state.checksums.remove(missing)) == rule
+  expect broken_rule(state => state.checksums.put(ChunkId { ..missing, last: 30 }, [0; 32])) == rule
+  expect broken_rule(state => state.checksums.put(arrived, [0; 32])) == rule
+  expect broken_rule(state => {
+    state.checksums.put(missing, [0; 32])
+    state.revision += 1
+  }) == ""
+}
+
+test "a change can't leave a stale ranking looking fresh" {
+  rule = "whatever could change a ranking raises the revision"
+  expect broken_rule(state => state.records.put(id("sites:3"), Record { references: [] })) == rule
+  expect broken_rule(state => { state.revision -= 1 }) == rule
+}
+
 test "a group is refused if it isn't ready, or would leave a position empty" {
   var server = Server.planned(department())
   server.deliver([sites(), permits()])

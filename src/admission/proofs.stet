@@ -14,7 +14,7 @@ pub spec fn follows(before: State, state: State, arrived: [RecordId]) -> Bool {
 }
 
 pub spec fn only_admits(start: State, state: State) -> Bool {
-  only_statuses_differ(start, state)
+  only_settles(start, state)
     and (not is_sound(start) or is_sound(state))
     and (not has_whole_feed(start) or has_whole_feed(state))
     and (not holds_none_in_vain(start) or holds_none_in_vain(state))

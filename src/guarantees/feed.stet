@@ -109,7 +109,7 @@ proof fn paths_lead_backward(state: State, path: [RecordId], from: Int, to: Int)
 
 // The group's records take the next positions, in order, and no other record changes.
 pub spec fn admits(before: State, after: State, group: [RecordId], end: Int) -> Bool {
-  only_statuses_differ(before, after)
+  only_settles(before, after)
     and after.admitted_count == before.admitted_count + group.size
     and (every at, id in group {
       is_admitted(after, id)
