@@ -1,7 +1,7 @@
 // These tests break each rule in `State.rules` on purpose, which the commands never do.
 import sim
 import tasks
-import ./samples { department, permits, Server, sites }
+import ./samples { department, permits, sample, Server, sites }
 
 fn id(word: Str) -> RecordId { ids.parse_record_id(word) else panic("a bad id") }
 
@@ -85,4 +85,25 @@ test "a group is refused if it isn't ready, or would leave a position empty" {
     var draft = copy server.state
     draft.admit(words.map(word => id(word)))
   }) fails _
+}
+
+// The proof about stranding supposes this.
+test "the index finds just the held records that refer into a span, whatever its ends" {
+  keys = [Int.min_value(), -(1 << 32), -256, -1, 0, 1, 255, 256, 1 << 32, Int.max_value()]
+  tables: List<Text> = ["B", "b", "b0"]
+  targets = tables.flat_map(table => keys.map(key => RecordId { table, key }))
+  referrers = List.filled_by(targets.size, key => "{key}|{targets[key]} c:1|")
+  awaited = (tables + ["c"]).map(table => sample("{table} {keys[0]} {keys[9]}", []))
+  var server = Server.planned(awaited + [sample("a 0 99", referrers)])
+  server.deliver([sample("a 0 99", referrers)])
+
+  for at, table in tables {
+    for last in 0..10 {
+      for first in 0..=last {
+        found =
+          server.state.held_referrers_in(ChunkId { table, first: keys[first], last: keys[last] })
+        expect found == List.filled_by(last - first + 1, i => id("a:{10 * at + first + i}"))
+      }
+    }
+  }
 }
