@@ -44,6 +44,24 @@ test "nothing is run for a client without a token" {
   })
 }
 
+test "a refusal says the same whatever is saved, and however near the token was" {
+  (line, refusal) = each(
+    ("GET sites:1", "begin with AUTH and a token"),
+    ("GET sites:3", "begin with AUTH and a token"),
+    ("AUTH ann", "the token is wrong"),
+    ("AUTH {token[..31]}", "the token is wrong"),
+    ("AUTH {token[..31]}0", "the token is wrong"),
+    ("AUTH {"z".repeat(32)}", "the token is wrong"),
+  )
+  with_server(() => {
+    expect send("early", "{line}\nFEED 0\n") == "ERR denied {refusal}"
+    sign_in("a")
+    expect send_plan("a", department()) == "OK 3"
+    expect send_chunk("a", sites()) == "OK accepted"
+    expect send("late", "{line}\nFEED 0\n") == "ERR denied {refusal}"
+  })
+}
+
 test "a plan replaces the one before it, and survives a power failure" {
   with_server(() => {
     sign_in("a")

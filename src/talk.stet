@@ -6,12 +6,13 @@ import server/auth_throttle
 import server/config { Tokens }
 import server/listener
 import server/rules
+import server/saved_state
 import ./commands
 import ./latest_ranking
 import ./protocol { Request }
 import ./queries
 import ./rejection { Rejection }
-import ./state { database }
+import ./state { database, State }
 
 const bad_request = "ERR bad_request the command is unknown, or its arguments are wrong\n"
 const busy = "ERR busy try again later\n"
@@ -25,6 +26,11 @@ pub const options: listener.Options = listener.Options {
 }
 
 pub fn handle_connection(edit connection: listener.Connection, tokens: Tokens) {
+  // Nothing is read or saved for a client until its token has been found valid.
+  claim before serve_requests(_) { auth_throttle.verify_token_text returned :valid(_) }
+  claim never uses saved_state.Store except [serve_requests]
+  claim never uses latest_ranking.Latest except [serve_requests]
+
   connection.mark_idle()
   token = protocol.parse_sign_in(connection.read_line(protocol.max_line_size))
     else return connection.send("ERR denied begin with AUTH and a token\n")
@@ -61,6 +67,11 @@ fn serve_requests(edit connection: listener.Connection) {
 }
 
 fn respond(edit connection: listener.Connection, request: Request) -> Text {
+  // A command's reply is the one from a change that the store has saved.
+  claim if succeeds and request is :command(_, _) {
+    any saved_state.Database<State>.change<Text>(_, _) returned saved { saved == result }
+  }
+
   match request {
     :command(command, size) => {
       body = connection.read_exact(size)
