@@ -1,5 +1,7 @@
 // Counts the nodes of a graph that lead to each of many goals.
-import graph { Graph }
+part reach/proofs
+
+import graph { Components, Graph }
 
 const batch_size = 64  // Each goal in a batch has one bit of a u64.
 
@@ -7,49 +9,188 @@ const batch_size = 64  // Each goal in a batch has one bit of a u64.
 // node that is. One search for each goal would be too slow where most nodes lead to most goals, so
 // circles are merged, and each pass over what's left serves a whole batch.
 pub fn count_leading_to(links: Graph, goals: [List<Int>]) -> List<Int> {
+  claim result.size == goals.size
+  claim if library_is_right(links) { are_counts(result, links, goals) }
+
   groups = links.strongly_connected_components()
   referrers = referrers_of_groups(links, groups)
   var counts = List<Int>()
-  for batch in goals.chunks(batch_size) {
-    var masks = List.filled(groups.count, u64(0)), tally = Tally {}
-    for bit, goal in batch {
-      for node in goal { masks[groups.labels[node]] |= u64(1) << bit }
-    }
+  while counts.size < goals.size {
+    invariant counts.size <= goals.size
+    invariant if library_is_right(links) { are_counts(counts, links, goals) }
 
-    // A group's referrers have higher numbers, so its mask is complete by the time it's reached.
-    for group in 0..groups.count {
-      mask = masks[group]
-      if mask == 0 { continue }
-      tally.add(mask, groups.members(group).size)
-      for referrer in referrers.successors(group) { masks[referrer] |= mask }
-    }
-
-    for bit in 0..batch.size { counts.push(tally.total(bit)) }
+    batch = goals[counts.size..min(counts.size + batch_size, goals.size)]
+    counts.append(count_batch(proof_only(links), groups, referrers, batch))
   }
 
   counts
 }
 
-// Returns a graph with a node for each group, and an edge to each other group that refers to it.
-fn referrers_of_groups(links: Graph, groups: graph.Components) -> Graph {
-  reversed = links.reversed()
-  Graph.filled_by(groups.count, (referrers, group) => {
-    for member in groups.members(group) {
-      for node in reversed.successors(member) {
-        if groups.labels[node] != group { referrers.add(groups.labels[node]) }
+fn count_batch(
+  links: ProofOnly<Graph>,
+  groups: Components,
+  referrers: Graph,
+  batch: [List<Int>],
+) -> List<Int> {
+  require batch.size <= batch_size
+  spec is_condensed = condenses(links, groups, referrers)
+  claim result.size == batch.size
+  claim if is_condensed { are_counts(result, links, batch) }
+
+  var masks = first_masks(groups, batch), tally = Tally.new()
+  proof if_first(links, groups, referrers, batch, masks)
+
+  // A group's referrers have higher numbers, so its mask is complete by the time it's reached.
+  for group in 0..groups.count {
+    invariant masks.size == groups.count
+    invariant if is_condensed {
+      every bit in 0..batch.size {
+        has_spread(links, groups, batch[bit], masks, bit, group)
+          and tally.sum(bit) == count_below(links, groups, batch[bit], group)
       }
     }
-  })
+
+    spec earlier = masks
+    mask = masks[group]
+    if mask != 0 {
+      tally.add(mask, groups.members(group).size)
+      add_to_masks(edit masks, successors(referrers, group), mask)
+    }
+
+    proof zero_has_no_bits()
+    proof after_group(links, groups, referrers, batch, earlier, masks, group)
+  }
+
+  List.filled_by(batch.size, bit => tally.total(bit))
+}
+
+// Gives each goal's bit to the groups that its own nodes are in.
+fn first_masks(groups: Components, batch: [List<Int>]) -> List<u64> {
+  require batch.size <= batch_size
+  claim result.size == groups.count
+  claim every group, mask in result {
+    every bit, goal in batch { has_bit(mask, bit) == is_in_group(groups, goal, group) }
+  }
+
+  var masks = List.filled(groups.count, u64(0))
+  proof zero_has_no_bits()
+  for bit, goal in batch {
+    invariant masks.size == groups.count
+    invariant every group, mask in masks {
+      every other in 0..batch.size {
+        has_bit(mask, other) == (other < bit and is_in_group(groups, batch[other], group))
+      }
+    }
+
+    proof one_bit(bit)
+    add_to_masks(edit masks, goal.map(node => groups.labels[node]), u64(1) << bit)
+  }
+
+  masks
+}
+
+inline fn add_to_masks(edit masks: List<u64>, groups: [u32], mask: u64) {
+  claim masks.size == old masks.size
+  claim every group in 0..masks.size {
+    every bit in 0..64 {
+      has_bit(masks[group], bit)
+        == (has_bit((old masks)[group], bit)
+          or (has_bit(mask, bit) and groups.any(each => Int(each) == group)))
+    }
+  }
+
+  for done, group in groups {
+    invariant masks.size == old masks.size
+    invariant every other in 0..masks.size {
+      every bit in 0..64 {
+        has_bit(masks[other], bit)
+          == (has_bit((old masks)[other], bit)
+            or (has_bit(mask, bit) and groups[..done].any(each => Int(each) == other)))
+      }
+    }
+
+    proof bits_of_union(masks.get(group) else 0, mask)
+    masks[group] |= mask
+  }
+}
+
+// Returns a graph with a node for each group, and an edge to each other group that refers to it.
+fn referrers_of_groups(links: Graph, groups: Components) -> Graph {
+  require groups.labels.size == links.node_count
+  claim if are_components(links, groups) { condenses(links, groups, result) }
+
+  var edges = List<(Int, Int)>()
+  for node in 0..links.node_count {
+    invariant every edge in edges { edge.0 != edge.1 and joins(links, groups, edge.1, edge.0) }
+    invariant every a in 0..node {
+      every b in 0..links.node_count {
+        if links_to(links, a, b) and label(groups, a) != label(groups, b) {
+          edges.has((label(groups, b), label(groups, a)))
+        }
+      }
+    }
+
+    targets = successors(links, node)
+    for done, target in targets {
+      invariant every edge in edges { edge.0 != edge.1 and joins(links, groups, edge.1, edge.0) }
+      invariant every a in 0..=node {
+        every b in 0..links.node_count {
+          if links_to(links, a, b)
+              and label(groups, a) != label(groups, b)
+              and (a < node or targets[..done].any(each => Int(each) == b)) {
+            edges.has((label(groups, b), label(groups, a)))
+          }
+        }
+      }
+
+      (from, to) = (Int(groups.labels[node]), Int(groups.labels[target]))
+      if from != to { edges.push((to, from)) }
+    }
+  }
+
+  graph_of(groups.count, edges)
+}
+
+pub fn graph_of(node_count: Size, edges: [(Int, Int)]) -> Graph {
+  claim result.node_count == node_count
+  claim every from in 0..node_count {
+    every to in 0..node_count { links_to(result, from, to) == edges.has((from, to)) }
+  }
+
+  Graph.from_edges(node_count, edges) else panic("each edge is between two of the nodes")
+}
+
+inline fn successors(links: Graph, node: Size) -> [u32] {
+  claim every next: Int {
+    links_to(links, node, next) == result.any(each => Int(each) == next)
+  }
+
+  links.successors(node)
 }
 
 // A total for each bit of a mask. It's kept by the value of each byte, so adding takes 8 steps.
-type Tally { by_byte: [[Int; 256]; 8] = [[0; 256]; 8] }
+type Tally { by_byte: [[Int; 256]; 8] }
+
+fn Tally.new() -> Tally {
+  claim every bit in 0..64 { result.sum(bit) == 0 }
+
+  Tally { by_byte: [[0; 256]; 8] }
+}
 
 fn Tally.add(edit self, mask: u64, amount: Int) {
+  claim every bit in 0..64 {
+    @sum(bit) == (old self).sum(bit) + if has_bit(mask, bit) { amount } else { 0 }
+  } by {
+    one_byte_grows((old @by_byte)[bit / 8], @by_byte[bit / 8], mask, bit, amount)
+  }
+
   for index, byte in mask.le_bytes() { @by_byte[index][byte] += amount }
 }
 
 fn Tally.total(self, bit: Int) -> Int {
+  require 0 <= bit < 64
+  claim result == @sum(bit)
+
   var total = 0
   for byte, amount in @by_byte[bit / 8] {
     if ((byte >> (bit % 8)) & 1) == 1 { total += amount }

@@ -26,3 +26,18 @@ test "counts agree with a plain search, over several batches of goals" {
   links = Graph.from_edges(node_count, edges) else panic("the edges are in range")
   expect count_leading_to(links, goals) == goals.map(goal => plain_count(node_count, edges, goal))
 }
+
+// The proof of the counts supposes this, as `are_components`.
+test "the graph library's groups are circles, numbered so that no edge goes up" (seed: u32) {
+  var rng = random.new(seed)
+  node_count = 1 + rng.below(30)
+  edges = List.filled_by(rng.below(50), _ => (rng.below(node_count), rng.below(node_count)))
+  links = graph_of(node_count, edges)
+  groups = links.strongly_connected_components()
+  expect edges.all(((from, to)) => groups.labels[to] <= groups.labels[from])
+  for node, group in groups.labels {
+    expect groups.members(group).size == groups.labels.count(label => label == group)
+    is_reached = links.reached([node])
+    for other, label in groups.labels { expect label != group or is_reached[other] }
+  }
+}
