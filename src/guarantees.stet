@@ -27,10 +27,12 @@ pub spec fn is_missing(state: State, chunk: ChunkId) -> Bool {
   state.checksums.row(chunk) is not none and state.arrivals.row(chunk) is none
 }
 
+pub spec fn is_awaited_in(state: State, id: RecordId, chunk: ChunkId) -> Bool {
+  is_covered_by(state, id, chunk) and state.arrivals.row(chunk) is none
+}
+
 pub spec fn is_awaited(state: State, id: RecordId) -> Bool {
-  any chunk: ChunkId {
-    is_covered_by(state, id, chunk) and state.arrivals.row(chunk) is none
-  }
+  any chunk: ChunkId { is_awaited_in(state, id, chunk) }
 }
 
 // A key that has no record, and no chunk still to come.

@@ -272,6 +272,10 @@ fn State.chunk_covering(self, id: RecordId) -> ChunkId? {
 
 // Returns the chunk that covers this id, if there is one and it hasn't arrived.
 pub fn State.awaited_chunk(self, id: RecordId) -> ChunkId? {
+  claim every other: ChunkId {
+    (result == other) == guarantees.is_awaited_in(self, id, other)
+  }
+
   chunk = try @chunk_covering(id)
   if @arrivals.has(chunk) { none } else { chunk }
 }
@@ -329,6 +333,9 @@ pub fn State.stranded_count(self) -> Int { @records.count_by(it => it.status, "s
 pub fn State.held_count(self) -> Int { @records.count_by(it => it.status, "held") }
 
 pub fn State.held_ids(self) -> List<RecordId> {
+  claim result.all_distinct(id => id)
+  claim every id: RecordId { result.has(id) == guarantees.is_held(self, id) }
+
   @records.all_with_key(it => it.status, "held").keys()
 }
 
