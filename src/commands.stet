@@ -12,6 +12,13 @@ import ./stranding
 
 // Returns the reply.
 pub fn run(edit state: State, command: Command, body: [u8]) -> Text fails Rejection {
+  // Records come only from the lines of an accepted chunk, whatever commands are added here.
+  claim if succeeds and command is :chunk(id) and result == "OK accepted" {
+    chunk.parse(id, body) returns lines and adds_chunk(old state, state, id, lines)
+  } else {
+    identical(state.records, old state.records) and identical(state.contents, old state.contents)
+  }
+
   match command {
     :plan => {
       state.set_plan(plan.parse(body))
