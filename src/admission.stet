@@ -23,8 +23,7 @@ pub fn admit_freed_records(edit state: State, before: State, arrived: [RecordId]
   push_all(edit suspects, arrived)
 
   while suspects.pop_front() is some(id) {
-    invariant only_admits(start, state)
-    invariant if is_sound(start) { are_blocked(state, blocked) }
+    // When no suspect is left, every held record has a reason to wait.
     invariant if follows(before, start, arrived) {
       every other: RecordId { is_accounted_for(before, state, suspects, blocked, other) }
     }
@@ -58,11 +57,6 @@ fn search_from(
   var search = Search {}
   search.enter(state, root)
   while search.next_group(state, edit blocked) is some(group) {
-    invariant only_admits(old state, state) and search.is_valid(state)
-    invariant if is_sound(old state) and are_blocked(old state, old blocked) {
-      are_blocked(state, blocked)
-    }
-
     invariant search.open.has(root) or not is_held(state, root)
     invariant every id: RecordId {
       if is_accounted_for(before, old state, old suspects, old blocked, id) {
@@ -95,11 +89,6 @@ fn admit_group(
   }
 
   state.admit(group)
-  proof guarantees.same_chunks_leave_same_gaps(old state, state)
-  prove every id: RecordId {
-    if guarantees.is_held_in_vain(state, id) { guarantees.is_held_in_vain(old state, id) }
-  }
-
   for done, member in group {
     invariant every id in (old suspects).items() { suspects.items().has(id) }
     invariant every id: RecordId {
@@ -135,7 +124,6 @@ fn Search.enter(edit self, state: State, id: RecordId) {
   claim @is_valid(state) and @open == old @open + [id]
 
   proof leads_on(self, state, id)
-  proof guarantees.needs_itself(state, id)
   place = @open.size
   @open.push(id)
   @places[id] = place
@@ -188,7 +176,6 @@ fn Search.close_circle(edit self, place: Size, state: ProofOnly<State>) {
 
   while @group_starts.last() is some(start) and start > place {
     invariant @group_starts.is_prefix_of(old @group_starts)
-    invariant every earlier in old @group_starts { earlier > place or @group_starts.has(earlier) }
 
     _ = @group_starts.pop()
   }

@@ -52,7 +52,6 @@ fn parse_line(chunk: ChunkId, index: Int, text: Str) -> Line fails Rejection {
 
   var references = List<RecordId>()
   for word in words.words() {
-    invariant references.size <= words.word_list().size
     invariant words.word_list()[references.size..] == _rest.remaining()
     invariant every at, earlier in references { ids.spells(words.word_list()[at], earlier) }
 

@@ -67,10 +67,6 @@ fn receive(edit state: State, id: ChunkId, body: [u8]) -> Text fails Rejection {
     arrived.has(other) or state.records.row(other) == before.records.row(other)
   }
 
-  prove if holds_none_in_vain(before) and walks_miss_nothing(before) {
-    stranding.follows(before, state, id, arrived)
-  }
-
   stranding.strand_records(edit state, before, id, arrived)
   admission.admit_freed_records(edit state, before, arrived)
   "OK accepted"

@@ -155,7 +155,7 @@ spec fn has_received(state: State, lines: [Line]) -> Bool {
 
 pub proof fn a_new_state_has_received_nothing() { claim has_received(State.new(), []) }
 
-// So by the claims on `commands.receive`, a server has just the lines of the chunks it accepted.
+// So by the claim on `commands.run`, a server has just the lines of the chunks it accepted.
 pub proof fn chunks_add_up(
   before: State,
   after: State,

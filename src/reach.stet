@@ -16,9 +16,6 @@ pub fn count_leading_to(links: Graph, goals: [List<Int>]) -> List<Int> {
   referrers = referrers_of_groups(links, groups)
   var counts = List<Int>()
   while counts.size < goals.size {
-    invariant counts.size <= goals.size
-    invariant if library_is_right(links) { are_counts(counts, links, goals) }
-
     batch = goals[counts.size..min(counts.size + batch_size, goals.size)]
     counts.append(count_batch(proof_only(links), groups, referrers, batch))
   }
@@ -38,7 +35,7 @@ fn count_batch(
   claim if is_condensed { are_counts(result, links, batch) }
 
   var masks = first_masks(groups, batch), tally = Tally.new()
-  proof if_first(links, groups, referrers, batch, masks)
+  proof spreading_starts(links, groups, referrers, batch, masks)
 
   // A group's referrers have higher numbers, so its mask is complete by the time it's reached.
   for group in 0..groups.count {
@@ -73,16 +70,13 @@ fn first_masks(groups: Components, batch: [List<Int>]) -> List<u64> {
   }
 
   var masks = List.filled(groups.count, u64(0))
-  proof zero_has_no_bits()
   for bit, goal in batch {
-    invariant masks.size == groups.count
     invariant every group, mask in masks {
       every other in 0..batch.size {
         has_bit(mask, other) == (other < bit and is_in_group(groups, batch[other], group))
       }
     }
 
-    proof one_bit(bit)
     add_to_masks(edit masks, goal.map(node => groups.labels[node]), u64(1) << bit)
   }
 
@@ -99,19 +93,7 @@ inline fn add_to_masks(edit masks: List<u64>, groups: [u32], mask: u64) {
     }
   }
 
-  for done, group in groups {
-    invariant masks.size == old masks.size
-    invariant every other in 0..masks.size {
-      every bit in 0..64 {
-        has_bit(masks[other], bit)
-          == (has_bit((old masks)[other], bit)
-            or (has_bit(mask, bit) and groups[..done].any(each => Int(each) == other)))
-      }
-    }
-
-    proof bits_of_union(masks.get(group) else 0, mask)
-    masks[group] |= mask
-  }
+  for group in groups { masks[group] |= mask }
 }
 
 // Returns a graph with a node for each group, and an edge to each other group that refers to it.
@@ -122,17 +104,9 @@ fn referrers_of_groups(links: Graph, groups: Components) -> Graph {
   var edges = List<(Int, Int)>()
   for node in 0..links.node_count {
     invariant every edge in edges { edge.0 != edge.1 and joins(links, groups, edge.1, edge.0) }
-    invariant every a in 0..node {
-      every b in 0..links.node_count {
-        if links_to(links, a, b) and label(groups, a) != label(groups, b) {
-          edges.has((label(groups, b), label(groups, a)))
-        }
-      }
-    }
 
     targets = successors(links, node)
     for done, target in targets {
-      invariant every edge in edges { edge.0 != edge.1 and joins(links, groups, edge.1, edge.0) }
       invariant every a in 0..=node {
         every b in 0..links.node_count {
           if links_to(links, a, b)

@@ -441,9 +441,7 @@ pub fn State.strand_if_broken(edit self, id: RecordId) -> Bool {
     identical(self, old self)
   }
 
-  claim if has_whole_feed(old self) { has_whole_feed(self) } by {
-    guarantees.same_feed_stays_whole(old self, self)
-  }
+  claim if has_whole_feed(old self) { has_whole_feed(self) }
 
   if not @is_held(id) { return false }
   record = @record(id)

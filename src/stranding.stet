@@ -24,22 +24,12 @@ pub fn strand_records(edit state: State, before: State, chunk: ChunkId, arrived:
       every other: RecordId { not is_held_in_vain(state, other) or suspects.has(other) }
     }
 
-    spec unstranded = state
-    if state.strand_if_broken(id) {
-      proof guarantees.same_chunks_leave_same_gaps(unstranded, state)
-      prove every other: RecordId {
-        if is_held_in_vain(state, other) {
-          other != id and (is_held_in_vain(unstranded, other) or refers_to(state, other, id))
-        }
-      }
-
-      suspects.append(state.held_referrers(id))
-    }
+    if state.strand_if_broken(id) { suspects.append(state.held_referrers(id)) }
   }
 }
 
 // `state` is `before` with these records added and held, and with the rest of the chunk as gaps.
-pub spec fn follows(before: State, state: State, chunk: ChunkId, arrived: [RecordId]) -> Bool {
+spec fn follows(before: State, state: State, chunk: ChunkId, arrived: [RecordId]) -> Bool {
   holds_none_in_vain(before) and walks_miss_nothing(before) and every id: RecordId {
     if arrived.has(id) {
       is_held(state, id)

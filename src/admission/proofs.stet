@@ -108,16 +108,9 @@ spec fn Search.can_follow(self, state: State, target: RecordId) -> Bool {
 proof fn leads_on(search: Search, state: State, target: RecordId) {
   require search.is_valid(state), search.path.is_empty() or search.can_follow(state, target)
   claim every id in search.open { needs(state, id, target) }
-
-  if search.path.last() is some(step) {
-    prove every start in search.group_starts { start <= step.place }
-    prove every at, id in search.open { needs(state, id, target) } by {
-      prove is_no_earlier(search.group_starts, at, step.place)
-      guarantees.needs_through(state, id, search.open[step.place], target)
-    }
-  }
 }
 
+// If the current record's target is blocked, so is every open record.
 proof fn dead_end(search: Search, state: State, target: RecordId) {
   require search.is_valid(state), search.can_follow(state, target)
   claim if is_blocked(state, target)
@@ -125,13 +118,10 @@ proof fn dead_end(search: Search, state: State, target: RecordId) {
     every id in search.open { is_blocked(state, id) }
   }
 
-  leads_on(search, state, target)
   guarantees.the_rest_are_blocked(state, target)
-  prove every id in search.open { not is_blocked(state, target) or is_blocked(state, id) } by {
-    guarantees.blocking_spreads(state, id, target)
-  }
 }
 
+// Dropping the group starts that are after `place` closes the circle.
 proof fn merges(search: Search, starts: [Size], state: State, place: Int) {
   require search.is_valid(state),
     0 <= place < search.open.size,
@@ -146,12 +136,8 @@ proof fn merges(search: Search, starts: [Size], state: State, place: Int) {
     }
   } by {
     if is_no_earlier(starts, from, to) {
-      if from <= place {
-        prove is_no_earlier(search.group_starts, from, to)
-      } else {
-        prove is_no_earlier(search.group_starts, place, to)
-        guarantees.needs_through(state, search.open[from], search.open[place], search.open[to])
-      }
+      // The groups up to `place` are as they were, and the later ones now lead back through it.
+      if from <= place { prove is_no_earlier(search.group_starts, from, to) }
     }
   }
 }

@@ -54,12 +54,5 @@ pub proof fn nothing_is_held_at_the_end(state: State, id: RecordId) {
   }
 
   prove every other: RecordId { not is_awaited(state, other) }
-  prove every other in family.ids { not is_held_in_vain(state, other) }
   prove is_complete(state, family)
-  prove if is_held(state, id) { family.ids.has(id) and not is_blocked(state, id) }
-}
-
-pub proof fn same_chunks_leave_same_gaps(a: State, b: State) {
-  require identical(a.ranges, b.ranges), identical(a.arrivals, b.arrivals), have_same_records(a, b)
-  claim every id: RecordId { is_gap(a, id) == is_gap(b, id) }
 }

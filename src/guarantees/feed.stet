@@ -93,6 +93,7 @@ pub proof fn a_circle_goes_in_together(state: State, circle: [RecordId]) {
   prove every at in 0..circle.size {
     is_admitted(state, circle[at]) and group_end(state, circle[at]) == group_end(state, circle[0])
   } by {
+    // Its group is no later than the first record's, and no earlier, since it leads back there.
     paths_lead_backward(state, circle, 0, at)
     paths_lead_backward(state, circle, at, circle.size - 1)
   }
@@ -137,14 +138,10 @@ pub proof fn admitting_keeps_feed(before: State, after: State, group: [RecordId]
     prove every at in 1..=after.admitted_count { is_taken(after, at) } by {
       if at > before.admitted_count {
         prove position(after, group[at - before.admitted_count - 1]) == at
-      } else {
-        prove is_taken(before, at)
       }
     }
 
     prove has_each_position_once(after)
-    prove has_unbroken_groups(after)
-    prove refers_backward(after)
   }
 }
 

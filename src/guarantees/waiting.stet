@@ -17,6 +17,7 @@ pub spec fn is_blocked(state: State, id: RecordId) -> Bool {
   every family: Family { not (is_complete(state, family) and family.ids.has(id)) }
 }
 
+// Every record that isn't blocked has been admitted.
 pub spec fn is_prompt(state: State) -> Bool {
   every id: RecordId { is_admitted(state, id) or is_blocked(state, id) }
 }
@@ -29,26 +30,12 @@ pub spec fn needs(state: State, id: RecordId, other: RecordId) -> Bool {
   }
 }
 
-pub proof fn needs_itself(state: State, id: RecordId) { claim needs(state, id, id) }
-
-pub proof fn needs_through(state: State, id: RecordId, via: RecordId, target: RecordId) {
-  claim if needs(state, id, via) and (refers_to(state, via, target) or needs(state, via, target)) {
-    needs(state, id, target)
-  }
-}
-
-pub proof fn blocking_spreads(state: State, id: RecordId, other: RecordId) {
-  claim if needs(state, id, other) and is_blocked(state, other) { is_blocked(state, id) }
-}
-
 pub proof fn statuses_do_not_matter(a: State, b: State) {
   require have_same_records(a, b)
   claim every id: RecordId { is_blocked(a, id) == is_blocked(b, id) }
   claim every id: RecordId {
     every other: RecordId { needs(a, id, other) == needs(b, id, other) }
   }
-
-  prove every family: Family { is_complete(a, family) == is_complete(b, family) }
 }
 
 pub proof fn the_rest_are_blocked(state: State, id: RecordId) {

@@ -111,10 +111,6 @@ proof fn leading_is_waiting(state: State, backlog: Backlog, chunk: ChunkId, node
     } by {
       leading_is_waiting(state, backlog, chunk, next, steps - 1)
     }
-
-    prove every id: RecordId {
-      if waits_within(state, id, chunk, steps - 1) { backlog.ids.has(id) }
-    }
   }
 }
 
@@ -145,8 +141,6 @@ proof fn nodes_count_records(state: State, backlog: Backlog, chunk: ChunkId) {
   all = state.records.contents().keys().filter(id => waits_on(state, id, chunk))
   pigeonhole(held, id => id, all)
   pigeonhole(all, id => id, held)
-  prove backlog.ids.count(id => waits_on(state, id, chunk))
-    == range_list(0, backlog.links.node_count).count(node => leads_to(backlog.links, goal, node))
   if goal.size == 0 {
     prove every node in 0..backlog.links.node_count { not leads_to(backlog.links, goal, node) } by {
       prove every steps: Steps { not leads_within(backlog.links, goal, node, steps.count) } by {

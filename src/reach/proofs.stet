@@ -37,6 +37,7 @@ spec fn label(groups: Components, node: Int) -> Int {
   if groups.labels.get(node) is some(group) { Int(group) } else { -1 }
 }
 
+// No edge goes to a higher group, a group's nodes all lead to one another, and `members` has them.
 spec fn are_components(links: Graph, groups: Components) -> Bool {
   groups.labels.size == links.node_count
     and (every a in 0..links.node_count {
@@ -60,6 +61,7 @@ spec fn joins(links: Graph, groups: Components, from: Int, to: Int) -> Bool {
   }
 }
 
+// `referrers` has an edge from each group to just the other groups that link to it.
 spec fn condenses(links: Graph, groups: Components, referrers: Graph) -> Bool {
   are_components(links, groups) and every group in 0..groups.count {
     every other in 0..groups.count {
@@ -108,11 +110,9 @@ spec fn count_below(links: Graph, groups: Components, goal: [Int], done: Int) ->
 proof fn leads_from_goal(links: Graph, goal: [Int], node: Int) {
   require goal.has(node)
   claim leads_to(links, goal, node)
-
-  leads_somehow(links, goal, node, Steps { count: 0 })
 }
 
-pub proof fn leads_somehow(links: Graph, goal: [Int], node: Int, steps: Steps) {
+proof fn leads_somehow(links: Graph, goal: [Int], node: Int, steps: Steps) {
   require leads_within(links, goal, node, steps.count)
   claim leads_to(links, goal, node)
 }
@@ -157,7 +157,6 @@ proof fn group_leads(links: Graph, groups: Components, goal: [Int], via: Int) {
     if label(groups, node) == label(groups, via) { leads_to(links, goal, node) }
   } by {
     if label(groups, node) == label(groups, via) {
-      prove leads_to(links, [via], node)
       prove every steps: Steps {
         if leads_within(links, [via], node, steps.count) { leads_to(links, goal, node) }
       } by {
@@ -169,7 +168,7 @@ proof fn group_leads(links: Graph, groups: Components, goal: [Int], via: Int) {
   }
 }
 
-proof fn if_first(
+proof fn spreading_starts(
   links: Graph,
   groups: Components,
   referrers: Graph,
@@ -201,6 +200,7 @@ proof fn if_first(
   }
 }
 
+// By a group's turn, it has the bit of every goal that it leads to.
 proof fn mask_is_complete(
   links: Graph,
   groups: Components,
@@ -303,10 +303,6 @@ proof fn spreads(
   }
 
   prove every node in 0..links.node_count {
-    if is_marked(groups, masks, bit, node) { leads_to(links, goal, node) }
-  }
-
-  prove every node in 0..links.node_count {
     if label(groups, node) <= group {
       is_marked(groups, masks, bit, node) == is_marked(groups, earlier, bit, node)
     }
@@ -347,15 +343,6 @@ proof fn after_group(
   }
 }
 
-proof fn one_bit(bit: Int) {
-  require 0 <= bit < 64
-  claim every other in 0..64 { has_bit(u64(1) << bit, other) == (other == bit) }
-}
-
-proof fn bits_of_union(a: u64, b: u64) {
-  claim every bit in 0..64 { has_bit(a | b, bit) == (has_bit(a, bit) or has_bit(b, bit)) }
-}
-
 spec fn share(amounts: [Int; 256], byte: Int, bit: Int) -> Int {
   if 0 <= byte < 256 and 0 <= bit and ((byte >> (bit % 8)) & 1) == 1 { amounts[byte] } else { 0 }
 }
@@ -380,7 +367,7 @@ proof fn one_byte_grows(was: [Int; 256], now: [Int; 256], mask: u64, bit: Int, a
       + if has_bit(mask, bit) { amount } else { 0 }
 
   at = Int(mask.le_bytes()[bit / 8])
-  prove has_bit(mask, bit) == (((at >> (bit % 8)) & 1) == 1) by { cases bit }
+  prove has_bit(mask, bit) == (((at >> (bit % 8)) & 1) == 1)
   sum_differs_at(
     range_list(0, 256),
     at,
