@@ -298,6 +298,8 @@ pub fn State.standing(self, id: RecordId) -> Standing {
   // no such chunk. One whose key will never have a record is always called broken.
   claim if is_sound(self) and result.is_broken() { not is_awaited(self, id) }
   claim (result is :absent | :unplanned) == is_gap(self, id)
+  claim (result is :admitted) == guarantees.is_admitted(self, id)
+  claim result.is_broken() == guarantees.is_hopeless(self, id)
 
   // No chunk that's still wanted could mend a broken reference, and an awaited chunk is wanted.
   claim if is_sound(self) and has_one_plan(self) and result.is_broken() {
