@@ -22,6 +22,7 @@
 4. No record is kept waiting once everything that it leads to has arrived. A circle goes in together.
 5. A chunk that I was told is accepted is never lost or altered, and a damaged one leaves no trace.
 6. The chunk that I'm asked for first is a missing one, and none has more records waiting on it.
+7. If I load the feed in order and commit at the end of any group, no reference dangles.
 
 ## Other rules that a user would notice
 - Until the first chunk arrives, a new plan replaces the old one completely.

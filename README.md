@@ -88,27 +88,60 @@ request again.
 
 ## What's proved
 
-These hold for every state that the server can save. They assume that the store works as documented.
+These hold for every state that the server can save, starting from an empty folder. They assume that
+the store works as documented. They're about requests that get a reply: that the server never
+panics or hangs is only tested.
 
-- **An admitted record never points to one that hasn't been admitted.** The search that proposes
-  groups isn't proved. Each group is checked as it's admitted, and the proof is that nothing gets
-  past that check.
+- **An admitted record never points to one that hasn't been admitted.** Each group is checked as
+  it's admitted, and the proof is that nothing gets past that check. That the search's groups always
+  pass it is only tested.
+- **A record is admitted as soon as it, and all that it leads to, has arrived,** and a circle goes
+  in as one group. That a group has nothing but its circle is only tested.
+- **The admitted set is the same in any arrival order.** Two servers that have accepted the same
+  chunks have admitted the same records, whether or not more chunks are to come.
+- **An accepted chunk is saved whole.** It was planned, was missing and matched its checksum. Each
+  of its lines is saved with its key, its references in order and its data, and no other record is
+  added. The reply comes after the store has saved it, and a rejected chunk changes nothing. A
+  missing chunk that matches its checksum and parses isn't rejected, but that every well-formed
+  chunk parses is only tested.
+- **No later change forgets a chunk, alters a record, or takes back an admission, a position or a
+  stranding.** After the first chunk, only the checksums of missing ones can change.
 - **A reference is called broken only after the chunk covering its key has arrived, or if there's no
-  such chunk,** and a stranded record really does lead to a key that will never have a record. This
-  is about the function that gives a standing. Reading the plan and printing the list are only tested.
-- **The final admitted set is the same in any arrival order:** two servers that have received the
-  same records, and hold none of them, have admitted the same ones. That nothing is held after the
-  last chunk isn't proved, but is checked before that chunk is saved.
-- A ranking has every missing chunk and no other, in falling order of their counts. The counts, the
-  sharing of a ranking among senders and the reply to `WANT` are only tested.
+  such chunk,** and a stranded record really does lead to a key that will never have a record. The
+  ranges that decide this name just the chunks that `WANT` and `STATUS` go by, which are those on
+  the plan's lines. Reading the fields of a plan's line is only tested.
+- **The feed's positions run from 1 with none skipped or shared,** a group's are consecutive, and a
+  record refers only to its own group and earlier ones. So a loader that commits when `POSITION`
+  equals `GROUP_END` never has a dangling reference.
+- **A ranking has every missing chunk and no other,** in falling order of their counts.
+- **A connection reads and saves nothing until the token check has passed it.** The check itself is
+  the library's.
 
-Every change is also checked, before it's saved, not to forget a chunk, alter a record, or take
-back an admission or a stranding.
+Two more each suppose something of a library, which is only tested:
 
-The rest is only tested. After every chunk of thousands of small migrations, the groups, the feed's
-order, the broken references and the waiting counts are compared with a plain model, which shows
-that no record waits longer than it has to. Other tests cover checksums, sign-in, racing senders,
-crashes, disk faults and the largest plan and chunk.
+- **Each count in a ranking is just the number of held records that wait on that chunk,** directly
+  or through other held ones, so no missing chunk has more than the first. This supposes that the
+  graph library finds circles as it documents.
+- **A record is stranded as soon as it has a broken reference,** so nothing is held after the last
+  chunk. This supposes that a walk over a range of the store's index misses no row.
+
+The proofs stop at the saved state, a record's standing and the ranking. Parsing a request's first
+line, and writing and paging the replies to `WANT`, `STATUS`, `FEED`, `GET`, `WHY` and `BROKEN`, are
+only tested. So is the sharing of a ranking among senders, though it's proved that any change to the
+plan, the chunks or the records raises the revision that it goes by.
+
+## What's checked at run time
+
+Nothing is saved if a change would admit a record ahead of one that it refers to, strand one without
+cause, leave any held after the last chunk, forget or alter what has arrived, move the plan after
+the first chunk, or fail to raise the revision.
+
+## What's tested
+
+After every chunk of thousands of small migrations, and of some with about 200 records and keys of
+every size, the groups, the feed's order, the broken references and the waiting counts are compared
+with a plain model. Other tests cover checksums, sign-in, paging, the time limits, racing senders,
+crashes, disk faults, the largest plan and chunk, and the refusal of larger ones.
 
 ## Limits
 
