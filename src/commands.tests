@@ -42,3 +42,15 @@ test "once a chunk has arrived, a plan can't change any range, or that chunk's c
   )
   expect server.send_plan(chunks).starts_with("ERR plan_fixed ")
 }
+
+test "a chunk whose lines end in CR alone isn't taken for one record, and can be corrected" {
+  bad_sites = samples.Sample { ..sites(), body: sites().body.replace("\n", "\r") }
+  var server = Server.planned([bad_sites, permits(), inspections()])
+  server.deliver([permits(), inspections()])
+  expect server.send_chunk(bad_sites) == "ERR malformed line 1: it has a CR with no LF after it"
+  expect server.list("BROKEN") == []
+
+  expect server.send_plan(department()) == "OK 3"
+  server.deliver([sites()])
+  expect server.admitted().size == 6
+}
