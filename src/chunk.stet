@@ -17,6 +17,9 @@ pub fn parse(chunk: ChunkId, body: [u8]) -> List<Line> fails Rejection {
 
   claim if succeeds { result.all(line => line.id.table == chunk.table) }
 
+  // No record is hidden in another's data, and none takes more than one line of a reply.
+  claim if succeeds { result.all(line => not line.data.has('\n') and not line.data.has('\r')) }
+
   text = body.utf8() else fail Rejection.malformed("it isn't UTF-8")
   var lines = List<Line>(), keys = Set<Int>()
   for index, line_text in text.lines() {
