@@ -29,8 +29,8 @@
 - Chunks with equal numbers waiting are asked for in order of table and then key.
 - `WANT` reserves nothing, so senders that ask at the same time are told the same chunks.
 - A chunk may be empty, and its records may come in any order. One bad line rejects all of it.
-- Lines may end in LF or CR LF, so a record's data can't hold a line break. Table names are
-  case-sensitive.
+- Lines may end in LF or CR LF. A CR anywhere else rejects the chunk, so a record's data can't hold
+  a line break. Table names are case-sensitive.
 - A record may refer to itself. Its references keep their order and their repeats, but `BROKEN`
   lists each only once.
 - The feed's order depends on the order of arrival, but a position never changes once it's given.

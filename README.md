@@ -62,7 +62,7 @@ record's `ID` is `TABLE:KEY`. Keys are 64-bit integers, and a range includes bot
 |-|-|
 | `AUTH TOKEN` | Signs in. It has to come first. |
 | `PLAN SIZE` | Declares every chunk, with a line `TABLE FIRST LAST SHA256` for each. Ranges may not overlap. Once a chunk has arrived, a new plan may only correct the checksums of missing ones. |
-| `CHUNK TABLE FIRST LAST SIZE` | Delivers a chunk, with a line `KEY⇥REFERENCES⇥DATA` for each record, where ⇥ is a tab. The references are IDs separated by spaces, and the data is any text. The reply is `OK accepted` once it's on disk, or `OK duplicate`. |
+| `CHUNK TABLE FIRST LAST SIZE` | Delivers a chunk, with a line `KEY⇥REFERENCES⇥DATA` for each record, where ⇥ is a tab. The references are IDs separated by spaces, and the data is any text without a CR or LF. The reply is `OK accepted` once it's on disk, or `OK duplicate`. |
 | `WANT [COUNT [TABLE]]` | Lists up to `COUNT` missing chunks (1 by default) as `TABLE FIRST LAST WAITING`, most waited for first. `OK 0` means that there's nothing left to send. |
 | `STATUS` | Counts chunks and records, as `OK missing=0 arrived=2 admitted=4 held=0 stranded=1`. |
 | `FEED AFTER` | Lists a page of the admitted records after that position, as `POSITION⇥GROUP_END⇥ID⇥REFERENCES⇥DATA`. Start from 0. A record refers only to its own group and earlier ones, so a loader can commit whenever `POSITION` equals `GROUP_END`. |

@@ -18,7 +18,9 @@ pub fn parse(chunk: ChunkId, body: [u8]) -> List<Line> fails Rejection {
   claim if succeeds { result.all(line => line.id.table == chunk.table) }
 
   // No record is hidden in another's data, and none takes more than one line of a reply.
-  claim if succeeds { result.all(line => not line.data.has('\n') and not line.data.has('\r')) }
+  claim if succeeds {
+    result.all(line => not line.data.has('\n') and not line.data.has('\r'))
+  }
 
   text = body.utf8() else fail Rejection.malformed("it isn't UTF-8")
   var lines = List<Line>(), keys = Set<Int>()
@@ -48,6 +50,14 @@ spec fn spells(text: Str, line: Line) -> Bool {
 
 fn parse_line(chunk: ChunkId, index: Int, text: Str) -> Line fails Rejection {
   claim if succeeds { spells(text, result) and result.id.table == chunk.table }
+  claim if succeeds and not text.has('\n') {
+    not result.data.has('\n') and not result.data.has('\r')
+  }
+
+  // If the sender meant it to end a line, every record after it would become this one's data.
+  if text.has('\r') {
+    fail malformed_line(index, "it has a CR with no LF after it")
+  }
 
   (key_text, some(rest)) = text.cut('\t') else fail malformed_line(index, "it needs two tabs")
   (words, some(data)) = rest.cut('\t') else fail malformed_line(index, "it needs two tabs")

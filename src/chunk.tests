@@ -22,6 +22,8 @@ test "a bad line is named" {
     ("0\t\t", "the key is out of range"),
     ("10\t\t", "the key is out of range"),
     ("01\t\t", "the key is repeated"),
+    ("2\t\tone\r3\t\ttwo", "it has a CR with no LF after it"),
+    ("2\t\tdata\r\r", "it has a CR with no LF after it"),
     ("2\tpermits\t", "a reference isn't TABLE:KEY"),
     ("2\t:1\t", "a reference isn't TABLE:KEY"),
     ("2\ta:1,a:2\t", "a reference isn't TABLE:KEY"),
