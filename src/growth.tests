@@ -1,5 +1,6 @@
 // Checks that the work of a migration grows in step with its size. Work is measured in bytes
 // allocated, which repeats exactly, and which counts every record that's looked at.
+import random
 import sim
 import system { FakeDisk }
 import server/rules
@@ -44,4 +45,84 @@ fn late_chain(count: Size) -> List<Sample> {
 
 test "a chunk takes no more work for the length of the held chain that it joins" {
   expect work_per_chunk(late_chain(200)) < 2 * work_per_chunk(late_chain(25))
+}
+
+const chunk_size = 4
+
+type Relative = previous | next | same | first | last | parent | earlier | anyone
+type Order = forward | backward | first_is_late | middle_out | ends_in | shuffled
+
+// Each of the table's records has these links. Its chunks start when `delay` halves of the time
+// that a table takes have passed.
+type Layout { name: Text, links: List<(Text, Relative)>, order: Order, delay: Int }
+
+fn Relative.of(self, key: Int, count: Int, edit rng: random.Rng) -> Int {
+  match self {
+    :previous => max(key - 1, 0)
+    :next => min(key + 1, count - 1)
+    :same => key
+    :first => 0
+    :last => count - 1
+    :parent => key / 2
+    :earlier => rng.below(key + 1)
+    :anyone => rng.below(count)
+  }
+}
+
+fn Order.arrange(self, count: Size, edit rng: random.Rng) -> List<Int> {
+  var numbers = List.filled_by(count, at => at)
+  match self {
+    :forward => {}
+    :backward => numbers.reverse()
+    :first_is_late => numbers.push(numbers.remove(0))
+    :middle_out => numbers.sort_by(at => (2 * at - count).abs())
+    :ends_in => numbers.sort_by(at => -(2 * at - count).abs())
+    :shuffled => rng.shuffle(edit numbers)
+  }
+
+  numbers
+}
+
+fn random_layouts(edit rng: random.Rng) -> List<Layout> {
+  names: List<Text> = ["a", "b", "c"]
+  names.map(name => {
+    // Most links are to a neighbor, since those make the longest paths.
+    links = List.filled_by(rng.below(4), _ => {
+      kinds = if rng.below(4) == 0 { Relative.all.size } else { 3 }
+      (if rng.below(2) == 0 { name } else { names[rng.below(3)] }, Relative.all[rng.below(kinds)])
+    })
+
+    Layout { name, links, order: Order.all[rng.below(Order.all.size)], delay: rng.below(3) }
+  })
+}
+
+// Returns `count` chunks of each table, in their order of arrival.
+fn chunks_of(layouts: [Layout], count: Size, edit rng: random.Rng) -> List<Sample> {
+  var timed = List<(Int, Sample)>()
+  for layout in layouts {
+    for turn, number in layout.order.arrange(count, edit rng) {
+      first = number * chunk_size
+      lines = List.filled_by(chunk_size, at => {
+        references = layout.links.map(((table, relative)) => {
+          "{table}:{relative.of(first + at, count * chunk_size, edit rng)}"
+        })
+
+        "{first + at}|{references.join(" ")}|"
+      })
+
+      chunk = sample("{layout.name} {first} {first + chunk_size - 1}", lines)
+      timed.push((turn + layout.delay * count / 2, chunk))
+    }
+  }
+
+  timed.sorted_by(each => each.0).map(each => each.1)
+}
+
+test "however records are linked and sent, eight times as many take under twice the work each" {
+  set_time_limit(120s)
+  var rng = random.new(each(0..60))
+  layouts = random_layouts(edit rng)
+  small = work_per_chunk(chunks_of(layouts, 25, edit rng))
+  large = work_per_chunk(chunks_of(layouts, 200, edit rng))
+  expect large < 2 * small
 }
