@@ -3,11 +3,14 @@
 part admission/proofs
 
 import ./guarantees {
-  has_whole_feed, holds_none_in_vain, is_admitted, is_blocked, is_held, is_prompt, is_sound,
-  is_untouched, needs, only_settles, refers_to,
+  has_true_leads, has_whole_feed, holds_none_in_vain, is_admitted, is_blocked, is_held, is_prompt,
+  is_sound, is_untouched, needs, only_settles, refers_to,
 }
 import ./ids { RecordId }
 import ./state { State }
+
+const long_search = 32  // One that follows fewer leads than this is cheap enough to repeat.
+const min_shortcut = 8  // A shorter one would save too little to be worth its memory.
 
 // A record can only have been set free if it's new, or if its group refers to one that has just
 // been admitted. So the searches start from those, and together they enter no record twice.
@@ -33,6 +36,9 @@ pub fn admit_freed_records(edit state: State, before: State, arrived: [RecordId]
   }
 
   proof finish(before, start, state, arrived, suspects, blocked)
+  spec searched = state
+  state.drop_leads_if_stale()
+  proof leads_do_not_matter(searched, state)
 }
 
 // Admits all that it can on the way from `root`, which ends up either admitted or blocked.
@@ -44,7 +50,9 @@ fn search_from(
   edit blocked: Set<RecordId>,
 ) {
   claim only_admits(old state, state)
-  claim if is_sound(old state) and are_blocked(old state, old blocked) {
+  claim if is_sound(old state)
+      and has_true_leads(old state)
+      and are_blocked(old state, old blocked) {
     are_blocked(state, blocked)
   }
 
@@ -65,9 +73,27 @@ fn search_from(
     }
 
     spec unadmitted = state
-    admit_group(edit state, group, before, edit suspects)
+    admit_group(edit state, whole_group(state, group), before, edit suspects)
     proof guarantees.statuses_do_not_matter(unadmitted, state)
   }
+
+  if search.followed >= long_search { search.leave_leads(edit state) }
+}
+
+// Leads skip some members of a circle, so this adds the held records that the others lead to.
+fn whole_group(state: State, take unvisited: List<RecordId>) -> List<RecordId> {
+  claim every id in old unvisited { result.has(id) or not is_held(state, id) }
+
+  var members = Set<RecordId>()
+  while unvisited.pop() is some(id) {
+    invariant every other in old unvisited {
+      unvisited.has(other) or members.has(other) or not is_held(state, other)
+    }
+
+    if state.is_held(id) and members.add(id) { unvisited.append(state.record(id).references) }
+  }
+
+  members.keys().sorted()  // The store is much faster at rows that come in order.
 }
 
 fn admit_group(
@@ -76,7 +102,8 @@ fn admit_group(
   before: State,
   edit suspects: Deque<RecordId>,
 ) {
-  claim only_admits(old state, state)
+  claim only_admits(old state, state) by { guarantees.leads_stay_true(old state, state) }
+  claim identical(state.leads, old state.leads)
   claim every id: RecordId {
     is_held(state, id) == (is_held(old state, id) and not group.has(id))
   }
@@ -107,14 +134,18 @@ fn push_all(edit suspects: Deque<RecordId>, ids: [RecordId]) {
   for id in ids { suspects.push_back(id) }
 }
 
-// A depth-first search along references, by Gabow's path-based algorithm for strongly connected
+// A depth-first search along leads, by Gabow's path-based algorithm for strongly connected
 // components. The graph library's version needs the whole graph, while this one stops at the first
 // sign that it's blocked, which is usually a few records in.
+//
+// A record's leads start out as its references. A search that's blocked a long way in rewrites
+// them, so that the next chunk's needn't go over the same ground.
 type Search {
   open: List<RecordId> = [],            // the records entered but not yet grouped, in that order
   places: Map<RecordId, Size> = Map(),  // each one's index in `open`
   group_starts: List<Size> = [],        // where `open` divides into groups, as far as is known
   path: List<Step> = [],
+  followed: Size = 0,
 }
 
 type Step { place: Size, unfollowed: List<RecordId> }
@@ -128,15 +159,18 @@ fn Search.enter(edit self, state: State, id: RecordId) {
   @open.push(id)
   @places[id] = place
   @group_starts.push(place)
-  @path.push(Step { place, unfollowed: state.record(id).references })
+  @path.push(Step { place, unfollowed: state.leads_of(id) })
 }
 
-// Returns a group that refers only to itself and to admitted records, which the caller has to admit
-// before it asks again. Returns none when the search is over.
+// Returns some or all of a group that refers only to itself and to admitted records, which the
+// caller has to admit before it asks again. Returns none when the search is over.
 fn Search.next_group(edit self, state: State, edit blocked: Set<RecordId>) -> List<RecordId>? {
   proved require @is_valid(state)
   claim @is_valid(state)
-  claim if is_sound(state) and are_blocked(state, old blocked) { are_blocked(state, blocked) }
+  claim if is_sound(state) and has_true_leads(state) and are_blocked(state, old blocked) {
+    are_blocked(state, blocked)
+  }
+
   claim every id in old blocked { blocked.has(id) }
   claim every id in old @open {
     if result is some(group) { group.has(id) or @open.has(id) } else { blocked.has(id) }
@@ -150,6 +184,7 @@ fn Search.next_group(edit self, state: State, edit blocked: Set<RecordId>) -> Li
       return @leave(proof_only(state)) else continue
     }
 
+    @followed += 1
     if @places.get(target) is some(place) {
       @close_circle(place, proof_only(state))
       continue
@@ -160,7 +195,8 @@ fn Search.next_group(edit self, state: State, edit blocked: Set<RecordId>) -> Li
       some(:held) if not blocked.has(target) => @enter(state, target)
       else => {
         proof dead_end(self, state, target)
-        blocked.extend(@open)  // Every open record leads here.
+        blocked.extend(@open)                          // Every open record leads here.
+        @path[@path.size - 1].unfollowed.push(target)  // A later search has to come back to it.
         return none
       }
     }
@@ -169,7 +205,7 @@ fn Search.next_group(edit self, state: State, edit blocked: Set<RecordId>) -> Li
   none
 }
 
-// The current record refers to the one at this place, so everything from there on is in one group.
+// The current record leads to the one at this place, so everything from there on is in one group.
 fn Search.close_circle(edit self, place: Size, state: ProofOnly<State>) {
   proved require @is_valid(state), place < @open.size, @can_follow(state, @open[place])
   claim @is_valid(state) and @open == old @open
@@ -183,7 +219,7 @@ fn Search.close_circle(edit self, place: Size, state: ProofOnly<State>) {
   proof merges(old self, @group_starts, state, place)
 }
 
-// Steps back from a record whose references have all been followed. If it was the first of its
+// Steps back from a record whose leads have all been followed. If it was the first of its
 // group to be entered, the group is complete.
 fn Search.leave(edit self, state: ProofOnly<State>) -> List<RecordId>? {
   proved require @is_valid(state)
@@ -196,5 +232,46 @@ fn Search.leave(edit self, state: ProofOnly<State>) -> List<RecordId>? {
 
   group = @open.split_off(step.place)
   for id in group { @places.swap_remove(id) }
-  group.sorted()  // The store is much faster at rows that come in order.
+  group
+}
+
+fn Search.leave_leads(self, edit state: State) {
+  proved require @is_valid(state)
+  claim guarantees.only_changes_leads(old state, state) and only_admits(old state, state)
+  claim every id: RecordId { is_blocked(old state, id) == is_blocked(state, id) }
+
+  spec start = state
+  for place, id in @open {
+    invariant guarantees.only_changes_leads(start, state)
+    invariant not has_true_leads(start) or has_true_leads(state)
+
+    proof guarantees.statuses_do_not_matter(start, state)
+    state.set_leads(id, @leads_from(place, proof_only(start)))
+  }
+
+  proof leads_do_not_matter(start, state)
+}
+
+// Returns leads that reach all that this record is still waiting for. The last is followed first.
+fn Search.leads_from(self, place: Size, state: ProofOnly<State>) -> List<RecordId> {
+  proved require @is_valid(state), place < @open.size
+  claim every lead in result { goes_to(state, @open[place], lead) }
+
+  var leads = List<RecordId>()
+  at = @path.partition_point(step => step.place < place)
+  if @path.get(at) is some(step) and step.place == place {
+    leads.extend(step.unfollowed)
+    if @path.get(at + 1) is some(next) { leads.push(@open[next.place]) }
+
+    // The stride is the highest power of two that divides `left`. So as in a skip list, the end of
+    // the path is a few shortcuts away, even after its last steps have been admitted.
+    left = @path.size - 1 - at
+    stride = left & -left
+    if stride >= min_shortcut { leads.push(@open[@path[at + stride].place]) }
+  }
+
+  // The rest of its circle is reached from the first of it, which is on the path.
+  first = @group_starts[@group_starts.partition_point(start => start <= place) - 1]
+  if first != place and not leads.has(@open[first]) { leads.insert(0, @open[first]) }
+  leads
 }

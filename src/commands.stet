@@ -68,6 +68,7 @@ fn receive(edit state: State, id: ChunkId, body: [u8]) -> Text fails Rejection {
   }
 
   stranding.strand_records(edit state, before, id, arrived)
+  proof guarantees.leads_stay_true(before, state)
   admission.admit_freed_records(edit state, before, arrived)
   "OK accepted"
 }

@@ -81,6 +81,7 @@ pub spec fn is_sound(state: State) -> Bool {
 pub proof fn a_new_state_is_sound() {
   claim is_sound(State.new()) and has_one_plan(State.new()) and has_whole_feed(State.new())
   claim is_prompt(State.new()) and holds_none_in_vain(State.new())
+  claim has_true_leads(State.new())
 }
 
 pub proof fn missing_and_arrived_add_up(state: State) {
@@ -138,6 +139,15 @@ pub spec fn only_settles(before: State, after: State) -> Bool {
 
 pub spec fn only_strands(before: State, after: State) -> Bool {
   only_settles(before, after) and have_same_feed(before, after)
+}
+
+pub spec fn only_changes_leads(before: State, after: State) -> Bool {
+  have_same_plan(before, after)
+    and identical(before.arrivals, after.arrivals)
+    and identical(before.contents, after.contents)
+    and identical(before.records, after.records)
+    and before.revision == after.revision
+    and before.admitted_count == after.admitted_count
 }
 
 spec fn have_same_records(a: State, b: State) -> Bool {

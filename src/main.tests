@@ -3,7 +3,7 @@ import tasks
 import server/scenarios {
   set_disk_fault, checkpoint, close, power_loss, send_sigterm, start, wait, write_bytes,
 }
-import ./samples { department, inspections, permits, plan_body, Sample, sites }
+import ./samples { department, inspections, permits, plan_body, Sample, sample, sites }
 
 with scenarios
 
@@ -224,6 +224,41 @@ test "a chunk that can't be saved is still wanted, and can be sent again" {
 
     set_disk_fault(:ok)
     expect send_chunk("a", sites()) == "OK accepted"
+  })
+}
+
+// The search from x:2 goes down the whole chain, and leaves leads which say that x:1 is admitted.
+test "a long search misleads no later one if its chunk isn't saved" {
+  chain = sample("a 0 99", List.filled_by(99, key => "{key}|a:{key + 1}|") + ["99|z:1 x:1|"])
+  (x, z) = (sample("x 1 2", ["1||", "2|a:0|"]), sample("z 1 1", ["1||"]))
+  with_server(() => {
+    sign_in("a")
+    expect send_plan("a", [chain, x, z]) == "OK 3"
+    expect send_chunk("a", chain) == "OK accepted"
+    set_disk_fault(:full)
+    expect send_chunk("a", x).starts_with("ERR down ")
+    set_disk_fault(:ok)
+    expect send_chunk("a", z) == "OK accepted"
+    expect ask("a", "STATUS") == "OK missing=1 arrived=2 admitted=1 held=100 stranded=0"
+  })
+}
+
+test "a circle that a long search has been round goes in whole, with or without a restart" {
+  restarts = each(true, false)
+  links = List.filled_by(100, key => "{key}|a:{key + 1} a:{max(key - 1, 0)}|")
+  (most, rest) = (sample("a 0 99", links.reversed()), sample("a 100 100", ["100|a:99|"]))
+  with_server(() => {
+    sign_in("a")
+    expect send_plan("a", [most, rest]) == "OK 2"
+    expect send_chunk("a", most) == "OK accepted"
+    if restarts {
+      power_loss()
+      start([])
+    }
+
+    sign_in("b")
+    expect send_chunk("b", rest) == "OK accepted"
+    expect ask("b", "FEED 0").starts_with("OK 101\n1\t101\ta:0\t")
   })
 }
 

@@ -216,6 +216,35 @@ test "the server agrees with the model on hundreds of records, with keys of ever
   _ = deliver_and_compare(parts)
 }
 
+// Each record has a few links to near neighbors, so paths and circles run through many chunks.
+fn tangled_parts(edit rng: random.Rng) -> List<Part> {
+  (back_percent, gap) = (25 * rng.below(5), rng.below(500))
+  List.filled_by(12, at => {
+    var rows = List<Row>()
+    for key in 10 * at..10 * at + 10 {
+      var keys: List<Int> = [key + 1]
+      if rng.below(100) < back_percent { keys.push(key - 1 - rng.below(3)) }
+      if rng.below(30) == 0 { keys.push(key - 20 + rng.below(40)) }
+      rng.shuffle(edit keys)
+      targets = keys.map(each => Place { table: "a", key: each.clamp(0, 119) })
+      if key != gap { rows.push(Row { place: Place { table: "a", key }, targets }) }
+    }
+
+    rng.shuffle(edit rows)
+    Part { table: "a", first: 10 * at, last: 10 * at + 9, rows }
+  })
+}
+
+test "the server agrees with the model where searches are long, and follow one another's leads" (
+  seed: u32,
+) {
+  set_time_limit(120s)
+  var rng = random.new(seed), parts = tangled_parts(edit rng)
+  if rng.below(2) == 0 { parts.reverse() }
+  for _ in 0..rng.below(6) { parts.swap(rng.below(parts.size), rng.below(parts.size)) }
+  _ = deliver_and_compare(parts)
+}
+
 // Since every way of linking them is tried, one order of arrival stands for all six.
 test "every way of linking three records agrees with the model, even if one needs a gap" {
   set_time_limit(120s)

@@ -3,8 +3,8 @@ import server/saved_state
 import server/store
 import ./chunk { Line }
 import ./guarantees {
-  has_one_plan, has_whole_feed, holds_none_in_vain, is_awaited, is_gap, is_missing, is_prompt,
-  is_sound,
+  has_one_plan, has_true_leads, has_whole_feed, holds_none_in_vain, is_awaited, is_gap, is_missing,
+  is_prompt, is_sound,
 }
 import ./ids { ChunkId, RecordId, TableName }
 import ./plan { Checksum, Plan, Ranges }
@@ -88,6 +88,10 @@ pub type State {
 
   // A record's data is kept apart, so that following references doesn't read or rewrite it.
   pub readonly contents: store.Table<RecordId, Text> = store.Table(),
+
+  // What long searches have left for later ones to follow, in place of a held record's references.
+  // Searches admit the same groups without these, so they aren't saved.
+  pub readonly leads: store.Table<RecordId, List<RecordId>, store.Unsaved> = store.Table(),
 }
 
 pub State is store.Tables
@@ -158,7 +162,11 @@ pub State is saved_state.Stored {
       proved require if is_sound(before) { is_sound(after) }
       proved require if has_one_plan(before) { has_one_plan(after) }
       proved require if has_whole_feed(before) { has_whole_feed(after) }
-      proved require if is_sound(before) and is_prompt(before) { is_prompt(after) }
+      proved require if has_true_leads(before) { has_true_leads(after) }
+      proved require if is_sound(before) and has_true_leads(before) and is_prompt(before) {
+        is_prompt(after)
+      }
+
       proved require if is_sound(before)
           and holds_none_in_vain(before)
           and guarantees.walks_miss_nothing(before) {
@@ -188,6 +196,10 @@ pub fn State.set_plan(edit self, plan: Plan) fails Rejection {
   claim if is_sound(old self) and holds_none_in_vain(old self) { holds_none_in_vain(self) }
   claim if is_prompt(old self) { is_prompt(self) } by {
     guarantees.statuses_do_not_matter(old self, self)
+  }
+
+  claim if has_true_leads(old self) { has_true_leads(self) } by {
+    guarantees.leads_stay_true(old self, self)
   }
 
   claim if has_whole_feed(old self) { has_whole_feed(self) } by {
@@ -455,4 +467,35 @@ pub fn State.strand_if_broken(edit self, id: RecordId) -> Bool {
   }
 
   false
+}
+
+// ## Leads
+
+pub fn State.leads_of(self, id: RecordId) -> List<RecordId> {
+  claim if has_true_leads(self) {
+    every lead in result { guarantees.needs(self, id, lead) }
+  }
+
+  @leads.get(id) else @record(id).references
+}
+
+pub fn State.set_leads(edit self, id: RecordId, take leads: List<RecordId>) {
+  claim guarantees.only_changes_leads(old self, self)
+  claim if has_true_leads(old self)
+      and every lead in leads { guarantees.needs(old self, id, lead) } {
+    has_true_leads(self)
+  } by {
+    guarantees.statuses_do_not_matter(old self, self)
+  }
+
+  if leads != @leads_of(id) { @leads.put(id, leads) }
+}
+
+// Only held records' leads are of use, so all are dropped once most are for others. Dropping just
+// some could cut the way to a member of a circle.
+pub fn State.drop_leads_if_stale(edit self) {
+  claim guarantees.only_changes_leads(old self, self)
+  claim if has_true_leads(old self) { has_true_leads(self) }
+
+  if @leads.size() > 2 * @held_count() { @leads.clear() }
 }

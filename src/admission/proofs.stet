@@ -6,6 +6,7 @@ pub spec fn follows(before: State, state: State, arrived: [RecordId]) -> Bool {
   is_sound(before)
     and is_prompt(before)
     and is_sound(state)
+    and has_true_leads(state)
     and guarantees.keeps_records(before, state)
     and guarantees.have_same_feed(before, state)
     and every id: RecordId {
@@ -18,6 +19,16 @@ pub spec fn only_admits(start: State, state: State) -> Bool {
     and (not is_sound(start) or is_sound(state))
     and (not has_whole_feed(start) or has_whole_feed(state))
     and (not holds_none_in_vain(start) or holds_none_in_vain(state))
+    and (not has_true_leads(start) or has_true_leads(state))
+}
+
+proof fn leads_do_not_matter(a: State, b: State) {
+  require guarantees.only_changes_leads(a, b), not has_true_leads(a) or has_true_leads(b)
+  claim only_admits(a, b)
+  claim every id: RecordId { is_blocked(a, id) == is_blocked(b, id) }
+
+  guarantees.statuses_do_not_matter(a, b)
+  guarantees.same_feed_stays_whole(a, b)
 }
 
 spec fn are_blocked(state: State, ids: Set<RecordId>) -> Bool {
@@ -57,7 +68,7 @@ proof fn finish(
   if follows(before, start, arrived) { guarantees.untouched_stay_blocked(before, state) }
 }
 
-// The record whose references are being followed.
+// The record whose leads are being followed.
 spec fn Search.current(self) -> RecordId? { @open.get(try @path.last()?.place) }
 
 // Whether the record at `to` is in the same group as the one at `from`, or in a later one.
@@ -65,11 +76,16 @@ spec fn is_no_earlier(starts: [Size], from: Int, to: Int) -> Bool {
   every start in starts { start > from or start <= to }
 }
 
+// The one needs the other, unless a lead was false, which is never so in a saved state.
+spec fn goes_to(state: State, id: RecordId, other: RecordId) -> Bool {
+  not has_true_leads(state) or needs(state, id, other)
+}
+
 // Each open record needs those in its own group and in the later ones.
 spec fn groups_lead_on(state: State, open: [RecordId], starts: [Size]) -> Bool {
   every from in 0..open.size {
     every to in 0..open.size {
-      if is_no_earlier(starts, from, to) { needs(state, open[from], open[to]) }
+      if is_no_earlier(starts, from, to) { goes_to(state, open[from], open[to]) }
     }
   }
 }
@@ -95,26 +111,27 @@ spec fn Search.is_valid(self, state: State) -> Bool {
     })
     and (every step in @path {
       step.place < @open.size
-        and every target in step.unfollowed { refers_to(state, @open[step.place], target) }
+        and every target in step.unfollowed { goes_to(state, @open[step.place], target) }
     })
     and groups_lead_on(state, @open, @group_starts)
 }
 
 spec fn Search.can_follow(self, state: State, target: RecordId) -> Bool {
-  @current() is some(id) and refers_to(state, id, target)
+  @current() is some(id) and goes_to(state, id, target)
 }
 
-// Every open record needs whatever the current one refers to.
+// Every open record needs each lead of the current one.
 proof fn leads_on(search: Search, state: State, target: RecordId) {
   require search.is_valid(state), search.path.is_empty() or search.can_follow(state, target)
-  claim every id in search.open { needs(state, id, target) }
+  claim every id in search.open { goes_to(state, id, target) }
 }
 
 // If the current record's target is blocked, so is every open record.
 proof fn dead_end(search: Search, state: State, target: RecordId) {
   require search.is_valid(state), search.can_follow(state, target)
-  claim if is_blocked(state, target)
-      or (is_sound(state) and not is_held(state, target) and not is_admitted(state, target)) {
+  claim if has_true_leads(state)
+      and (is_blocked(state, target)
+        or (is_sound(state) and not is_held(state, target) and not is_admitted(state, target))) {
     every id in search.open { is_blocked(state, id) }
   }
 
@@ -132,7 +149,7 @@ proof fn merges(search: Search, starts: [Size], state: State, place: Int) {
   leads_on(search, state, search.open[place])
   prove every from in 0..search.open.size {
     every to in 0..search.open.size {
-      if is_no_earlier(starts, from, to) { needs(state, search.open[from], search.open[to]) }
+      if is_no_earlier(starts, from, to) { goes_to(state, search.open[from], search.open[to]) }
     }
   } by {
     if is_no_earlier(starts, from, to) {

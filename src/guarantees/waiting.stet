@@ -22,11 +22,38 @@ pub spec fn is_prompt(state: State) -> Bool {
   every id: RecordId { is_admitted(state, id) or is_blocked(state, id) }
 }
 
-// No family is complete with the one and without the other.
+// Those of the family that have arrived refer only to the family.
+spec fn is_closed(state: State, family: Family) -> Bool {
+  every id in family.ids {
+    if state.records.row(id) is some(record) {
+      every target in record.references { family.ids.has(target) }
+    }
+  }
+}
+
+// The one is the other or leads to it: no family is closed with the one and without the other.
 pub spec fn needs(state: State, id: RecordId, other: RecordId) -> Bool {
   opaque
   every family: Family {
-    if is_complete(state, family) and family.ids.has(id) { family.ids.has(other) }
+    if is_closed(state, family) and family.ids.has(id) { family.ids.has(other) }
+  }
+}
+
+// A record needs each of its leads, so it's never kept waiting for a stranger.
+pub spec fn has_true_leads(state: State) -> Bool {
+  every id: RecordId {
+    if state.leads.row(id) is some(leads) {
+      every lead in leads { needs(state, id, lead) }
+    }
+  }
+}
+
+pub proof fn leads_stay_true(before: State, after: State) {
+  require keeps_records(before, after), identical(before.leads, after.leads)
+  claim if has_true_leads(before) { has_true_leads(after) }
+
+  prove every family: Family {
+    if is_closed(after, family) { is_closed(before, family) }
   }
 }
 
