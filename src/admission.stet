@@ -117,7 +117,6 @@ fn admit_group(
 
   state.admit(group)
   for done, member in group {
-    invariant every id in (old suspects).items() { suspects.items().has(id) }
     invariant every id: RecordId {
       if is_held(before, id) and group[..done].any(target => refers_to(before, id, target)) {
         suspects.items().has(id)
@@ -154,7 +153,6 @@ fn Search.enter(edit self, state: State, id: RecordId) {
   proved require @is_valid(state), @path.is_empty() or @can_follow(state, id)
   claim @is_valid(state) and @open == old @open + [id]
 
-  proof leads_on(self, state, id)
   place = @open.size
   @open.push(id)
   @places[id] = place
@@ -242,9 +240,6 @@ fn Search.leave_leads(self, edit state: State) {
 
   spec start = state
   for place, id in @open {
-    invariant guarantees.only_changes_leads(start, state)
-    invariant not has_true_leads(start) or has_true_leads(state)
-
     proof guarantees.statuses_do_not_matter(start, state)
     state.set_leads(id, @leads_from(place, proof_only(start)))
   }

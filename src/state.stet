@@ -484,8 +484,6 @@ pub fn State.set_leads(edit self, id: RecordId, take leads: List<RecordId>) {
   claim if has_true_leads(old self)
       and every lead in leads { guarantees.needs(old self, id, lead) } {
     has_true_leads(self)
-  } by {
-    guarantees.statuses_do_not_matter(old self, self)
   }
 
   if leads != @leads_of(id) { @leads.put(id, leads) }

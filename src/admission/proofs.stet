@@ -27,7 +27,6 @@ proof fn leads_do_not_matter(a: State, b: State) {
   claim only_admits(a, b)
   claim every id: RecordId { is_blocked(a, id) == is_blocked(b, id) }
 
-  guarantees.statuses_do_not_matter(a, b)
   guarantees.same_feed_stays_whole(a, b)
 }
 

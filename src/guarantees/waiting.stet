@@ -52,6 +52,7 @@ pub proof fn leads_stay_true(before: State, after: State) {
   require keeps_records(before, after), identical(before.leads, after.leads)
   claim if has_true_leads(before) { has_true_leads(after) }
 
+  // New records only rule families out, so what a record needed, it still needs.
   prove every family: Family {
     if is_closed(after, family) { is_closed(before, family) }
   }
