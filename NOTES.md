@@ -6,13 +6,22 @@
   first chunk is taken. A table that the plan forgot can't be added afterward, since references to
   it may already have been called broken.
 - **What does "checked" mean?** Here a chunk has to match the SHA-256 that the plan gives for it,
-  and each of its keys has to be in its range. So two senders can't race with different contents.
+  and each of its keys has to be in its range.
+- **Who may change the plan?** Here any sender may, and the last plan wins. So one with a stale or
+  wrong export can change a missing chunk's checksum and deliver it, and that's final. The
+  alternative is a separate token for the planner.
 - **Which records are "waiting on" a chunk?** Here it's every held record that refers into the
   chunk, directly or through other held records. A record that can never be admitted waits on
   nothing. A record that needs two chunks counts for both.
 - **Is a reference to a record that can never be admitted broken too?** Here it is, since it can
   never be satisfied. The list gives it a reason of its own, so the root causes can be told apart.
 - **What are keys?** Here they're 64-bit integers. Records with text keys have to be numbered first.
+- **May a record's data hold a CR?** Here it may not, since a CR that was meant to end a line would
+  hide the records after it for good. Free text with line breaks has to be escaped by the sender.
+- **How large can a migration be?** Here freeing held records takes about four times the memory
+  that holding them does, so the server can accept a backlog that it needs a restart with more
+  memory to admit. Admitting in batches would avoid that, but rule 4 would then hold only after a
+  delay. Exact waiting counts are slow at that size too (see Limits in README.md).
 
 ## Rules that must always hold
 1. An admitted record never points to one that hasn't been admitted.

@@ -100,10 +100,10 @@ panics or hangs is only tested.
 - **The admitted set is the same in any arrival order.** Two servers that have accepted the same
   chunks have admitted the same records, whether or not more chunks are to come.
 - **An accepted chunk is saved whole.** It was planned, was missing and matched its checksum. Each
-  of its lines is saved with its key, its references in order and its data, and no other record is
-  added. The reply comes after the store has saved it, and a rejected chunk changes nothing. A
-  missing chunk that matches its checksum and parses isn't rejected, but that every well-formed
-  chunk parses is only tested.
+  of its lines is saved with its key, its references in order and its data, which never holds a CR
+  or LF, and no other record is added. The reply comes after the store has saved it, and a rejected
+  chunk changes nothing. A missing chunk that matches its checksum and parses isn't rejected, but
+  that every well-formed chunk parses is only tested.
 - **No later change forgets a chunk, alters a record, or takes back an admission, a position or a
   stranding.** After the first chunk, only the checksums of missing ones can change.
 - **A reference is called broken only after the chunk covering its key has arrived, or if there's no
@@ -140,17 +140,26 @@ the first chunk, or fail to raise the revision.
 
 After every chunk of thousands of small migrations, and of some with about 200 records and keys of
 every size, the groups, the feed's order, the broken references and the waiting counts are compared
-with a plain model. Other tests cover checksums, sign-in, paging, the time limits, racing senders,
-crashes, disk faults, the largest plan and chunk, and the refusal of larger ones.
+with a plain model. For 60 ways of linking records and ordering chunks, the work of taking a chunk
+less than doubles when the migration is eight times as large. Other tests cover checksums, sign-in,
+paging, the time limits, racing senders, crashes, disk faults, the largest plan and chunk, and the
+refusal of larger ones.
 
 ## Limits
 
 - A body may have 16 MiB, a plan 100,000 chunks, a chunk 100,000 records, and a record 10,000
   references. A table's name has 1 to 64 letters, digits and underscores. `COUNT` is at most 1,000.
 - Records are kept in memory. A million with 80 bytes of data each took about 40 s to load, 240 MB
-  and 4 s to restart. `WANT` takes 1 to 2 s for each million held, once after each chunk.
+  and 4 s to restart.
+- The first `WANT` after each chunk ranks everything again. That takes 1 to 2 s for each million
+  held, or about 25 s if they lead through one another to 90,000 missing chunks. With nothing held,
+  100,000 missing chunks take 45 ms. So in a large migration, ask for many chunks at a time.
 - All that a chunk sets free or strands is saved in one step, which holds up other chunks but not
-  reads. For a million records at once, that took 30 to 70 s and about 1 GB. Without that much
-  memory (`STET_MEMORY`), the connection is reset and the chunk stays missing, so restart with more.
-  Senders that follow `WANT` tend to leave fewer records held.
-- There's no TLS, and any token may use every command.
+  reads. For a million records at once, that took 20 to 110 s and about 1 GB, and for four million,
+  4 minutes and 3.5 GB. Without that much memory (`STET_MEMORY`), the connection is reset and the
+  chunk stays missing, so restart with more. Senders that follow `WANT` tend to leave fewer records
+  held.
+- If the end of the store's file is cut off, the server logs that and starts without those chunks.
+  It asks for them again, and their positions in the feed may then differ.
+- There's no TLS, and any token may use every command, including a `PLAN` that changes a missing
+  chunk's checksum.
