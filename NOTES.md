@@ -1,40 +1,27 @@
 # Notes
 
 ## Open questions about the spec
-- **How does the server know which chunks exist?** A reference can be broken because "no such chunk
-  exists", so something has to list them. Here a sender declares every chunk in a plan, before the
-  first chunk is taken. A table that the plan forgot can't be added afterward, since references to
-  it may already have been called broken.
-- **What does "checked" mean?** Here a chunk has to match the SHA-256 that the plan gives for it,
-  and each of its keys has to be in its range.
-- **Who may change the plan?** Here any sender may, and the last plan wins. So one with a stale or
-  wrong export can change a missing chunk's checksum and deliver it, and that's final. The
-  alternative is a separate token for the planner.
-- **Which records are "waiting on" a chunk?** Here it's every held record that refers into the
-  chunk, directly or through other held records. A record that can never be admitted waits on
-  nothing. A record that needs two chunks counts for both.
-- **Is a reference to a record that can never be admitted broken too?** Here it is, since it can
-  never be satisfied. The list gives it a reason of its own, so the root causes can be told apart.
-- **What are keys?** Here they're 64-bit integers. Records with text keys have to be numbered first.
-- **May a record's data hold a CR?** Here it may not, since a CR that was meant to end a line would
-  hide the records after it for good. Free text with line breaks has to be escaped by the sender.
-- **How large can a migration be?** Here freeing held records takes about four times the memory
-  that holding them does, so the server can accept a backlog that it needs a restart with more
-  memory to admit. Admitting in batches would avoid that, but rule 4 would then hold only after a
-  delay. Exact waiting counts are slow at that size too (see Limits in README.md).
+None. The owner has settled the earlier eight, whose answers are at the end.
 
 ## Rules that must always hold
+A *gap* is a key that's `absent` or `unplanned`. Rules 1 to 7 cover supplied and rescued records too.
+
 1. An admitted record never points to one that hasn't been admitted.
 2. A reference is called broken only after the chunk covering its key has arrived, or if no such
-   chunk exists.
-3. The final admitted set is the same in any arrival order.
+   chunk exists. So no chunk can mend it, though a supply may.
+3. The final admitted set is the same in any arrival order. Two servers that have accepted the same
+   chunks and supplies have admitted the same records.
 4. No record is kept waiting once everything that it leads to has arrived. A circle goes in together.
 5. A chunk that I was told is accepted is never lost or altered, and a damaged one leaves no trace.
 6. The chunk that I'm asked for first is a missing one, and none has more records waiting on it.
 7. If I load the feed in order and commit at the end of any group, no reference dangles.
+8. A supply fills only gaps. It never replaces a record or takes a key that a missing chunk covers,
+   and once accepted it's never lost or altered.
+9. A record is stranded just while it leads to a gap, and no gap has more stranded records behind it
+   than the first that `GAPS` lists.
 
 ## Other rules that a user would notice
-- Until the first chunk arrives, a new plan replaces the old one completely.
+- Until the first chunk or supply is accepted, a new plan replaces the old one completely.
 - Chunks with equal numbers waiting are asked for in order of table and then key.
 - `WANT` reserves nothing, so senders that ask at the same time are told the same chunks.
 - A chunk may be empty, and its records may come in any order. One bad line rejects all of it.
@@ -44,7 +31,24 @@
   lists each only once.
 - The feed's order depends on the order of arrival, but a position never changes once it's given.
 - A page ends with the record that takes it to 1,000 lines or 1 MiB. A group may span pages.
-- `BROKEN` is sorted by the referring record, and can gain lines anywhere until the last chunk has
-  arrived. Read it again from the start after that.
+- `BROKEN` is sorted by the referring record. Any chunk can add lines anywhere in it, and any supply
+  can add or remove them, so read it again from the start after the last of those.
+- A supplied line is the same as an earlier one if it names the same ID, the same references in the
+  same order and with the same repeats, and the same data. So `a:07` is `a:7`, and the spaces between
+  references don't matter. A line that repeats a chunk's record isn't skipped, and gets `not_gap`.
+- A `SUPPLY` whose checksum isn't 64 hex digits is a `bad_request`, as one with a bad size is.
 - A connection is closed after 5 minutes of silence between requests, or 30 s within one. A request
   has 10 minutes to arrive.
+
+### Settled by the owner
+- A sender declares every chunk in a plan first. A table that the plan forgot can't be added once
+  the plan is fixed, though its records can be supplied.
+- A chunk is "checked" if it matches the plan's SHA-256 for it, and each of its keys is in its range.
+- Any token may plan or supply, and the last plan wins.
+- The records "waiting on" a chunk are the held ones that refer into it, directly or through other
+  held ones. A stranded record waits on nothing, and one that needs two chunks counts for both.
+- A reference to a stranded record is broken too, and is listed with a reason of its own.
+- Keys are 64-bit integers. Records with text keys have to be numbered first.
+- A record's data may not hold a CR. The sender has to escape any line breaks.
+- All that a change sets free is admitted at once, and not in batches, though that takes about four
+  times the memory that holding it does.
