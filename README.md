@@ -67,6 +67,7 @@ record's `ID` is `TABLE:KEY`. Keys are 64-bit integers, and a range includes bot
 | `STATUS` | Counts chunks and records, as `OK missing=0 arrived=2 admitted=4 held=0 stranded=1`. |
 | `FEED AFTER` | Lists a page of the admitted records after that position, as `POSITION⇥GROUP_END⇥ID⇥REFERENCES⇥DATA`. Start from 0. A record refers only to its own group and earlier ones, so a loader can commit whenever `POSITION` equals `GROUP_END`. |
 | `GET ID` | Returns an admitted record, as `OK ID⇥REFERENCES⇥DATA`. |
+| `SHOW ID` | Returns any record, admitted or not, as `OK STANDING⇥ID⇥REFERENCES⇥DATA`. Where there's none, it's `ERR no_record STANDING`. |
 | `WHY ID` | Lists `ID STANDING` for a record, and then for each of its references. |
 | `BROKEN [ID]` | Lists a page of the broken references of the records after that ID, as `FROM TO STANDING`. |
 

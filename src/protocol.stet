@@ -18,6 +18,7 @@ pub type Command = plan | chunk(ChunkId)
 pub type Query =
   | status
   | get(RecordId)
+  | show(RecordId)
   | why(RecordId)
   | feed(after: Int)
   | broken(after: RecordId?)
@@ -35,6 +36,7 @@ pub fn parse(line: [u8]) -> Request? {
     ["WANT", count] => :want(try parse_want_count(count), none)
     ["WANT", count, table] => :want(try parse_want_count(count), try TableName.of(table))
     ["GET", id] => :query(:get(try ids.parse_record_id(id)))
+    ["SHOW", id] => :query(:show(try ids.parse_record_id(id)))
     ["WHY", id] => :query(:why(try ids.parse_record_id(id)))
     ["FEED", after] => :query(:feed(try after.parse_digits(10)))
     ["BROKEN"] => :query(:broken(none))

@@ -4,7 +4,7 @@ import ./listing { Listing }
 import ./protocol { Query, WantCount }
 import ./ranking { Want }
 import ./rejection { Rejection }
-import ./state { Standing, State }
+import ./state { State }
 
 // Returns the reply.
 pub fn run(state: State, query: Query) -> Text fails Rejection {
@@ -12,6 +12,7 @@ pub fn run(state: State, query: Query) -> Text fails Rejection {
   match query {
     :status => status(state)
     :get(id) => get(state, id)
+    :show(id) => show(state, id)
     :why(id) => why(state, id)
     :feed(after) => feed(state, after)
     :broken(after) => broken(state, after)
@@ -41,23 +42,25 @@ pub fn want(ranked: [Want], count: WantCount, table: TableName?) -> Text {
 
 fn get(state: State, id: RecordId) -> Text fails Rejection {
   standing = state.standing(id)
-  if standing is not :admitted { fail Rejection.not_admitted(describe(standing)) }
+  if standing is not :admitted { fail Rejection.not_admitted(standing.describe()) }
   "OK {record_line(state, id)}"
+}
+
+fn show(state: State, id: RecordId) -> Text fails Rejection {
+  standing = state.standing(id).describe()
+  if not state.records.has(id) { fail Rejection.no_record(standing) }
+  "OK {standing}\t{record_line(state, id)}"
 }
 
 // Lists where the record stands, and then where each one that it refers to does.
 fn why(state: State, id: RecordId) -> Text {
   var lines = Listing()
-  lines.add("{id} {describe(state.standing(id))}")
+  lines.add("{id} {state.standing(id).describe()}")
   if state.records.get(id) is some(record) {
-    for target in record.references { lines.add("{target} {describe(state.standing(target))}") }
+    for target in record.references { lines.add("{target} {state.standing(target).describe()}") }
   }
 
   lines.reply()
-}
-
-fn describe(standing: Standing) -> Text {
-  if standing is :awaited(chunk) { "{standing.word()} {chunk}" } else { standing.word() }
 }
 
 fn feed(state: State, after: Int) -> Text {

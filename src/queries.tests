@@ -48,6 +48,21 @@ test "only an admitted record can be fetched" {
   expect server.ask("GET inspections:20") == "ERR not_admitted awaited inspections 20 29"
 }
 
+test "any record can be shown, with its standing" {
+  var server = Server {}
+  expect server.ask("SHOW a:1").starts_with("ERR no_plan ")
+
+  chunks = [sample("a 1 9", ["1||Mill|Lane", "2|b:1 a:1 b:1|", "3|a:9|Shed"]), sample("b 1 9", [])]
+  expect server.send_plan(chunks) == "OK 2"
+  server.deliver(chunks[..1])
+  expect server.ask("SHOW a:1") == "OK admitted\ta:1\t\tMill\tLane"
+  expect server.ask("SHOW a:2") == "OK held\ta:2\tb:1 a:1 b:1\t"
+  expect server.ask("SHOW a:3") == "OK stranded\ta:3\ta:9\tShed"
+  expect server.ask("SHOW a:9") == "ERR no_record absent"
+  expect server.ask("SHOW a:10") == "ERR no_record unplanned"
+  expect server.ask("SHOW b:1") == "ERR no_record awaited b 1 9"
+}
+
 test "a held record can be traced to the chunk that it's waiting on" {
   var server = Server.planned(department())
   server.deliver([permits(), sites()])

@@ -7,6 +7,7 @@ pub type Rejection =
   | unknown_chunk
   | checksum
   | not_admitted(standing: Text)
+  | no_record(standing: Text)
   | malformed(Text)  // The text says what's wrong with the body.
 
 // The client gets this after "ERR". Its first word is for programs, and the rest is for people.
@@ -18,6 +19,7 @@ pub fn Rejection.message(self) -> Text {
     :unknown_chunk => "unknown_chunk the plan has no chunk with that table and range"
     :checksum => "checksum the body doesn't have the SHA-256 that the plan gives"
     :not_admitted(standing) => "not_admitted {standing}"
+    :no_record(standing) => "no_record {standing}"
     :malformed(problem) => "malformed {problem}"
   }
 }

@@ -44,6 +44,10 @@ pub table Standing.word(self) -> Str {
   :unplanned  => "unplanned"
 }
 
+pub fn Standing.describe(self) -> Text {
+  if self is :awaited(chunk) { "{@word()} {chunk}" } else { @word() }
+}
+
 pub data Record { references: List<RecordId>, status: Status = :held }
 
 pub data RecordIndexes {
