@@ -70,6 +70,7 @@ record's `ID` is `TABLE:KEY`. Keys are 64-bit integers, and a range includes bot
 | `SHOW ID` | Returns any record, admitted or not, as `OK STANDING⇥ID⇥REFERENCES⇥DATA`. Where there's none, it's `ERR no_record STANDING`. |
 | `WHY ID` | Lists `ID STANDING` for a record, and then for each of its references. |
 | `BROKEN [ID]` | Lists a page of the broken references of the records after that ID, as `FROM TO STANDING`. |
+| `GAPS [COUNT [TABLE]]` | Lists up to `COUNT` (1 by default) of the gaps that records refer to, as `ID STANDING STRANDED`. A *gap* is a key that's `absent` or `unplanned`, and `STRANDED` counts the stranded records that lead to it, directly or through others. The largest is first, with ties by table and then key. `TABLE` needn't be planned. |
 
 To get the next page, pass the last line's first field, until the reply is `OK 0`.
 

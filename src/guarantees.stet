@@ -4,7 +4,7 @@ part guarantees/broken, guarantees/feed, guarantees/waiting
 import ./chunk { Line }
 import ./ids { ChunkId, RecordId }
 import ./plan
-import ./state { Record, State }
+import ./state { Record, State, Stuck }
 
 pub spec fn is_in_ranges(state: State, chunk: ChunkId) -> Bool {
   state.ranges.row(chunk.table) is some(ranges) and plan.has_range(ranges.items, chunk)
@@ -50,6 +50,13 @@ pub spec fn refers_to(state: State, id: RecordId, target: RecordId) -> Bool {
 
 pub spec fn is_held(state: State, id: RecordId) -> Bool {
   state.records.row(id)?.status is some(:held)
+}
+
+pub spec fn is_stuck(state: State, id: RecordId, stuck: Stuck) -> Bool {
+  match stuck {
+    :held => is_held(state, id)
+    :stranded => is_stranded(state, id)
+  }
 }
 
 pub spec fn is_stranded_nearer(state: State, id: RecordId, limit: Int) -> Bool {

@@ -46,3 +46,8 @@ pub fn parse_record_id(word: Str) -> RecordId? {
 pub fn ChunkId.covers(self, id: RecordId) -> Bool {
   id.table == @table and @first <= id.key <= @last
 }
+
+// The span that covers just this key.
+pub fn RecordId.span(self) -> ChunkId { ChunkId { table: @table, first: @key, last: @key } }
+
+pub fn ChunkId.first_id(self) -> RecordId { RecordId { table: @table, key: @first } }

@@ -4,13 +4,12 @@
 // satisfied. README.md describes the protocol.
 import cli
 import net
-import semaphore { Semaphore }
 import system
 import tasks
 import server/config
 import server/listener
 import server/saved_state
-import ./latest_ranking { Latest, Slot, Turns }
+import ./latest_ranking { Gaps, Slot, Wants }
 import ./state { database }
 import ./talk
 
@@ -41,9 +40,7 @@ fn main() {
   options = cli.read<Options>("relatives")
   tokens = config.tokens_from_env("TOKENS")
   folder: Path = options.data?.path() else "data"
-  with saved_state.Store = database.open_in(folder, store_options),
-      Latest = Slot(),
-      Turns = Semaphore.new(1) {
+  with saved_state.Store = database.open_in(folder, store_options), Wants = Slot(), Gaps = Slot() {
     database.upkeep().run(() => run_listener(options.listen, tokens))
   }
 }

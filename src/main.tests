@@ -100,6 +100,9 @@ test "a bad line closes the connection, and what follows it isn't run" {
     "STATUS now",
     "WANT 0",
     "WANT 1001",
+    "GAPS 0",
+    "GAPS 1001",
+    "GAPS 1 a:1",
     "FEED -1",
     "x".repeat(2_000),
   )
@@ -299,6 +302,20 @@ test "what's wanted follows each new plan and each chunk" {
     expect ask("a", "WANT") == "OK 1\ninspections 20 29 0"
     expect send_chunk("a", permits()) == "OK accepted"
     expect ask("a", "WANT") == "OK 1\nsites 1 9 2"
+  })
+}
+
+test "the gaps follow each chunk, whenever what's wanted was last asked" {
+  with_server(() => {
+    sign_in("a")
+    expect ask("a", "GAPS").starts_with("ERR no_plan ")
+    no_sites = sample("sites 1 9", [])
+    expect send_plan("a", [no_sites, permits()]) == "OK 2"
+    expect send_chunk("a", permits()) == "OK accepted"
+    expect ask("a", "GAPS") == "OK 0"
+    expect send_chunk("a", no_sites) == "OK accepted"
+    expect ask("a", "WANT") == "OK 0"
+    expect ask("a", "GAPS 9") == "OK 2\nsites:1 absent 1\nsites:2 absent 1"
   })
 }
 

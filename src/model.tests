@@ -47,8 +47,16 @@ fn Model.relatives(self, place: Place) -> Set<Place> {
 
 fn Model.is_admitted(self, place: Place) -> Bool { @relatives(place).all(each => @has(each)) }
 
-fn Model.is_hopeless(self, place: Place) -> Bool {
-  @relatives(place).any(each => not @has(each) and not @missing.any(part => part.covers(each)))
+fn Model.is_gap(self, place: Place) -> Bool {
+  not @has(place) and not @missing.any(part => part.covers(place))
+}
+
+fn Model.is_hopeless(self, place: Place) -> Bool { @relatives(place).any(each => @is_gap(each)) }
+
+// Why a reference to this hopeless place is broken.
+fn Model.reason(self, place: Place) -> Text {
+  is_covered = @arrived.any(part => part.covers(place))
+  if @has(place) { "stranded" } else if is_covered { "absent" } else { "unplanned" }
 }
 
 fn Model.groups(self) -> Set<List<Text>> {
@@ -67,9 +75,7 @@ fn Model.broken(self) -> List<Text> {
   var lines = Set<Text>()
   for row in @rows() {
     for target in row.targets.filter(target => @is_hopeless(target)) {
-      is_covered = @arrived.any(part => part.covers(target))
-      reason = if @has(target) { "stranded" } else if is_covered { "absent" } else { "unplanned" }
-      lines.add("{row.place.word()} {target.word()} {reason}")
+      lines.add("{row.place.word()} {target.word()} {@reason(target)}")
     }
   }
 
@@ -90,6 +96,20 @@ fn Model.wants(self) -> List<Text> {
   counted.sorted().map(((count, table, first, last)) => "{table} {first} {last} {-count}")
 }
 
+fn Model.gaps(self) -> List<Text> {
+  var counts = Map<Place, Int>()
+  for row in @rows() {
+    for place in @relatives(row.place) {
+      if @is_gap(place) { counts.increment(place) }
+    }
+  }
+
+  counts
+    .map((place, count) => (-count, place.table, place.key, @reason(place)))
+    .sorted()
+    .map(((count, table, key, reason)) => "{table}:{key} {reason} {-count}")
+}
+
 // Sends the parts in this order, and compares everything that can be asked after each one.
 fn deliver_and_compare(parts: [Part]) -> Server {
   var server = Server.planned(parts.map(part => part.sample())), model = Model { missing: parts }
@@ -102,6 +122,7 @@ fn deliver_and_compare(parts: [Part]) -> Server {
     expect Set.of(server.groups()) == model.groups()
     expect server.list("BROKEN").sorted() == model.broken()
     expect server.list("WANT 1000") == model.wants()
+    expect server.list("GAPS 1000") == model.gaps()
     expect_loadable_in_order(server.groups(), model.rows())
 
     admitted = model.rows().count(row => model.is_admitted(row.place))

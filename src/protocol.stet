@@ -6,11 +6,12 @@ pub const max_line_size = 1_024
 pub const max_body_size = 16 << 20
 
 pub type BodySize = Int where 0 <= it <= max_body_size
-pub type WantCount = Int where 1 <= it <= listing.page_lines
+pub type Count = Int where 1 <= it <= listing.page_lines
 
 pub type Request =
   | command(Command, BodySize)  // A body of that size follows.
-  | want(count: WantCount, table: TableName?)
+  | want(count: Count, table: TableName?)
+  | gaps(count: Count, table: TableName?)
   | query(Query)
 
 pub type Command = plan | chunk(ChunkId)
@@ -33,8 +34,11 @@ pub fn parse(line: [u8]) -> Request? {
       :command(:chunk(try ids.parse_chunk_id(table, first, last)), try parse_body_size(size))
     ["STATUS"] => :query(:status)
     ["WANT"] => :want(1, none)
-    ["WANT", count] => :want(try parse_want_count(count), none)
-    ["WANT", count, table] => :want(try parse_want_count(count), try TableName.of(table))
+    ["WANT", count] => :want(try parse_count(count), none)
+    ["WANT", count, table] => :want(try parse_count(count), try TableName.of(table))
+    ["GAPS"] => :gaps(1, none)
+    ["GAPS", count] => :gaps(try parse_count(count), none)
+    ["GAPS", count, table] => :gaps(try parse_count(count), try TableName.of(table))
     ["GET", id] => :query(:get(try ids.parse_record_id(id)))
     ["SHOW", id] => :query(:show(try ids.parse_record_id(id)))
     ["WHY", id] => :query(:why(try ids.parse_record_id(id)))
@@ -47,4 +51,4 @@ pub fn parse(line: [u8]) -> Request? {
 
 fn parse_body_size(word: Str) -> BodySize? { BodySize.of(try word.parse_digits(10)) }
 
-fn parse_want_count(word: Str) -> WantCount? { WantCount.of(try word.parse_digits(10)) }
+fn parse_count(word: Str) -> Count? { Count.of(try word.parse_digits(10)) }

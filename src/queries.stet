@@ -1,8 +1,8 @@
 // The commands that only read.
 import ./ids { RecordId, TableName }
 import ./listing { Listing }
-import ./protocol { Query, WantCount }
-import ./ranking { Want }
+import ./protocol { Query, Count }
+import ./ranking { Gap, Want }
 import ./rejection { Rejection }
 import ./state { State }
 
@@ -30,10 +30,23 @@ pub fn check_want(state: State, table: TableName?) fails Rejection {
   if table is some(name) and not state.ranges.has(name) { fail Rejection.unknown_table }
 }
 
-pub fn want(ranked: [Want], count: WantCount, table: TableName?) -> Text {
+pub fn want(ranked: [Want], count: Count, table: TableName?) -> Text {
   var lines = Listing()
   for each in ranked {
     if table is none or table == each.chunk.table { lines.add("{each.chunk} {each.waiting}") }
+    if lines.count == count { break }
+  }
+
+  lines.reply()
+}
+
+pub fn gaps(ranked: [Gap], count: Count, table: TableName?) -> Text {
+  var lines = Listing()
+  for gap in ranked {
+    if table is none or table == gap.id.table {
+      lines.add("{gap.id} {gap.standing.word()} {gap.stranded}")
+    }
+
     if lines.count == count { break }
   }
 

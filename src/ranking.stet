@@ -1,14 +1,21 @@
-// Decides which missing chunks to ask for first.
+// Decides which missing chunks to ask for first, and which gaps to fill first. Both are *holes*:
+// spans of keys with no records. Held records are stuck behind chunks, and stranded ones behind
+// gaps.
 part ranking/proofs
 
 import graph { Graph }
-import ./guarantees { has_one_plan, is_awaited_in, is_held, is_missing, is_sound, refers_to }
+import ./guarantees {
+  has_one_plan, is_awaited_in, is_gap, is_missing, is_sound, is_stuck, refers_to,
+}
 import ./ids { ChunkId, RecordId }
 import ./reach { leads_to, leads_within, links_to, Steps }
-import ./state { State }
+import ./state { Standing, State, Stuck }
 
 // `waiting` counts the held records that refer into the chunk, directly or through other held ones.
 pub data Want { chunk: ChunkId, waiting: Int }
+
+// `stranded` counts the stranded records that refer to the gap, directly or through other such.
+pub data Gap { id: RecordId, standing: Standing, stranded: Int }
 
 // Returns every missing chunk, with the most waited for first. Ties go by table and then by key.
 pub fn rank(state: State) -> List<Want> {
@@ -20,62 +27,75 @@ pub fn rank(state: State) -> List<Want> {
   claim every i in 1..result.size { result[i - 1].waiting >= result[i].waiting }
 
   // Each count is exact, so none has more records waiting on it than the first.
-  claim if can_count(state) {
-    every want in result { want.waiting == waiting_count(state, want.chunk) }
+  claim if can_count(state, :held) {
+    every want in result { want.waiting == number_behind(state, :held, want.chunk) }
   }
 
-  claim if can_count(state) {
+  claim if can_count(state, :held) {
     every chunk: ChunkId {
       if is_missing(state, chunk) {
         result.first() is some(first)
-          and waiting_count(state, chunk) <= waiting_count(state, first.chunk)
+          and number_behind(state, :held, chunk) <= number_behind(state, :held, first.chunk)
       }
     }
   }
 
-  waiting = count_waiting(state)
+  waiting = count_behind(state, :held)
   wants = state.missing_chunks().map(chunk => Want { chunk, waiting: waiting.get(chunk) else 0 })
   wants.sorted_by(want => -want.waiting)
 }
 
-// Leaves out the chunks that nothing waits on.
-fn count_waiting(state: State) -> Map<ChunkId, Int> {
-  claim if can_count(state) {
-    every chunk: ChunkId {
-      if is_missing(state, chunk) { (result.get(chunk) else 0) == waiting_count(state, chunk) }
-    }
-  }
+// Returns every gap that a record refers to, with the costliest first. Ties go by table and key.
+pub fn rank_gaps(state: State) -> List<Gap> {
+  gaps = count_behind(state, :stranded).map((hole, stranded) => {
+    Gap { id: hole.first_id(), standing: state.standing(hole.first_id()), stranded }
+  })
 
-  backlog = backlog_of(state)
-  counts = reach.count_leading_to(backlog.links, backlog.referrers.values())
-  var waiting = Map<ChunkId, Int>()
-  chunks = backlog.referrers.keys()
-  for index, chunk in chunks {
-    invariant every at in 0..index { waiting.get(chunks[at]) == counts[at] }
-    invariant every other: ChunkId { not waiting.has(other) or backlog.referrers.has(other) }
-
-    waiting[chunk] = counts[index]
-  }
-
-  prove every chunk: ChunkId {
-    if can_count(state) and is_missing(state, chunk) {
-      (waiting.get(chunk) else 0) == waiting_count(state, chunk)
-    }
-  } by {
-    if can_count(state) and is_missing(state, chunk) { nodes_count_records(state, backlog, chunk) }
-  }
-
-  waiting
+  gaps.sorted_by(gap => (-gap.stranded, gap.id))
 }
 
-// A graph with a node for each held record, and for each missing chunk, the nodes that refer
-// straight into it.
+// Leaves out the holes that nothing is stuck behind.
+fn count_behind(state: State, stuck: Stuck) -> Map<ChunkId, Int> {
+  claim if can_count(state, stuck) {
+    every hole: ChunkId {
+      if is_hole(state, stuck, hole) {
+        (result.get(hole) else 0) == number_behind(state, stuck, hole)
+      }
+    }
+  }
+
+  backlog = backlog_of(state, stuck)
+  counts = reach.count_leading_to(backlog.links, backlog.referrers.values())
+  var behind = Map<ChunkId, Int>()
+  holes = backlog.referrers.keys()
+  for index, hole in holes {
+    invariant every at in 0..index { behind.get(holes[at]) == counts[at] }
+    invariant every other: ChunkId { not behind.has(other) or backlog.referrers.has(other) }
+
+    behind[hole] = counts[index]
+  }
+
+  prove every hole: ChunkId {
+    if can_count(state, stuck) and is_hole(state, stuck, hole) {
+      (behind.get(hole) else 0) == number_behind(state, stuck, hole)
+    }
+  } by {
+    if can_count(state, stuck) and is_hole(state, stuck, hole) {
+      nodes_count_records(state, stuck, backlog, hole)
+    }
+  }
+
+  behind
+}
+
+// A graph with a node for each record that's stuck in one way, and for each hole, the nodes that
+// refer straight into it.
 type Backlog { ids: ProofOnly<List<RecordId>>, links: Graph, referrers: Map<ChunkId, List<Int>> }
 
-fn backlog_of(state: State) -> Backlog {
-  claim describes(result, state)
+fn backlog_of(state: State, stuck: Stuck) -> Backlog {
+  claim describes(result, state, stuck)
 
-  ids = state.held_ids()
+  ids = state.stuck_ids(stuck)
   nodes = number(ids)
   var edges = List<(Int, Int)>(), referrers = Map<ChunkId, List<Int>>()
   for node, id in ids {
@@ -85,14 +105,15 @@ fn backlog_of(state: State) -> Backlog {
       }
     }
 
-    invariant every chunk: ChunkId {
+    invariant every hole: ChunkId {
       every from: Int {
-        goal_of(referrers, chunk).has(from)
-          == (0 <= from < node and refers_into(state, ids[from], chunk))
+        goal_of(referrers, hole).has(from)
+          == (0 <= from < node and refers_into(state, stuck, ids[from], hole))
       }
     }
 
-    add_references(edit edges, edit referrers, state, nodes, node, state.record(id).references)
+    targets = state.record(id).references
+    add_references(edit edges, edit referrers, state, stuck, nodes, node, targets)
   }
 
   Backlog { ids: proof_only(ids), links: reach.graph_of(ids.size, edges), referrers }
@@ -112,21 +133,31 @@ fn add_references(
   edit edges: List<(Int, Int)>,
   edit referrers: Map<ChunkId, List<Int>>,
   state: State,
+  stuck: Stuck,
   nodes: Map<RecordId, Int>,
   node: Int,
   targets: [RecordId],
 ) {
   claim adds_edges(old edges, edges, nodes, node, targets)
-  claim adds_referrers(old referrers, referrers, state, nodes, node, targets)
+  claim adds_referrers(old referrers, referrers, state, stuck, nodes, node, targets)
 
   for done, target in targets {
     invariant adds_edges(old edges, edges, nodes, node, targets[..done])
-    invariant adds_referrers(old referrers, referrers, state, nodes, node, targets[..done])
+    invariant adds_referrers(old referrers, referrers, state, stuck, nodes, node, targets[..done])
 
     if nodes.get(target) is some(other) {
       edges.push((node, other))
-    } else if state.awaited_chunk(target) is some(chunk) {
-      referrers.get_or_insert(chunk, []).push(node)
+    } else if hole_at(state, stuck, target) is some(hole) {
+      referrers.get_or_insert(hole, []).push(node)
     }
+  }
+}
+
+fn hole_at(state: State, stuck: Stuck, id: RecordId) -> ChunkId? {
+  claim every hole: ChunkId { (result == hole) == is_in_hole(state, stuck, id, hole) }
+
+  match stuck {
+    :held => state.awaited_chunk(id)
+    :stranded => if state.is_gap(id) { id.span() } else { none }
   }
 }

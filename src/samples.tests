@@ -98,6 +98,7 @@ fn Server.respond(edit self, request: protocol.Request, body: Str) -> Text {
       reply
     }
     :want(count, table) => queries.want(ranking.rank(@state), count, table)
+    :gaps(count, table) => queries.gaps(ranking.rank_gaps(@state), count, table)
     :query(query) => queries.run(@state, query)
   }
 }

@@ -21,6 +21,9 @@ pub type Status =
   // never have a record. There may be a shorter way.
   | stranded(distance: Size)
 
+// The two ways for a record not to be admitted.
+pub type Stuck = held | stranded
+
 // Where the target of a reference stands.
 pub type Standing =
   | admitted
@@ -337,7 +340,14 @@ pub fn State.standing(self, id: RecordId) -> Standing {
   }
 }
 
-// A gap is a key that will never have a record. Returns none unless `id` is a gap or is stranded.
+// A gap is a key that has no record, and that no missing chunk covers.
+pub fn State.is_gap(self, id: RecordId) -> Bool {
+  claim result == is_gap(self, id)
+
+  not @records.has(id) and @awaited_chunk(id) is none
+}
+
+// Returns none unless `id` is a gap or is stranded.
 fn State.distance_to_gap(self, id: RecordId) -> Size? {
   match @status(id) {
     some(:stranded(distance)) => distance
@@ -350,11 +360,14 @@ pub fn State.stranded_count(self) -> Int { @records.count_by(it => it.status, "s
 
 pub fn State.held_count(self) -> Int { @records.count_by(it => it.status, "held") }
 
-pub fn State.held_ids(self) -> List<RecordId> {
+pub fn State.stuck_ids(self, stuck: Stuck) -> List<RecordId> {
   claim result.all_distinct(id => id)
-  claim every id: RecordId { result.has(id) == guarantees.is_held(self, id) }
+  claim every id: RecordId { result.has(id) == guarantees.is_stuck(self, id, stuck) }
 
-  @records.all_with_key(it => it.status, "held").keys()
+  match stuck {
+    :held => @records.all_with_key(it => it.status, "held").keys()
+    :stranded => @records.all_with_key(it => it.status, "stranded").keys()
+  }
 }
 
 pub fn State.held_referrers(self, target: RecordId) -> List<RecordId> {
@@ -376,7 +389,7 @@ pub fn State.held_referrers_in(self, span: ChunkId) -> List<RecordId> {
 
 // The new records start out held.
 pub fn State.add_chunk(edit self, id: ChunkId, lines: [Line]) {
-  require @awaited_chunk(RecordId { table: id.table, key: id.first }) == id
+  require @awaited_chunk(id.first_id()) == id
   require lines.all(line => id.covers(line.id))
   claim if is_sound(old self) { is_sound(self) }
   claim guarantees.adds_chunk(old self, self, id, lines)

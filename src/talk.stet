@@ -29,7 +29,8 @@ pub fn handle_connection(edit connection: listener.Connection, tokens: Tokens) {
   // Nothing is read or saved for a client until its token has been found valid.
   claim before serve_requests(_) { auth_throttle.verify_token_text returned :valid(_) }
   claim never uses saved_state.Store except [serve_requests]
-  claim never uses latest_ranking.Latest except [serve_requests]
+  claim never uses latest_ranking.Wants except [serve_requests]
+  claim never uses latest_ranking.Gaps except [serve_requests]
 
   connection.mark_idle()
   token = protocol.parse_sign_in(connection.read_line(protocol.max_line_size))
@@ -81,7 +82,12 @@ fn respond(edit connection: listener.Connection, request: Request) -> Text {
     :want(count, table) => {
       queries.check_want(database.state(), table)
       connection.flush()
-      queries.want(latest_ranking.current().wants, count, table)
+      queries.want(latest_ranking.wants().items, count, table)
+    }
+    :gaps(count, table) => {
+      database.state().check_has_plan()
+      connection.flush()
+      queries.gaps(latest_ranking.gaps().items, count, table)
     }
     :query(query) => queries.run(database.state(), query)
   }

@@ -1,59 +1,81 @@
-// What it is to wait on a chunk, and why the backlog's graph counts that. None of this runs.
+// What it is to be stuck behind a hole, and why the backlog's graph counts that. None of this runs.
 part of ranking
 
-// The record is held, and refers into the chunk directly or through at most `steps` held others.
-spec fn waits_within(state: State, id: RecordId, chunk: ChunkId, steps: Int) -> Bool {
-  decreases steps
-
-  is_held(state, id) and any target: RecordId {
-    refers_to(state, id, target)
-      and (chunk.covers(target) or (steps > 0 and waits_within(state, target, chunk, steps - 1)))
+spec fn is_hole(state: State, stuck: Stuck, hole: ChunkId) -> Bool {
+  match stuck {
+    :held => is_missing(state, hole)
+    :stranded => hole.first == hole.last and is_gap(state, hole.first_id())
   }
 }
 
-spec fn waits_on(state: State, id: RecordId, chunk: ChunkId) -> Bool {
-  opaque
-  any steps: Steps { waits_within(state, id, chunk, steps.count) }
+spec fn is_in_hole(state: State, stuck: Stuck, id: RecordId, hole: ChunkId) -> Bool {
+  match stuck {
+    :held => is_awaited_in(state, id, hole)
+    :stranded => is_gap(state, id) and hole == id.span()
+  }
 }
 
-pub spec fn waiting_count(state: State, chunk: ChunkId) -> Int {
+// The record is stuck, and refers into the hole directly or through at most `steps` others that are
+// stuck in the same way.
+spec fn is_behind_within(
+  state: State,
+  stuck: Stuck,
+  id: RecordId,
+  hole: ChunkId,
+  steps: Int,
+) -> Bool {
+  decreases steps
+
+  is_stuck(state, id, stuck) and any target: RecordId {
+    refers_to(state, id, target)
+      and (hole.covers(target)
+        or (steps > 0 and is_behind_within(state, stuck, target, hole, steps - 1)))
+  }
+}
+
+spec fn is_behind(state: State, stuck: Stuck, id: RecordId, hole: ChunkId) -> Bool {
   opaque
-  state.records.contents().keys().count(id => waits_on(state, id, chunk))
+  any steps: Steps { is_behind_within(state, stuck, id, hole, steps.count) }
+}
+
+pub spec fn number_behind(state: State, stuck: Stuck, hole: ChunkId) -> Int {
+  opaque
+  state.records.contents().keys().count(id => is_behind(state, stuck, id, hole))
 }
 
 // Every saved state is proved to meet the first two. The last is supposed.
-pub spec fn can_count(state: State) -> Bool {
+pub spec fn can_count(state: State, stuck: Stuck) -> Bool {
   is_sound(state)
     and has_one_plan(state)
-    and if backlog_of(state) returns backlog { reach.library_is_right(backlog.links) }
+    and if backlog_of(state, stuck) returns backlog { reach.library_is_right(backlog.links) }
 }
 
-spec fn goal_of(referrers: Map<ChunkId, List<Int>>, chunk: ChunkId) -> [Int] {
-  if referrers.get(chunk) is some(nodes) { nodes } else { [] }
+spec fn goal_of(referrers: Map<ChunkId, List<Int>>, hole: ChunkId) -> [Int] {
+  if referrers.get(hole) is some(nodes) { nodes } else { [] }
 }
 
-spec fn refers_into(state: State, id: RecordId, chunk: ChunkId) -> Bool {
+spec fn refers_into(state: State, stuck: Stuck, id: RecordId, hole: ChunkId) -> Bool {
   any target: RecordId {
     refers_to(state, id, target)
-      and not is_held(state, target)
-      and is_awaited_in(state, target, chunk)
+      and not is_stuck(state, target, stuck)
+      and is_in_hole(state, stuck, target, hole)
   }
 }
 
-spec fn describes(backlog: Backlog, state: State) -> Bool {
+spec fn describes(backlog: Backlog, state: State, stuck: Stuck) -> Bool {
   ids = backlog.ids
   ids.all_distinct(id => id)
-    and (every id: RecordId { ids.has(id) == is_held(state, id) })
+    and (every id: RecordId { ids.has(id) == is_stuck(state, id, stuck) })
     and backlog.links.node_count == ids.size
     and (every from in 0..ids.size {
       every to in 0..ids.size {
         links_to(backlog.links, from, to) == refers_to(state, ids[from], ids[to])
       }
     })
-    and every chunk: ChunkId {
+    and every hole: ChunkId {
       every node: Int {
-        goal_of(backlog.referrers, chunk).has(node)
-          == (0 <= node < ids.size and refers_into(state, ids[node], chunk))
+        goal_of(backlog.referrers, hole).has(node)
+          == (0 <= node < ids.size and refers_into(state, stuck, ids[node], hole))
       }
     }
 }
@@ -78,69 +100,84 @@ spec fn adds_referrers(
   was: Map<ChunkId, List<Int>>,
   now: Map<ChunkId, List<Int>>,
   state: State,
+  stuck: Stuck,
   nodes: Map<RecordId, Int>,
   node: Int,
   targets: [RecordId],
 ) -> Bool {
-  every chunk: ChunkId {
+  every hole: ChunkId {
     every from: Int {
-      goal_of(now, chunk).has(from)
-        == (goal_of(was, chunk).has(from)
+      goal_of(now, hole).has(from)
+        == (goal_of(was, hole).has(from)
           or (from == node and any target in targets {
-            not nodes.has(target) and is_awaited_in(state, target, chunk)
+            not nodes.has(target) and is_in_hole(state, stuck, target, hole)
           }))
     }
   }
 }
 
-proof fn leading_is_waiting(state: State, backlog: Backlog, chunk: ChunkId, node: Int, steps: Int) {
-  require is_sound(state), has_one_plan(state), is_missing(state, chunk), describes(backlog, state)
+proof fn leading_is_being_behind(
+  state: State,
+  stuck: Stuck,
+  backlog: Backlog,
+  hole: ChunkId,
+  node: Int,
+  steps: Int,
+) {
+  require is_sound(state),
+    has_one_plan(state),
+    is_hole(state, stuck, hole),
+    describes(backlog, state, stuck)
   require 0 <= node < backlog.ids.size
-  claim leads_within(backlog.links, goal_of(backlog.referrers, chunk), node, steps)
-    == waits_within(state, backlog.ids[node], chunk, steps)
+  claim leads_within(backlog.links, goal_of(backlog.referrers, hole), node, steps)
+    == is_behind_within(state, stuck, backlog.ids[node], hole, steps)
   decreases steps
 
   prove every target: RecordId {
-    chunk.covers(target) == (not is_held(state, target) and is_awaited_in(state, target, chunk))
+    hole.covers(target)
+      == (not is_stuck(state, target, stuck) and is_in_hole(state, stuck, target, hole))
   }
 
   if steps > 0 {
     prove every next, id in backlog.ids {
-      leads_within(backlog.links, goal_of(backlog.referrers, chunk), next, steps - 1)
-        == waits_within(state, id, chunk, steps - 1)
+      leads_within(backlog.links, goal_of(backlog.referrers, hole), next, steps - 1)
+        == is_behind_within(state, stuck, id, hole, steps - 1)
     } by {
-      leading_is_waiting(state, backlog, chunk, next, steps - 1)
+      leading_is_being_behind(state, stuck, backlog, hole, next, steps - 1)
     }
   }
 }
 
-proof fn nodes_count_records(state: State, backlog: Backlog, chunk: ChunkId) {
-  require is_sound(state), has_one_plan(state), is_missing(state, chunk), describes(backlog, state)
+proof fn nodes_count_records(state: State, stuck: Stuck, backlog: Backlog, hole: ChunkId) {
+  require is_sound(state),
+    has_one_plan(state),
+    is_hole(state, stuck, hole),
+    describes(backlog, state, stuck)
 
-  spec goal = goal_of(backlog.referrers, chunk)
-  claim waiting_count(state, chunk)
+  spec goal = goal_of(backlog.referrers, hole)
+  claim number_behind(state, stuck, hole)
     == range_list(0, backlog.links.node_count).count(node => leads_to(backlog.links, goal, node))
-  claim if goal.size == 0 { waiting_count(state, chunk) == 0 }
+  claim if goal.size == 0 { number_behind(state, stuck, hole) == 0 }
 
   prove every node, id in backlog.ids {
-    leads_to(backlog.links, goal, node) == waits_on(state, id, chunk)
+    leads_to(backlog.links, goal, node) == is_behind(state, stuck, id, hole)
   } by {
     prove every steps: Steps {
       leads_within(backlog.links, goal, node, steps.count)
-        == waits_within(state, id, chunk, steps.count)
+        == is_behind_within(state, stuck, id, hole, steps.count)
     } by {
-      leading_is_waiting(state, backlog, chunk, node, steps.count)
+      leading_is_being_behind(state, stuck, backlog, hole, node, steps.count)
     }
   }
 
   prove every id: RecordId {
-    if waits_on(state, id, chunk) { is_held(state, id) }
+    if is_behind(state, stuck, id, hole) { is_stuck(state, id, stuck) }
   }
 
-  held = backlog.ids.filter(id => waits_on(state, id, chunk))
-  all = state.records.contents().keys().filter(id => waits_on(state, id, chunk))
-  pigeonhole(held, id => id, all)
-  pigeonhole(all, id => id, held)
+  listed = backlog.ids.filter(id => is_behind(state, stuck, id, hole))
+  all = state.records.contents().keys().filter(id => is_behind(state, stuck, id, hole))
+  pigeonhole(listed, id => id, all)
+  pigeonhole(all, id => id, listed)
   if goal.size == 0 {
     prove every node in 0..backlog.links.node_count { not leads_to(backlog.links, goal, node) } by {
       prove every steps: Steps { not leads_within(backlog.links, goal, node, steps.count) } by {
