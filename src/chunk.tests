@@ -37,3 +37,28 @@ test "a bad line is named" {
 }
 
 test "any bytes are read or rejected" (body: List<u8>) { _ = outcome(body) }
+
+fn supply_outcome(body: [u8]) -> Text {
+  lines = parse_supply(body) catch e { return e.message() }
+  lines.map(line => "{line.id} {line.references.size} <{line.data}>").join(", ")
+}
+
+test "a supply's records may be from any tables" {
+  expect supply_outcome("b:1\ta:1 a:1\tMill\tLane\r\na:1\t\t") == "b:1 2 <Mill\tLane>, a:1 0 <>"
+}
+
+test "a supply needs a line, and each needs an ID of its own" {
+  expect supply_outcome("") == "malformed it has no records"
+  for (line, problem) in [
+    ("", "it needs two tabs"),
+    ("8\t\t", "the ID isn't TABLE:KEY"),
+    ("a-b:8\t\t", "the ID isn't TABLE:KEY"),
+    ("a:01\t\t", "the key is repeated"),
+    ("a:2\t\tone\ra:3\t\ttwo", "it has a CR with no LF after it"),
+    ("a:2\t{"a:1 ".repeat(10_001)}\t", "it has over 10000 references"),
+  ] {
+    expect supply_outcome("a:1\t\t\n{line}\n") == "malformed line 2: {problem}"
+  }
+}
+
+test "any bytes are read as a supply or rejected" (body: List<u8>) { _ = supply_outcome(body) }
