@@ -123,7 +123,7 @@ fn admit_group(
       }
     }
 
-    push_all(edit suspects, before.held_referrers(member))
+    push_all(edit suspects, before.referrers(member))
   }
 }
 

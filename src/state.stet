@@ -55,7 +55,7 @@ pub data Record { references: List<RecordId>, status: Status = :held }
 
 pub data RecordIndexes {
   status: store.Index<Text>,      // records that aren't admitted
-  target: store.Index<RecordId>,  // held records, by each id that they refer to
+  target: store.Index<RecordId>,  // the same, by each id that they refer to
   position: store.Index<Int>,     // admitted records
 }
 
@@ -63,7 +63,8 @@ pub RecordIndexes is store.Indexes<RecordId, Record> {
   fn add_keys(edit self, _id: RecordId, record: Record) {
     claim every target: RecordId {
       @target.has(target)
-        == ((old @target).has(target) or (record.status is :held and record.references.has(target)))
+        == ((old @target).has(target)
+          or (record.status is not :admitted(_, _) and record.references.has(target)))
     }
 
     claim every word: Text {
@@ -74,13 +75,12 @@ pub RecordIndexes is store.Indexes<RecordId, Record> {
     }
 
     match record.status {
-      :held => {
-        @status.add("held")
-        for target in record.references { @target.add(target) }
-      }
-      :admitted(position, _) => @position.add_unique(position)
+      :held => @status.add("held")
+      :admitted(position, _) => return @position.add_unique(position)
       :stranded(_) => @status.add("stranded")
     }
+
+    for target in record.references { @target.add(target) }
   }
 }
 
@@ -370,16 +370,18 @@ pub fn State.stuck_ids(self, stuck: Stuck) -> List<RecordId> {
   }
 }
 
-pub fn State.held_referrers(self, target: RecordId) -> List<RecordId> {
+// Leaves out those that are admitted.
+pub fn State.referrers(self, target: RecordId) -> List<RecordId> {
   claim every id: RecordId {
-    result.has(id) == (guarantees.is_held(self, id) and guarantees.refers_to(self, id, target))
+    result.has(id)
+      == (not guarantees.is_admitted(self, id) and guarantees.refers_to(self, id, target))
   }
 
   @records.all_with_key(it => it.target, target).keys()
 }
 
-// Returns the held records that refer into this span of keys, once for each key.
-pub fn State.held_referrers_in(self, span: ChunkId) -> List<RecordId> {
+// Returns the held and stranded records that refer into this span of keys, once for each key.
+pub fn State.referrers_in(self, span: ChunkId) -> List<RecordId> {
   tested claim guarantees.has_referrers_in(result, self, span)
 
   first = RecordId { table: span.table, key: span.first }

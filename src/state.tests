@@ -87,6 +87,14 @@ test "a group is refused if it isn't ready, or would leave a position empty" {
   }) fails _
 }
 
+test "the index finds the held and stranded records that refer to a key, and no admitted ones" {
+  chunks = [sample("a 1 9", ["1||", "2|a:1|", "3|a:1 b:1|", "4|a:1 x:1|"]), sample("b 1 9", [])]
+  var server = Server.planned(chunks)
+  server.deliver(chunks[..1])
+  expect server.state.referrers(id("a:1")) == [id("a:3"), id("a:4")]
+  expect server.state.referrers(id("x:1")) == [id("a:4")]
+}
+
 // The proof about stranding supposes this.
 test "the index finds just the held records that refer into a span, whatever its ends" {
   keys = [Int.min_value(), -(1 << 32), -256, -1, 0, 1, 255, 256, 1 << 32, Int.max_value()]
@@ -100,8 +108,7 @@ test "the index finds just the held records that refer into a span, whatever its
   for at, table in tables {
     for last in 0..10 {
       for first in 0..=last {
-        found =
-          server.state.held_referrers_in(ChunkId { table, first: keys[first], last: keys[last] })
+        found = server.state.referrers_in(ChunkId { table, first: keys[first], last: keys[last] })
         expect found == List.filled_by(last - first + 1, i => id("a:{10 * at + first + i}"))
       }
     }

@@ -24,7 +24,7 @@ pub fn strand_records(edit state: State, before: State, chunk: ChunkId, arrived:
       every other: RecordId { not is_held_in_vain(state, other) or suspects.has(other) }
     }
 
-    if state.strand_if_broken(id) { suspects.append(state.held_referrers(id)) }
+    if state.strand_if_broken(id) { suspects.append(state.referrers(id)) }
   }
 }
 
@@ -40,7 +40,7 @@ spec fn follows(before: State, state: State, chunk: ChunkId, arrived: [RecordId]
   }
 }
 
-// Returns the held records that refer to a key which this chunk covers but didn't bring.
+// Returns the held and stranded records that refer to a key which this chunk covers but left out.
 fn referrers_to_gaps(state: State, chunk: ChunkId, arrived: [RecordId]) -> List<RecordId> {
   require arrived.all(id => chunk.covers(id))
   claim if walks_miss_nothing(state) {
@@ -55,14 +55,14 @@ fn referrers_to_gaps(state: State, chunk: ChunkId, arrived: [RecordId]) -> List<
 
     prove arrived.has(RecordId { table: chunk.table, key })
     if next < key {
-      referrers.append(state.held_referrers_in(ChunkId { ..chunk, first: next, last: key - 1 }))
+      referrers.append(state.referrers_in(ChunkId { ..chunk, first: next, last: key - 1 }))
     }
 
     if key == chunk.last { return referrers }  // There may be no integer after it.
     next = key + 1
   }
 
-  referrers + state.held_referrers_in(ChunkId { ..chunk, first: next })
+  referrers + state.referrers_in(ChunkId { ..chunk, first: next })
 }
 
 spec fn has_referrers_to_gaps(

@@ -32,7 +32,7 @@ pub spec fn has_referrers_in(found: [RecordId], state: State, span: ChunkId) -> 
 // `all_by` is documented to do, but a proof doesn't know it of an index with many keys to a row.
 pub spec fn walks_miss_nothing(state: State) -> Bool {
   every span: ChunkId {
-    if state.held_referrers_in(span) returns found { has_referrers_in(found, state, span) }
+    if state.referrers_in(span) returns found { has_referrers_in(found, state, span) }
   }
 }
 
