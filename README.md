@@ -54,15 +54,17 @@ permits:12 sites:7 absent
 
 ## The protocol
 
-A request is a line of words. `PLAN` and `CHUNK` are followed by a body of exactly `SIZE` bytes of
-UTF-8. A reply is `OK …` or `ERR word explanation`, and a listing is `OK n` followed by n lines. A
-record's `ID` is `TABLE:KEY`. Keys are 64-bit integers, and a range includes both of its ends.
+A request is a line of words. `PLAN`, `CHUNK` and `SUPPLY` are followed by a body of exactly `SIZE`
+bytes of UTF-8. A reply is `OK …` or `ERR word explanation`, and a listing is `OK n` followed by n
+lines. A record's `ID` is `TABLE:KEY`. Keys are 64-bit integers, and a range includes both of its
+ends.
 
 | Request | What it does |
 |-|-|
 | `AUTH TOKEN` | Signs in. It has to come first. |
-| `PLAN SIZE` | Declares every chunk, with a line `TABLE FIRST LAST SHA256` for each. Ranges may not overlap. Once a chunk has arrived, a new plan may only correct the checksums of missing ones. |
+| `PLAN SIZE` | Declares every chunk, with a line `TABLE FIRST LAST SHA256` for each. Ranges may not overlap. Once a chunk or a supply has been accepted, a new plan may only correct the checksums of missing ones. |
 | `CHUNK TABLE FIRST LAST SIZE` | Delivers a chunk, with a line `KEY⇥REFERENCES⇥DATA` for each record, where ⇥ is a tab. The references are IDs separated by spaces, and the data is any text without a CR or LF. The reply is `OK accepted` once it's on disk, or `OK duplicate`. |
+| `SUPPLY SHA256 SIZE` | Fills gaps, with a line `ID⇥REFERENCES⇥DATA` for each record, from any tables. See [Filling gaps](#filling-gaps). |
 | `WANT [COUNT [TABLE]]` | Lists up to `COUNT` missing chunks (1 by default) as `TABLE FIRST LAST WAITING`, most waited for first. `OK 0` means that there's nothing left to send. |
 | `STATUS` | Counts chunks and records, as `OK missing=0 arrived=2 admitted=4 held=0 stranded=1`. |
 | `FEED AFTER` | Lists a page of the admitted records after that position, as `POSITION⇥GROUP_END⇥ID⇥REFERENCES⇥DATA`. Start from 0. A record refers only to its own group and earlier ones, so a loader can commit whenever `POSITION` equals `GROUP_END`. |
@@ -81,12 +83,50 @@ To get the next page, pass the last line's first field, until the reply is `OK 0
 | `awaited TABLE FIRST LAST` | The chunk that covers it hasn't arrived. | no |
 | `absent` | The chunk that covers it arrived without it. | yes |
 | `unplanned` | No chunk covers it. | yes |
-| `stranded` | It has a broken reference of its own, so it can never be admitted. | yes |
+| `stranded` | It has a broken reference of its own, so it leads to a gap. | yes |
 
-The errors `no_plan`, `plan_fixed`, `unknown_table`, `unknown_chunk`, `checksum`, `malformed` and
-`not_admitted` change nothing. After `denied`, `bad_request` or `busy`, the connection is closed.
-After `down` (the disk or memory is full, or failing) or no reply, it's safe to send the same
-request again.
+No chunk can mend a broken reference, but a supply may.
+
+The errors `no_plan`, `plan_fixed`, `unknown_table`, `unknown_chunk`, `checksum`, `malformed`,
+`not_gap`, `not_admitted` and `no_record` change nothing. After `denied`, `bad_request` or `busy`,
+the connection is closed. After `down` (the disk or memory is full, or failing) or no reply, it's
+safe to send the same request again.
+
+## Filling gaps
+
+`GAPS` says which keys strand the most records, `SHOW` reads those records, and `SUPPLY` fills the
+gaps with recovered records or stand-ins. To go on from the example:
+
+```bash
+printf 'sites:7\t\tUnknown site\n' > found
+{
+  echo GAPS
+  send "SUPPLY $(sha256sum < found | cut -c1-64)" found
+  echo FEED 4
+} >&3
+head -n 6 <&3
+```
+
+```
+OK 1
+sites:7 absent 1
+OK accepted
+OK 2
+5	5	sites:7		Unknown site
+6	6	permits:12	sites:7	Shed
+```
+
+- A supply is taken whole or not at all. Its lines have a chunk's rules and limits. The checks, in
+  order, are `checksum`, `malformed` (also for no lines, or a repeated ID), and
+  `not_gap ID STANDING`, for the first line that isn't skipped and whose key isn't a gap. A gap
+  needn't be referred to yet.
+- A line with the same ID, references and data as an earlier supplied record is skipped. If all are,
+  the reply is `OK duplicate`. Otherwise it's `OK accepted`, once all that follows from it is on
+  disk.
+- A supplied record is like any other, and is as final. It may refer to anything, close a circle, be
+  held or be stranded. `STATUS` counts it among the records, but not the chunks.
+- A stranded record that no longer leads to a gap joins the end of the feed, with its circle. If it
+  still leads to a missing chunk, it's held instead, and may be stranded again.
 
 ## What's proved
 

@@ -1,5 +1,5 @@
-// Finds the records that a new chunk sets free, and admits them in groups. A group is a set of
-// records that all lead to one another, or else a single record.
+// Finds the records that a new chunk or supply sets free, and admits them in groups. A group is a
+// set of records that all lead to one another, or else a single record.
 part admission/proofs
 
 import ./guarantees {
@@ -15,8 +15,9 @@ const min_shortcut = 8  // A shorter one would save too little to be worth its m
 // A record can only have been set free if it's new, or if its group refers to one that has just
 // been admitted. So the searches start from those, and together they enter no record twice.
 //
-// `before` is the state before the chunk. The new records are all suspects already, so it has every
-// referrer that matters, and its index is much faster to walk than one that's being edited.
+// A rescued record counts as new. `before` is the state before the change. The new records are all
+// suspects already, so it has every referrer that matters, and its index is much faster to walk
+// than one that's being edited.
 pub fn admit_freed_records(edit state: State, before: State, arrived: [RecordId]) {
   claim only_admits(old state, state)
   claim if follows(before, old state, arrived) { is_prompt(state) }

@@ -1,21 +1,22 @@
 // The commands that write. Each edits a draft of the State, which is discarded if it's rejected.
 import sha256
 import ./admission
-import ./chunk
+import ./chunk { Line }
 import ./guarantees { adds_chunk, holds_none_in_vain, is_missing, is_sound, walks_miss_nothing }
 import ./ids { ChunkId, RecordId }
-import ./plan
+import ./plan { Checksum }
 import ./protocol { Command }
 import ./rejection { Rejection }
+import ./rescue
 import ./state { State }
 import ./stranding
 
 // Returns the reply.
-pub fn run(edit state: State, command: Command, body: [u8]) -> Text fails Rejection {
+pub fn run(edit state: State, sender: Str, command: Command, body: [u8]) -> Text fails Rejection {
   // Records come only from the lines of an accepted chunk, whatever commands are added here.
   claim if succeeds and command is :chunk(id) and result == "OK accepted" {
     chunk.parse(id, body) returns lines and adds_chunk(old state, state, id, lines)
-  } else {
+  } else if command is not :supply(_) {
     identical(state.records, old state.records) and identical(state.contents, old state.contents)
   }
 
@@ -25,6 +26,7 @@ pub fn run(edit state: State, command: Command, body: [u8]) -> Text fails Reject
       "OK {state.chunk_count()}"
     }
     :chunk(id) => receive(edit state, id, body)
+    :supply(checksum) => supply(edit state, sender, checksum, body)
   }
 }
 
@@ -71,4 +73,30 @@ fn receive(edit state: State, id: ChunkId, body: [u8]) -> Text fails Rejection {
   proof guarantees.leads_stay_true(before, state)
   admission.admit_freed_records(edit state, before, arrived)
   "OK accepted"
+}
+
+fn supply(edit state: State, sender: Str, checksum: Checksum, body: [u8]) -> Text fails Rejection {
+  state.check_has_plan()
+  if sha256.sha256(body) != checksum { fail Rejection.supply_checksum }
+  lines = chunk.parse_supply(body).filter(line => not state.was_supplied(line))
+  if lines.is_empty() { return "OK duplicate" }
+  if lines.first_where(line => not state.is_gap(line.id)) is some(line) {
+    fail Rejection.not_gap(line.id, state.standing(line.id).describe())
+  }
+
+  fill_gaps(edit state, sender, lines)
+  "OK accepted"
+}
+
+// The rescued records are held again, and are then settled along with the new ones.
+fn fill_gaps(edit state: State, sender: Str, lines: [Line]) {
+  supplied = lines.map(line => line.id)
+  before = copy state
+  state.add_supply(lines, sender)
+  rescued = rescue.find_rescued(state, before, supplied)
+  state.hold_again(rescued)
+
+  unsettled = supplied + rescued
+  stranding.strand_from(edit state, unsettled)
+  admission.admit_freed_records(edit state, before, unsettled)
 }

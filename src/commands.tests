@@ -1,4 +1,4 @@
-import ./samples { department, inspections, permits, sample, Server, sites }
+import ./samples { checksum_of, department, example, inspections, permits, sample, Server, sites }
 
 test "a chunk has to be in the plan, and to match its checksum" {
   var server = Server {}
@@ -53,4 +53,53 @@ test "a chunk whose lines end in CR alone isn't taken for one record, and can be
   expect server.send_plan(department()) == "OK 3"
   server.deliver([sites()])
   expect server.admitted().size == 6
+}
+
+fn with_site_supplied() -> Server {
+  var server = Server.planned(example())
+  server.deliver(example())
+  expect server.supply(["sites:7||Unknown site"]) == "OK accepted"
+  server
+}
+
+test "a supply is checked in order, and is taken whole or not at all" {
+  var server = with_site_supplied()
+  expect server.supply(["sites:8||New", "sites:1||Mill Lane", "sites:2||"])
+    == "ERR not_gap sites:1 admitted"
+  expect server.supply(["sites:8||New", "sites:8||New"]).starts_with("ERR malformed ")
+  expect server.supply(["sites:7||Unknown site", "sites:7||Unknown site"])
+    .starts_with("ERR malformed ")
+  expect server.supply([]).starts_with("ERR malformed ")
+  expect server.supply(["8||New"]).starts_with("ERR malformed ")
+  expect server.supply(["sites:1||Mill Lane", "8||New"]).starts_with("ERR malformed ")
+  expect server.ask("SUPPLY {checksum_of("")} 13", "sites:8\t\tNew\n").starts_with("ERR checksum ")
+  expect server.ask("SUPPLY {checksum_of("")} 7", "8\t\tNew\n").starts_with("ERR checksum ")
+  expect server.list("WHY sites:8") == ["sites:8 absent"]
+
+  expect server.supply(["sites:7||Unknown site", "sites:8||New"]) == "OK accepted"
+  expect server.list("FEED 6") == ["7\t7\tsites:8\t\tNew"]
+}
+
+test "a supplied line is skipped only if it has the same references and data" {
+  var server = Server.planned(example())
+  expect server.supply(["x:1|x:2 sites:1|Found"]) == "OK accepted"
+  expect server.supply(["x:1|x:2 sites:1|Found"]) == "OK duplicate"
+  expect server.supply(["x:01| x:2  sites:1|Found\r"]) == "OK duplicate"
+  for line in ["x:1|x:2 sites:1|Found ", "x:1|sites:1 x:2|Found", "x:1|x:2 x:2 sites:1|Found"] {
+    expect server.supply([line]) == "ERR not_gap x:1 stranded"
+  }
+}
+
+test "a supply needs a plan, and fixes it" {
+  var server = Server {}
+  expect server.supply(["x:1||Early"]).starts_with("ERR no_plan ")
+  expect server.send_plan([sample("a 1 9", [])]) == "OK 1"
+  expect server.supply(["a:1||Early"]) == "ERR not_gap a:1 awaited a 1 9"
+  expect server.send_plan([sample("a 1 8", [])]) == "OK 1"
+  expect server.send_plan([sample("a 1 9", [])]) == "OK 1"
+
+  expect server.supply(["x:1||Early"]) == "OK accepted"
+  expect server.ask("STATUS") == "OK missing=1 arrived=0 admitted=1 held=0 stranded=0"
+  expect server.send_plan([sample("a 1 9", []), sample("x 1 9", [])]).starts_with("ERR plan_fixed ")
+  expect server.send_plan([sample("a 1 9", ["1||"])]) == "OK 1"
 }

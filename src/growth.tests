@@ -16,8 +16,11 @@ with Fs, Disk, FileInfo, FileControl = FakeDisk.new()
 fn work_of(line: Str, body: Str) -> Int {
   some(:command(command, _)) = protocol.parse("{line} {body.size}") else panic("a bad command")
   var draft = copy database.state().value
-  work = sim.bytes_allocated(() => { _ = commands.run(edit draft, command, body) })
-  _ = database.change(rules.no_caller(), (state, _) => commands.run(edit state, command, body))
+  work = sim.bytes_allocated(() => { _ = commands.run(edit draft, "ann", command, body) })
+  _ = database.change(
+    rules.no_caller(),
+    (state, _) => commands.run(edit state, "ann", command, body),
+  )
   work
 }
 

@@ -80,7 +80,7 @@ pub spec fn deserves_status(state: State, record: Record) -> Bool {
 pub spec fn is_sound(state: State) -> Bool {
   every id: RecordId {
     if state.records.row(id) is some(record) {
-      state.arrivals.size() > 0 and not is_awaited(state, id) and deserves_status(state, record)
+      state.is_plan_fixed() and not is_awaited(state, id) and deserves_status(state, record)
     }
   }
 }

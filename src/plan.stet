@@ -69,11 +69,15 @@ pub fn parse(body: [u8]) -> Plan fails Rejection {
 
 fn parse_line(line: Str) -> (ChunkId, Checksum)? {
   [table, first, last, hex] = line.words().list() else return none
+  (try ids.parse_chunk_id(table, first, last), try parse_checksum(hex))
+}
+
+pub fn parse_checksum(hex: Str) -> Checksum? {
   digest = try codec.from_hex(hex)
   if digest.size != 32 { return none }
   var checksum: Checksum = [0; 32]
   for index, byte in digest { checksum[index] = byte }
-  (try ids.parse_chunk_id(table, first, last), checksum)
+  checksum
 }
 
 fn ranges_by_table(chunks: [ChunkId]) -> Map<TableName, Ranges> fails Rejection {

@@ -1,6 +1,7 @@
 // Parses the first line of a request. README.md lists the commands.
 import ./ids { ChunkId, RecordId, TableName }
 import ./listing
+import ./plan { Checksum }
 
 pub const max_line_size = 1_024
 pub const max_body_size = 16 << 20
@@ -14,7 +15,7 @@ pub type Request =
   | gaps(count: Count, table: TableName?)
   | query(Query)
 
-pub type Command = plan | chunk(ChunkId)
+pub type Command = plan | chunk(ChunkId) | supply(Checksum)
 
 pub type Query =
   | status
@@ -32,6 +33,8 @@ pub fn parse(line: [u8]) -> Request? {
     ["PLAN", size] => :command(:plan, try parse_body_size(size))
     ["CHUNK", table, first, last, size] =>
       :command(:chunk(try ids.parse_chunk_id(table, first, last)), try parse_body_size(size))
+    ["SUPPLY", hex, size] =>
+      :command(:supply(try plan.parse_checksum(hex)), try parse_body_size(size))
     ["STATUS"] => :query(:status)
     ["WANT"] => :want(1, none)
     ["WANT", count] => :want(try parse_count(count), none)

@@ -12,12 +12,14 @@ import ./state { State }
 pub data Sample { id: Text, body: Text }
 
 // Each line's fields are separated by "|" in place of a tab, to be easier to read.
-pub fn sample(id: Str, lines: [Text]) -> Sample {
-  Sample { id, body: lines.map(line => "{line.replace("|", "\t")}\n").join("") }
-}
+pub fn body_of(lines: [Text]) -> Text { lines.map(line => "{line.replace("|", "\t")}\n").join("") }
+
+pub fn sample(id: Str, lines: [Text]) -> Sample { Sample { id, body: body_of(lines) } }
+
+pub fn checksum_of(body: Str) -> Text { codec.hex(sha256.sha256(body)) }
 
 pub fn plan_body(chunks: [Sample]) -> Text {
-  chunks.map(chunk => "{chunk.id} {codec.hex(sha256.sha256(chunk.body))}\n").join("")
+  chunks.map(chunk => "{chunk.id} {checksum_of(chunk.body)}\n").join("")
 }
 
 pub fn sites() -> Sample {
@@ -35,8 +37,16 @@ pub fn inspections() -> Sample {
 // Site 2, permit 11 and inspection 20 refer to one another in a circle.
 pub fn department() -> List<Sample> { [sites(), permits(), inspections()] }
 
+// README.md's example, in which permit 12 refers to a site that doesn't exist.
+pub fn example() -> List<Sample> {
+  [
+    sample("permits 10 19", ["10|sites:1|Fence", "11|sites:2|Blasting", "12|sites:7|Shed"]),
+    sample("sites 1 9", ["1||Mill Lane", "2|permits:11|Old Quarry"]),
+  ]
+}
+
 // Handles requests as talk.stet does, but with no network and no disk.
-pub data Server { state: State = State.new() }
+pub data Server { state: State = State.new(), sender: Text = "ann" }
 
 pub fn Server.planned(chunks: [Sample]) -> Server {
   var server = Server {}
@@ -51,6 +61,11 @@ pub fn Server.send_plan(edit self, chunks: [Sample]) -> Text {
 
 pub fn Server.send_chunk(edit self, chunk: Sample) -> Text {
   @ask("CHUNK {chunk.id} {chunk.body.size}", chunk.body)
+}
+
+pub fn Server.supply(edit self, lines: [Text]) -> Text {
+  body = body_of(lines)
+  @ask("SUPPLY {checksum_of(body)} {body.size}", body)
 }
 
 pub fn Server.deliver(edit self, chunks: [Sample]) {
@@ -91,7 +106,7 @@ fn Server.respond(edit self, request: protocol.Request, body: Str) -> Text {
   match request {
     :command(command, _) => {
       var draft = copy @state, tx = saved_state.fake_tx("", Moment.epoch())
-      reply = commands.run(edit draft, command, body)
+      reply = commands.run(edit draft, @sender, command, body)
       saved_state.run_rules(@state, draft, edit tx)
       expect tx.broken_rule is none
       @state = draft

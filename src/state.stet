@@ -17,8 +17,9 @@ pub type Status =
   // Positions count from 1, in the order of admission. The members of a group have consecutive
   // ones, and `group_end` is the last of those.
   | admitted(position: Int, group_end: Int)
-  // It can never be admitted. Following `distance` references from it leads to a key that will
-  // never have a record. There may be a shorter way.
+  // It leads to a gap. `distance` is one more than that of the reference that stranded it, and a
+  // gap's is 0, so records can't be stranded just by blaming one another. A supply may fill that
+  // gap and leave it stranded by another, and the distance then stays as it was.
   | stranded(distance: Size)
 
 // The two ways for a record not to be admitted.
@@ -85,7 +86,7 @@ pub RecordIndexes is store.Indexes<RecordId, Record> {
 }
 
 pub type State {
-  pub readonly revision: Size = 0,  // It goes up with each plan and each chunk.
+  pub readonly revision: Size = 0,  // It goes up with each plan, chunk and supply.
   pub readonly ranges: store.Table<TableName, Ranges> = store.Table(),
   pub readonly checksums: store.Table<ChunkId, Checksum> = store.Table(),
   pub readonly arrivals: store.Table<ChunkId, Arrival> = store.Table(),
@@ -95,6 +96,9 @@ pub type State {
 
   // A record's data is kept apart, so that following references doesn't read or rewrite it.
   pub readonly contents: store.Table<RecordId, Text> = store.Table(),
+
+  // Who first supplied each record that didn't come in a chunk.
+  pub readonly suppliers: store.Table<RecordId, Text> = store.Table(),
 
   // What long searches have left for later ones to follow, in place of a held record's references.
   // Searches admit the same groups without these, so they aren't saved.
@@ -112,23 +116,37 @@ pub State is saved_state.Stored {
       tx.keeps_rule("a chunk that has arrived is never forgotten or altered", chunks_are_kept)
     proved require kept_chunks
 
-    plan_is_fixed = before.arrivals.size() == 0
+    supplies_fill_gaps = after.suppliers.all_changes(before.suppliers, (id, was, _) => {
+      was is none and before.is_gap(id) and after.records.has(id)
+    })
+
+    kept_supplies =
+      tx.keeps_rule("a supply fills only gaps, and is never forgotten", supplies_fill_gaps)
+    proved require kept_supplies
+
+    plan_is_fixed = not before.is_plan_fixed()
       or (after.ranges.all_changes(before.ranges, (_, _, _) => false)
         and after.checksums.all_changes(before.checksums, (id, was, now) => {
           was is not none and now is not none and not before.arrivals.has(id)
         }))
 
-    kept_plan =
-      tx.keeps_rule("after the first chunk, only a missing one's checksum changes", plan_is_fixed)
+    kept_plan = tx.keeps_rule(
+      "once the plan is fixed, only a missing chunk's checksum changes",
+      plan_is_fixed,
+    )
     proved require kept_plan
 
+    is_supply = not after.suppliers.all_changes(before.suppliers, (_, _, _) => false)
     outcomes_are_final = after.records.all_changes(before.records, (_, was, now) => {
       earlier = was else return true
-      now is some(later) and earlier.status is :held and later.references == earlier.references
+      may_change = earlier.status is :held or (earlier.status is :stranded(_) and is_supply)
+      may_change and now is some(later) and later.references == earlier.references
     })
 
-    kept_outcomes =
-      tx.keeps_rule("a record only ever changes by ceasing to be held", outcomes_are_final)
+    kept_outcomes = tx.keeps_rule(
+      "a record only changes by ceasing to be held, or by being rescued by a supply",
+      outcomes_are_final,
+    )
     proved require kept_outcomes
 
     admitted_are_complete = after.records.all_changes(before.records, (_, _, now) => {
@@ -147,7 +165,7 @@ pub State is saved_state.Stored {
       })
     })
 
-    tx.guard_rule("a stranded record leads to a key that will never exist", stranded_have_cause)
+    tx.guard_rule("a stranded record leads to a gap", stranded_have_cause)
 
     is_finished = after.missing_count() == 0
     tx.guard_rule(
@@ -195,10 +213,12 @@ pub fn State.check_has_plan(self) fails Rejection {
   if @chunk_count() == 0 { fail Rejection.no_plan }
 }
 
+pub fn State.is_plan_fixed(self) -> Bool { @arrivals.size() > 0 or @suppliers.size() > 0 }
+
 pub fn State.set_plan(edit self, plan: Plan) fails Rejection {
   claim if is_sound(old self) { is_sound(self) }
   claim identical(@arrivals, old @arrivals) and identical(@records, old @records)
-  claim identical(@contents, old @contents)
+  claim identical(@contents, old @contents) and identical(@suppliers, old @suppliers)
   claim if has_one_plan(old self) { has_one_plan(self) }
   claim if is_sound(old self) and holds_none_in_vain(old self) { holds_none_in_vain(self) }
   claim if is_prompt(old self) { is_prompt(self) } by {
@@ -218,16 +238,16 @@ pub fn State.set_plan(edit self, plan: Plan) fails Rejection {
     every chunk: ChunkId { @checksums.row(chunk) == plan.checksums.get(chunk) }
   }
 
-  claim if old @arrivals.size() == 0 { succeeds }
+  claim if not (old self).is_plan_fixed() { succeeds }
   claim if succeeds { @revision > old @revision }
-  claim if old @arrivals.size() > 0 {
+  claim if (old self).is_plan_fixed() {
     identical(@ranges, old @ranges) and every chunk: ChunkId {
       (@checksums.row(chunk) is none) == ((old @checksums).row(chunk) is none)
         and (@arrivals.row(chunk) is none or @checksums.row(chunk) == (old @checksums).row(chunk))
     }
   }
 
-  if @arrivals.size() == 0 {
+  if not @is_plan_fixed() {
     @ranges.clear()
     @checksums.clear()
     for table, ranges in plan.ranges {
@@ -238,7 +258,7 @@ pub fn State.set_plan(edit self, plan: Plan) fails Rejection {
       @ranges.put(table, ranges)
     }
   } else if not @only_corrects_missing_chunks(plan) {
-    fail Rejection.plan_fixed
+    fail Rejection.plan_fixed(has_chunks: @arrivals.size() > 0)
   }
 
   for id, checksum in plan.checksums {
@@ -314,7 +334,7 @@ pub fn State.is_admitted(self, id: RecordId) -> Bool { @status(id) is some(:admi
 
 pub fn State.standing(self, id: RecordId) -> Standing {
   // A reference is called broken only after the chunk covering its key has arrived, or if there's
-  // no such chunk. One whose key will never have a record is always called broken.
+  // no such chunk. One to a gap is always called broken.
   claim if is_sound(self) and result.is_broken() { not is_awaited(self, id) }
   claim (result is :absent | :unplanned) == is_gap(self, id)
   claim (result is :admitted) == guarantees.is_admitted(self, id)
@@ -429,6 +449,34 @@ pub fn State.add_chunk(edit self, id: ChunkId, lines: [Line]) {
 
     @records.insert(line.id, Record { references: line.references })
     @contents.insert(line.id, line.data)
+  }
+}
+
+// The new records start out held, as a chunk's do.
+pub fn State.add_supply(edit self, lines: [Line], sender: Str) {
+  require lines.all(line => @is_gap(line.id))
+
+  @revision += 1
+  for line in lines {
+    @records.insert(line.id, Record { references: line.references })
+    @contents.insert(line.id, line.data)
+    @suppliers.insert(line.id, sender)
+  }
+}
+
+// Whether just this record has been supplied already.
+pub fn State.was_supplied(self, line: Line) -> Bool {
+  @suppliers.has(line.id)
+    and @records.get(line.id)?.references == line.references
+    and @contents.get(line.id) == line.data
+}
+
+// Those of these records that are stranded are held again.
+pub fn State.hold_again(edit self, ids: [RecordId]) {
+  for id in ids {
+    if @status(id) is some(:stranded(_)) {
+      @records.put(id, Record { ..@record(id), status: :held })
+    }
   }
 }
 

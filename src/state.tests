@@ -10,10 +10,13 @@ fn id(word: Str) -> RecordId { ids.parse_record_id(word) else panic("a bad id") 
 fn broken_rule(make_edit: fn(edit State)) -> Text {
   var server = Server.planned(department())
   server.deliver([sites(), permits()])
+  rule_broken_after(server.state, make_edit)
+}
 
-  var after = copy server.state, tx = saved_state.fake_tx("", Moment.epoch())
+fn rule_broken_after(before: State, make_edit: fn(edit State)) -> Text {
+  var after = copy before, tx = saved_state.fake_tx("", Moment.epoch())
   make_edit(edit after)
-  saved_state.run_rules(server.state, after, edit tx)
+  saved_state.run_rules(before, after, edit tx)
   tx.broken_rule?.text() else ""
 }
 
@@ -28,7 +31,7 @@ test "a record can't be admitted ahead of one that it refers to" {
 }
 
 test "a record can't be removed, rewritten or sent back" {
-  rule = "a record only ever changes by ceasing to be held"
+  rule = "a record only changes by ceasing to be held, or by being rescued by a supply"
   expect broken_rule(state => state.records.remove(id("sites:2"))) == rule
   expect broken_rule(state => set_status(edit state, "sites:1", :held)) == rule
   expect broken_rule(state => state.records.put(id("sites:2"), Record { references: [] })) == rule
@@ -39,7 +42,34 @@ test "a record can't be stranded while what it needs may still come" {
   expect broken_rule(state => {
     set_status(edit state, "sites:2", :stranded(1))
     set_status(edit state, "permits:11", :stranded(2))
-  }) == "a stranded record leads to a key that will never exist"
+  }) == "a stranded record leads to a gap"
+}
+
+test "a supply can't take a key that has a record or is awaited, nor name one that it doesn't add" {
+  rule = "a supply fills only gaps, and is never forgotten"
+  word = each("sites:1", "sites:2", "inspections:20", "sites:3")
+  expect broken_rule(state => {
+    state.suppliers.put(id(word), "ann")
+    if word != "sites:3" { state.records.put(id(word), Record { references: [] }) }
+  }) == rule
+}
+
+test "a supply is final and fixes the plan, and nothing else takes back a stranding" {
+  var server = Server.planned(department())
+  expect server.supply(["x:1|x:2|", "x:3||"]) == "OK accepted"
+  before = server.state
+  rule = "a supply fills only gaps, and is never forgotten"
+  expect rule_broken_after(before, state => state.suppliers.remove(id("x:1"))) == rule
+  expect rule_broken_after(before, state => state.suppliers.put(id("x:1"), "bob")) == rule
+  expect rule_broken_after(before, state => state.ranges.remove("sites"))
+    == "once the plan is fixed, only a missing chunk's checksum changes"
+
+  changes = "a record only changes by ceasing to be held, or by being rescued by a supply"
+  expect rule_broken_after(before, state => state.hold_again([id("x:1")])) == changes
+  expect rule_broken_after(before, state => {
+    state.add_supply([Line { id: id("x:2"), references: [], data: "" }], "ann")
+    set_status(edit state, "x:3", :held)
+  }) == changes
 }
 
 test "the last chunk can't leave records held" {
@@ -54,7 +84,7 @@ test "a chunk can't be forgotten, nor a record's data altered" {
 }
 
 test "once a chunk has arrived, the plan can't gain or lose a chunk, nor that one its checksum" {
-  rule = "after the first chunk, only a missing one's checksum changes"
+  rule = "once the plan is fixed, only a missing chunk's checksum changes"
   arrived = ChunkId { table: "sites", first: 1, last: 9 }
   missing = ChunkId { table: "inspections", first: 20, last: 29 }
   expect broken_rule(state => state.ranges.remove("inspections")) == rule

@@ -1,4 +1,4 @@
-// Finds the records that a new chunk shows can never be admitted.
+// Finds the held records that a new chunk or supply shows to lead to a gap.
 import ./guarantees {
   has_whole_feed, holds_none_in_vain, is_gap, is_held, is_held_in_vain, is_sound, is_stranded,
   only_strands, refers_to, walks_miss_nothing,
@@ -7,7 +7,7 @@ import ./ids { ChunkId, RecordId }
 import ./state { State }
 
 // The chunk's own records may have broken references, and it breaks any reference to a key that it
-// covers but doesn't have. A stranded record breaks the references to it in turn.
+// covers but doesn't have.
 //
 // `before` is the state before the chunk, as for `admission.admit_freed_records`.
 pub fn strand_records(edit state: State, before: State, chunk: ChunkId, arrived: [RecordId]) {
@@ -16,16 +16,28 @@ pub fn strand_records(edit state: State, before: State, chunk: ChunkId, arrived:
   claim only_strands(old state, state)
   claim if follows(before, old state, chunk, arrived) { holds_none_in_vain(state) }
 
-  spec start = state
-  var suspects = referrers_to_gaps(before, chunk, arrived) + arrived
+  strand_from(edit state, referrers_to_gaps(before, chunk, arrived) + arrived)
+}
+
+// Strands each suspect that has a broken reference, which breaks the references to it in turn.
+pub fn strand_from(edit state: State, take suspects: List<RecordId>) {
+  claim if is_sound(old state) { is_sound(state) }
+  claim if has_whole_feed(old state) { has_whole_feed(state) }
+  claim only_strands(old state, state)
+  claim if has_all_held_in_vain(old suspects, old state) { holds_none_in_vain(state) }
+
   while suspects.pop() is some(id) {
-    invariant only_strands(start, state)
-    invariant if follows(before, start, chunk, arrived) {
-      every other: RecordId { not is_held_in_vain(state, other) or suspects.has(other) }
+    invariant only_strands(old state, state)
+    invariant if has_all_held_in_vain(old suspects, old state) {
+      has_all_held_in_vain(suspects, state)
     }
 
     if state.strand_if_broken(id) { suspects.append(state.referrers(id)) }
   }
+}
+
+pub spec fn has_all_held_in_vain(suspects: [RecordId], state: State) -> Bool {
+  every id: RecordId { not is_held_in_vain(state, id) or suspects.has(id) }
 }
 
 // `state` is `before` with these records added and held, and with the rest of the chunk as gaps.

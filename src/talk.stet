@@ -27,7 +27,7 @@ pub const options: listener.Options = listener.Options {
 
 pub fn handle_connection(edit connection: listener.Connection, tokens: Tokens) {
   // Nothing is read or saved for a client until its token has been found valid.
-  claim before serve_requests(_) { auth_throttle.verify_token_text returned :valid(_) }
+  claim before serve_requests(_, _) { auth_throttle.verify_token_text returned :valid(_) }
   claim never uses saved_state.Store except [serve_requests]
   claim never uses latest_ranking.Wants except [serve_requests]
   claim never uses latest_ranking.Gaps except [serve_requests]
@@ -38,21 +38,21 @@ pub fn handle_connection(edit connection: listener.Connection, tokens: Tokens) {
   match auth_throttle.verify_token_text(connection.socket, token, tokens) {
     :valid(name) => {
       connection.send("OK {name}\n")
-      serve_requests(edit connection)
+      serve_requests(edit connection, name)
     }
     :invalid => connection.send("ERR denied the token is wrong\n")
     :try_later => connection.send(busy)
   }
 }
 
-fn serve_requests(edit connection: listener.Connection) {
+fn serve_requests(edit connection: listener.Connection, sender: Str) {
   loop {
     connection.mark_idle()  // A shutdown doesn't wait for a connection that is between requests.
     line = connection.read_line(protocol.max_line_size)
 
     // A body may follow a bad line, and it mustn't be run as commands, so the connection ends here.
     request = protocol.parse(line) else return connection.send(bad_request)
-    reply = respond(edit connection, request) catch e {
+    reply = respond(edit connection, sender, request) catch e {
       match e {
         Rejection(reason) => "ERR {reason.message()}"
         error.Error(failure) => {
@@ -67,7 +67,7 @@ fn serve_requests(edit connection: listener.Connection) {
   }
 }
 
-fn respond(edit connection: listener.Connection, request: Request) -> Text {
+fn respond(edit connection: listener.Connection, sender: Str, request: Request) -> Text {
   // A command's reply is the one from a change that the store has saved.
   claim if succeeds and request is :command(_, _) {
     any saved_state.Database<State>.change<Text>(_, _) returned saved { saved == result }
@@ -77,7 +77,10 @@ fn respond(edit connection: listener.Connection, request: Request) -> Text {
     :command(command, size) => {
       body = connection.read_exact(size)
       connection.flush()  // Earlier replies shouldn't wait for a long change.
-      database.change(rules.no_caller(), (state, _) => commands.run(edit state, command, body))
+      database.change(
+        rules.no_caller(),
+        (state, _) => commands.run(edit state, sender, command, body),
+      )
     }
     :want(count, table) => {
       queries.check_want(database.state(), table)
