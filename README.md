@@ -73,6 +73,7 @@ ends.
 | `WHY ID` | Lists `ID STANDING` for a record, and then for each of its references. |
 | `BROKEN [ID]` | Lists a page of the broken references of the records after that ID, as `FROM TO STANDING`. |
 | `GAPS [COUNT [TABLE]]` | Lists up to `COUNT` (1 by default) of the gaps that records refer to, as `ID STANDING STRANDED`. A *gap* is a key that's `absent` or `unplanned`, and `STRANDED` counts the stranded records that lead to it, directly or through others. The largest is first, with ties by table and then key. `TABLE` needn't be planned. |
+| `SUPPLIED [ID]` | Lists a page of the supplied records after that ID, as `ID STANDING NAME`, where `NAME` is the sender who first supplied it. |
 
 To get the next page, pass the last line's first field, until the reply is `OK 0`.
 

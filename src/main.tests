@@ -3,14 +3,18 @@ import tasks
 import server/scenarios {
   set_disk_fault, checkpoint, close, power_loss, send_sigterm, start, wait, write_bytes,
 }
-import ./samples { department, inspections, permits, plan_body, Sample, sample, sites }
+import ./samples {
+  body_of, checksum_of, department, example, inspections, permits, plan_body, Sample, sample, sites,
+}
 
 with scenarios
 
 const token = "0123456789abcdef0123456789abcdef"
+const bobs_token = "fedcba9876543210fedcba9876543210"
 
 fn with_server(scenario: fn()) {
-  scenarios.run(main, settings: ["TOKENS=ann:{token}", "--listen", "127.0.0.1:8090"], scenario)
+  tokens = "TOKENS=ann:{token},bob:{bobs_token}"
+  scenarios.run(main, settings: [tokens, "--listen", "127.0.0.1:8090"], scenario)
 }
 
 // Sends text on the named connection, which stays open. Returns the reply, which is empty if there
@@ -103,6 +107,11 @@ test "a bad line closes the connection, and what follows it isn't run" {
     "GAPS 0",
     "GAPS 1001",
     "GAPS 1 a:1",
+    "SUPPLY 0",
+    "SUPPLY abcd 0",
+    "SUPPLY {checksum_of("")} 16777217",
+    "SUPPLIED 7",
+    "SHOW",
     "FEED -1",
     "x".repeat(2_000),
   )
@@ -332,5 +341,123 @@ test "senders that ask at once are never asked for what they've just sent" {
     }))
 
     expect ask(sites().id, "WANT 3") == "OK 0"
+  })
+}
+
+fn supply(connection: Str, lines: [Text]) -> Text {
+  body = body_of(lines)
+  send(connection, "SUPPLY {checksum_of(body)} {body.size}\n{body}")
+}
+
+fn sign_in_as_bob(connection: Str) { expect ask(connection, "AUTH {bobs_token}") == "OK bob" }
+
+fn load_example(connection: Str) {
+  sign_in(connection)
+  expect send_plan(connection, example()) == "OK 2"
+  for chunk in example() { expect send_chunk(connection, chunk) == "OK accepted" }
+}
+
+const unrescued = "OK missing=0 arrived=2 admitted=4 held=0 stranded=1"
+const rescued = "OK missing=0 arrived=2 admitted=6 held=0 stranded=0"
+
+test "before a plan, gaps can't be listed or filled, and the connection stays usable" {
+  with_server(() => {
+    sign_in("a")
+    expect supply("a", ["x:1||Early"]).starts_with("ERR no_plan ")
+    for request in ["GAPS", "GAPS 9 x", "SHOW x:1", "SUPPLIED", "SUPPLIED x:1"] {
+      expect ask("a", request).starts_with("ERR no_plan ")
+    }
+  })
+}
+
+test "a supply outlasts a power failure, another sender, and its chunk being sent again" {
+  with_server(() => {
+    load_example("a")
+    expect supply("a", ["sites:7||Unknown site"]) == "OK accepted"
+
+    power_loss()
+    start([])
+    sign_in_as_bob("b")
+    expect supply("b", ["sites:7||Unknown site"]) == "OK duplicate"
+    expect ask("b", "SUPPLIED") == "OK 1\nsites:7 admitted ann"
+    expect send_chunk("b", example()[1]) == "OK duplicate"
+    expect ask("b", "GET sites:7") == "OK sites:7\t\tUnknown site"
+    expect supply("b", ["sites:7||Other"]) == "ERR not_gap sites:7 admitted"
+    expect supply("b", ["sites:7||Unknown site", "sites:8||New"]) == "OK accepted"
+    expect ask("b", "SUPPLIED sites:7") == "OK 1\nsites:8 admitted bob"
+  })
+}
+
+test "the gaps and what's wanted follow each supply" {
+  chunks = [sample("a 1 9", ["1|x:1|"]), sample("b 1 9", []), sample("c 1 9", [])]
+  with_server(() => {
+    sign_in("a")
+    expect send_plan("a", chunks) == "OK 3"
+    expect send_chunk("a", chunks[0]) == "OK accepted"
+    expect ask("a", "WANT") == "OK 1\nb 1 9 0" and ask("a", "GAPS") == "OK 1\nx:1 unplanned 1"
+    expect supply("a", ["x:1|x:2|"]) == "OK accepted"
+    expect ask("a", "GAPS") == "OK 1\nx:2 unplanned 2"
+    expect supply("a", ["x:2|c:1|"]) == "OK accepted"
+    expect ask("a", "WANT") == "OK 1\nc 1 9 3" and ask("a", "GAPS") == "OK 0"
+  })
+}
+
+test "when senders race to fill a gap, the one who is told so has filled it" {
+  with_server(() => {
+    load_example("ann")
+    sign_in_as_bob("bob")
+    sign_in("auditor")
+    names: List<Text> = ["ann", "bob"]
+    (replies, gaps) = simulate(
+      only: [],
+      () => tasks.all(
+        () => tasks.map(names, name => supply(name, ["sites:7||From {name}"])),
+        () => ask("auditor", "GAPS"),
+      ),
+    )
+
+    expect replies.sorted() == ["ERR not_gap sites:7 admitted", "OK accepted"]
+    expect gaps == "OK 0" or gaps == "OK 1\nsites:7 absent 1"
+    winner = if replies[0] == "OK accepted" { "ann" } else { "bob" }
+    expect ask("auditor", "SUPPLIED") == "OK 1\nsites:7 admitted {winner}"
+    expect ask("auditor", "GET sites:7") == "OK sites:7\t\tFrom {winner}"
+    expect ask("auditor", "GAPS") == "OK 0"
+  })
+}
+
+test "when a supply races with a plan that would cover its key, only one of them wins" {
+  with_server(() => {
+    sign_in("planner")
+    expect send_plan("planner", [permits()]) == "OK 1"
+    sign_in("sender")
+    (planned, supplied) = simulate(only: [], () => {
+      tasks.all(() => send_plan("planner", department()), () => supply("sender", ["sites:1||"]))
+    })
+
+    plan_won = planned == "OK 3" and supplied == "ERR not_gap sites:1 awaited sites 1 9"
+    supply_won = planned.starts_with("ERR plan_fixed ") and supplied == "OK accepted"
+    expect plan_won or supply_won
+  })
+}
+
+test "whatever fails, a supply and its rescues take effect together, and an accepted one is kept" {
+  set_time_limit(120s)
+  with_server(() => {
+    load_example("sender")
+    reply = simulate(() => supply("sender", ["sites:7||Unknown site"]))
+
+    sign_in_as_bob("retry")
+    status = ask("retry", "STATUS")
+    was_dropped = status == unrescued
+    expect status == rescued or (was_dropped and reply != "OK accepted")
+    expect supply("retry", ["sites:7||Unknown site"])
+      == if was_dropped { "OK accepted" } else { "OK duplicate" }
+
+    power_loss()
+    start([])
+    sign_in("later")
+    expect ask("later", "STATUS") == rescued
+    expect ask("later", "SUPPLIED")
+      == "OK 1\nsites:7 admitted {if was_dropped { "bob" } else { "ann" }}"
   })
 }

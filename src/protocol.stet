@@ -24,6 +24,7 @@ pub type Query =
   | why(RecordId)
   | feed(after: Int)
   | broken(after: RecordId?)
+  | supplied(after: RecordId?)
 
 // Returns the token on a connection's first line.
 pub fn parse_sign_in(line: [u8]) -> Text? { try (try line.utf8()).strip_prefix("AUTH ") }
@@ -48,6 +49,8 @@ pub fn parse(line: [u8]) -> Request? {
     ["FEED", after] => :query(:feed(try after.parse_digits(10)))
     ["BROKEN"] => :query(:broken(none))
     ["BROKEN", after] => :query(:broken(try ids.parse_record_id(after)))
+    ["SUPPLIED"] => :query(:supplied(none))
+    ["SUPPLIED", after] => :query(:supplied(try ids.parse_record_id(after)))
     else => none
   }
 }

@@ -16,6 +16,7 @@ pub fn run(state: State, query: Query) -> Text fails Rejection {
     :why(id) => why(state, id)
     :feed(after) => feed(state, after)
     :broken(after) => broken(state, after)
+    :supplied(after) => supplied(state, after)
   }
 }
 
@@ -96,6 +97,16 @@ fn broken(state: State, after: RecordId?) -> Text {
       if standing.is_broken() { page.add("{row.key()} {target} {standing.word()}") }
     }
 
+    if page.is_full() { break }
+  }
+
+  page.reply()
+}
+
+fn supplied(state: State, after: RecordId?) -> Text {
+  var page = Listing()
+  for row in state.suppliers.all().after(after) {
+    page.add("{row.key()} {state.standing(row.key()).word()} {row.value()}")
     if page.is_full() { break }
   }
 

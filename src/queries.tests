@@ -116,3 +116,29 @@ test "the broken references go on from any id, even an extreme one or one with n
     expect server.list("BROKEN {id}") == lines[skipped..]
   }
 }
+
+test "only supplied records are listed as such, each with its standing and its first sender" {
+  var server = Server.planned(department())
+  server.deliver([sites()])
+  expect server.list("SUPPLIED") == []
+  expect server.supply(["x:5|permits:10|", "sites:7||"]) == "OK accepted"
+  server.sender = "bob"
+  expect server.supply(["sites:7||", "sites:8|x:6|"]) == "OK accepted"
+
+  lines: List<Text> = ["sites:7 admitted ann", "sites:8 stranded bob", "x:5 held ann"]
+  expect server.list("SUPPLIED") == lines
+  expect server.list("SUPPLIED sites:7") == lines[1..]
+  expect server.list("SUPPLIED t:0") == lines[2..]
+  expect server.list("SUPPLIED x:5") == []
+}
+
+test "the supplied records come in pages, in order of table and then key" {
+  var server = Server.planned(department())
+  tables: List<Text> = ["a", "a0"]
+  words = tables.flat_map(table => List.filled_by(600, i => "{table}:{i - 300}"))
+  expect server.supply(words.reversed().map(word => "{word}||")) == "OK accepted"
+
+  lines = words.map(word => "{word} admitted ann")
+  expect server.list("SUPPLIED") == lines[..1_000]
+  expect server.list("SUPPLIED {words[999]}") == lines[1_000..]
+}
