@@ -1,5 +1,6 @@
 // Compares the server with a slow, plain model, which is written from the spec's words and works
-// everything out again from the chunks that have arrived. It calls none of the server's code.
+// everything out again from the chunks and supplies that have arrived. It calls none of the
+// server's code.
 import random
 import ./samples { Sample, sample, Server }
 
@@ -10,6 +11,7 @@ type Part { table: Text, first: Int, last: Int, rows: List<Row> }
 type Model {
   missing: List<Part>,
   arrived: List<Part> = [],
+  supplied: List<Row> = [],
   targets: Map<Place, List<Place>> = Map(),  // for each row that has arrived
 }
 
@@ -21,8 +23,10 @@ fn Part.covers(self, place: Place) -> Bool {
   place.table == @table and @first <= place.key <= @last
 }
 
+fn Row.references(self) -> Text { @targets.map(to => to.word()).join(" ") }
+
 fn Part.sample(self) -> Sample {
-  sample(@name(), @rows.map(row => "{row.place.key}|{row.targets.map(to => to.word()).join(" ")}|"))
+  sample(@name(), @rows.map(row => "{row.place.key}|{row.references()}|"))
 }
 
 fn Model.receive_next(edit self) {
@@ -31,7 +35,19 @@ fn Model.receive_next(edit self) {
   @arrived.push(part)
 }
 
-fn Model.rows(self) -> List<Row> { @arrived.flat_map(part => part.rows) }
+// The rows are for different places. Returns the reply.
+fn Model.supply(edit self, rows: [Row]) -> Text {
+  fresh = rows.filter(row => not @supplied.has(row))
+  if fresh.first_where(row => not @is_gap(row.place)) is some(row) {
+    return "ERR not_gap {row.place.word()} {@standing(row.place)}"
+  }
+
+  for row in fresh { @targets[row.place] = row.targets }
+  @supplied.extend(fresh)
+  if fresh.is_empty() { "OK duplicate" } else { "OK accepted" }
+}
+
+fn Model.rows(self) -> List<Row> { @arrived.flat_map(part => part.rows) + @supplied }
 
 fn Model.has(self, place: Place) -> Bool { @targets.has(place) }
 
@@ -57,6 +73,20 @@ fn Model.is_hopeless(self, place: Place) -> Bool { @relatives(place).any(each =>
 fn Model.reason(self, place: Place) -> Text {
   is_covered = @arrived.any(part => part.covers(place))
   if @has(place) { "stranded" } else if is_covered { "absent" } else { "unplanned" }
+}
+
+fn Model.standing(self, place: Place) -> Text {
+  if @is_hopeless(place) { return @reason(place) }
+  if @has(place) {
+    return if @is_admitted(place) { "admitted" } else { "held" }
+  }
+
+  "awaited {@missing.filter(part => part.covers(place))[0].name()}"
+}
+
+fn Model.audit(self) -> List<Text> {
+  places = @supplied.map(row => row.place).sorted_by(place => (place.table, place.key))
+  places.map(place => "{place.word()} {@standing(place)} ann")
 }
 
 fn Model.groups(self) -> Set<List<Text>> {
@@ -110,29 +140,48 @@ fn Model.gaps(self) -> List<Text> {
     .map(((count, table, key, reason)) => "{table}:{key} {reason} {-count}")
 }
 
-// Sends the parts in this order, and compares everything that can be asked after each one.
+// A server and a model that are sent the same things, and are compared after each.
+type Pair { server: Server, model: Model, feed: List<Text> = [] }
+
+fn Pair.new(parts: [Part]) -> Pair {
+  Pair { server: Server.planned(parts.map(part => part.sample())), model: Model { missing: parts } }
+}
+
+fn Pair.deliver_next(edit self) {
+  @server.deliver([@model.missing[0].sample()])
+  @model.receive_next()
+  @compare()
+}
+
+fn Pair.supply(edit self, rows: [Row]) {
+  reply = @model.supply(rows)
+  expect @server.supply(rows.map(row => "{row.place.word()}|{row.references()}|")) == reply
+  @compare()
+}
+
+// Compares everything that can be asked.
+fn Pair.compare(edit self) {
+  earlier_feed = replace(edit @feed, @server.list("FEED 0"))
+  expect @feed[..earlier_feed.size] == earlier_feed
+  expect Set.of(@server.groups()) == @model.groups()
+  expect @server.list("BROKEN").sorted() == @model.broken()
+  expect @server.list("WANT 1000") == @model.wants()
+  expect @server.list("GAPS 1000") == @model.gaps()
+  expect @server.list("SUPPLIED") == @model.audit()
+  rows = @model.rows()
+  expect_loadable_in_order(@server.groups(), rows)
+
+  admitted = rows.count(row => @model.is_admitted(row.place))
+  stranded = rows.count(row => @model.is_hopeless(row.place))
+  expect @server.ask("STATUS")
+    == "OK missing={@model.missing.size} arrived={@model.arrived.size}"
+      + " admitted={admitted} held={rows.size - admitted - stranded} stranded={stranded}"
+}
+
 fn deliver_and_compare(parts: [Part]) -> Server {
-  var server = Server.planned(parts.map(part => part.sample())), model = Model { missing: parts }
-  for part in parts {
-    feed_before = server.list("FEED 0")
-    server.deliver([part.sample()])
-    model.receive_next()
-
-    expect server.list("FEED 0")[..feed_before.size] == feed_before
-    expect Set.of(server.groups()) == model.groups()
-    expect server.list("BROKEN").sorted() == model.broken()
-    expect server.list("WANT 1000") == model.wants()
-    expect server.list("GAPS 1000") == model.gaps()
-    expect_loadable_in_order(server.groups(), model.rows())
-
-    admitted = model.rows().count(row => model.is_admitted(row.place))
-    stranded = model.rows().count(row => model.is_hopeless(row.place))
-    expect server.ask("STATUS")
-      == "OK missing={model.missing.size} arrived={model.arrived.size}"
-        + " admitted={admitted} held={model.rows().size - admitted - stranded} stranded={stranded}"
-  }
-
-  server
+  var pair = Pair(parts)
+  for _ in parts { pair.deliver_next() }
+  pair.server
 }
 
 // Someone who loads the feed a group at a time never has a reference that dangles.
@@ -266,20 +315,99 @@ test "the server agrees with the model where searches are long, and follow one a
   _ = deliver_and_compare(parts)
 }
 
-// Since every way of linking them is tried, one order of arrival stands for all six.
-test "every way of linking three records agrees with the model, even if one needs a gap" {
-  set_time_limit(120s)
-  (links, late_links) = (each(0..512), each(0, 1, 2, 4))
+// `links` has a bit for each link among the rows, and `late_links` for each to key 3.
+fn three_rows(links: Int, late_links: Int) -> List<Row> {
   places = List.filled_by(4, key => Place { table: "a", key })
-  parts = List.filled_by(3, from => {
+  List.filled_by(3, from => {
     var targets = List<Place>()
     for to in 0..3 {
       if ((links >> (3 * from + to)) & 1) == 1 { targets.push(places[to]) }
     }
 
     if ((late_links >> from) & 1) == 1 { targets.push(places[3]) }
-    Part { table: "a", first: from, last: from, rows: [Row { place: places[from], targets }] }
+    Row { place: places[from], targets }
   })
+}
 
+// Since every way of linking them is tried, one order of arrival stands for all six.
+test "every way of linking three records agrees with the model, even if one needs a gap" {
+  set_time_limit(120s)
+  parts = three_rows(each(0..512), each(0, 1, 2, 4))
+    .map(row => Part { table: "a", first: row.place.key, last: row.place.key, rows: [row] })
   _ = deliver_and_compare(parts + [Part { table: "a", first: 3, last: 3, rows: [] }])
+}
+
+// Takes up to this many rows out of the parts, and returns them.
+fn lose_rows(edit parts: List<Part>, count: Int, edit rng: random.Rng) -> List<Row> {
+  var lost = List<Row>()
+  for _ in 0..count {
+    edit rows = parts[rng.below(parts.size)].rows
+    if not rows.is_empty() { lost.push(rows.remove(rng.below(rows.size))) }
+  }
+
+  lost
+}
+
+// Sends the parts in this order, with supplies of the lost rows among them, some of which are too
+// early or are repeats. Whatever is still lost at the end is supplied a row at a time.
+fn rescue_and_compare(parts: [Part], take lost: List<Row>, edit rng: random.Rng) -> Pair {
+  var pair = Pair(parts)
+  for _ in parts {
+    while not lost.is_empty() and rng.below(2) == 0 {
+      rng.shuffle(edit lost)
+      pair.supply(lost.first_items(1 + rng.below(3)))
+    }
+
+    pair.deliver_next()
+  }
+
+  for row in lost {
+    if not pair.model.has(row.place) { pair.supply([row]) }
+  }
+
+  pair
+}
+
+test "the server agrees with the model after every supply, and ends the same in any order" (
+  seed: u32,
+) {
+  set_time_limit(120s)
+  var rng = random.new(seed), parts = random_parts(edit rng)
+  unplanned = Row {
+    place: Place { table: "a", key: 9 },
+    targets: [Place { table: "b", key: rng.below(10) }],
+  }
+
+  lost = lose_rows(edit parts, rng.below(8), edit rng) + [unplanned]
+  rng.shuffle(edit parts)
+  var one = rescue_and_compare(parts, lost, edit rng)
+  rng.shuffle(edit parts)
+  var other = rescue_and_compare(parts, lost, edit rng)
+  expect one.server.admitted().sorted() == other.server.admitted().sorted()
+
+  // Now every key that was sent is taken, whether by a chunk or by a supply.
+  for row in one.model.rows() {
+    one.supply([Row { ..row, targets: row.targets.first_items(rng.below(4)) }])
+  }
+}
+
+test "the server agrees with the model where records with leads are stranded and rescued" (
+  seed: u32,
+) {
+  set_time_limit(120s)
+  var rng = random.new(seed), parts = tangled_parts(edit rng)
+  lost = lose_rows(edit parts, 1 + rng.below(4), edit rng)
+  if rng.below(2) == 0 { parts.reverse() }
+  for _ in 0..rng.below(6) { parts.swap(rng.below(parts.size), rng.below(parts.size)) }
+  _ = rescue_and_compare(parts, lost, edit rng)
+}
+
+test "every way of linking three records agrees with the model, when one or two are supplied" {
+  set_time_limit(120s)
+  (links, late_links, sent) = (each(0..512), each(0, 1, 2, 4), each(1, 2))
+  rows = three_rows(links, late_links)
+  var pair = Pair([Part { table: "a", first: 0, last: 2, rows: copy rows[..sent] }])
+  pair.deliver_next()
+  pair.supply(rows[sent..])
+  pair.supply([Row { place: Place { table: "a", key: 3 }, targets: [] }])
 }

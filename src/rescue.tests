@@ -1,4 +1,6 @@
-import ./samples { example, sample, Server }
+import random
+import ./chunk
+import ./samples { body_of, example, sample, Server }
 
 test "filling a gap puts the record behind it at the end of the feed" {
   var server = Server.planned(example())
@@ -52,4 +54,24 @@ test "a circle stays stranded until its last gap is filled, and no longer" {
 
   expect server.supply(["{second}||"]) == "OK accepted"
   expect server.groups() == [[second], ["a:1", "a:2", "a:3", "a:4", first]]
+}
+
+// A record that was rescued by mistake would be stranded again at once, so no reply would show it.
+test "the search rescues no record that still leads to a gap" (seed: u32) {
+  var rng = random.new(seed)
+  lines = List.filled_by(20, key => {
+    "a:{key}|{List.filled_by(rng.below(4), _ => "a:{rng.below(22)}").join(" ")}|"
+  })
+
+  var server = Server.planned([sample("b 1 1", [])])
+  expect server.supply(lines[3..]) == "OK accepted"
+  before = copy server.state
+  supplied = chunk.parse_supply(body_of(lines[..3]))
+  var draft = copy before
+  draft.add_supply(supplied, "ann")
+
+  expect server.supply(lines[..3]) == "OK accepted"
+  for id in find_rescued(draft, before, supplied.map(line => line.id)) {
+    expect server.state.is_admitted(id)
+  }
 }
