@@ -7,7 +7,7 @@ import server/rules
 import server/saved_state
 import ./commands
 import ./protocol
-import ./samples { plan_body, Sample, sample }
+import ./samples { checksum_of, plan_body, Sample, sample }
 import ./state { database }
 
 with Fs, Disk, FileInfo, FileControl = FakeDisk.new()
@@ -128,4 +128,36 @@ test "however records are linked and sent, eight times as many take under twice 
   small = work_per_chunk(chunks_of(layouts, 25, edit rng))
   large = work_per_chunk(chunks_of(layouts, 200, edit rng))
   expect large < 2 * small
+}
+
+// The first record refers to 21 gaps, of which this fills all but one. A chain is stranded behind
+// it, each gap has a record of its own to rescue, and those lead into a chain that's held.
+fn work_per_supply(count: Size) -> Int {
+  gaps = List.filled_by(21, key => "x:{key}")
+  chunks = [
+    sample(
+      "stranded 0 {count}",
+      ["0|{gaps.join(" ")}|"] + List.filled_by(count, key => "{key + 1}|stranded:{key}|"),
+    ),
+    sample("held 1 {count}", List.filled_by(count, key => "{key + 1}|held:{key}|")),
+    sample("rescued 0 20", List.filled_by(21, key => "{key}|held:{count} x:{key}|")),
+  ]
+  with saved_state.Store = database.open_in("data-{count}") {
+    _ = work_of("PLAN", plan_body(chunks + [sample("held 0 0", [])]))
+    for chunk in chunks { _ = work_of("CHUNK {chunk.id}", chunk.body) }
+    works = gaps[..20].map(gap => {
+      body = "{gap}\t\tStand-in\n"
+      work_of("SUPPLY {checksum_of(body)}", body)
+    })
+
+    expect database.state().held_count() == count + 20
+    expect database.state().stranded_count() == count + 2
+
+    // The first walks the held chain once, as a chunk would, and leaves leads.
+    works[1..].sum() / 19
+  }
+}
+
+test "a supply takes no more work for the records that stay stranded, or that stay held" {
+  expect work_per_supply(2_000) < 2 * work_per_supply(100)
 }

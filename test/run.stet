@@ -34,6 +34,10 @@ fn Client.send(edit self, command: Str, body: Str) -> Text {
   @read()
 }
 
+fn Client.supply(edit self, body: Str) -> Text {
+  @send("SUPPLY {codec.hex(sha256.sha256(body))}", body)
+}
+
 fn Client.list(edit self, request: Str) -> List<Text> {
   count = @ask(request).strip_prefix("OK ")?.to_int() else panic("a listing was refused")
   var lines = List<Text>()
@@ -109,6 +113,30 @@ fn check_refusals(edit client: Client, largest_plan: Str) {
   check(client.ask("STATUS"), "OK missing=1 arrived=0 admitted=0 held=0 stranded=0")
 }
 
+// The most records in the most bytes, in a chain that leads to another gap.
+fn largest_supply() -> Text {
+  var body = "empty:0\tfound:1\t"
+  for key in 1..100_000 {
+    body.add("\nfound:{key}\tfound:{key + 1}\t{"x".repeat(135)}")
+  }
+
+  body + "x".repeat((16 << 20) - body.size)
+}
+
+// Each of 500 supplies rescues 20 of the records that were supplied with 527 gaps among them.
+fn check_small_supplies(edit client: Client) {
+  lines = List.filled_by(10_540, key => "orphan:{key}\tlarge:{key} lost:{key % 527}\t\n")
+  check(client.supply(lines.join("")), "OK accepted")
+  started = Clock.monotonic()
+  for key in 0..500 {
+    check(client.supply("lost:{key}\t\tStand-in\n"), "OK accepted")
+  }
+
+  if Clock.monotonic() - started > 60s { panic("500 small supplies took over a minute") }
+  check(client.list("GAPS").join(""), "lost:500 unplanned 20")
+  check(client.ask("STATUS"), "OK missing=99878 arrived=122 admitted=330501 held=0 stranded=540")
+}
+
 fn plan_line(id: Str, body: Str) -> Text { "{id} {codec.hex(sha256.sha256(body))}\n" }
 
 fn main() {
@@ -145,5 +173,18 @@ fn main() {
   check(client.list("BROKEN").join(""), "large:0 empty:0 absent")
   check_feed(edit client)
 
-  if exec.stop(second_server, :term, 30s) is not :exited(0) { panic("it didn't stop cleanly") }
+  crowded = List.filled_by(100_001, key => "found:{key}\t\t\n").join("")
+  check(client.supply(crowded), "ERR malformed it has over 100000 records")
+  check(client.supply(largest_supply()), "OK accepted")
+  _ = exec.stop(second_server, :kill, 10s)
+
+  third_server = start(port)
+  client = Client.connect(port)
+  check(client.supply(largest_supply()), "OK duplicate")
+  check(client.list("GAPS 1000").join(""), "found:100000 unplanned 100001")
+  check(client.supply("found:100000\t\t\n"), "OK accepted")
+  check(client.list("SUPPLIED found:99999").join(""), "found:100000 admitted test")
+  check_small_supplies(edit client)
+
+  if exec.stop(third_server, :term, 30s) is not :exited(0) { panic("it didn't stop cleanly") }
 }
