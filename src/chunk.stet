@@ -9,6 +9,10 @@ pub const max_references = 10_000
 pub data Line { id: RecordId, references: List<RecordId>, data: Text }
 
 pub fn parse_supply(body: [u8]) -> List<Line> fails Rejection {
+  claim if succeeds {
+    result.size > 0 and parse(none, body) returns lines and result == lines
+  }
+
   lines = parse(none, body)
   if lines.is_empty() { fail Rejection.malformed("it has no records") }
   lines

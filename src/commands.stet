@@ -2,7 +2,10 @@
 import sha256
 import ./admission
 import ./chunk { Line }
-import ./guarantees { adds_chunk, holds_none_in_vain, is_missing, is_sound, walks_miss_nothing }
+import ./guarantees {
+  adds_chunk, adds_supply, has_true_leads, has_whole_feed, holds_none_in_vain, is_admitted, is_gap,
+  is_missing, is_prompt, is_sound, is_stranded, is_supplied, walks_miss_nothing,
+}
 import ./ids { ChunkId, RecordId }
 import ./plan { Checksum }
 import ./protocol { Command }
@@ -13,11 +16,29 @@ import ./stranding
 
 // Returns the reply.
 pub fn run(edit state: State, sender: Str, command: Command, body: [u8]) -> Text fails Rejection {
-  // Records come only from the lines of an accepted chunk, whatever commands are added here.
+  // Records come only from the lines of an accepted chunk or supply, whatever commands are added
+  // here.
   claim if succeeds and command is :chunk(id) and result == "OK accepted" {
     chunk.parse(id, body) returns lines and adds_chunk(old state, state, id, lines)
-  } else if command is not :supply(_) {
-    identical(state.records, old state.records) and identical(state.contents, old state.contents)
+  } else if succeeds and command is :supply(_) and result == "OK accepted" {
+    chunk.parse_supply(body) returns lines and adds_supply(old state, state, lines, sender)
+  } else {
+    identical(state.records, old state.records)
+      and identical(state.contents, old state.contents)
+      and identical(state.suppliers, old state.suppliers)
+  }
+
+  // An admission is final, and only a supply takes back a stranding.
+  claim every id: RecordId {
+    if is_admitted(old state, id)
+        or (is_stranded(old state, id) and state.suppliers.size() <= old state.suppliers.size()) {
+      state.records.row(id) == (old state).records.row(id)
+    }
+  }
+
+  claim if has_true_leads(old state) { has_true_leads(state) }
+  claim if is_sound(old state) and has_true_leads(old state) and is_prompt(old state) {
+    is_prompt(state)
   }
 
   match command {
@@ -76,6 +97,25 @@ fn receive(edit state: State, id: ChunkId, body: [u8]) -> Text fails Rejection {
 }
 
 fn supply(edit state: State, sender: Str, checksum: Checksum, body: [u8]) -> Text fails Rejection {
+  // A supply is taken only if it's undamaged, and then all of it is. It's a duplicate just when it
+  // has nothing new.
+  claim if succeeds {
+    sha256.sha256(body) == checksum
+      and chunk.parse_supply(body) returns lines
+      and adds_supply(old state, state, lines, sender)
+      and (result == "OK duplicate") == every line in lines { is_supplied(old state, line) }
+  }
+
+  claim if fails or result != "OK accepted" { identical(state, old state) }
+
+  // No good supply is turned away.
+  claim if (old state).chunk_count() > 0
+      and sha256.sha256(body) == checksum
+      and chunk.parse_supply(body) returns lines
+      and every line in lines { is_supplied(old state, line) or is_gap(old state, line.id) } {
+    succeeds
+  }
+
   state.check_has_plan()
   if sha256.sha256(body) != checksum { fail Rejection.supply_checksum }
   lines = chunk.parse_supply(body).filter(line => not state.was_supplied(line))
@@ -88,15 +128,55 @@ fn supply(edit state: State, sender: Str, checksum: Checksum, body: [u8]) -> Tex
   "OK accepted"
 }
 
-// The rescued records are held again, and are then settled along with the new ones.
 fn fill_gaps(edit state: State, sender: Str, lines: [Line]) {
-  supplied = lines.map(line => line.id)
+  proved require every line in lines { is_gap(state, line.id) }
+  claim adds_supply(old state, state, lines, sender) and state.revision > old state.revision
+  claim state.suppliers.size() == old state.suppliers.size() + lines.size
+  claim every id: RecordId {
+    if is_admitted(old state, id) { state.records.row(id) == (old state).records.row(id) }
+  }
+
+  claim if is_sound(old state) { is_sound(state) }
+  claim if has_whole_feed(old state) { has_whole_feed(state) }
+  claim if has_true_leads(old state) { has_true_leads(state) }
+  claim if holds_none_in_vain(old state) { holds_none_in_vain(state) }
+  claim if is_sound(old state) and has_true_leads(old state) and is_prompt(old state) {
+    is_prompt(state)
+  }
+
   before = copy state
+  unsettled = add_and_rescue(edit state, before, sender, lines)
+  proof guarantees.same_feed_stays_whole(before, state)
+  stranding.strand_from(edit state, unsettled)
+  proof guarantees.leads_stay_true(before, state)
+  admission.admit_freed_records(edit state, before, unsettled)
+}
+
+// Returns the supplied records and the rescued ones, all of which it leaves held.
+fn add_and_rescue(edit state: State, before: State, sender: Str, lines: [Line]) -> List<RecordId> {
+  proved require identical(state, before), every line in lines { is_gap(state, line.id) }
+  claim adds_supply(before, state, lines, sender) and state.revision > before.revision
+  claim state.suppliers.size() == before.suppliers.size() + lines.size
+  claim guarantees.have_same_feed(before, state) and identical(state.leads, before.leads)
+  claim guarantees.keeps_records(before, state)
+  claim every id: RecordId {
+    state.records.row(id) == before.records.row(id)
+      or (result.has(id) and guarantees.is_held(state, id))
+  }
+
+  claim if is_sound(before) { is_sound(state) }
+  claim if holds_none_in_vain(before) { stranding.has_all_held_in_vain(result, state) }
+
+  supplied = lines.map(line => line.id)
   state.add_supply(lines, sender)
+  prove every other: RecordId {
+    supplied.has(other) == any line in lines { line.id == other }
+  }
+
+  prove if is_sound(before) { rescue.follows(before, state, supplied) }
+  spec added = state
   rescued = rescue.find_rescued(state, before, supplied)
   state.hold_again(rescued)
-
-  unsettled = supplied + rescued
-  stranding.strand_from(edit state, unsettled)
-  admission.admit_freed_records(edit state, before, unsettled)
+  proof guarantees.ways_to_gaps_remain(added, state)
+  supplied + rescued
 }

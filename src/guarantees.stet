@@ -1,9 +1,10 @@
 // What every saved state is proved to satisfy, and what follows from that. None of this runs.
-part guarantees/broken, guarantees/feed, guarantees/waiting
+part guarantees/broken, guarantees/feed, guarantees/gaps, guarantees/waiting
 
 import ./chunk { Line }
 import ./ids { ChunkId, RecordId }
 import ./plan
+import ./reach { Steps }
 import ./state { Record, State, Stuck }
 
 pub spec fn is_in_ranges(state: State, chunk: ChunkId) -> Bool {
@@ -59,28 +60,19 @@ pub spec fn is_stuck(state: State, id: RecordId, stuck: Stuck) -> Bool {
   }
 }
 
-pub spec fn is_stranded_nearer(state: State, id: RecordId, limit: Int) -> Bool {
-  state.records.row(id) is some(record)
-    and record.status is :stranded(distance)
-    and distance < limit
-}
-
-pub spec fn deserves_status(state: State, record: Record) -> Bool {
+pub spec fn deserves_status(state: State, id: RecordId, record: Record) -> Bool {
   match record.status {
     :held => true
     // An admitted record never points to one that hasn't been admitted.
     :admitted(_, _) => every target in record.references { is_admitted(state, target) }
-    // The distances go down, so records can't be stranded just by blaming one another.
-    :stranded(distance) => any target in record.references {
-      is_gap(state, target) or is_stranded_nearer(state, target, distance)
-    }
+    :stranded(_) => leads_to_gap(state, id)
   }
 }
 
 pub spec fn is_sound(state: State) -> Bool {
   every id: RecordId {
     if state.records.row(id) is some(record) {
-      state.is_plan_fixed() and not is_awaited(state, id) and deserves_status(state, record)
+      state.is_plan_fixed() and not is_awaited(state, id) and deserves_status(state, id, record)
     }
   }
 }
@@ -117,6 +109,7 @@ spec fn is_saved(state: State, line: Line) -> Bool {
 // The chunk has arrived, each of its lines is saved whole, and no other record is added or altered.
 pub spec fn adds_chunk(before: State, after: State, chunk: ChunkId, lines: [Line]) -> Bool {
   have_same_plan(before, after)
+    and identical(before.suppliers, after.suppliers)
     and before.arrivals.row(chunk) is none
     and after.arrivals.row(chunk) is not none
     and after.arrivals.differs_only_at(before.arrivals, chunk)
@@ -132,26 +125,70 @@ pub spec fn adds_chunk(before: State, after: State, chunk: ChunkId, lines: [Line
     }
 }
 
-// Nothing changes but the statuses of records that were held.
-pub spec fn only_settles(before: State, after: State) -> Bool {
+pub spec fn is_supplied(state: State, line: Line) -> Bool {
+  state.suppliers.row(line.id) is not none and is_saved(state, line)
+}
+
+// Each line had been supplied already, or else it fills a gap and is saved whole, with its sender's
+// name. No other record is added or altered.
+pub spec fn adds_supply(before: State, after: State, lines: [Line], sender: Str) -> Bool {
+  have_same_plan(before, after)
+    and identical(before.arrivals, after.arrivals)
+    and (every line in lines {
+      is_supplied(before, line)
+        or (is_gap(before, line.id)
+          and before.contents.row(line.id) is none
+          and before.suppliers.row(line.id) is none
+          and is_saved(after, line)
+          and after.suppliers.row(line.id) == sender)
+    })
+    and every id: RecordId {
+      (is_gap(before, id) and any line in lines { line.id == id })
+        or (after.records.row(id)?.references == before.records.row(id)?.references
+          and after.contents.row(id) == before.contents.row(id)
+          and after.suppliers.row(id) == before.suppliers.row(id))
+    }
+}
+
+spec fn only_changes_statuses(before: State, after: State) -> Bool {
   have_same_plan(before, after)
     and identical(before.arrivals, after.arrivals)
     and identical(before.contents, after.contents)
+    and identical(before.suppliers, after.suppliers)
     and before.revision == after.revision
     and have_same_records(before, after)
-    and every id: RecordId {
-      is_held(before, id) or after.records.row(id) == before.records.row(id)
-    }
+}
+
+// Nothing changes but the statuses of records that were held.
+pub spec fn only_settles(before: State, after: State) -> Bool {
+  only_changes_statuses(before, after) and every id: RecordId {
+    is_held(before, id) or after.records.row(id) == before.records.row(id)
+  }
 }
 
 pub spec fn only_strands(before: State, after: State) -> Bool {
   only_settles(before, after) and have_same_feed(before, after)
 }
 
+// Nothing changes, except that those of these records that were stranded are held.
+pub spec fn holds_again(before: State, after: State, ids: [RecordId]) -> Bool {
+  only_changes_statuses(before, after)
+    and before.admitted_count == after.admitted_count
+    and identical(before.leads, after.leads)
+    and every id: RecordId {
+      if ids.has(id) and is_stranded(before, id) {
+        is_held(after, id)
+      } else {
+        after.records.row(id) == before.records.row(id)
+      }
+    }
+}
+
 pub spec fn only_changes_leads(before: State, after: State) -> Bool {
   have_same_plan(before, after)
     and identical(before.arrivals, after.arrivals)
     and identical(before.contents, after.contents)
+    and identical(before.suppliers, after.suppliers)
     and identical(before.records, after.records)
     and before.revision == after.revision
     and before.admitted_count == after.admitted_count
@@ -172,7 +209,8 @@ spec fn has_received(state: State, lines: [Line]) -> Bool {
 
 pub proof fn a_new_state_has_received_nothing() { claim has_received(State.new(), []) }
 
-// So by the claim on `commands.run`, a server has just the lines of the chunks it accepted.
+// So by the claim on `commands.run`, a server has just the lines of the chunks and the supplies
+// that it accepted.
 pub proof fn chunks_add_up(
   before: State,
   after: State,
@@ -184,10 +222,22 @@ pub proof fn chunks_add_up(
   claim has_received(after, earlier + lines)
 }
 
+pub proof fn supplies_add_up(
+  before: State,
+  after: State,
+  earlier: [Line],
+  lines: [Line],
+  sender: Str,
+) {
+  require has_received(before, earlier), adds_supply(before, after, lines, sender)
+  claim has_received(after, earlier + lines)
+}
+
 // The admitted set is the same in any arrival order, and not only at the end: two servers that have
-// received the same lines have admitted the same ones.
+// received the same lines, however often, have admitted the same ones.
 pub proof fn order_does_not_matter(a: State, b: State, to_a: [Line], to_b: [Line], id: RecordId) {
-  require has_received(a, to_a), has_received(b, to_b), is_permutation(to_a, to_b)
+  require has_received(a, to_a), has_received(b, to_b)
+  require every line in to_a { to_b.has(line) }, every line in to_b { to_a.has(line) }
   require is_sound(a), is_sound(b), is_prompt(a), is_prompt(b)
   claim is_admitted(a, id) == is_admitted(b, id)
 

@@ -5,7 +5,7 @@ part ranking/proofs
 
 import graph { Graph }
 import ./guarantees {
-  has_one_plan, is_awaited_in, is_gap, is_missing, is_sound, is_stuck, refers_to,
+  has_one_plan, is_awaited_in, is_gap, is_missing, is_sound, is_stranded, is_stuck, refers_to,
 }
 import ./ids { ChunkId, RecordId }
 import ./reach { leads_to, leads_within, links_to, Steps }
@@ -47,15 +47,59 @@ pub fn rank(state: State) -> List<Want> {
 
 // Returns every gap that a record refers to, with the costliest first. Ties go by table and key.
 pub fn rank_gaps(state: State) -> List<Gap> {
-  gaps = count_behind(state, :stranded).map((hole, stranded) => {
+  claim every id: RecordId {
+    result.any(gap => gap.id == id)
+      == (is_gap(state, id)
+        and any other: RecordId { is_stranded(state, other) and refers_to(state, other, id) })
+  }
+
+  claim every i in 1..result.size { result[i - 1].stranded >= result[i].stranded }
+
+  // Each count is exact, so no gap has more records behind it than the first.
+  claim if can_count(state, :stranded) {
+    every gap in result {
+      gap.stranded == number_behind(state, :stranded, gap.id.span())
+    }
+  }
+
+  claim if can_count(state, :stranded) {
+    every id: RecordId {
+      if is_gap(state, id) and number_behind(state, :stranded, id.span()) > 0 {
+        result.first() is some(first)
+          and number_behind(state, :stranded, id.span()) <= first.stranded
+      }
+    }
+  }
+
+  behind = count_behind(state, :stranded)
+  gaps = behind.map((hole, stranded) => {
     Gap { id: hole.first_id(), standing: state.standing(hole.first_id()), stranded }
   })
+
+  prove every id: RecordId {
+    every other: RecordId {
+      if is_gap(state, id) and is_stranded(state, other) and refers_to(state, other, id) {
+        gaps.any(gap => gap.id == id)
+      }
+    }
+  } by {
+    if is_gap(state, id) and is_stranded(state, other) and refers_to(state, other, id) {
+      prove refers_into(state, :stranded, other, id.span())
+      prove behind.has(id.span())
+    }
+  }
 
   gaps.sorted_by(gap => (-gap.stranded, gap.id))
 }
 
 // Leaves out the holes that nothing is stuck behind.
 fn count_behind(state: State, stuck: Stuck) -> Map<ChunkId, Int> {
+  claim every hole: ChunkId {
+    result.has(hole) == any id: RecordId {
+      is_stuck(state, id, stuck) and refers_into(state, stuck, id, hole)
+    }
+  }
+
   claim if can_count(state, stuck) {
     every hole: ChunkId {
       if is_hole(state, stuck, hole) {
@@ -85,6 +129,18 @@ fn count_behind(state: State, stuck: Stuck) -> Map<ChunkId, Int> {
     }
   }
 
+  prove every hole: ChunkId {
+    if behind.has(hole) {
+      any id: RecordId {
+        is_stuck(state, id, stuck) and refers_into(state, stuck, id, hole)
+      }
+    }
+  } by {
+    prove goal_of(backlog.referrers, hole).size > 0
+    prove goal_of(backlog.referrers, hole).has(goal_of(backlog.referrers, hole)[0])
+    prove refers_into(state, stuck, backlog.ids[goal_of(backlog.referrers, hole)[0]], hole)
+  }
+
   behind
 }
 
@@ -93,7 +149,7 @@ fn count_behind(state: State, stuck: Stuck) -> Map<ChunkId, Int> {
 type Backlog { ids: ProofOnly<List<RecordId>>, links: Graph, referrers: Map<ChunkId, List<Int>> }
 
 fn backlog_of(state: State, stuck: Stuck) -> Backlog {
-  claim describes(result, state, stuck)
+  claim describes(result, state, stuck) and has_no_empty_goal(result.referrers)
 
   ids = state.stuck_ids(stuck)
   nodes = number(ids)
@@ -105,6 +161,7 @@ fn backlog_of(state: State, stuck: Stuck) -> Backlog {
       }
     }
 
+    invariant has_no_empty_goal(referrers)
     invariant every hole: ChunkId {
       every from: Int {
         goal_of(referrers, hole).has(from)
@@ -140,8 +197,10 @@ fn add_references(
 ) {
   claim adds_edges(old edges, edges, nodes, node, targets)
   claim adds_referrers(old referrers, referrers, state, stuck, nodes, node, targets)
+  claim if has_no_empty_goal(old referrers) { has_no_empty_goal(referrers) }
 
   for done, target in targets {
+    invariant if has_no_empty_goal(old referrers) { has_no_empty_goal(referrers) }
     invariant adds_edges(old edges, edges, nodes, node, targets[..done])
     invariant adds_referrers(old referrers, referrers, state, stuck, nodes, node, targets[..done])
 

@@ -1,5 +1,11 @@
 // Finds the stranded records that a supply leaves with no way to a gap.
+part rescue/proofs
+
+import ./guarantees {
+  is_admitted, is_gap, is_sound, is_stranded, leads_to_gap, leads_to_gap_within, refers_to,
+}
 import ./ids { RecordId }
+import ./reach { Steps }
 import ./state { State }
 
 // A record can only have been rescued if it refers to a supplied or a rescued one. So the searches
@@ -8,16 +14,40 @@ import ./state { State }
 //
 // `before` is `state` without the supplied records. The result may have some of those too.
 pub fn find_rescued(state: State, before: State, supplied: [RecordId]) -> List<RecordId> {
-  var suspects = supplied.flat_map(id => before.referrers(id))
-  var verdicts = Verdicts {}
-  while suspects.pop() is some(root) {
-    for id in verdicts.search_from(state, before, root) { suspects.append(before.referrers(id)) }
+  claim if follows(before, state, supplied) {
+    every id: RecordId {
+      if is_stranded(before, id) { result.has(id) or leads_to_gap(state, id) }
+    }
   }
 
+  var suspects = List<RecordId>(), verdicts = Verdicts {}
+  add_referrers(edit suspects, before, supplied)
+  while suspects.pop() is some(root) {
+    invariant verdicts.are_true(state)
+    invariant misses_none(before, supplied, verdicts, suspects)
+
+    add_referrers(edit suspects, before, verdicts.search_from(state, before, root))
+  }
+
+  proof finish(before, state, supplied, verdicts, suspects)
   verdicts.rescued.keys().sorted()  // The store is much faster at rows that come in order.
 }
 
+fn add_referrers(edit suspects: List<RecordId>, state: State, targets: [RecordId]) {
+  claim every id in old suspects { suspects.has(id) }
+  claim has_referrers(suspects, state, targets)
+
+  for done, target in targets {
+    invariant every id in old suspects { suspects.has(id) }
+    invariant has_referrers(suspects, state, targets[..done])
+
+    suspects.append(state.referrers(target))
+  }
+}
+
 type Verdicts { rescued: Set<RecordId> = Set(), still_stranded: Set<RecordId> = Set() }
+
+fn Verdicts.has(self, id: RecordId) -> Bool { @rescued.has(id) or @still_stranded.has(id) }
 
 // Follows the references that were broken before the supply, and stops at the first sign of a gap.
 // Gives a verdict on each record that it enters, and returns those that are rescued.
@@ -25,18 +55,30 @@ type Verdicts { rescued: Set<RecordId> = Set(), still_stranded: Set<RecordId> = 
 // It goes depth first, so a record whose references haven't all been followed leads to where it
 // stops. The others lead to a gap only if they lead there too.
 fn Verdicts.search_from(edit self, state: State, before: State, root: RecordId) -> List<RecordId> {
+  proved require @are_true(state)
+  claim @are_true(state) and @has(root)
+  claim every id in old @still_stranded { @still_stranded.has(id) }
+  claim every id: RecordId {
+    @rescued.has(id) == ((old @rescued).has(id) or result.has(id))
+  }
+
   var unvisited: List<RecordId> = [root], entered = Set<RecordId>()
   var referrers = Map<RecordId, List<RecordId>>()
   while unvisited.pop() is some(id) {
-    if @rescued.has(id) or @still_stranded.has(id) or not entered.add(id) { continue }
+    invariant identical(self, old self) and are_referrers(referrers, state)
+    invariant @has(root) or entered.has(root) or unvisited == [root]
+
+    if @has(id) or not entered.add(id) { continue }
 
     references = state.record(id).references
     if references.any(target => @still_stranded.has(target) or state.is_gap(target)) {
-      @leave_stranded(id, referrers)
+      @leave_stranded(id, referrers, proof_only(state))
       break
     }
 
     for target in references {
+      invariant are_referrers(referrers, state)
+
       if not before.standing(target).is_broken() { continue }
       referrers.get_or_insert(target, []).push(id)
       unvisited.push(target)
@@ -49,9 +91,20 @@ fn Verdicts.search_from(edit self, state: State, before: State, root: RecordId) 
 }
 
 // This record leads to a gap, and so does each that the search has found to lead to it.
-fn Verdicts.leave_stranded(edit self, last: RecordId, referrers: Map<RecordId, List<RecordId>>) {
+fn Verdicts.leave_stranded(
+  edit self,
+  last: RecordId,
+  referrers: Map<RecordId, List<RecordId>>,
+  state: ProofOnly<State>,
+) {
+  proved require @are_true(state), leads_to_gap(state, last), are_referrers(referrers, state)
+  claim @are_true(state) and identical(@rescued, old @rescued)
+  claim every id in old @still_stranded { @still_stranded.has(id) }
+
   var unvisited: List<RecordId> = [last]
   while unvisited.pop() is some(id) {
+    invariant @are_true(state) and every other in unvisited { leads_to_gap(state, other) }
+
     if @still_stranded.add(id) and referrers.get(id) is some(others) { unvisited.extend(others) }
   }
 }

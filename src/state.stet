@@ -136,7 +136,7 @@ pub State is saved_state.Stored {
     )
     proved require kept_plan
 
-    is_supply = not after.suppliers.all_changes(before.suppliers, (_, _, _) => false)
+    is_supply = after.suppliers.size() > before.suppliers.size()
     outcomes_are_final = after.records.all_changes(before.records, (_, was, now) => {
       earlier = was else return true
       may_change = earlier.status is :held or (earlier.status is :stranded(_) and is_supply)
@@ -216,7 +216,10 @@ pub fn State.check_has_plan(self) fails Rejection {
 pub fn State.is_plan_fixed(self) -> Bool { @arrivals.size() > 0 or @suppliers.size() > 0 }
 
 pub fn State.set_plan(edit self, plan: Plan) fails Rejection {
-  claim if is_sound(old self) { is_sound(self) }
+  claim if is_sound(old self) { is_sound(self) } by {
+    if (old self).is_plan_fixed() { guarantees.ways_to_gaps_remain(old self, self) }
+  }
+
   claim identical(@arrivals, old @arrivals) and identical(@records, old @records)
   claim identical(@contents, old @contents) and identical(@suppliers, old @suppliers)
   claim if has_one_plan(old self) { has_one_plan(self) }
@@ -413,7 +416,10 @@ pub fn State.referrers_in(self, span: ChunkId) -> List<RecordId> {
 pub fn State.add_chunk(edit self, id: ChunkId, lines: [Line]) {
   require @awaited_chunk(id.first_id()) == id
   require lines.all(line => id.covers(line.id))
-  claim if is_sound(old self) { is_sound(self) }
+  claim if is_sound(old self) { is_sound(self) } by {
+    guarantees.ways_to_gaps_remain(old self, self)
+  }
+
   claim guarantees.adds_chunk(old self, self, id, lines)
   claim guarantees.have_same_feed(old self, self)
   claim every other: RecordId {
@@ -455,9 +461,24 @@ pub fn State.add_chunk(edit self, id: ChunkId, lines: [Line]) {
 // The new records start out held, as a chunk's do.
 pub fn State.add_supply(edit self, lines: [Line], sender: Str) {
   require lines.all(line => @is_gap(line.id))
+  claim guarantees.adds_supply(old self, self, lines, sender)
+  claim every line in lines { guarantees.is_held(self, line.id) }
+  claim every other: RecordId {
+    (old @records).row(other) is none or @records.row(other) == (old @records).row(other)
+  }
+
+  claim @revision > old @revision and @admitted_count == old @admitted_count
+  claim identical(@leads, old @leads) and @suppliers.size() == old @suppliers.size() + lines.size
 
   @revision += 1
-  for line in lines {
+  for done, line in lines {
+    invariant guarantees.adds_supply(old self, self, lines[..done], sender)
+    invariant @suppliers.size() == old @suppliers.size() + done
+    invariant every other: RecordId {
+      @records.row(other) == (old @records).row(other)
+        or ((old @records).row(other) is none and guarantees.is_held(self, other))
+    }
+
     @records.insert(line.id, Record { references: line.references })
     @contents.insert(line.id, line.data)
     @suppliers.insert(line.id, sender)
@@ -466,6 +487,8 @@ pub fn State.add_supply(edit self, lines: [Line], sender: Str) {
 
 // Whether just this record has been supplied already.
 pub fn State.was_supplied(self, line: Line) -> Bool {
+  claim result == guarantees.is_supplied(self, line)
+
   @suppliers.has(line.id)
     and @records.get(line.id)?.references == line.references
     and @contents.get(line.id) == line.data
@@ -473,7 +496,11 @@ pub fn State.was_supplied(self, line: Line) -> Bool {
 
 // Those of these records that are stranded are held again.
 pub fn State.hold_again(edit self, ids: [RecordId]) {
-  for id in ids {
+  claim guarantees.holds_again(old self, self, ids)
+
+  for done, id in ids {
+    invariant guarantees.holds_again(old self, self, ids[..done])
+
     if @status(id) is some(:stranded(_)) {
       @records.put(id, Record { ..@record(id), status: :held })
     }
@@ -483,7 +510,10 @@ pub fn State.hold_again(edit self, ids: [RecordId]) {
 // Admits a group of distinct held records, whose references all have to be to one another or to
 // admitted ones.
 pub fn State.admit(edit self, group: [RecordId]) {
-  claim if is_sound(old self) { is_sound(self) }
+  claim if is_sound(old self) { is_sound(self) } by {
+    guarantees.ways_to_gaps_remain(old self, self)
+  }
+
   claim guarantees.is_ready(old self, group)
   claim guarantees.admits(old self, self, group, @admitted_count)
   claim if has_whole_feed(old self) { has_whole_feed(self) } by {
@@ -513,7 +543,10 @@ pub fn State.admit(edit self, group: [RecordId]) {
 
 // Strands a record if it's held and has a broken reference, and returns whether it did.
 pub fn State.strand_if_broken(edit self, id: RecordId) -> Bool {
-  claim if is_sound(old self) { is_sound(self) }
+  claim if is_sound(old self) { is_sound(self) } by {
+    guarantees.ways_to_gaps_remain(old self, self)
+  }
+
   claim guarantees.only_strands(old self, self)
   claim result == guarantees.is_held_in_vain(old self, id)
   claim if result {

@@ -28,6 +28,7 @@ proof fn leads_do_not_matter(a: State, b: State) {
   claim every id: RecordId { is_blocked(a, id) == is_blocked(b, id) }
 
   guarantees.same_feed_stays_whole(a, b)
+  guarantees.ways_to_gaps_remain(a, b)
 }
 
 spec fn are_blocked(state: State, ids: Set<RecordId>) -> Bool {

@@ -71,23 +71,22 @@ pub proof fn the_rest_are_blocked(state: State, id: RecordId) {
     is_blocked(state, id)
   }
 
-  if is_sound(state) and state.records.row(id)?.status is some(:stranded(distance)) {
-    stranded_is_blocked(state, id, distance + 1)
+  prove every steps: Steps {
+    is_blocked(state, id) or not leads_to_gap_within(state, id, steps.count)
+  } by {
+    gaps_block(state, id, steps.count)
   }
 }
 
-proof fn stranded_is_blocked(state: State, id: RecordId, limit: Int) {
-  require is_sound(state), is_stranded_nearer(state, id, limit)
-  claim is_blocked(state, id)
-  decreases limit
+proof fn gaps_block(state: State, id: RecordId, steps: Int) {
+  claim is_blocked(state, id) or not leads_to_gap_within(state, id, steps)
+  decreases steps
 
-  if state.records.row(id) is some(record) and record.status is :stranded(distance) {
-    prove every target in record.references {
-      if is_stranded_nearer(state, target, distance) { is_blocked(state, target) }
+  if steps > 0 {
+    prove every target: RecordId {
+      is_blocked(state, target) or not leads_to_gap_within(state, target, steps - 1)
     } by {
-      if is_stranded_nearer(state, target, distance) {
-        stranded_is_blocked(state, target, distance)
-      }
+      gaps_block(state, target, steps - 1)
     }
   }
 }

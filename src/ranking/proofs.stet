@@ -54,6 +54,10 @@ spec fn goal_of(referrers: Map<ChunkId, List<Int>>, hole: ChunkId) -> [Int] {
   if referrers.get(hole) is some(nodes) { nodes } else { [] }
 }
 
+spec fn has_no_empty_goal(referrers: Map<ChunkId, List<Int>>) -> Bool {
+  every hole: ChunkId { not referrers.has(hole) or goal_of(referrers, hole).size > 0 }
+}
+
 spec fn refers_into(state: State, stuck: Stuck, id: RecordId, hole: ChunkId) -> Bool {
   any target: RecordId {
     refers_to(state, id, target)

@@ -1,0 +1,112 @@
+// Why every record that the search leaves stranded still leads to a gap. None of this runs.
+part of rescue
+
+// `state` has every record of `before`, and every gap but those that were supplied.
+pub spec fn follows(before: State, state: State, supplied: [RecordId]) -> Bool {
+  is_sound(before) and guarantees.keeps_records(before, state) and every id: RecordId {
+    if is_gap(before, id) { is_gap(state, id) or supplied.has(id) }
+  }
+}
+
+spec fn Verdicts.are_true(self, state: State) -> Bool {
+  every id: RecordId { not @still_stranded.has(id) or leads_to_gap(state, id) }
+}
+
+spec fn are_referrers(referrers: Map<RecordId, List<RecordId>>, state: State) -> Bool {
+  every target: RecordId {
+    if referrers.get(target) is some(ids) {
+      every id in ids { refers_to(state, id, target) }
+    }
+  }
+}
+
+spec fn has_referrers(suspects: [RecordId], state: State, targets: [RecordId]) -> Bool {
+  every id: RecordId {
+    every target: RecordId {
+      if targets.has(target) and refers_to(state, id, target) {
+        is_admitted(state, id) or suspects.has(id)
+      }
+    }
+  }
+}
+
+// Each referrer of a supplied or a rescued record has a verdict, or is still to be looked at.
+spec fn misses_none(
+  before: State,
+  supplied: [RecordId],
+  verdicts: Verdicts,
+  suspects: [RecordId],
+) -> Bool {
+  every id: RecordId {
+    every target: RecordId {
+      if (supplied.has(target) or verdicts.rescued.has(target)) and refers_to(before, id, target) {
+        is_admitted(before, id) or suspects.has(id) or verdicts.has(id)
+      }
+    }
+  }
+}
+
+proof fn finish(
+  before: State,
+  state: State,
+  supplied: [RecordId],
+  verdicts: Verdicts,
+  suspects: [RecordId],
+) {
+  require suspects.size == 0,
+    verdicts.are_true(state),
+    misses_none(before, supplied, verdicts, suspects)
+  claim if follows(before, state, supplied) {
+    every id: RecordId {
+      if is_stranded(before, id) { verdicts.rescued.has(id) or leads_to_gap(state, id) }
+    }
+  }
+
+  if follows(before, state, supplied) {
+    prove every id: RecordId {
+      every steps: Steps {
+        not leads_to_gap_within(before, id, steps.count)
+          or verdicts.rescued.has(id)
+          or leads_to_gap(state, id)
+      }
+    } by {
+      retrace(before, state, supplied, verdicts, id, steps.count)
+    }
+  }
+}
+
+// Going back along a record's old way to a gap, each is either rescued or still leads to a gap.
+proof fn retrace(
+  before: State,
+  state: State,
+  supplied: [RecordId],
+  verdicts: Verdicts,
+  id: RecordId,
+  steps: Int,
+) {
+  require follows(before, state, supplied), verdicts.are_true(state)
+  require misses_none(before, supplied, verdicts, [])
+  claim not leads_to_gap_within(before, id, steps)
+    or verdicts.rescued.has(id)
+    or leads_to_gap(state, id)
+  decreases steps
+
+  guarantees.only_stranded_lead_to_gaps(before, id, steps)
+  prove every target: RecordId {
+    if refers_to(before, id, target) and (is_gap(state, target) or leads_to_gap(state, target)) {
+      leads_to_gap(state, id)
+    }
+  } by {
+    guarantees.referrers_lead_to_gaps(state, id, target)
+  }
+
+  if steps > 0 {
+    prove every target: RecordId {
+      not leads_to_gap_within(before, target, steps - 1)
+        or verdicts.rescued.has(target)
+        or leads_to_gap(state, target)
+    } by {
+      retrace(before, state, supplied, verdicts, target, steps - 1)
+    }
+  }
+}
