@@ -86,10 +86,6 @@ fn receive(edit state: State, id: ChunkId, body: [u8]) -> Text fails Rejection {
     arrived.has(other) == any line in lines { line.id == other }
   }
 
-  prove every other: RecordId {
-    arrived.has(other) or state.records.row(other) == before.records.row(other)
-  }
-
   stranding.strand_records(edit state, before, id, arrived)
   proof guarantees.leads_stay_true(before, state)
   admission.admit_freed_records(edit state, before, arrived)
@@ -146,7 +142,6 @@ fn fill_gaps(edit state: State, sender: Str, lines: [Line]) {
 
   before = copy state
   unsettled = add_and_rescue(edit state, before, sender, lines)
-  proof guarantees.same_feed_stays_whole(before, state)
   stranding.strand_from(edit state, unsettled)
   proof guarantees.leads_stay_true(before, state)
   admission.admit_freed_records(edit state, before, unsettled)
@@ -169,9 +164,6 @@ fn add_and_rescue(edit state: State, before: State, sender: Str, lines: [Line]) 
 
   supplied = lines.map(line => line.id)
   state.add_supply(lines, sender)
-  prove every other: RecordId {
-    supplied.has(other) == any line in lines { line.id == other }
-  }
 
   prove if is_sound(before) { rescue.follows(before, state, supplied) }
   spec added = state

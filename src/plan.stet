@@ -56,6 +56,11 @@ pub fn parse(body: [u8]) -> Plan fails Rejection {
   text = body.utf8() else fail Rejection.malformed("it isn't UTF-8")
   var checksums = Map<ChunkId, Checksum>()
   for index, line in text.lines() {
+    // The proof only just passes without this.
+    invariant every earlier in text.lines()[..index] {
+      parse_line(earlier) is some((id, checksum)) and checksums.get(id) == checksum
+    }
+
     if index == max_chunks { fail Rejection.malformed("it has over {max_chunks} chunks") }
     (id, checksum) =
       parse_line(line) else fail malformed_line(index, "expected TABLE FIRST LAST SHA256")

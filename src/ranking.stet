@@ -161,7 +161,6 @@ fn backlog_of(state: State, stuck: Stuck) -> Backlog {
       }
     }
 
-    invariant has_no_empty_goal(referrers)
     invariant every hole: ChunkId {
       every from: Int {
         goal_of(referrers, hole).has(from)

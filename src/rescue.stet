@@ -37,12 +37,7 @@ fn add_referrers(edit suspects: List<RecordId>, state: State, targets: [RecordId
   claim every id in old suspects { suspects.has(id) }
   claim has_referrers(suspects, state, targets)
 
-  for done, target in targets {
-    invariant every id in old suspects { suspects.has(id) }
-    invariant has_referrers(suspects, state, targets[..done])
-
-    suspects.append(state.referrers(target))
-  }
+  for target in targets { suspects.append(state.referrers(target)) }
 }
 
 type Verdicts { rescued: Set<RecordId> = Set(), still_stranded: Set<RecordId> = Set() }
@@ -65,7 +60,6 @@ fn Verdicts.search_from(edit self, state: State, before: State, root: RecordId) 
   var unvisited: List<RecordId> = [root], entered = Set<RecordId>()
   var referrers = Map<RecordId, List<RecordId>>()
   while unvisited.pop() is some(id) {
-    invariant identical(self, old self) and are_referrers(referrers, state)
     invariant @has(root) or entered.has(root) or unvisited == [root]
 
     if @has(id) or not entered.add(id) { continue }
@@ -77,8 +71,6 @@ fn Verdicts.search_from(edit self, state: State, before: State, root: RecordId) 
     }
 
     for target in references {
-      invariant are_referrers(referrers, state)
-
       if not before.standing(target).is_broken() { continue }
       referrers.get_or_insert(target, []).push(id)
       unvisited.push(target)

@@ -474,10 +474,6 @@ pub fn State.add_supply(edit self, lines: [Line], sender: Str) {
   for done, line in lines {
     invariant guarantees.adds_supply(old self, self, lines[..done], sender)
     invariant @suppliers.size() == old @suppliers.size() + done
-    invariant every other: RecordId {
-      @records.row(other) == (old @records).row(other)
-        or ((old @records).row(other) is none and guarantees.is_held(self, other))
-    }
 
     @records.insert(line.id, Record { references: line.references })
     @contents.insert(line.id, line.data)
@@ -498,9 +494,7 @@ pub fn State.was_supplied(self, line: Line) -> Bool {
 pub fn State.hold_again(edit self, ids: [RecordId]) {
   claim guarantees.holds_again(old self, self, ids)
 
-  for done, id in ids {
-    invariant guarantees.holds_again(old self, self, ids[..done])
-
+  for id in ids {
     if @status(id) is some(:stranded(_)) {
       @records.put(id, Record { ..@record(id), status: :held })
     }

@@ -91,13 +91,12 @@ proof fn retrace(
     or leads_to_gap(state, id)
   decreases steps
 
+  // The index has no admitted records, but none of those is on the way.
   guarantees.only_stranded_lead_to_gaps(before, id, steps)
   prove every target: RecordId {
     if refers_to(before, id, target) and (is_gap(state, target) or leads_to_gap(state, target)) {
       leads_to_gap(state, id)
     }
-  } by {
-    guarantees.referrers_lead_to_gaps(state, id, target)
   }
 
   if steps > 0 {
