@@ -3,7 +3,8 @@
 A TCP server that receives linked tables in unordered chunks. It holds each record until everything
 that it refers to has arrived, admits circular groups together, and tells senders which missing
 chunk has the most records waiting on it. The result is a growing dataset with no dangling
-references, and a list of the references that can never be satisfied.
+references, and a list of the references that no chunk can satisfy. The keys that those lack can
+then be supplied, which rescues the records that were stranded behind them.
 
 ## Running it
 
@@ -141,57 +142,70 @@ panics or hangs is only tested.
 - **A record is admitted as soon as it, and all that it leads to, has arrived,** and a circle goes
   in as one group. That a group has nothing but its circle is only tested.
 - **The admitted set is the same in any arrival order.** Two servers that have accepted the same
-  chunks have admitted the same records, whether or not more chunks are to come.
+  chunks and supplies have admitted the same records, whether or not more are to come.
 - **An accepted chunk is saved whole.** It was planned, was missing and matched its checksum. Each
   of its lines is saved with its key, its references in order and its data, which never holds a CR
   or LF, and no other record is added. The reply comes after the store has saved it, and a rejected
   chunk changes nothing. A missing chunk that matches its checksum and parses isn't rejected, but
   that every well-formed chunk parses is only tested.
-- **No later change forgets a chunk, alters a record, or takes back an admission, a position or a
-  stranding.** After the first chunk, only the checksums of missing ones can change.
+- **A supply fills only gaps, and is saved whole.** It matched its checksum, and each of its lines
+  had been supplied already or is saved for a key that had no record and no missing chunk, with the
+  name that the connection passed on. No other record is added or altered. The reply comes after the
+  save, and a rejected or duplicate supply changes nothing. Once there's a plan, a supply that
+  matches its checksum, parses, and has only gaps and repeats isn't rejected. Which error a bad one
+  gets, and that the name is the token's, are only tested.
+- **No later change forgets a chunk or a supply, alters a record or its supplier, or takes back an
+  admission or a position.** Only a supply takes back a stranding. After the first chunk or supply,
+  only the checksums of missing chunks can change.
 - **A reference is called broken only after the chunk covering its key has arrived, or if there's no
-  such chunk,** and a stranded record really does lead to a key that will never have a record. The
-  ranges that decide this name just the chunks that `WANT` and `STATUS` go by, which are those on
-  the plan's lines. Reading the fields of a plan's line is only tested.
+  such chunk,** and a record is stranded only while it leads to a gap. The ranges that decide this
+  name just the chunks that `WANT` and `STATUS` go by, which are those on the plan's lines. Reading
+  the fields of a plan's line is only tested.
 - **The feed's positions run from 1 with none skipped or shared,** a group's are consecutive, and a
   record refers only to its own group and earlier ones. So a loader that commits when `POSITION`
   equals `GROUP_END` never has a dangling reference.
-- **A ranking has every missing chunk and no other,** in falling order of their counts.
+- **`WANT`'s ranking has every missing chunk and no other,** and that of `GAPS` has just the gaps
+  that stranded records refer to. Both are in falling order of their counts.
 - **A connection reads and saves nothing until the token check has passed it.** The check itself is
   the library's.
 
 Two more each suppose something of a library, which is only tested:
 
-- **Each count in a ranking is just the number of held records that wait on that chunk,** directly
-  or through other held ones, so no missing chunk has more than the first. This supposes that the
-  graph library finds circles as it documents.
-- **A record is stranded as soon as it has a broken reference,** so nothing is held after the last
-  chunk. This supposes that a walk over a range of the store's index misses no row.
+- **Each count in a ranking is just the number of held records that wait on that chunk, or of
+  stranded ones that lead to that gap,** directly or through others of their kind. So no missing
+  chunk or gap has more than the first. This supposes that the graph library finds circles as it
+  documents.
+- **A record is stranded as soon as it leads to a gap,** so nothing is held after the last chunk.
+  This supposes that a walk over a range of the store's index misses no row.
 
-The proofs stop at the saved state, a record's standing and the ranking. Parsing a request's first
-line, and writing and paging the replies to `WANT`, `STATUS`, `FEED`, `GET`, `WHY` and `BROKEN`, are
-only tested. So is the sharing of a ranking among senders, though it's proved that any change to the
-plan, the chunks or the records raises the revision that it goes by.
+The proofs stop at the saved state, a record's standing and the rankings. Parsing a request's first
+line, the order of ties, and writing and paging the replies to `WANT`, `GAPS`, `STATUS`, `FEED`,
+`GET`, `SHOW`, `WHY`, `BROKEN` and `SUPPLIED`, are only tested. So is the sharing of a ranking among
+senders, though it's proved that any change to the plan, the chunks or the records raises the
+revision that it goes by.
 
 ## What's checked at run time
 
 Nothing is saved if a change would admit a record ahead of one that it refers to, strand one without
-cause, leave any held after the last chunk, forget or alter what has arrived, move the plan after
-the first chunk, or fail to raise the revision.
+cause, take back a stranding without a supply, supply a key that isn't a gap, leave any held after
+the last chunk, forget or alter what has arrived, move the plan once it's fixed, or fail to raise
+the revision.
 
 ## What's tested
 
-After every chunk of thousands of small migrations, and of some with about 200 records and keys of
-every size, the groups, the feed's order, the broken references and the waiting counts are compared
-with a plain model. For 60 ways of linking records and ordering chunks, the work of taking a chunk
-less than doubles when the migration is eight times as large. Other tests cover checksums, sign-in,
-paging, the time limits, racing senders, crashes, disk faults, the largest plan and chunk, and the
-refusal of larger ones.
+After every chunk and supply of thousands of small migrations, and of some with 100 to 200 records,
+the groups, the feed's order, the broken references, the supplied records and both rankings are
+compared with a plain model. Some have keys of every size. For 60 ways of linking records and
+ordering chunks, the work of taking a chunk less than doubles when the migration is eight times as
+large. A supply's work doesn't grow with the records that stay stranded behind it. Other tests cover
+checksums, sign-in, paging, the time limits, racing senders, crashes, disk faults, the largest plan,
+chunk and supply, and the refusal of larger ones.
 
 ## Limits
 
-- A body may have 16 MiB, a plan 100,000 chunks, a chunk 100,000 records, and a record 10,000
-  references. A table's name has 1 to 64 letters, digits and underscores. `COUNT` is at most 1,000.
+- A body may have 16 MiB, a plan 100,000 chunks, a chunk or a supply 100,000 records, and a record
+  10,000 references. A table's name has 1 to 64 letters, digits and underscores. `COUNT` is at most
+  1,000.
 - Records are kept in memory. A million with 80 bytes of data each took about 40 s to load, 240 MB
   and 4 s to restart.
 - The first `WANT` after each chunk ranks everything again. That takes 1 to 2 s for each million
@@ -202,7 +216,19 @@ refusal of larger ones.
   4 minutes and 3.5 GB. Without that much memory (`STET_MEMORY`), the connection is reset and the
   chunk stays missing, so restart with more. Senders that follow `WANT` tend to leave fewer records
   held.
-- If the end of the store's file is cut off, the server logs that and starts without those chunks.
-  It asks for them again, and their positions in the feed may then differ.
+- With 338,506 records, of which 10,597 were stranded behind 527 gaps, 500 supplies of one record
+  took 0.3 s in all. A supply searches until it finds another gap, so where each had to go down a
+  chain of 10,000 stranded records, they took 7 s. All that a supply rescues is saved in one step,
+  as above: a million took 75 s and 1.1 GB.
+- The first `GAPS` after each chunk or supply ranks everything again. That took 10 ms for the
+  migration above, 0.5 s for a million stranded behind one gap, and 3 s for 1.5 million gaps.
+- A stranded record's references stay in an index, as a held one's do. With 3% of the records
+  stranded, that has no measurable cost. Where half or all were stranded as they arrived, loading
+  took 20 to 80% longer than without the index, and up to 40% more memory.
+- Data from before supplies existed opens as it is. Once a supply has been accepted, those older
+  builds refuse the folder.
+- If the end of the store's file is cut off, the server logs that and starts without those chunks
+  and supplies. It asks for the chunks again, but not the supplies, and their positions in the feed
+  may then differ.
 - There's no TLS, and any token may use every command, including a `PLAN` that changes a missing
-  chunk's checksum.
+  chunk's checksum, and a `SUPPLY`, which can't be corrected afterward.
