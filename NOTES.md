@@ -1,14 +1,21 @@
 # Notes
 
 ## Open questions about the spec
-None. The owner has settled the earlier eight, whose answers are at the end.
+1. **May an added chunk cover a key that has been supplied?** For now, no: the plan gets `plan_fixed`,
+   which names the key. The ticket makes no such exception, but rule 8 keeps supplied keys out of
+   missing chunks, and a chunk that had the key would break rule 5 or rule 8. Plan the ranges on
+   either side of the key instead.
+2. **May an added chunk cover an `unplanned` key that records already refer to?** For now, yes. The
+   key becomes `awaited`, so by rules 2 and 9 the references to it leave `BROKEN`, and the records
+   that lead to no other gap are held again. So an `unplanned` line in `BROKEN` is final only once
+   the last plan is in.
 
 ## Rules that must always hold
 A *gap* is a key that's `absent` or `unplanned`. Rules 1 to 7 cover supplied and rescued records too.
 
 1. An admitted record never points to one that hasn't been admitted.
 2. A reference is called broken only after the chunk covering its key has arrived, or if no such
-   chunk exists. So no chunk can mend it, though a supply may.
+   chunk exists. So no planned chunk can mend it, though a supply may, or a plan that adds a chunk.
 3. The final admitted set is the same in any arrival order. Two servers that have accepted the same
    chunks and supplies have admitted the same records.
 4. No record is kept waiting once everything that it leads to has arrived. A circle goes in together.
@@ -19,9 +26,14 @@ A *gap* is a key that's `absent` or `unplanned`. Rules 1 to 7 cover supplied and
    and once accepted it's never lost or altered.
 9. A record is stranded just while it leads to a gap, and no gap has more stranded records behind it
    than the first that `GAPS` lists.
+10. Once the plan is fixed, no later plan drops a chunk, changes its range, or changes an arrived
+    chunk's checksum.
+11. A refused plan changes nothing, and no plan changes a position in the feed.
 
 ## Other rules that a user would notice
 - Until the first chunk or supply is accepted, a new plan replaces the old one completely.
+- `plan_fixed` names one chunk at fault: one that's left out (as one with a changed range is), or else
+  an arrived one with another checksum, or else an added one that covers a supplied key.
 - Chunks with equal numbers waiting are asked for in order of table and then key.
 - `WANT` reserves nothing, so senders that ask at the same time are told the same chunks.
 - A chunk may be empty, and its records may come in any order. One bad line rejects all of it.
@@ -31,8 +43,9 @@ A *gap* is a key that's `absent` or `unplanned`. Rules 1 to 7 cover supplied and
   lists each only once.
 - The feed's order depends on the order of arrival, but a position never changes once it's given.
 - A page ends with the record that takes it to 1,000 lines or 1 MiB. A group may span pages.
-- `BROKEN` is sorted by the referring record. Any chunk can add lines anywhere in it, and any supply
-  can add or remove them, so read it again from the start after the last of those.
+- `BROKEN` is sorted by the referring record. Any chunk can add lines anywhere in it, any supply can
+  add or remove them, and a plan that adds chunks can remove them. So read it again from the start
+  after the last of those.
 - A supplied line is the same as an earlier one if it names the same ID, the same references in the
   same order and with the same repeats, and the same data. So `a:07` is `a:7`, and the spaces between
   references don't matter. A line that repeats a chunk's record isn't skipped, and gets `not_gap`.
@@ -41,10 +54,10 @@ A *gap* is a key that's `absent` or `unplanned`. Rules 1 to 7 cover supplied and
   has 10 minutes to arrive.
 
 ### Settled by the owner
-- A sender declares every chunk in a plan first. A table that the plan forgot can't be added once
-  the plan is fixed, though its records can be supplied.
+- A sender declares every chunk in a plan before sending it. A later plan may add chunks and tables.
 - A chunk is "checked" if it matches the plan's SHA-256 for it, and each of its keys is in its range.
-- Any token may plan or supply, and the last plan wins.
+- Any token may plan or supply, and the last plan that's accepted wins.
+- A stand-in is as final as any record, so the real one can't replace it.
 - The records "waiting on" a chunk are the held ones that refer into it, directly or through other
   held ones. A stranded record waits on nothing, and one that needs two chunks counts for both.
 - A reference to a stranded record is broken too, and is listed with a reason of its own.
