@@ -7,7 +7,7 @@ import ./guarantees {
   is_missing, is_prompt, is_sound, is_stranded, is_supplied, walks_miss_nothing,
 }
 import ./ids { ChunkId, RecordId }
-import ./plan { Checksum }
+import ./plan { Checksum, Plan }
 import ./protocol { Command }
 import ./rejection { Rejection }
 import ./rescue
@@ -28,10 +28,12 @@ pub fn run(edit state: State, sender: Str, command: Command, body: [u8]) -> Text
       and identical(state.suppliers, old state.suppliers)
   }
 
-  // An admission is final, and only a supply takes back a stranding.
+  // An admission is final, and only a supply or a plan that adds chunks takes back a stranding.
   claim every id: RecordId {
     if is_admitted(old state, id)
-        or (is_stranded(old state, id) and state.suppliers.size() <= old state.suppliers.size()) {
+        or (is_stranded(old state, id)
+          and state.suppliers.size() <= old state.suppliers.size()
+          and state.chunk_count() <= (old state).chunk_count()) {
       state.records.row(id) == (old state).records.row(id)
     }
   }
@@ -43,12 +45,24 @@ pub fn run(edit state: State, sender: Str, command: Command, body: [u8]) -> Text
 
   match command {
     :plan => {
-      state.set_plan(plan.parse(body))
+      adopt(edit state, plan.parse(body))
       "OK {state.chunk_count()}"
     }
     :chunk(id) => receive(edit state, id, body)
     :supply(checksum) => supply(edit state, sender, checksum, body)
   }
+}
+
+// An added chunk may cover gaps. The records that this rescues wait for that chunk, so there's
+// nothing to admit.
+fn adopt(edit state: State, new_plan: Plan) fails Rejection {
+  before = copy state
+  state.set_plan(new_plan)
+  if state.chunk_count() <= before.chunk_count() { return }
+
+  rescued = rescue.find_rescued(state, before, rescue.covered_gaps(state, before))
+  state.hold_again(rescued)
+  stranding.strand_from(edit state, rescued)
 }
 
 fn receive(edit state: State, id: ChunkId, body: [u8]) -> Text fails Rejection {

@@ -1,4 +1,6 @@
-import ./samples { checksum_of, department, example, inspections, permits, sample, Server, sites }
+import ./samples {
+  additions, checksum_of, department, example, inspections, permits, sample, Server, sites,
+}
 
 test "a chunk has to be in the plan, and to match its checksum" {
   var server = Server {}
@@ -33,9 +35,7 @@ test "a chunk that was exported badly can be corrected by a new plan" {
 test "once a chunk has arrived, a plan can't change any range, or that chunk's checksum" {
   var server = Server.planned(department())
   expect server.send_chunk(permits()) == "OK accepted"
-  chunks = each(
-    department() + [sample("owners 1 9", [])],
-    department() + [sample("sites 10 19", [])],
+  chunks: List<samples.Sample> = each(
     [sites(), permits()],
     [sites(), permits(), sample("inspections 20 30", [])],
     [sites(), sample("permits 10 19", []), inspections()],
@@ -102,4 +102,66 @@ test "a supply needs a plan, and fixes it" {
   expect server.ask("STATUS") == "OK missing=1 arrived=0 admitted=1 held=0 stranded=0"
   expect server.send_plan([sample("a 1 9", []), sample("x 1 9", [])]).starts_with("ERR plan_fixed ")
   expect server.send_plan([sample("a 1 9", ["1||"])]) == "OK 1"
+}
+
+fn with_chunks_added() -> Server {
+  var server = Server.planned(example())
+  server.deliver(example())
+  expect server.list("WANT") == [] and server.list("WHY permits:20") == ["permits:20 unplanned"]
+  expect server.send_plan(example() + additions()) == "OK 4"
+  server
+}
+
+test "an added chunk is missing like any other, even after the last one has arrived" {
+  var server = with_chunks_added()
+  expect server.ask("STATUS") == "OK missing=2 arrived=2 admitted=4 held=0 stranded=1"
+  expect server.list("WANT 9") == ["inspections 1 9 0", "permits 20 29 0"]
+  expect server.list("WHY permits:20") == ["permits:20 awaited permits 20 29"]
+}
+
+test "a later plan is taken whole or not at all, and is told which chunk is at fault" {
+  var server = with_chunks_added()
+  server.deliver(additions())
+  all = example() + additions()
+  but_sites = all.filter(chunk => chunk.id != "sites 1 9")
+  fixed = "ERR plan_fixed chunks have arrived, so"
+  expect server.send_plan(example()) == "{fixed} the plan must still list inspections 1 9"
+  expect server.send_plan(all.reversed()) == "OK 4"
+  expect server.send_plan(all + [sample("sites 9 15", [])]).starts_with("ERR malformed ")
+  expect server.send_plan(example() + [sample("sites 9 15", [])]).starts_with("ERR malformed ")
+  expect server.send_plan(but_sites + [samples.Sample { ..example()[1], id: "sites 1 15" }])
+    == "{fixed} the plan must still list sites 1 9"
+  expect server.send_plan(but_sites + [sample("sites 10 19", []), sample("sites 1 9", [])])
+    == "{fixed} sites 1 9, which is one of them, must keep its checksum"
+
+  expect server.list("WHY sites:10") == ["sites:10 unplanned"]
+  expect server.ask("STATUS") == "OK missing=0 arrived=4 admitted=7 held=0 stranded=2"
+}
+
+test "one plan may correct a checksum and add chunks, and a circle may run through those" {
+  first = sample("a 10 19", ["10|a:30|x"])
+  (corrected, between) = (sample("a 30 39", ["30|a:20|y"]), sample("a 20 29", ["20|a:10|z"]))
+  var server = Server.planned([first, sample("a 30 39", [])])
+  server.deliver([first])
+  expect server.send_plan([first, corrected, sample("a 1 9", []), between]) == "OK 4"
+  expect server.list("WANT 9") == ["a 30 39 1", "a 1 9 0", "a 20 29 0"]
+  server.deliver([corrected])
+  expect server.list("WANT") == ["a 20 29 2"]
+  server.deliver([between])
+  expect server.groups() == [["a:10", "a:20", "a:30"]]
+  expect server.ask("STATUS") == "OK missing=1 arrived=3 admitted=3 held=0 stranded=0"
+}
+
+test "an added chunk can't cover a supplied key, however that stands, but may lie beside it" {
+  var server = Server.planned([sites()])
+  expect server.supply([each("x:5||", "x:5|sites:1|", "x:5|x:6|")]) == "OK accepted"
+  for id in ["x 1 9", "x 1 5", "x 5 9", "x 5 5", "x {Int.min_value()} {Int.max_value()}"] {
+    expect server.send_plan([sites(), sample(id, [])])
+      == "ERR plan_fixed records have been supplied, so {id} can't be added over the supplied"
+        + " record x:5"
+  }
+
+  beside = [sample("x 1 4", []), sample("x 6 9", ["6|x:5|"]), sample("x0 1 9", [])]
+  expect server.send_plan([sites()] + beside) == "OK 4"
+  server.deliver(beside)
 }

@@ -51,3 +51,5 @@ pub fn ChunkId.covers(self, id: RecordId) -> Bool {
 pub fn RecordId.span(self) -> ChunkId { ChunkId { table: @table, first: @key, last: @key } }
 
 pub fn ChunkId.first_id(self) -> RecordId { RecordId { table: @table, key: @first } }
+
+pub fn ChunkId.last_id(self) -> RecordId { RecordId { table: @table, key: @last } }

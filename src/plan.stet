@@ -26,6 +26,10 @@ pub fn Ranges.covering(self, key: Int) -> Range? {
   if nearest.first <= key { nearest } else { none }
 }
 
+pub fn Ranges.has_all(self, others: Ranges) -> Bool {
+  others.items.all(range => @covering(range.first) == range)
+}
+
 // Whether one of these ranges is the chunk's.
 pub spec fn has_range(items: [Range], chunk: ChunkId) -> Bool {
   any range in items { range.first == chunk.first and range.last == chunk.last }

@@ -1,9 +1,9 @@
 // Why a request was rejected. A rejected request changes nothing.
-import ./ids { RecordId }
+import ./ids { ChunkId, RecordId }
 
 pub type Rejection =
   | no_plan
-  | plan_fixed(has_chunks: Bool)  // Without any, it's a supply that fixed it.
+  | plan_fixed(has_chunks: Bool, conflict: Conflict)  // Without any, it's a supply that fixed it.
   | unknown_table
   | unknown_chunk
   | checksum
@@ -13,13 +13,27 @@ pub type Rejection =
   | not_gap(id: RecordId, standing: Text)
   | malformed(Text)  // The text says what's wrong with the body.
 
+// What a new plan may not do once the plan is fixed.
+pub type Conflict =
+  | drops(ChunkId)  // A chunk whose range has changed counts as dropped.
+  | alters_arrived(ChunkId)
+  | covers_supplied(chunk: ChunkId, id: RecordId)
+
+fn Conflict.explanation(self) -> Text {
+  match self {
+    :drops(chunk) => "the plan must still list {chunk}"
+    :alters_arrived(chunk) => "{chunk}, which is one of them, must keep its checksum"
+    :covers_supplied(chunk, id) => "{chunk} can't be added over the supplied record {id}"
+  }
+}
+
 // The client gets this after "ERR". Its first word is for programs, and the rest is for people.
 pub fn Rejection.message(self) -> Text {
   match self {
     :no_plan => "no_plan send a PLAN first"
-    :plan_fixed(has_chunks) => {
+    :plan_fixed(has_chunks, conflict) => {
       cause = if has_chunks { "chunks have arrived" } else { "records have been supplied" }
-      "plan_fixed {cause}, so only a missing chunk's checksum may change"
+      "plan_fixed {cause}, so {conflict.explanation()}"
     }
     :unknown_table => "unknown_table the plan has no such table"
     :unknown_chunk => "unknown_chunk the plan has no chunk with that table and range"

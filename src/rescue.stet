@@ -1,4 +1,5 @@
-// Finds the stranded records that a supply leaves with no way to a gap.
+// Finds the stranded records that a supply or a plan leaves with no way to a gap. A supply *closes*
+// a gap by filling it, and a plan does by adding a chunk that covers it.
 part rescue/proofs
 
 import ./guarantees {
@@ -8,28 +9,42 @@ import ./ids { RecordId }
 import ./reach { Steps }
 import ./state { State }
 
-// A record can only have been rescued if it refers to a supplied or a rescued one. So the searches
-// start from those, and nothing behind a record that stays stranded is looked at. Together they
-// enter no record twice.
+// Returns the gaps of `before` that records refer to, and that the new plan of `state` covers.
+pub fn covered_gaps(state: State, before: State) -> List<RecordId> {
+  var covered = Set<RecordId>()
+  for id in before.stuck_ids(:stranded) + before.stuck_ids(:held) {
+    for target in before.record(id).references {
+      if before.chunk_covering(target) is none and state.chunk_covering(target) is not none {
+        covered.add(target)
+      }
+    }
+  }
+
+  covered.keys()
+}
+
+// A record can only have been rescued if it refers to a closed gap or a rescued record. So the
+// searches start from those, and nothing behind a record that stays stranded is looked at. Together
+// they enter no record twice.
 //
-// `before` is `state` without the supplied records. The result may have some of those too.
-pub fn find_rescued(state: State, before: State, supplied: [RecordId]) -> List<RecordId> {
-  claim if follows(before, state, supplied) {
+// `before` is `state` with those gaps still open. The result may have supplied records too.
+pub fn find_rescued(state: State, before: State, closed: [RecordId]) -> List<RecordId> {
+  claim if follows(before, state, closed) {
     every id: RecordId {
       if is_stranded(before, id) { result.has(id) or leads_to_gap(state, id) }
     }
   }
 
   var suspects = List<RecordId>(), verdicts = Verdicts {}
-  add_referrers(edit suspects, before, supplied)
+  add_referrers(edit suspects, before, closed)
   while suspects.pop() is some(root) {
     invariant verdicts.are_true(state)
-    invariant misses_none(before, supplied, verdicts, suspects)
+    invariant misses_none(before, closed, verdicts, suspects)
 
     add_referrers(edit suspects, before, verdicts.search_from(state, before, root))
   }
 
-  proof finish(before, state, supplied, verdicts, suspects)
+  proof finish(before, state, closed, verdicts, suspects)
   verdicts.rescued.keys().sorted()  // The store is much faster at rows that come in order.
 }
 
@@ -44,7 +59,7 @@ type Verdicts { rescued: Set<RecordId> = Set(), still_stranded: Set<RecordId> = 
 
 fn Verdicts.has(self, id: RecordId) -> Bool { @rescued.has(id) or @still_stranded.has(id) }
 
-// Follows the references that were broken before the supply, and stops at the first sign of a gap.
+// Follows the references that were broken before the change, and stops at the first sign of a gap.
 // Gives a verdict on each record that it enters, and returns those that are rescued.
 //
 // It goes depth first, so a record whose references haven't all been followed leads to where it
@@ -71,7 +86,7 @@ fn Verdicts.search_from(edit self, state: State, before: State, root: RecordId) 
     }
 
     for target in references {
-      if not before.standing(target).is_broken() { continue }
+      if not before.standing(target).is_broken() or not state.records.has(target) { continue }
       referrers.get_or_insert(target, []).push(id)
       unvisited.push(target)
     }

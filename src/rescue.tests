@@ -75,3 +75,20 @@ test "the search rescues no record that still leads to a gap" (seed: u32) {
     expect server.state.is_admitted(id)
   }
 }
+
+test "a plan that covers a gap holds the records behind it, until the added chunk settles them" {
+  first = sample("a 1 9", ["1|a:2|", "2|a:1 x:1|", "3|x:2|", "4|a:1 a:9|", "5|x:1 x:10|"])
+  added = sample("x 1 9", ["1|a:1|"])
+  var server = Server.planned([first])
+  server.deliver([first])
+  expect server.ask("STATUS") == "OK missing=0 arrived=1 admitted=0 held=0 stranded=5"
+
+  expect server.send_plan([first, added]) == "OK 2"
+  expect server.ask("STATUS") == "OK missing=1 arrived=1 admitted=0 held=3 stranded=2"
+  expect server.list("WANT") == ["x 1 9 3"]
+  expect server.list("BROKEN") == ["a:4 a:9 absent", "a:5 x:10 unplanned"]
+
+  server.deliver([added])
+  expect server.groups() == [["a:1", "a:2", "x:1"]]
+  expect server.list("GAPS 9") == ["a:9 absent 1", "x:2 absent 1", "x:10 unplanned 1"]
+}

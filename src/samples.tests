@@ -45,6 +45,14 @@ pub fn example() -> List<Sample> {
   ]
 }
 
+// Two chunks for a later plan to add to that example.
+pub fn additions() -> List<Sample> {
+  [
+    sample("inspections 1 9", ["1|permits:20|Passed", "2|permits:10|Failed", "3|permits:12|Due"]),
+    sample("permits 20 29", ["20|sites:1|Porch"]),
+  ]
+}
+
 // Handles requests as talk.stet does, but with no network and no disk.
 pub data Server { state: State = State.new(), sender: Text = "ann" }
 

@@ -8,7 +8,7 @@ import ./guarantees {
 }
 import ./ids { ChunkId, RecordId, TableName }
 import ./plan { Checksum, Plan, Ranges }
-import ./rejection { Rejection }
+import ./rejection { Conflict, Rejection }
 
 pub data Arrival {}
 
@@ -18,8 +18,8 @@ pub type Status =
   // ones, and `group_end` is the last of those.
   | admitted(position: Int, group_end: Int)
   // It leads to a gap. `distance` is one more than that of the reference that stranded it, and a
-  // gap's is 0, so records can't be stranded just by blaming one another. A supply may fill that
-  // gap and leave it stranded by another, and the distance then stays as it was.
+  // gap's is 0, so records can't be stranded just by blaming one another. A supply or a plan may
+  // close that gap and leave it stranded by another, and the distance then stays as it was.
   | stranded(distance: Size)
 
 // The two ways for a record not to be admitted.
@@ -125,26 +125,30 @@ pub State is saved_state.Stored {
     proved require kept_supplies
 
     plan_is_fixed = not before.is_plan_fixed()
-      or (after.ranges.all_changes(before.ranges, (_, _, _) => false)
-        and after.checksums.all_changes(before.checksums, (id, was, now) => {
-          was is not none and now is not none and not before.arrivals.has(id)
+      or (after.ranges.all_changes(before.ranges, (_, was, now) => {
+        earlier = was else return true
+        now is some(later) and later.has_all(earlier)
+      })
+        and after.checksums.all_changes(before.checksums, (id, _, now) => {
+          now is not none and not before.arrivals.has(id)
         }))
 
     kept_plan = tx.keeps_rule(
-      "once the plan is fixed, only a missing chunk's checksum changes",
+      "once the plan is fixed, it keeps each chunk, and each arrived one's checksum",
       plan_is_fixed,
     )
     proved require kept_plan
 
-    is_supply = after.suppliers.size() > before.suppliers.size()
+    may_rescue =
+      after.suppliers.size() > before.suppliers.size() or after.chunk_count() > before.chunk_count()
     outcomes_are_final = after.records.all_changes(before.records, (_, was, now) => {
       earlier = was else return true
-      may_change = earlier.status is :held or (earlier.status is :stranded(_) and is_supply)
+      may_change = earlier.status is :held or (earlier.status is :stranded(_) and may_rescue)
       may_change and now is some(later) and later.references == earlier.references
     })
 
     kept_outcomes = tx.keeps_rule(
-      "a record only changes by ceasing to be held, or by being rescued by a supply",
+      "a record only changes by ceasing to be held, or by being rescued by a supply or a plan",
       outcomes_are_final,
     )
     proved require kept_outcomes
@@ -244,8 +248,8 @@ pub fn State.set_plan(edit self, plan: Plan) fails Rejection {
   claim if not (old self).is_plan_fixed() { succeeds }
   claim if succeeds { @revision > old @revision }
   claim if (old self).is_plan_fixed() {
-    identical(@ranges, old @ranges) and every chunk: ChunkId {
-      (@checksums.row(chunk) is none) == ((old @checksums).row(chunk) is none)
+    every chunk: ChunkId {
+      ((old @checksums).row(chunk) is none or @checksums.row(chunk) is not none)
         and (@arrivals.row(chunk) is none or @checksums.row(chunk) == (old @checksums).row(chunk))
     }
   }
@@ -253,15 +257,12 @@ pub fn State.set_plan(edit self, plan: Plan) fails Rejection {
   if not @is_plan_fixed() {
     @ranges.clear()
     @checksums.clear()
-    for table, ranges in plan.ranges {
-      invariant every name: TableName {
-        @ranges.row(name) == if _rest.has(name) { none } else { plan.ranges.get(name) }
-      }
+  } else if @conflict_with(plan) is some(conflict) {
+    fail Rejection.plan_fixed(has_chunks: @arrivals.size() > 0, conflict: conflict)
+  }
 
-      @ranges.put(table, ranges)
-    }
-  } else if not @only_corrects_missing_chunks(plan) {
-    fail Rejection.plan_fixed(has_chunks: @arrivals.size() > 0)
+  for table, ranges in plan.ranges {
+    if @ranges.get(table) != ranges { @ranges.put(table, ranges) }
   }
 
   for id, checksum in plan.checksums {
@@ -273,26 +274,33 @@ pub fn State.set_plan(edit self, plan: Plan) fails Rejection {
       }
     }
 
-    @checksums.put(id, checksum)
+    if @checksums.get(id) != checksum { @checksums.put(id, checksum) }
   }
 
   @revision += 1
 }
 
-fn State.only_corrects_missing_chunks(self, plan: Plan) -> Bool {
-  claim if result {
-    every chunk: ChunkId {
-      plan.checksums.has(chunk) == (@checksums.row(chunk) is not none)
-    }
-  } by {
-    if result {
-      pigeonhole(plan.checksums.keys(), id => id, @checksums.contents().keys())
+fn State.conflict_with(self, plan: Plan) -> Conflict? {
+  if @checksums.all().keys().first_where(chunk => not plan.checksums.has(chunk)) is some(chunk) {
+    return :drops(chunk)
+  }
+
+  for chunk in @arrivals.all().keys() {
+    if plan.checksums.get(chunk) != @checksums.get(chunk) { return :alters_arrived(chunk) }
+  }
+
+  // A record that's outside every planned chunk can only have been supplied.
+  for chunk, _ in plan.checksums {
+    if not @checksums.has(chunk) and @first_record_in(chunk) is some(id) {
+      return :covers_supplied(chunk, id)
     }
   }
 
-  plan.checksums.size == @chunk_count() and plan.checksums.all((id, checksum) => {
-    @checksums.get(id) is some(planned) and (checksum == planned or not @arrivals.has(id))
-  })
+  none
+}
+
+fn State.first_record_in(self, span: ChunkId) -> RecordId? {
+  @records.all().from(span.first_id()).through(span.last_id()).keys().first()
 }
 
 pub fn State.missing_count(self) -> Int {
@@ -307,7 +315,7 @@ pub fn State.missing_chunks(self) -> List<ChunkId> {
   @checksums.all().keys().filter(id => not @arrivals.has(id))
 }
 
-fn State.chunk_covering(self, id: RecordId) -> ChunkId? {
+pub fn State.chunk_covering(self, id: RecordId) -> ChunkId? {
   range = try try @ranges.read(id.table, ranges => ranges.covering(id.key))
   ChunkId { table: id.table, first: range.first, last: range.last }
 }
@@ -407,9 +415,7 @@ pub fn State.referrers(self, target: RecordId) -> List<RecordId> {
 pub fn State.referrers_in(self, span: ChunkId) -> List<RecordId> {
   tested claim guarantees.has_referrers_in(result, self, span)
 
-  first = RecordId { table: span.table, key: span.first }
-  last = RecordId { table: span.table, key: span.last }
-  @records.all_by(it => it.target).from(first).through(last).keys()
+  @records.all_by(it => it.target).from(span.first_id()).through(span.last_id()).keys()
 }
 
 // The new records start out held.

@@ -31,7 +31,7 @@ test "a record can't be admitted ahead of one that it refers to" {
 }
 
 test "a record can't be removed, rewritten or sent back" {
-  rule = "a record only changes by ceasing to be held, or by being rescued by a supply"
+  rule = "a record only changes by ceasing to be held, or by being rescued by a supply or a plan"
   expect broken_rule(state => state.records.remove(id("sites:2"))) == rule
   expect broken_rule(state => set_status(edit state, "sites:1", :held)) == rule
   expect broken_rule(state => state.records.put(id("sites:2"), Record { references: [] })) == rule
@@ -54,7 +54,7 @@ test "a supply can't take a key that has a record or is awaited, nor name one th
   }) == rule
 }
 
-test "a supply is final and fixes the plan, and nothing else takes back a stranding" {
+test "a supply is final and fixes the plan, and a stranding isn't taken back for nothing" {
   var server = Server.planned(department())
   expect server.supply(["x:1|x:2|", "x:3||"]) == "OK accepted"
   before = server.state
@@ -62,9 +62,9 @@ test "a supply is final and fixes the plan, and nothing else takes back a strand
   expect rule_broken_after(before, state => state.suppliers.remove(id("x:1"))) == rule
   expect rule_broken_after(before, state => state.suppliers.put(id("x:1"), "bob")) == rule
   expect rule_broken_after(before, state => state.ranges.remove("sites"))
-    == "once the plan is fixed, only a missing chunk's checksum changes"
+    == "once the plan is fixed, it keeps each chunk, and each arrived one's checksum"
 
-  changes = "a record only changes by ceasing to be held, or by being rescued by a supply"
+  changes = "a record only changes by ceasing to be held, or by being rescued by a supply or a plan"
   expect rule_broken_after(before, state => state.hold_again([id("x:1")])) == changes
   expect rule_broken_after(before, state => {
     state.add_supply([Line { id: id("x:2"), references: [], data: "" }], "ann")
@@ -83,13 +83,14 @@ test "a chunk can't be forgotten, nor a record's data altered" {
   expect broken_rule(state => state.contents.put(id("sites:1"), "Moved")) == rule
 }
 
-test "once a chunk has arrived, the plan can't gain or lose a chunk, nor that one its checksum" {
-  rule = "once the plan is fixed, only a missing chunk's checksum changes"
+test "once a chunk has arrived, the plan can't lose or move a chunk, nor that one its checksum" {
+  rule = "once the plan is fixed, it keeps each chunk, and each arrived one's checksum"
   arrived = ChunkId { table: "sites", first: 1, last: 9 }
   missing = ChunkId { table: "inspections", first: 20, last: 29 }
   expect broken_rule(state => state.ranges.remove("inspections")) == rule
   expect broken_rule(state => state.checksums.remove(missing)) == rule
-  expect broken_rule(state => state.checksums.put(ChunkId { ..missing, last: 30 }, [0; 32])) == rule
+  widened = Ranges { items: [plan.Range { first: 20, last: 30 }] }
+  expect broken_rule(state => state.ranges.put("inspections", widened)) == rule
   expect broken_rule(state => state.checksums.put(arrived, [0; 32])) == rule
   expect broken_rule(state => {
     state.checksums.put(missing, [0; 32])

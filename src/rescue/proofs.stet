@@ -1,10 +1,10 @@
 // Why every record that the search leaves stranded still leads to a gap. None of this runs.
 part of rescue
 
-// `state` has every record of `before`, and every gap but those that were supplied.
-pub spec fn follows(before: State, state: State, supplied: [RecordId]) -> Bool {
+// `state` has every record of `before`, and every gap but those that were closed.
+pub spec fn follows(before: State, state: State, closed: [RecordId]) -> Bool {
   is_sound(before) and guarantees.keeps_records(before, state) and every id: RecordId {
-    if is_gap(before, id) { is_gap(state, id) or supplied.has(id) }
+    if is_gap(before, id) { is_gap(state, id) or closed.has(id) }
   }
 }
 
@@ -30,16 +30,16 @@ spec fn has_referrers(suspects: [RecordId], state: State, targets: [RecordId]) -
   }
 }
 
-// Each referrer of a supplied or a rescued record has a verdict, or is still to be looked at.
+// Each referrer of a closed gap or a rescued record has a verdict, or is still to be looked at.
 spec fn misses_none(
   before: State,
-  supplied: [RecordId],
+  closed: [RecordId],
   verdicts: Verdicts,
   suspects: [RecordId],
 ) -> Bool {
   every id: RecordId {
     every target: RecordId {
-      if (supplied.has(target) or verdicts.rescued.has(target)) and refers_to(before, id, target) {
+      if (closed.has(target) or verdicts.rescued.has(target)) and refers_to(before, id, target) {
         is_admitted(before, id) or suspects.has(id) or verdicts.has(id)
       }
     }
@@ -49,20 +49,20 @@ spec fn misses_none(
 proof fn finish(
   before: State,
   state: State,
-  supplied: [RecordId],
+  closed: [RecordId],
   verdicts: Verdicts,
   suspects: [RecordId],
 ) {
   require suspects.size == 0,
     verdicts.are_true(state),
-    misses_none(before, supplied, verdicts, suspects)
-  claim if follows(before, state, supplied) {
+    misses_none(before, closed, verdicts, suspects)
+  claim if follows(before, state, closed) {
     every id: RecordId {
       if is_stranded(before, id) { verdicts.rescued.has(id) or leads_to_gap(state, id) }
     }
   }
 
-  if follows(before, state, supplied) {
+  if follows(before, state, closed) {
     prove every id: RecordId {
       every steps: Steps {
         not leads_to_gap_within(before, id, steps.count)
@@ -70,7 +70,7 @@ proof fn finish(
           or leads_to_gap(state, id)
       }
     } by {
-      retrace(before, state, supplied, verdicts, id, steps.count)
+      retrace(before, state, closed, verdicts, id, steps.count)
     }
   }
 }
@@ -79,13 +79,13 @@ proof fn finish(
 proof fn retrace(
   before: State,
   state: State,
-  supplied: [RecordId],
+  closed: [RecordId],
   verdicts: Verdicts,
   id: RecordId,
   steps: Int,
 ) {
-  require follows(before, state, supplied), verdicts.are_true(state)
-  require misses_none(before, supplied, verdicts, [])
+  require follows(before, state, closed), verdicts.are_true(state)
+  require misses_none(before, closed, verdicts, [])
   claim not leads_to_gap_within(before, id, steps)
     or verdicts.rescued.has(id)
     or leads_to_gap(state, id)
@@ -105,7 +105,7 @@ proof fn retrace(
         or verdicts.rescued.has(target)
         or leads_to_gap(state, target)
     } by {
-      retrace(before, state, supplied, verdicts, target, steps - 1)
+      retrace(before, state, closed, verdicts, target, steps - 1)
     }
   }
 }
