@@ -1,5 +1,5 @@
 // Compares the server with a slow, plain model, which is written from the spec's words and works
-// everything out again from the chunks and supplies that have arrived. It calls none of the
+// everything out again from the plans, chunks and supplies that have arrived. It calls none of the
 // server's code.
 import random
 import ./samples { Sample, sample, Server }
@@ -45,6 +45,20 @@ fn Model.supply(edit self, rows: [Row]) -> Text {
   for row in fresh { @targets[row.place] = row.targets }
   @supplied.extend(fresh)
   if fresh.is_empty() { "OK duplicate" } else { "OK accepted" }
+}
+
+// The parts don't overlap. Returns whether the plan is taken.
+fn Model.plan(edit self, parts: [Part]) -> Bool {
+  missing = parts.filter(part => not @arrived.has(part))
+  if not @arrived.is_empty() or not @supplied.is_empty() {
+    keeps_chunks = @arrived.all(part => parts.has(part))
+      and @missing.all(part => parts.any(other => other.name() == part.name()))
+    covers_supplied = @supplied.any(row => missing.any(part => part.covers(row.place)))
+    if not keeps_chunks or covers_supplied { return false }
+  }
+
+  @missing = missing
+  true
 }
 
 fn Model.rows(self) -> List<Row> { @arrived.flat_map(part => part.rows) + @supplied }
@@ -157,6 +171,18 @@ fn Pair.supply(edit self, rows: [Row]) {
   reply = @model.supply(rows)
   expect @server.supply(rows.map(row => "{row.place.word()}|{row.references()}|")) == reply
   @compare()
+}
+
+fn Pair.plan(edit self, parts: [Part]) {
+  (feed, reply) = (copy @feed, @server.send_plan(parts.map(part => part.sample())))
+  if @model.plan(parts) {
+    expect reply == "OK {parts.size}"
+  } else {
+    expect reply.starts_with("ERR plan_fixed ")
+  }
+
+  @compare()
+  expect @feed == feed
 }
 
 // Compares everything that can be asked.
@@ -410,4 +436,85 @@ test "every way of linking three records agrees with the model, when one or two 
   pair.deliver_next()
   pair.supply(rows[sent..])
   pair.supply([Row { place: Place { table: "a", key: 3 }, targets: [] }])
+}
+
+// Plans these parts a few at a time, and sends some of the missing ones after each plan.
+fn grow_and_compare(parts: [Part], edit rng: random.Rng) -> Server {
+  var pair = Pair(parts[..1]), planned = 1
+  while planned < parts.size or not pair.model.missing.is_empty() {
+    if pair.model.missing.is_empty() or rng.below(3) == 0 {
+      planned = min(planned + 1 + rng.below(2), parts.size)
+      pair.plan(parts[..planned])
+    } else {
+      rng.shuffle(edit pair.model.missing)
+      pair.deliver_next()
+    }
+  }
+
+  pair.server
+}
+
+test "a plan that grows agrees with the model, and ends as if it had been whole from the start" (
+  seed: u32,
+) {
+  set_time_limit(120s)
+  var rng = random.new(seed)
+  var parts = if rng.below(4) == 0 { tangled_parts(edit rng) } else { random_parts(edit rng) }
+  if rng.below(2) == 0 { parts.reverse() }
+  for _ in 0..rng.below(6) { parts.swap(rng.below(parts.size), rng.below(parts.size)) }
+  var grown = grow_and_compare(parts, edit rng)
+
+  chunks = parts.map(part => part.sample())
+  var whole = Server.planned(chunks)
+  whole.deliver(chunks)
+  expect grown.admitted().sorted() == whole.admitted().sorted()
+  expect grown.list("BROKEN") == whole.list("BROKEN")
+}
+
+test "the server agrees with the model where a plan rescues records that have leads" (seed: u32) {
+  set_time_limit(120s)
+  var rng = random.new(seed)
+  parts = tangled_parts(edit rng)
+
+  // Ten chunks wait for the eleventh, which then strands them for want of the twelfth.
+  var pair = Pair(parts[..10].reversed() + parts[10..11])
+  for _ in 0..11 { pair.deliver_next() }
+  pair.plan(parts)
+  pair.deliver_next()
+}
+
+test "the server agrees with the model on good and bad plans, among chunks and supplies" (
+  seed: u32,
+) {
+  set_time_limit(120s)
+  var rng = random.new(seed), parts = random_parts(edit rng)
+  rng.shuffle(edit parts)
+  var pair = Pair(parts[..2])
+  for _ in 0..30 {
+    var listed = pair.model.missing + pair.model.arrived
+    (at, part) = (rng.below(listed.size), parts[rng.below(parts.size)])
+    match rng.below(8) {
+      0 => if not part.rows.is_empty() { pair.supply(part.rows[..1]) }
+      1 | 2 => if not pair.model.missing.is_empty() { pair.deliver_next() }
+      3 => listed[at].rows.clear()
+      4 => listed[at] = Part { ..listed[at], last: listed[at].first, rows: [] }
+      5 => _ = listed.remove(at)
+      else => {}
+    }
+
+    first = Place { table: part.table, key: part.first }
+    if not listed.any(other => other.covers(first)) { listed.push(part) }
+    pair.plan(listed)
+  }
+}
+
+test "every way of linking three records agrees with the model, when each has a plan of its own" {
+  set_time_limit(120s)
+  parts = three_rows(each(0..512), each(0, 1, 2, 4))
+    .map(row => Part { table: "a", first: row.place.key, last: row.place.key, rows: [row] })
+  var pair = Pair(parts[..1])
+  for count in 1..=3 {
+    pair.plan(parts[..count])
+    pair.deliver_next()
+  }
 }
