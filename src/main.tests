@@ -4,7 +4,8 @@ import server/scenarios {
   set_disk_fault, checkpoint, close, power_loss, send_sigterm, start, wait, write_bytes,
 }
 import ./samples {
-  body_of, checksum_of, department, example, inspections, permits, plan_body, Sample, sample, sites,
+  additions, body_of, checksum_of, department, example, inspections, permits, plan_body, Sample,
+  sample, sites,
 }
 
 with scenarios
@@ -459,5 +460,100 @@ test "whatever fails, a supply and its rescues take effect together, and an acce
     expect ask("later", "STATUS") == rescued
     expect ask("later", "SUPPLIED")
       == "OK 1\nsites:7 admitted {if was_dropped { "bob" } else { "ann" }}"
+  })
+}
+
+test "added chunks outlast a power failure, and their records join the end of the feed" {
+  with_server(() => {
+    load_example("a")
+    expect send_plan("a", example() + additions()) == "OK 4"
+    expect send_chunk("a", additions()[0]) == "OK accepted"
+
+    power_loss()
+    start([])
+    sign_in("b")
+    expect ask("b", "STATUS") == "OK missing=1 arrived=3 admitted=5 held=1 stranded=2"
+    expect ask("b", "WANT") == "OK 1\npermits 20 29 1"
+    expect ask("b", "GAPS") == "OK 1\nsites:7 absent 2"
+    expect send_chunk("b", additions()[1]) == "OK accepted"
+    expect ask("b", "FEED 4").lines() == [
+      "OK 3",
+      "5\t5\tinspections:2\tpermits:10\tFailed",
+      "6\t6\tpermits:20\tsites:1\tPorch",
+      "7\t7\tinspections:1\tpermits:20\tPassed",
+    ]
+    expect ask("b", "WANT") == "OK 0"
+  })
+}
+
+test "an added table is wanted at once, and can't be dropped again" {
+  (a, b, c) = (sample("a 1 9", []), sample("b 1 9", []), sample("c 1 9", []))
+  with_server(() => {
+    sign_in("a")
+    expect send_plan("a", [a]) == "OK 1" and send_chunk("a", a) == "OK accepted"
+    expect ask("a", "WANT") == "OK 0" and ask("a", "WANT 9 b").starts_with("ERR unknown_table ")
+    expect send_plan("a", [a, b]) == "OK 2"
+    expect ask("a", "WANT 9 b") == "OK 1\nb 1 9 0"
+    expect send_plan("a", [a, c]).starts_with("ERR plan_fixed ")
+    expect send_plan("a", [a, b, c]) == "OK 3"
+  })
+}
+
+// Leaves both permits stranded, since the plan has no sites.
+fn load_permits(connection: Str) {
+  sign_in(connection)
+  expect send_plan(connection, [permits()]) == "OK 1"
+  expect send_chunk(connection, permits()) == "OK accepted"
+  expect ask(connection, "GAPS") == "OK 1\nsites:1 unplanned 1"
+}
+
+test "when plans race to add different chunks, only one is added" {
+  added = [sites(), inspections()]
+  with_server(() => {
+    load_permits("a")
+    for chunk in added { sign_in(chunk.id) }
+    replies =
+      simulate(only: [], () => tasks.map(added, chunk => send_plan(chunk.id, [permits(), chunk])))
+    (winner, waiting) = if replies[0] == "OK 2" { (sites().id, 2) } else { (inspections().id, 0) }
+    expect replies.sorted()
+      == ["ERR plan_fixed chunks have arrived, so the plan must still list {winner}", "OK 2"]
+    expect ask("a", "WANT 9") == "OK 1\n{winner} {waiting}"
+  })
+}
+
+test "when a supply races with an added chunk for the same gap, only one of them closes it" {
+  with_server(() => {
+    load_permits("planner")
+    sign_in("sender")
+    (planned, supplied) = simulate(only: [], () => {
+      tasks.all(() => send_plan("planner", department()), () => supply("sender", ["sites:1||"]))
+    })
+
+    plan_won = planned == "OK 3" and supplied == "ERR not_gap sites:1 awaited sites 1 9"
+    supply_won = planned.starts_with("ERR plan_fixed ") and supplied == "OK accepted"
+    expect plan_won or supply_won
+    expect ask("planner", "GAPS") == if plan_won { "OK 0" } else { "OK 1\nsites:2 unplanned 1" }
+  })
+}
+
+test "whatever fails, a plan and its rescues take effect together, and an accepted one is kept" {
+  set_time_limit(120s)
+  extended = "OK missing=2 arrived=1 admitted=0 held=2 stranded=0"
+  with_server(() => {
+    load_permits("planner")
+    reply = simulate(() => send_plan("planner", department()))
+
+    sign_in("retry")
+    status = ask("retry", "STATUS")
+    was_dropped = status == "OK missing=0 arrived=1 admitted=0 held=0 stranded=2"
+    expect status == extended or (was_dropped and reply != "OK 3")
+    expect send_plan("retry", department()) == "OK 3"
+
+    power_loss()
+    start([])
+    sign_in("later")
+    expect ask("later", "STATUS") == extended
+    for chunk in [sites(), inspections()] { expect send_chunk("later", chunk) == "OK accepted" }
+    expect ask("later", "STATUS") == all_admitted
   })
 }
