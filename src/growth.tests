@@ -161,3 +161,20 @@ fn work_per_supply(count: Size) -> Int {
 test "a supply takes no more work for the records that stay stranded, or that stay held" {
   expect work_per_supply(2_000) < 2 * work_per_supply(100)
 }
+
+// The added chunk covers a gap with one record behind it.
+fn work_of_adding_a_chunk(admitted: Size) -> Int {
+  chunk =
+    sample("a 0 {admitted}", ["0|x:1 a:1|"] + List.filled_by(admitted, key => "{key + 1}|a:1|"))
+  with saved_state.Store = database.open_in("data-{admitted}") {
+    _ = work_of("PLAN", plan_body([chunk]))
+    _ = work_of("CHUNK {chunk.id}", chunk.body)
+    work = work_of("PLAN", plan_body([chunk, sample("x 1 9", [])]))
+    expect database.state().held_count() == 1
+    work
+  }
+}
+
+test "adding a chunk takes no more work for the records that have been admitted" {
+  expect work_of_adding_a_chunk(2_000) < 2 * work_of_adding_a_chunk(100)
+}

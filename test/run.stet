@@ -137,6 +137,19 @@ fn check_small_supplies(edit client: Client) {
   check(client.ask("STATUS"), "OK missing=99878 arrived=122 admitted=330501 held=0 stranded=540")
 }
 
+// Fixes a plan of two chunks, which strands all of the largest, and then adds the rest.
+fn check_largest_addition(edit client: Client, chunks: Map<Text, Text>, largest_plan: Str) {
+  first: List<Text> = ["large 0 99999", "empty 0 0"]
+  check(client.send("PLAN", first.map(id => plan_line(id, chunks[id])).join("")), "OK 2")
+  for id in first { check(client.send("CHUNK {id}", chunks[id]), "OK accepted") }
+
+  too_large = largest_plan + plan_line("extra 0 0", "")
+  check(client.send("PLAN", too_large), "ERR malformed it has over 100000 chunks")
+  check(client.ask("STATUS"), "OK missing=0 arrived=2 admitted=0 held=0 stranded=100000")
+  check(client.send("PLAN", largest_plan), "OK 100000")
+  check(client.ask("STATUS"), "OK missing=99998 arrived=2 admitted=0 held=99999 stranded=1")
+}
+
 fn plan_line(id: Str, body: Str) -> Text { "{id} {codec.hex(sha256.sha256(body))}\n" }
 
 fn main() {
@@ -148,10 +161,7 @@ fn main() {
   var client = Client.connect(port)
   check_refusals(edit client, plan)
   check(client.send("PLAN", plan), "OK 100000")
-  for id in ["large 0 99999", "empty 0 0"] {
-    check(client.send("CHUNK {id}", chunks[id]), "OK accepted")
-  }
-
+  check_largest_addition(edit client, chunks, plan)
   check(client.list("WANT").join(""), "circle 1000 1999 1000")
 
   // Many senders bring all of the circle but its first chunk at once, and then the server is
