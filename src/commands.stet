@@ -3,8 +3,9 @@ import sha256
 import ./admission
 import ./chunk { Line }
 import ./guarantees {
-  adds_chunk, adds_supply, has_true_leads, has_whole_feed, holds_none_in_vain, is_admitted, is_gap,
-  is_missing, is_prompt, is_sound, is_stranded, is_supplied, walks_miss_nothing,
+  adds_chunk, adds_supply, has_one_plan, has_true_leads, has_whole_feed, holds_none_in_vain,
+  is_admitted, is_gap, is_missing, is_prompt, is_sound, is_stranded, is_supplied,
+  walks_miss_nothing,
 }
 import ./ids { ChunkId, RecordId }
 import ./plan { Checksum, Plan }
@@ -23,10 +24,15 @@ pub fn run(edit state: State, sender: Str, command: Command, body: [u8]) -> Text
   } else if succeeds and command is :supply(_) and result == "OK accepted" {
     chunk.parse_supply(body) returns lines and adds_supply(old state, state, lines, sender)
   } else {
-    identical(state.records, old state.records)
+    guarantees.have_same_records(old state, state)
       and identical(state.contents, old state.contents)
       and identical(state.suppliers, old state.suppliers)
   }
+
+  // Nor does anything else change a record's status, except a plan that adds chunks.
+  claim (succeeds and result == "OK accepted")
+    or state.chunk_count() > (old state).chunk_count()
+    or identical(state.records, old state.records)
 
   // An admission is final, and only a supply or a plan that adds chunks takes back a stranding.
   claim every id: RecordId {
@@ -53,15 +59,58 @@ pub fn run(edit state: State, sender: Str, command: Command, body: [u8]) -> Text
   }
 }
 
-// An added chunk may cover gaps. The records that this rescues wait for that chunk, so there's
-// nothing to admit.
 fn adopt(edit state: State, new_plan: Plan) fails Rejection {
+  // No good plan is turned away, a plan is taken whole or not at all, and none moves the feed.
+  claim succeeds == (not (old state).is_plan_fixed() or guarantees.may_follow(old state, new_plan))
+  claim if succeeds {
+    state.revision > old state.revision
+      and every id: ChunkId { state.checksums.row(id) == new_plan.checksums.get(id) }
+  }
+
+  claim if fails { identical(state, old state) }
+  claim guarantees.have_same_feed(old state, state)
+    and guarantees.have_same_records(old state, state)
+  claim state.chunk_count() > (old state).chunk_count()
+    or identical(state.records, old state.records)
+  claim if (old state).is_plan_fixed() and has_one_plan(old state) {
+    guarantees.keeps_chunks(old state, state) and guarantees.keeps_ranges(old state, state)
+  }
+
+  claim if has_true_leads(old state) { has_true_leads(state) } by {
+    guarantees.leads_stay_true(old state, state)
+  }
+
+  claim if is_prompt(old state) { is_prompt(state) } by {
+    guarantees.statuses_do_not_matter(old state, state)
+  }
+
+  claim if has_one_plan(old state) and is_sound(old state) { is_sound(state) }
+  claim if has_one_plan(old state) and is_sound(old state) and holds_none_in_vain(old state) {
+    holds_none_in_vain(state)
+  }
+
   before = copy state
   state.set_plan(new_plan)
-  if state.chunk_count() <= before.chunk_count() { return }
+  proof guarantees.same_count_same_gaps(before, state)
+  if state.chunk_count() > before.chunk_count() { rescue_covered(edit state, before) }
+}
 
-  rescued = rescue.find_rescued(state, before, rescue.covered_gaps(state, before))
+// An added chunk may cover gaps. The records that this rescues wait for that chunk, so there's
+// nothing to admit.
+fn rescue_covered(edit state: State, before: State) {
+  spec follows = is_sound(before) and guarantees.only_covers_gaps(before, old state)
+  claim guarantees.only_changes_statuses(old state, state)
+  claim guarantees.have_same_feed(old state, state) and identical(state.leads, old state.leads)
+  claim if follows and state.is_plan_fixed() { is_sound(state) }
+  claim if follows and holds_none_in_vain(before) { holds_none_in_vain(state) }
+
+  covered = rescue.covered_gaps(state, before)
+  prove if follows { rescue.follows(before, state, covered) }
+  spec planned = state
+  rescued = rescue.find_rescued(state, before, covered)
   state.hold_again(rescued)
+  proof guarantees.ways_to_gaps_remain(planned, state)
+  prove if follows and holds_none_in_vain(before) { stranding.has_all_held_in_vain(rescued, state) }
   stranding.strand_from(edit state, rescued)
 }
 

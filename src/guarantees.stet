@@ -1,10 +1,11 @@
 // What every saved state is proved to satisfy, and what follows from that. None of this runs.
-part guarantees/broken, guarantees/feed, guarantees/gaps, guarantees/waiting
+part guarantees/broken, guarantees/feed, guarantees/gaps, guarantees/plans, guarantees/waiting
 
 import ./chunk { Line }
-import ./ids { ChunkId, RecordId }
-import ./plan
+import ./ids { ChunkId, RecordId, TableName }
+import ./plan { Plan }
 import ./reach { Steps }
+import ./rejection { Conflict }
 import ./state { Record, State, Stuck }
 
 pub spec fn is_in_ranges(state: State, chunk: ChunkId) -> Bool {
@@ -22,6 +23,10 @@ pub spec fn has_one_plan(state: State) -> Bool {
 // Whether the plan has this chunk, and it covers the id.
 pub spec fn is_covered_by(state: State, id: RecordId, chunk: ChunkId) -> Bool {
   chunk.table == id.table and chunk.first <= id.key <= chunk.last and is_in_ranges(state, chunk)
+}
+
+pub spec fn is_planned(state: State, id: RecordId) -> Bool {
+  any chunk: ChunkId { is_covered_by(state, id, chunk) }
 }
 
 pub spec fn is_missing(state: State, chunk: ChunkId) -> Bool {
@@ -150,7 +155,7 @@ pub spec fn adds_supply(before: State, after: State, lines: [Line], sender: Str)
     }
 }
 
-spec fn only_changes_statuses(before: State, after: State) -> Bool {
+pub spec fn only_changes_statuses(before: State, after: State) -> Bool {
   have_same_plan(before, after)
     and identical(before.arrivals, after.arrivals)
     and identical(before.contents, after.contents)
@@ -194,7 +199,7 @@ pub spec fn only_changes_leads(before: State, after: State) -> Bool {
     and before.admitted_count == after.admitted_count
 }
 
-spec fn have_same_records(a: State, b: State) -> Bool {
+pub spec fn have_same_records(a: State, b: State) -> Bool {
   every id: RecordId {
     a.records.row(id)?.references == b.records.row(id)?.references
   }

@@ -27,6 +27,8 @@ pub fn Ranges.covering(self, key: Int) -> Range? {
 }
 
 pub fn Ranges.has_all(self, others: Ranges) -> Bool {
+  claim result == every range in others.items { @items.has(range) }
+
   others.items.all(range => @covering(range.first) == range)
 }
 

@@ -10,14 +10,24 @@ import ./reach { Steps }
 import ./state { State }
 
 // Returns the gaps of `before` that records refer to, and that the new plan of `state` covers.
+// It reads each record that isn't admitted, as the rankings do. `referrers_in` would read fewer,
+// but then every guarantee would rest on its claim, which is only tested.
 pub fn covered_gaps(state: State, before: State) -> List<RecordId> {
-  var covered = Set<RecordId>()
-  for id in before.stuck_ids(:stranded) + before.stuck_ids(:held) {
-    for target in before.record(id).references {
-      if before.chunk_covering(target) is none and state.chunk_covering(target) is not none {
-        covered.add(target)
+  claim every id: RecordId {
+    every target: RecordId {
+      if refers_to(before, id, target) and is_newly_planned(before, state, target) {
+        is_admitted(before, id) or result.has(target)
       }
     }
+  }
+
+  var covered = Set<RecordId>()
+  stuck = before.stuck_ids(:stranded) + before.stuck_ids(:held)
+  for done, id in stuck {
+    invariant has_covered_gaps(covered, before, state, stuck[..done])
+
+    covered.extend(before.record(id).references
+      .filter(target => { not before.is_planned(target) and state.is_planned(target) }))
   }
 
   covered.keys()

@@ -133,11 +133,10 @@ pub State is saved_state.Stored {
           now is not none and not before.arrivals.has(id)
         }))
 
-    kept_plan = tx.keeps_rule(
+    tx.guard_rule(
       "once the plan is fixed, it keeps each chunk, and each arrived one's checksum",
       plan_is_fixed,
     )
-    proved require kept_plan
 
     may_rescue =
       after.suppliers.size() > before.suppliers.size() or after.chunk_count() > before.chunk_count()
@@ -188,8 +187,8 @@ pub State is saved_state.Stored {
     proved require kept_revision
 
     if not tx.skips_proof {
-      proved require if is_sound(before) { is_sound(after) }
-      proved require if has_one_plan(before) { has_one_plan(after) }
+      proved require if has_one_plan(before) { has_one_plan(after) and plan_is_fixed }
+      proved require if has_one_plan(before) and is_sound(before) { is_sound(after) }
       proved require if has_whole_feed(before) { has_whole_feed(after) }
       proved require if has_true_leads(before) { has_true_leads(after) }
       proved require if is_sound(before) and has_true_leads(before) and is_prompt(before) {
@@ -197,6 +196,7 @@ pub State is saved_state.Stored {
       }
 
       proved require if is_sound(before)
+          and has_one_plan(before)
           and holds_none_in_vain(before)
           and guarantees.walks_miss_nothing(before) {
         holds_none_in_vain(after)
@@ -220,14 +220,15 @@ pub fn State.check_has_plan(self) fails Rejection {
 pub fn State.is_plan_fixed(self) -> Bool { @arrivals.size() > 0 or @suppliers.size() > 0 }
 
 pub fn State.set_plan(edit self, plan: Plan) fails Rejection {
-  claim if is_sound(old self) { is_sound(self) } by {
-    if (old self).is_plan_fixed() { guarantees.ways_to_gaps_remain(old self, self) }
+  claim if (old self).is_plan_fixed() and has_one_plan(old self) {
+    guarantees.only_covers_gaps(old self, self) and guarantees.keeps_ranges(old self, self)
+  } by {
+    guarantees.ranges_follow_chunks(old self, self)
   }
 
   claim identical(@arrivals, old @arrivals) and identical(@records, old @records)
   claim identical(@contents, old @contents) and identical(@suppliers, old @suppliers)
   claim if has_one_plan(old self) { has_one_plan(self) }
-  claim if is_sound(old self) and holds_none_in_vain(old self) { holds_none_in_vain(self) }
   claim if is_prompt(old self) { is_prompt(self) } by {
     guarantees.statuses_do_not_matter(old self, self)
   }
@@ -245,14 +246,9 @@ pub fn State.set_plan(edit self, plan: Plan) fails Rejection {
     every chunk: ChunkId { @checksums.row(chunk) == plan.checksums.get(chunk) }
   }
 
-  claim if not (old self).is_plan_fixed() { succeeds }
+  claim succeeds == (not (old self).is_plan_fixed() or guarantees.may_follow(old self, plan))
   claim if succeeds { @revision > old @revision }
-  claim if (old self).is_plan_fixed() {
-    every chunk: ChunkId {
-      ((old @checksums).row(chunk) is none or @checksums.row(chunk) is not none)
-        and (@arrivals.row(chunk) is none or @checksums.row(chunk) == (old @checksums).row(chunk))
-    }
-  }
+  claim if (old self).is_plan_fixed() { guarantees.keeps_chunks(old self, self) }
 
   if not @is_plan_fixed() {
     @ranges.clear()
@@ -261,7 +257,17 @@ pub fn State.set_plan(edit self, plan: Plan) fails Rejection {
     fail Rejection.plan_fixed(has_chunks: @arrivals.size() > 0, conflict: conflict)
   }
 
+  spec kept = self
   for table, ranges in plan.ranges {
+    invariant every name: TableName {
+      @ranges.row(name)
+        == if plan.ranges.has(name) and not _rest.has(name) {
+          plan.ranges.get(name)
+        } else {
+          kept.ranges.row(name)
+        }
+    }
+
     if @ranges.get(table) != ranges { @ranges.put(table, ranges) }
   }
 
@@ -281,12 +287,19 @@ pub fn State.set_plan(edit self, plan: Plan) fails Rejection {
 }
 
 fn State.conflict_with(self, plan: Plan) -> Conflict? {
+  claim if result is some(conflict) {
+    guarantees.is_conflict(self, plan, conflict)
+  } else {
+    guarantees.may_follow(self, plan)
+  }
+
   if @checksums.all().keys().first_where(chunk => not plan.checksums.has(chunk)) is some(chunk) {
     return :drops(chunk)
   }
 
-  for chunk in @arrivals.all().keys() {
-    if plan.checksums.get(chunk) != @checksums.get(chunk) { return :alters_arrived(chunk) }
+  arrived = @arrivals.all().keys()
+  if arrived.first_where(id => plan.checksums.get(id) != @checksums.get(id)) is some(chunk) {
+    return :alters_arrived(chunk)
   }
 
   // A record that's outside every planned chunk can only have been supplied.
@@ -300,6 +313,12 @@ fn State.conflict_with(self, plan: Plan) -> Conflict? {
 }
 
 fn State.first_record_in(self, span: ChunkId) -> RecordId? {
+  claim if result is some(id) {
+    span.covers(id) and @records.row(id) is not none
+  } else {
+    every id: RecordId { not span.covers(id) or @records.row(id) is none }
+  }
+
   @records.all().from(span.first_id()).through(span.last_id()).keys().first()
 }
 
@@ -315,9 +334,15 @@ pub fn State.missing_chunks(self) -> List<ChunkId> {
   @checksums.all().keys().filter(id => not @arrivals.has(id))
 }
 
-pub fn State.chunk_covering(self, id: RecordId) -> ChunkId? {
+fn State.chunk_covering(self, id: RecordId) -> ChunkId? {
   range = try try @ranges.read(id.table, ranges => ranges.covering(id.key))
   ChunkId { table: id.table, first: range.first, last: range.last }
+}
+
+pub fn State.is_planned(self, id: RecordId) -> Bool {
+  claim result == guarantees.is_planned(self, id)
+
+  @chunk_covering(id) is not none
 }
 
 // Returns the chunk that covers this id, if there is one and it hasn't arrived.

@@ -1,10 +1,33 @@
 // Why every record that the search leaves stranded still leads to a gap. None of this runs.
 part of rescue
 
-// `state` has every record of `before`, and every gap but those that were closed.
+// `state` has every record of `before`, and of the gaps that they refer to, all but these.
 pub spec fn follows(before: State, state: State, closed: [RecordId]) -> Bool {
   is_sound(before) and guarantees.keeps_records(before, state) and every id: RecordId {
-    if is_gap(before, id) { is_gap(state, id) or closed.has(id) }
+    every target: RecordId {
+      if refers_to(before, id, target) and is_gap(before, target) {
+        is_gap(state, target) or closed.has(target)
+      }
+    }
+  }
+}
+
+spec fn is_newly_planned(before: State, state: State, id: RecordId) -> Bool {
+  not guarantees.is_planned(before, id) and guarantees.is_planned(state, id)
+}
+
+spec fn has_covered_gaps(
+  covered: Set<RecordId>,
+  before: State,
+  state: State,
+  ids: [RecordId],
+) -> Bool {
+  every id in ids {
+    every target: RecordId {
+      if refers_to(before, id, target) and is_newly_planned(before, state, target) {
+        covered.has(target)
+      }
+    }
   }
 }
 
