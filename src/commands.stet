@@ -80,9 +80,7 @@ fn adopt(edit state: State, new_plan: Plan) fails Rejection {
     guarantees.leads_stay_true(old state, state)
   }
 
-  claim if is_prompt(old state) { is_prompt(state) } by {
-    guarantees.statuses_do_not_matter(old state, state)
-  }
+  claim if is_prompt(old state) { is_prompt(state) }
 
   claim if has_one_plan(old state) and is_sound(old state) { is_sound(state) }
   claim if has_one_plan(old state) and is_sound(old state) and holds_none_in_vain(old state) {

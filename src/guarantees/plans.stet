@@ -91,9 +91,6 @@ pub proof fn same_count_same_gaps(before: State, after: State) {
       chunk => chunk,
       after.checksums.contents().keys(),
     )
-    prove every chunk: ChunkId {
-      after.checksums.row(chunk) is none or before.checksums.row(chunk) is not none
-    }
 
     ways_to_gaps_remain(before, after)
   }
