@@ -26,8 +26,8 @@ pub fn covered_gaps(state: State, before: State) -> List<RecordId> {
   for done, id in stuck {
     invariant has_covered_gaps(covered, before, state, stuck[..done])
 
-    covered.extend(before.record(id).references
-      .filter(target => { not before.is_planned(target) and state.is_planned(target) }))
+    targets = before.record(id).references
+    covered.extend(targets.filter(key => not before.is_planned(key) and state.is_planned(key)))
   }
 
   covered.keys()
