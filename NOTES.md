@@ -1,24 +1,26 @@
 # Notes
 
 ## Open questions about the spec
-1. **May an added chunk cover a key that has been supplied?** For now, no: the plan gets `plan_fixed`,
-   which names the key. The ticket makes no such exception, but rule 8 keeps supplied keys out of
-   missing chunks, and a chunk that had the key would break rule 5 or rule 8. Plan the ranges on
-   either side of the key instead.
+1. **May an added chunk cover a key that has been supplied?** For now, no: the plan gets
+   `plan_fixed`, which names the key. The ticket makes no such exception, but rule 8 keeps supplied
+   keys out of missing chunks, and a chunk that had the key would break rule 5 or rule 8. Plan the
+   ranges on either side of the key instead.
 2. **May an added chunk cover an `unplanned` key that records already refer to?** For now, yes. The
    key becomes `awaited`, so by rules 2 and 9 the references to it leave `BROKEN`, and the records
    that lead to no other gap are held again. So an `unplanned` line in `BROKEN` is final only once
    the last plan is in.
 
 ## Rules that must always hold
-A *gap* is a key that's `absent` or `unplanned`. Rules 1 to 7 cover supplied and rescued records too.
+A *gap* is a key that's `absent` or `unplanned`. Rules 1 to 7 cover supplied and rescued records
+too.
 
 1. An admitted record never points to one that hasn't been admitted.
 2. A reference is called broken only after the chunk covering its key has arrived, or if no such
    chunk exists. So no planned chunk can mend it, though a supply may, or a plan that adds a chunk.
 3. The final admitted set is the same in any arrival order. Two servers that have accepted the same
    chunks and supplies have admitted the same records.
-4. No record is kept waiting once everything that it leads to has arrived. A circle goes in together.
+4. No record is kept waiting once everything that it leads to has arrived. A circle goes in
+   together.
 5. A chunk that I was told is accepted is never lost or altered, and a damaged one leaves no trace.
 6. The chunk that I'm asked for first is a missing one, and none has more records waiting on it.
 7. If I load the feed in order and commit at the end of any group, no reference dangles.
@@ -32,8 +34,8 @@ A *gap* is a key that's `absent` or `unplanned`. Rules 1 to 7 cover supplied and
 
 ## Other rules that a user would notice
 - Until the first chunk or supply is accepted, a new plan replaces the old one completely.
-- `plan_fixed` names one chunk at fault: one that's left out (as one with a changed range is), or else
-  an arrived one with another checksum, or else an added one that covers a supplied key.
+- `plan_fixed` names one chunk at fault: one that's left out (as one with a changed range is), or
+  else an arrived one with another checksum, or else an added one that covers a supplied key.
 - Chunks with equal numbers waiting are asked for in order of table and then key.
 - `WANT` reserves nothing, so senders that ask at the same time are told the same chunks.
 - A chunk may be empty, and its records may come in any order. One bad line rejects all of it.
@@ -47,15 +49,17 @@ A *gap* is a key that's `absent` or `unplanned`. Rules 1 to 7 cover supplied and
   add or remove them, and a plan that adds chunks can remove them. So read it again from the start
   after the last of those.
 - A supplied line is the same as an earlier one if it names the same ID, the same references in the
-  same order and with the same repeats, and the same data. So `a:07` is `a:7`, and the spaces between
-  references don't matter. A line that repeats a chunk's record isn't skipped, and gets `not_gap`.
+  same order and with the same repeats, and the same data. So `a:07` is `a:7`, and the spaces
+  between references don't matter. A line that repeats a chunk's record isn't skipped, and gets
+  `not_gap`.
 - A `SUPPLY` whose checksum isn't 64 hex digits is a `bad_request`, as one with a bad size is.
 - A connection is closed after 5 minutes of silence between requests, or 30 s within one. A request
   has 10 minutes to arrive.
 
 ### Settled by the owner
 - A sender declares every chunk in a plan before sending it. A later plan may add chunks and tables.
-- A chunk is "checked" if it matches the plan's SHA-256 for it, and each of its keys is in its range.
+- A chunk is "checked" if it matches the plan's SHA-256 for it, and each of its keys is in its
+  range.
 - Any token may plan or supply, and the last plan that's accepted wins.
 - A stand-in is as final as any record, so the real one can't replace it.
 - The records "waiting on" a chunk are the held ones that refer into it, directly or through other

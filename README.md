@@ -3,8 +3,9 @@
 A TCP server that receives linked tables in unordered chunks. It holds each record until everything
 that it refers to has arrived, admits circular groups together, and tells senders which missing
 chunk has the most records waiting on it. The result is a growing dataset with no dangling
-references, and a list of the references that no chunk can satisfy. The keys that those lack can
-then be supplied, which rescues the records that were stranded behind them.
+references, and a list of the references that no planned chunk can satisfy. The keys that those lack
+can then be supplied, which rescues the records that were stranded behind them. A later plan can add
+chunks for new keys and tables.
 
 ## Running it
 
@@ -63,7 +64,7 @@ ends.
 | Request | What it does |
 |-|-|
 | `AUTH TOKEN` | Signs in. It has to come first. |
-| `PLAN SIZE` | Declares every chunk, with a line `TABLE FIRST LAST SHA256` for each. Ranges may not overlap. Once a chunk or a supply has been accepted, a new plan may only correct the checksums of missing ones. |
+| `PLAN SIZE` | Declares every chunk, with a line `TABLE FIRST LAST SHA256` for each. Ranges may not overlap. Once a chunk or a supply has been accepted, the plan is *fixed*, and a new one may only add chunks and correct the checksums of missing ones. See [Adding chunks](#adding-chunks). |
 | `CHUNK TABLE FIRST LAST SIZE` | Delivers a chunk, with a line `KEY⇥REFERENCES⇥DATA` for each record, where ⇥ is a tab. The references are IDs separated by spaces, and the data is any text without a CR or LF. The reply is `OK accepted` once it's on disk, or `OK duplicate`. |
 | `SUPPLY SHA256 SIZE` | Fills gaps, with a line `ID⇥REFERENCES⇥DATA` for each record, from any tables. See [Filling gaps](#filling-gaps). |
 | `WANT [COUNT [TABLE]]` | Lists up to `COUNT` missing chunks (1 by default) as `TABLE FIRST LAST WAITING`, most waited for first. `OK 0` means that there's nothing left to send. |
@@ -87,7 +88,7 @@ To get the next page, pass the last line's first field, until the reply is `OK 0
 | `unplanned` | No chunk covers it. | yes |
 | `stranded` | It has a broken reference of its own, so it leads to a gap. | yes |
 
-No chunk can mend a broken reference, but a supply may.
+No planned chunk can mend a broken reference, but a supply may, and so may a plan that adds a chunk.
 
 The errors `no_plan`, `plan_fixed`, `unknown_table`, `unknown_chunk`, `checksum`, `malformed`,
 `not_gap`, `not_admitted` and `no_record` change nothing. After `denied`, `bad_request` or `busy`,
@@ -130,6 +131,38 @@ OK 2
 - A stranded record that no longer leads to a gap joins the end of the feed, with its circle. If it
   still leads to a missing chunk, it's held instead, and may be stranded again.
 
+## Adding chunks
+
+To add chunks to a fixed plan, send all of it again with their lines. To go on from the example:
+
+```bash
+printf '20\tsites:1\tPorch\n' > new_permits
+echo "permits 20 29 $(sha256sum < new_permits | cut -c1-64)" >> plan
+{
+  send PLAN plan
+  echo WANT
+  send 'CHUNK permits 20 29' new_permits
+} >&3
+head -n 4 <&3
+```
+
+```
+OK 3
+OK 1
+permits 20 29 0
+OK accepted
+```
+
+- An added chunk may be in any table, and is missing like any other. The reply counts all of the
+  plan's chunks, and comes once it's on disk. The current plan is always safe to send again.
+- A plan is taken whole or not at all. `malformed` is checked first. Then it gets `plan_fixed` if it
+  leaves out a planned chunk, changes one's range, or changes an arrived one's checksum.
+- It also gets `plan_fixed` if an added chunk covers a supplied key, since that record is final.
+  Plan the ranges on either side of the key instead.
+- An added chunk may cover `unplanned` keys that records refer to, which become `awaited`. A
+  stranded record that then leads to no gap is held, and counts in `WANT`. It's stranded again if
+  the chunk arrives without its key. A plan itself admits nothing.
+
 ## What's proved
 
 These hold for every state that the server can save, starting from an empty folder. They assume that
@@ -154,9 +187,14 @@ panics or hangs is only tested.
   save, and a rejected or duplicate supply changes nothing. Once there's a plan, a supply that
   matches its checksum, parses, and has only gaps and repeats isn't rejected. Which error a bad one
   gets, and that the name is the token's, are only tested.
+- **A plan is taken whole or not at all, and never changes the feed.** Once the plan is fixed, one
+  that parses is refused just if it drops a chunk, changes a range or an arrived chunk's checksum,
+  or adds a chunk over a record's key. That such a record is always a supplied one, and the wording
+  of the refusal, are only tested.
 - **No later change forgets a chunk or a supply, alters a record or its supplier, or takes back an
-  admission or a position.** Only a supply takes back a stranding. After the first chunk or supply,
-  only the checksums of missing chunks can change.
+  admission or a position.** Only a supply or a plan that adds chunks takes back a stranding. After
+  the first chunk or supply, every planned chunk keeps its range, and every arrived one its
+  checksum.
 - **A reference is called broken only after the chunk covering its key has arrived, or if there's no
   such chunk,** and a record is stranded only while it leads to a gap. The ranges that decide this
   name just the chunks that `WANT` and `STATUS` go by, which are those on the plan's lines. Reading
@@ -187,19 +225,20 @@ revision that it goes by.
 ## What's checked at run time
 
 Nothing is saved if a change would admit a record ahead of one that it refers to, strand one without
-cause, take back a stranding without a supply, supply a key that isn't a gap, leave any held after
-the last chunk, forget or alter what has arrived, move the plan once it's fixed, or fail to raise
-the revision.
+cause, take back a stranding without a supply or an added chunk, supply a key that isn't a gap,
+leave any held after the last chunk, forget or alter what has arrived, drop or move a chunk once the
+plan is fixed, or fail to raise the revision.
 
 ## What's tested
 
-After every chunk and supply of thousands of small migrations, and of some with 100 to 200 records,
-the groups, the feed's order, the broken references, the supplied records and both rankings are
-compared with a plain model. Some have keys of every size. For 60 ways of linking records and
-ordering chunks, the work of taking a chunk less than doubles when the migration is eight times as
-large. A supply's work doesn't grow with the records that stay stranded behind it. Other tests cover
-checksums, sign-in, paging, the time limits, racing senders, crashes, disk faults, the largest plan,
-chunk and supply, and the refusal of larger ones.
+After every chunk, supply and later plan of thousands of small migrations, and of some with 100 to
+200 records, the groups, the feed's order, the broken references, the supplied records and both
+rankings are compared with a plain model. Some have keys of every size. For 60 ways of linking
+records and ordering chunks, the work of taking a chunk less than doubles when the migration is
+eight times as large. A supply's work doesn't grow with the records that stay stranded behind it,
+nor a plan's with those admitted. Other tests cover checksums, sign-in, paging, the time limits,
+racing senders, crashes, disk faults, the largest plan, chunk and supply, and the refusal of larger
+ones.
 
 ## Limits
 
@@ -208,9 +247,10 @@ chunk and supply, and the refusal of larger ones.
   1,000.
 - Records are kept in memory. A million with 80 bytes of data each took about 40 s to load, 240 MB
   and 4 s to restart.
-- The first `WANT` after each chunk ranks everything again. That takes 1 to 2 s for each million
-  held, or about 25 s if they lead through one another to 90,000 missing chunks. With nothing held,
-  100,000 missing chunks take 45 ms. So in a large migration, ask for many chunks at a time.
+- The first `WANT` after each chunk or plan ranks everything again. That takes 1 to 2 s for each
+  million held, or about 25 s if they lead through one another to 90,000 missing chunks. With
+  nothing held, 100,000 missing chunks take 45 ms. So in a large migration, ask for many chunks at a
+  time.
 - All that a chunk sets free or strands is saved in one step, which holds up other chunks but not
   reads. For a million records at once, that took 20 to 110 s and about 1 GB, and for four million,
   4 minutes and 3.5 GB. Without that much memory (`STET_MEMORY`), the connection is reset and the
@@ -220,15 +260,20 @@ chunk and supply, and the refusal of larger ones.
   took 0.3 s in all. A supply searches until it finds another gap, so where each had to go down a
   chain of 10,000 stranded records, they took 7 s. All that a supply rescues is saved in one step,
   as above: a million took 75 s and 1.1 GB.
-- The first `GAPS` after each chunk or supply ranks everything again. That took 10 ms for the
+- Adding a chunk to a migration of that size took 10 ms, or 0.2 s if it rescued all of the 10,600
+  stranded records. A plan of 100,000 lines adds 0.1 to 0.3 s. Each addition reads the records that
+  aren't admitted, which took 0.2 s where that was all of them.
+- Each record that a plan rescues is saved again, so a plan that rescues more than about 60,000 can
+  take over a second. All 338,506 took 3 to 6 s, and a million took 8 s and 850 MB.
+- The first `GAPS` after each chunk, plan or supply ranks everything again. That took 10 ms for the
   migration above, 0.5 s for a million stranded behind one gap, and 3 s for 1.5 million gaps.
 - A stranded record's references stay in an index, as a held one's do. With 3% of the records
   stranded, that has no measurable cost. Where half or all were stranded as they arrived, loading
   took 20 to 80% longer than without the index, and up to 40% more memory.
-- Data from before supplies existed opens as it is. Once a supply has been accepted, those older
-  builds refuse the folder.
-- If the end of the store's file is cut off, the server logs that and starts without those chunks
-  and supplies. It asks for the chunks again, but not the supplies, and their positions in the feed
-  may then differ.
+- Data from before supplies or added chunks existed opens as it is. Once a supply has been accepted,
+  builds from before supplies refuse the folder.
+- If the end of the store's file is cut off, the server logs that and starts without those plans,
+  chunks and supplies. It asks for the chunks that are still planned, but not the plans or supplies,
+  and positions in the feed may then differ.
 - There's no TLS, and any token may use every command, including a `PLAN` that changes a missing
-  chunk's checksum, and a `SUPPLY`, which can't be corrected afterward.
+  chunk's checksum. A `SUPPLY` can't be corrected afterward, and nor can an added chunk's range.
