@@ -165,69 +165,73 @@ OK accepted
 
 ## What's proved
 
-These hold for every state that the server can save, starting from an empty folder. They assume that
-the store works as documented. They're about requests that get a reply: that the server never
-panics or hangs is only tested.
+These hold for every state that the server can save, starting from an empty folder, if the store
+works as documented. They don't promise that a request gets through. Even a good one gets `down` if
+the store won't save it, and that the server never panics or hangs is only tested.
 
-- **An admitted record never points to one that hasn't been admitted.** Each group is checked as
-  it's admitted, and the proof is that nothing gets past that check. That the search's groups always
-  pass it is only tested.
+- **An admitted record never points to one that hasn't been admitted.** This is checked on every
+  admission, and it's proved that nothing gets past the check. That the check never fails is only
+  tested.
 - **A record is admitted as soon as it, and all that it leads to, has arrived,** and a circle goes
   in as one group. That a group has nothing but its circle is only tested.
 - **The admitted set is the same in any arrival order.** Two servers that have accepted the same
   chunks and supplies have admitted the same records, whether or not more are to come.
-- **An accepted chunk is saved whole.** It was planned, was missing and matched its checksum. Each
-  of its lines is saved with its key, its references in order and its data, which never holds a CR
-  or LF, and no other record is added. The reply comes after the store has saved it, and a rejected
-  chunk changes nothing. A missing chunk that matches its checksum and parses isn't rejected, but
-  that every well-formed chunk parses is only tested.
-- **A supply fills only gaps, and is saved whole.** It matched its checksum, and each of its lines
-  had been supplied already or is saved for a key that had no record and no missing chunk, with the
-  name that the connection passed on. No other record is added or altered. The reply comes after the
-  save, and a rejected or duplicate supply changes nothing. Once there's a plan, a supply that
-  matches its checksum, parses, and has only gaps and repeats isn't rejected. Which error a bad one
-  gets, and that the name is the token's, are only tested.
+- **An accepted chunk is saved whole, before the reply.** It was planned, was missing and matched
+  its checksum. Each line is saved with its key, its references in order and its data, which never
+  holds a CR or LF. No other record is added, and a rejected chunk changes nothing.
+- **A supply fills only gaps, and is saved whole, before the reply.** It matched its checksum. Each
+  line either repeats a supplied record, or is saved with a sender's name. No other record is added
+  or altered, and a rejected or duplicate supply changes nothing. That the name is the token's is
+  only tested.
+- **A good chunk or supply gets no error but `down`.** A good chunk is missing, matches its
+  checksum and parses. A good supply comes after a plan, matches its checksum, parses, and has only
+  gaps and repeats. Which error a bad one gets is only tested.
 - **A plan is taken whole or not at all, and never changes the feed.** Once the plan is fixed, one
-  that parses is refused just if it drops a chunk, changes a range or an arrived chunk's checksum,
-  or adds a chunk over a record's key. That such a record is always a supplied one, and the wording
-  of the refusal, are only tested.
+  that parses is rejected just if it drops a chunk, changes a range or an arrived chunk's checksum,
+  or adds a chunk over a record's key. That such a record is always a supplied one is only tested.
 - **No later change forgets a chunk or a supply, alters a record or its supplier, or takes back an
   admission or a position.** Only a supply or a plan that adds chunks takes back a stranding. After
   the first chunk or supply, every planned chunk keeps its range, and every arrived one its
   checksum.
 - **A reference is called broken only after the chunk covering its key has arrived, or if there's no
-  such chunk,** and a record is stranded only while it leads to a gap. The ranges that decide this
-  name just the chunks that `WANT` and `STATUS` go by, which are those on the plan's lines. Reading
-  the fields of a plan's line is only tested.
+  such chunk.** So no chunk that `WANT` asks for can mend it. A record is stranded only while it
+  leads to a gap.
 - **The feed's positions run from 1 with none skipped or shared,** a group's are consecutive, and a
   record refers only to its own group and earlier ones. So a loader that commits when `POSITION`
   equals `GROUP_END` never has a dangling reference.
 - **`WANT`'s ranking has every missing chunk and no other,** and that of `GAPS` has just the gaps
   that stranded records refer to. Both are in falling order of their counts.
-- **A connection reads and saves nothing until the token check has passed it.** The check itself is
-  the library's.
+- **A client can't read or change any data until its token has passed the check.** The check itself
+  is the library's.
 
 Two more each suppose something of a library, which is only tested:
 
-- **Each count in a ranking is just the number of held records that wait on that chunk, or of
-  stranded ones that lead to that gap,** directly or through others of their kind. So no missing
+- **Each count in a ranking is exact.** It's the number of held records that wait on that chunk, or
+  of stranded ones that lead to that gap, directly or through others of their kind. So no missing
   chunk or gap has more than the first. This supposes that the graph library finds circles as it
   documents.
 - **A record is stranded as soon as it leads to a gap,** so nothing is held after the last chunk.
-  This supposes that a walk over a range of the store's index misses no row.
+  This supposes that reading a range of the store's index misses no row.
 
-The proofs stop at the saved state, a record's standing and the rankings. Parsing a request's first
-line, the order of ties, and writing and paging the replies to `WANT`, `GAPS`, `STATUS`, `FEED`,
-`GET`, `SHOW`, `WHY`, `BROKEN` and `SUPPLIED`, are only tested. So is the sharing of a ranking among
-senders, though it's proved that any change to the plan, the chunks or the records raises the
-revision that it goes by.
+The proofs are about what's saved, whether a key is admitted, broken or a gap, and the rankings. The
+steps on either side of those are only tested:
+
+- **Reading a request:** its first line, the fields of a plan's line, and that every well-formed
+  body parses.
+- **Making a reply:** finding, paging and writing the lines of every listing, `FEED` and `BROKEN`
+  among them, the answers to `GET` and `SHOW`, `STATUS`'s counts of records, the order of ties, and
+  the wording of errors.
+- **Choosing a standing's word:** `absent` or `unplanned` for a gap, and `held` or `awaited` for
+  what's still waiting.
+- **Keeping a ranking up to date** when senders share it. It's proved only that any change to the
+  plan, the chunks or the records marks the ranking as old.
 
 ## What's checked at run time
 
 Nothing is saved if a change would admit a record ahead of one that it refers to, strand one without
 cause, take back a stranding without a supply or an added chunk, supply a key that isn't a gap,
 leave any held after the last chunk, forget or alter what has arrived, drop or move a chunk once the
-plan is fixed, or fail to raise the revision.
+plan is fixed, or fail to mark the rankings as old.
 
 ## What's tested
 
