@@ -87,3 +87,71 @@ README.md or NOTES.md names each of these, so they aren't counted as bugs. I tri
   to. Adding a chunk took 0.3 s with 338,506 records held, of 10 references each.
 - Six senders racing with the same chunks through 60 kills and stops. Store files that were cut,
   altered, removed or replaced while in use, a linked folder, a second server, and too little memory.
+
+## 2027-01-09, again, at b11203d
+
+One new bug, in the time that `GAPS` takes. I found no wrong answer and no lost data. The code
+hasn't changed since the review above, so its two bugs are still open, and I didn't try them again.
+Times are for `stet build`'s program on four cores, with up to four servers running at once.
+
+### Bug 3: `GAPS` takes minutes when many records each have a gap of their own
+
+**Input.** Plan and send n permits in chunks of 10,000, and then ask `GAPS`. Each permit refers to
+its own applicant, in a table that isn't planned yet, as when a later plan is to add it.
+
+```python
+p = [''.join(f'{k}\tapplicants:{k}\tx\n' for k in range(a, a + 10_000))    # permits a a+9999
+     for a in range(0, n, 10_000)]
+```
+
+**Right answer.** `applicants:0 unplanned 1`, in seconds. No permit refers to another, so every count
+is 1. README.md gives 0.5 s for a million stranded records, and 3 s for 1.5 million gaps, and doesn't
+say that both at once cost more. Four million records behind 1,000 gaps took 1.7 s, and four million
+gaps in 400 records took 2.8 s.
+
+**What happened.** The answer was right, but twice the records took four times as long.
+
+| Permits | Sending them all | Reading all of `BROKEN` | One `GAPS` |
+|-|-|-|-|
+| 500,000 | 3.3 s | 0.3 s | 2.8 s |
+| 1,000,000 | 6.6 s | 0.6 s | 11 s |
+| 2,000,000 | 14 s | 1.0 s | 41 s |
+| 4,000,000 | 25 s | 2.3 s | 179 s |
+
+- After a supply of one record, the next `GAPS` took 189 s. So each round of README.md's "Filling
+  gaps" costs three minutes. Other clients' `STATUS`, `WANT` and `CHUNK` were answered meanwhile.
+- It's the same for `absent` keys, and for a table that has no gaps. With `applicants` planned and
+  sent empty, and 2,000,000 permits, `GAPS 1 sites` took 45 s to say `OK 0`.
+- Where each permit also refers to the one before it, a million took 51 s.
+
+### For the owner to decide
+
+These follow from README.md's Limits, or are only slow, so they aren't counted as bugs.
+
+1. **Should a missing chunk that's too large be allowed to be split?** I planned `sites 0 199999`
+   with 100,001 records, and another chunk fixed the plan. The large one got `malformed`, a plan that
+   split it got `plan_fixed`, and a supply of its records got `not_gap`. With a 20 MB body the first
+   reply was `bad_request`, which doesn't mention the size. There's a way out that README.md doesn't
+   give: change the checksum to that of a part, send the part, and supply the rest. Until then,
+   `BROKEN` calls sites `absent` that do exist.
+2. **Should `WANT` and `GAPS` say so when memory is short?** With `STET_MEMORY=200M`, I sent chunks
+   until one got `down`, with 885,000 records held. `WANT` then reset the connection with no reply,
+   and did so again after a restart. So did `GAPS` with 1,020,000 stranded. `STATUS`, `FEED` and
+   `BROKEN` still answered. README.md warns of a reset only for a chunk.
+3. **Is it all right that records with long lists of references slow every later chunk?** Each of 100
+   districts listed 10,000 permits, every 100th of a million, and the permits came in chunks of 100.
+   That took 98 s with the districts first, and 11 s with them last.
+
+### What else I tried
+
+- 150 migrations begun on three earlier builds, stopped or killed, and then given added chunks and
+  supplies on this one. 60 went back to the earlier build on the way. All kept their feeds, and agreed
+  with the same steps on this build alone.
+- 500 ways of linking and ordering 120,000 records in 3,000 chunks. None took over 5 s. Chains, stars,
+  trees and circles of 200,000 records that were stranded, held again by a plan, stranded again and
+  rescued. Plans with 99,999 tables, and with 99,000 ranges in a table that's referred to.
+- A release of 600,000 records, cut into by a kill, a stop, or its sender hanging up. It took effect
+  whole or not at all. A store file that couldn't grow, and then could.
+- 64 senders of 15 MB chunks at once, and 1,000 of small ones. A loader following the feed while
+  chunks arrived, and copies of the folder taken meanwhile. 20,000 pipelined reads beside another
+  client, and a pipelined stream of chunks that lasted 11 minutes.
