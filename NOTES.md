@@ -1,14 +1,7 @@
 # Notes
 
 ## Open questions about the spec
-1. **May an added chunk cover a key that has been supplied?** For now, no: the plan gets
-   `plan_fixed`, which names the key. The ticket makes no such exception, but rule 8 keeps supplied
-   keys out of missing chunks, and a chunk that had the key would break rule 5 or rule 8. Plan the
-   ranges on either side of the key instead.
-2. **May an added chunk cover an `unplanned` key that records already refer to?** For now, yes. The
-   key becomes `awaited`, so by rules 2 and 9 the references to it leave `BROKEN`, and the records
-   that lead to no other gap are held again. So an `unplanned` line in `BROKEN` is final only once
-   the last plan is in.
+None.
 
 ## Rules that must always hold
 A *gap* is a key that's `absent` or `unplanned`. Rules 1 to 7 cover supplied and rescued records
@@ -31,6 +24,7 @@ too.
 10. Once the plan is fixed, no later plan drops a chunk, changes its range, or changes an arrived
     chunk's checksum.
 11. A refused plan changes nothing, and no plan changes a position in the feed.
+12. No chunk or plan ever mends a reference to an `absent` key. Only a supply does.
 
 ## Other rules that a user would notice
 - Until the first chunk or supply is accepted, a new plan replaces the old one completely.
@@ -60,7 +54,11 @@ too.
 - A sender declares every chunk in a plan before sending it. A later plan may add chunks and tables.
 - A chunk is "checked" if it matches the plan's SHA-256 for it, and each of its keys is in its
   range.
-- Any token may plan or supply, and the last plan that's accepted wins.
+- An added chunk may not cover a supplied key. It may cover an `unplanned` key that records refer
+  to, so an `unplanned` line in `BROKEN` is final only once the last plan is in.
+- Any token may plan or supply. The last plan that's accepted wins, even if it undoes a corrected
+  checksum, and an added range is final at once.
+- A plan that rescues very many records may take over a second.
 - A stand-in is as final as any record, so the real one can't replace it.
 - The records "waiting on" a chunk are the held ones that refer into it, directly or through other
   held ones. A stranded record waits on nothing, and one that needs two chunks counts for both.

@@ -88,7 +88,8 @@ To get the next page, pass the last line's first field, until the reply is `OK 0
 | `unplanned` | No chunk covers it. | yes |
 | `stranded` | It has a broken reference of its own, so it leads to a gap. | yes |
 
-No planned chunk can mend a broken reference, but a supply may, and so may a plan that adds a chunk.
+No planned chunk can mend a broken reference. A plan may add a chunk for an `unplanned` key, but
+only a supply mends a reference to an `absent` one.
 
 The errors `no_plan`, `plan_fixed`, `unknown_table`, `unknown_chunk`, `checksum`, `malformed`,
 `not_gap`, `not_admitted` and `no_record` change nothing. After `denied`, `bad_request` or `busy`,
@@ -196,6 +197,8 @@ the store won't save it, and that the server never panics or hangs is only teste
 - **A reference is called broken only after the chunk covering its key has arrived, or if there's no
   such chunk.** So no chunk that `WANT` asks for can mend it. A record is stranded only while it
   leads to a gap.
+- **No chunk or plan mends a reference to an `absent` key.** The key stays `absent` until it's
+  supplied.
 - **The feed's positions run from 1 with none skipped or shared,** a group's are consecutive, and a
   record refers only to its own group and earlier ones. So a loader that commits when `POSITION`
   equals `GROUP_END` never has a dangling reference.
@@ -221,8 +224,7 @@ steps on either side of those are only tested:
 - **Making a reply:** finding, paging and writing the lines of every listing, `FEED` and `BROKEN`
   among them, the answers to `GET` and `SHOW`, `STATUS`'s counts of records, the order of ties, and
   the wording of errors.
-- **Choosing a standing's word:** `absent` or `unplanned` for a gap, and `held` or `awaited` for
-  what's still waiting.
+- **Choosing a standing's word:** `held` or `awaited` for what's still waiting.
 - **Keeping a ranking up to date** when senders share it. It's proved only that any change to the
   plan, the chunks or the records marks the ranking as old.
 

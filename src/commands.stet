@@ -4,7 +4,7 @@ import ./admission
 import ./chunk { Line }
 import ./guarantees {
   adds_chunk, adds_supply, has_one_plan, has_true_leads, has_whole_feed, holds_none_in_vain,
-  is_admitted, is_gap, is_missing, is_prompt, is_sound, is_stranded, is_supplied,
+  is_absent, is_admitted, is_gap, is_missing, is_prompt, is_sound, is_stranded, is_supplied,
   walks_miss_nothing,
 }
 import ./ids { ChunkId, RecordId }
@@ -42,6 +42,11 @@ pub fn run(edit state: State, sender: Str, command: Command, body: [u8]) -> Text
           and state.chunk_count() <= (old state).chunk_count()) {
       state.records.row(id) == (old state).records.row(id)
     }
+  }
+
+  // Only a supply mends a reference to an absent key.
+  claim if has_one_plan(old state) and command is not :supply(_) {
+    every id: RecordId { not is_absent(old state, id) or is_absent(state, id) }
   }
 
   claim if has_true_leads(old state) { has_true_leads(state) }
@@ -122,6 +127,9 @@ fn receive(edit state: State, id: ChunkId, body: [u8]) -> Text fails Rejection {
   }
 
   claim if fails or result != "OK accepted" { identical(state, old state) }
+  claim if has_one_plan(old state) {
+    every key: RecordId { not is_absent(old state, key) or is_absent(state, key) }
+  }
 
   // No good chunk is turned away.
   claim if is_missing(old state, id)
@@ -132,6 +140,11 @@ fn receive(edit state: State, id: ChunkId, body: [u8]) -> Text fails Rejection {
 
   claim if is_sound(old state) and holds_none_in_vain(old state) and walks_miss_nothing(old state) {
     holds_none_in_vain(state)
+  }
+
+  claim if has_true_leads(old state) { has_true_leads(state) }
+  claim if is_sound(old state) and has_true_leads(old state) and is_prompt(old state) {
+    is_prompt(state)
   }
 
   state.check_has_plan()

@@ -165,3 +165,19 @@ test "an added chunk can't cover a supplied key, however that stands, but may li
   expect server.send_plan([sites()] + beside) == "OK 4"
   server.deliver(beside)
 }
+
+test "no plan or chunk mends a reference to an absent key, and a supply does" {
+  (a, b) = (sample("a 1 9", ["1|a:5 b:5|x"]), sample("b 1 9", ["5||z"]))
+  var server = Server.planned([a])
+  server.deliver([a])
+  expect server.list("BROKEN") == ["a:1 a:5 absent", "a:1 b:5 unplanned"]
+  expect server.send_plan([a, sample("a 5 5", ["5||y"])]).starts_with("ERR malformed ")
+  expect server.send_plan([a, b]) == "OK 2"
+  expect server.list("BROKEN") == ["a:1 a:5 absent"]
+  server.deliver([b])
+  expect server.list("BROKEN") == ["a:1 a:5 absent"]
+
+  expect server.supply(["a:5||y"]) == "OK accepted"
+  expect server.ask("BROKEN") == "OK 0"
+  expect server.ask("STATUS") == "OK missing=0 arrived=2 admitted=3 held=0 stranded=0"
+}

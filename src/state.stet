@@ -373,6 +373,7 @@ pub fn State.standing(self, id: RecordId) -> Standing {
   // no such chunk. One to a gap is always called broken.
   claim if is_sound(self) and result.is_broken() { not is_awaited(self, id) }
   claim (result is :absent | :unplanned) == is_gap(self, id)
+  claim if has_one_plan(self) { (result is :absent) == guarantees.is_absent(self, id) }
   claim (result is :admitted) == guarantees.is_admitted(self, id)
   claim result.is_broken() == guarantees.is_hopeless(self, id)
 

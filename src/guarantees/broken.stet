@@ -5,6 +5,12 @@ pub spec fn is_stranded(state: State, id: RecordId) -> Bool {
   state.records.row(id)?.status is some(:stranded(_))
 }
 
+// A chunk that covers the key has arrived, and still it has no record.
+pub spec fn is_absent(state: State, id: RecordId) -> Bool {
+  state.records.row(id) is none
+    and any chunk: ChunkId { state.arrivals.row(chunk) is not none and chunk.covers(id) }
+}
+
 pub spec fn is_hopeless(state: State, id: RecordId) -> Bool {
   is_gap(state, id) or is_stranded(state, id)
 }
