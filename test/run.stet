@@ -1,65 +1,12 @@
 // Runs the built server at its largest sizes, with real sockets and a real kill. This starts in an
 // empty folder, with the program's path in PROGRAM and a free port in PORT.
-import codec
 import exec
-import net
 import settings
-import sha256
-import streams { LineReader }
 import tasks
+import ./harness { check, Client, plan_line, start }
 
 const circle_size = 120_000
 const circle_chunk_size = 1_000
-
-unique type Client { socket: net.Conn, lines: LineReader }
-
-fn Client.connect(port: net.Port) -> Client {
-  var client = Client { socket: net.connect("127.0.0.1", port), lines: LineReader.new(32 << 20) }
-  check(client.ask("AUTH a-token-only-for-this-test"), "OK test")
-  client
-}
-
-fn Client.read(edit self) -> Text {
-  if not @socket.next_line(edit @lines) { panic("the server closed the connection") }
-  @lines.line().utf8_lossy()
-}
-
-fn Client.ask(edit self, request: Str) -> Text {
-  @socket.add("{request}\n")
-  @read()
-}
-
-fn Client.send(edit self, command: Str, body: Str) -> Text {
-  @socket.add("{command} {body.size}\n{body}")
-  @read()
-}
-
-fn Client.supply(edit self, body: Str) -> Text {
-  @send("SUPPLY {codec.hex(sha256.sha256(body))}", body)
-}
-
-fn Client.list(edit self, request: Str) -> List<Text> {
-  count = @ask(request).strip_prefix("OK ")?.to_int() else panic("a listing was refused")
-  var lines = List<Text>()
-  for _ in 0..count { lines.push(@read()) }
-  lines
-}
-
-fn check(got: Str, wanted: Str) {
-  if got == wanted { return }
-  Log.line("wanted {wanted}, but got {got.first_bytes(200)}")
-  panic("a wrong reply")
-}
-
-fn start(port: net.Port) -> exec.Child {
-  program = Env.get("PROGRAM") else panic("PROGRAM isn't set")
-  tokens = exec.EnvVar { name: "TOKENS", value: "test:a-token-only-for-this-test" }
-  command = exec.any_program(program, ["--listen", "127.0.0.1:{port}"])
-  options = exec.Start { output: :pipe, error: :inherit, settings: [tokens] }
-  :started(server) = exec.start(command, options) else panic("the server didn't start")
-  if Exec.stream(server, :output)?.next() is none { panic("the server didn't start") }
-  server
-}
 
 // The most records in the most bytes. Each refers into the circle, and the first to a gap as well.
 fn largest_chunk() -> Text {
@@ -149,8 +96,6 @@ fn check_largest_addition(edit client: Client, chunks: Map<Text, Text>, largest_
   check(client.send("PLAN", largest_plan), "OK 100000")
   check(client.ask("STATUS"), "OK missing=99998 arrived=2 admitted=0 held=99999 stranded=1")
 }
-
-fn plan_line(id: Str, body: Str) -> Text { "{id} {codec.hex(sha256.sha256(body))}\n" }
 
 fn main() {
   port = settings.port("PORT") else panic("PORT isn't set")

@@ -1,0 +1,58 @@
+// Starts the built server for a script, and talks to it. The program's path is in PROGRAM.
+import codec
+import exec
+import net
+import sha256
+import streams { LineReader }
+
+pub unique type Client { socket: net.Conn, lines: LineReader }
+
+pub fn Client.connect(port: net.Port) -> Client {
+  var client = Client { socket: net.connect("127.0.0.1", port), lines: LineReader.new(32 << 20) }
+  check(client.ask("AUTH a-token-only-for-this-test"), "OK test")
+  client
+}
+
+pub fn Client.read(edit self) -> Text {
+  if not @socket.next_line(edit @lines) { panic("the server closed the connection") }
+  @lines.line().utf8_lossy()
+}
+
+pub fn Client.ask(edit self, request: Str) -> Text {
+  @socket.add("{request}\n")
+  @read()
+}
+
+pub fn Client.send(edit self, command: Str, body: Str) -> Text {
+  @socket.add("{command} {body.size}\n{body}")
+  @read()
+}
+
+pub fn Client.supply(edit self, body: Str) -> Text {
+  @send("SUPPLY {codec.hex(sha256.sha256(body))}", body)
+}
+
+pub fn Client.list(edit self, request: Str) -> List<Text> {
+  count = @ask(request).strip_prefix("OK ")?.to_int() else panic("a listing was refused")
+  var lines = List<Text>()
+  for _ in 0..count { lines.push(@read()) }
+  lines
+}
+
+pub fn check(got: Str, wanted: Str) {
+  if got == wanted { return }
+  Log.line("wanted {wanted}, but got {got.first_bytes(200)}")
+  panic("a wrong reply")
+}
+
+pub fn start(port: net.Port) -> exec.Child {
+  program = Env.get("PROGRAM") else panic("PROGRAM isn't set")
+  tokens = exec.EnvVar { name: "TOKENS", value: "test:a-token-only-for-this-test" }
+  command = exec.any_program(program, ["--listen", "127.0.0.1:{port}"])
+  options = exec.Start { output: :pipe, error: :inherit, settings: [tokens] }
+  :started(server) = exec.start(command, options) else panic("the server didn't start")
+  if Exec.stream(server, :output)?.next() is none { panic("the server didn't start") }
+  server
+}
+
+pub fn plan_line(id: Str, body: Str) -> Text { "{id} {codec.hex(sha256.sha256(body))}\n" }
