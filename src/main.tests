@@ -100,8 +100,8 @@ test "a bad line closes the connection, and what follows it isn't run" {
     "HELLO",
     "PLAN",
     "PLAN -1",
-    "PLAN 16777217",
     "CHUNK a 9 1 0",
+    "CHUNK sites 0 199999 big",
     "STATUS now",
     "WANT 0",
     "WANT 1001",
@@ -110,7 +110,6 @@ test "a bad line closes the connection, and what follows it isn't run" {
     "GAPS 1 a:1",
     "SUPPLY 0",
     "SUPPLY abcd 0",
-    "SUPPLY {checksum_of("")} 16777217",
     "SUPPLIED 7",
     "SHOW",
     "FEED -1",
@@ -120,6 +119,17 @@ test "a bad line closes the connection, and what follows it isn't run" {
     sign_in("a")
     reply = write_bytes("a", "{line}\nSTATUS\n", 1s)
     expect reply.bytes() == "ERR bad_request the command is unknown, or its arguments are wrong\n"
+    expect reply.is_closed()
+  })
+}
+
+test "a size over the limit closes the connection, and the sender is told the limit" {
+  command = each("PLAN", "CHUNK sites 0 199999", "SUPPLY {checksum_of("")}")
+  size = "16777217"
+  with_server(() => {
+    sign_in("a")
+    reply = write_bytes("a", "{command} {size}\nSTATUS\n", 1s)
+    expect reply.bytes().utf8_lossy() == "ERR bad_request the body is over the limit of 16 MiB\n"
     expect reply.is_closed()
   })
 }
