@@ -125,7 +125,8 @@ test "a bad line closes the connection, and what follows it isn't run" {
 
 test "a size over the limit closes the connection, and the sender is told the limit" {
   command = each("PLAN", "CHUNK sites 0 199999", "SUPPLY {checksum_of("")}")
-  size = "16777217"
+  size =
+    each("16777217", "016777217", "{1 << 32}", "{Int.max_value()}", "9".repeat(19), "1".repeat(900))
   with_server(() => {
     sign_in("a")
     reply = write_bytes("a", "{command} {size}\nSTATUS\n", 1s)
