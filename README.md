@@ -164,6 +164,19 @@ OK accepted
   stranded record that then leads to no gap is held, and counts in `WANT`. It's stranded again if
   the chunk arrives without its key. A plan itself admits nothing.
 
+## A chunk that's too large
+
+A body over 16 MiB gets `bad_request`, and one with over 100,000 records gets `malformed`. Until the
+plan is fixed, send a new one that splits the chunk. After that it can't be split, so:
+
+1. Choose as many of its lines as fit.
+2. Send the plan again, with the same range for that chunk, and the checksum of just those lines.
+3. Send those lines as the chunk.
+4. `SUPPLY` the rest, in as many parts as it takes, with `TABLE:` before each key.
+
+The rest are `absent` until they're supplied. Meanwhile `BROKEN` lists the references to them, and
+the records that lead to them are stranded.
+
 ## What's proved
 
 These hold for every state that the server can save, starting from an empty folder, if the store

@@ -26,10 +26,12 @@ pub type Query =
   | broken(after: RecordId?)
   | supplied(after: RecordId?)
 
+pub data BodyTooLarge {}
+
 // Returns the token on a connection's first line.
 pub fn parse_sign_in(line: [u8]) -> Text? { try (try line.utf8()).strip_prefix("AUTH ") }
 
-pub fn parse(line: [u8]) -> Request? {
+pub fn parse(line: [u8]) -> Request? fails BodyTooLarge {
   match (try line.utf8()).words().list() {
     ["PLAN", size] => :command(:plan, try parse_body_size(size))
     ["CHUNK", table, first, last, size] =>
@@ -55,6 +57,10 @@ pub fn parse(line: [u8]) -> Request? {
   }
 }
 
-fn parse_body_size(word: Str) -> BodySize? { BodySize.of(try word.parse_digits(10)) }
+fn parse_body_size(word: Str) -> BodySize? fails BodyTooLarge {
+  if not word.bytes.all(byte => byte.is_digit()) { return none }
+  size = word.parse_digits(10) else fail BodyTooLarge {}
+  BodySize.of(size) else fail BodyTooLarge {}
+}
 
 fn parse_count(word: Str) -> Count? { Count.of(try word.parse_digits(10)) }

@@ -107,7 +107,8 @@ pub fn Server.groups(edit self) -> List<List<Text>> {
 }
 
 pub fn Server.ask(edit self, line: Str, body: Str = "") -> Text {
-  @respond(protocol.parse(line) else panic("a bad request"), body) catch e { "ERR {e.message()}" }
+  request = protocol.parse(line) else panic("a bad request")
+  @respond(request, body) catch e { "ERR {e.message()}" }
 }
 
 fn Server.respond(edit self, request: protocol.Request, body: Str) -> Text {

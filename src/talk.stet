@@ -15,6 +15,10 @@ import ./rejection { Rejection }
 import ./state { database, State }
 
 const bad_request = "ERR bad_request the command is unknown, or its arguments are wrong\n"
+
+const too_large =
+  "ERR bad_request the body is over the limit of {protocol.max_body_size >> 20} MiB\n"
+
 const busy = "ERR busy try again later\n"
 
 pub const options: listener.Options = listener.Options {
@@ -51,7 +55,8 @@ fn serve_requests(edit connection: listener.Connection, sender: Str) {
     line = connection.read_line(protocol.max_line_size)
 
     // A body may follow a bad line, and it mustn't be run as commands, so the connection ends here.
-    request = protocol.parse(line) else return connection.send(bad_request)
+    parsed = protocol.parse(line) catch _ { return connection.send(too_large) }
+    request = parsed else return connection.send(bad_request)
     reply = respond(edit connection, sender, request) catch e {
       match e {
         Rejection(reason) => "ERR {reason.message()}"

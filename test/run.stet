@@ -1,6 +1,7 @@
 // Runs the built server at its largest sizes, with real sockets and a real kill. This starts in an
 // empty folder, with the program's path in PROGRAM and a free port in PORT.
 import exec
+import net
 import settings
 import tasks
 import ./harness { check, Client, plan_line, start }
@@ -97,8 +98,43 @@ fn check_largest_addition(edit client: Client, chunks: Map<Text, Text>, largest_
   check(client.ask("STATUS"), "OK missing=99998 arrived=2 admitted=0 held=99999 stranded=1")
 }
 
+// README.md's way out for a fixed plan's chunk that has one record too many.
+fn check_crowded_chunk(port: net.Port) {
+  server = start(port, "crowded")
+  var client = Client.connect(port)
+  most = List.filled_by(100_000, key => "{key}\t\tx\n").join("")
+  (rest, permit) = ("100000\t\tx\n", "1\tsites:100000\tx\n")
+  permits = plan_line("p 1 9", permit)
+  check(client.send("PLAN", permits + plan_line("sites 0 199999", most + rest)), "OK 2")
+  check(client.send("CHUNK p 1 9", permit), "OK accepted")
+  check(
+    client.send("CHUNK sites 0 199999", most + rest),
+    "ERR malformed it has over 100000 records",
+  )
+  split = permits + plan_line("sites 0 99999", most) + plan_line("sites 100000 199999", rest)
+  check(
+    client.send("PLAN", split),
+    "ERR plan_fixed chunks have arrived, so the plan must still list sites 0 199999",
+  )
+
+  check(client.send("PLAN", permits + plan_line("sites 0 199999", most)), "OK 2")
+  check(client.send("CHUNK sites 0 199999", most), "OK accepted")
+  check(client.list("BROKEN").join(""), "p:1 sites:100000 absent")
+  check(client.supply("sites:{rest}"), "OK accepted")
+  check(client.ask("STATUS"), "OK missing=0 arrived=2 admitted=100002 held=0 stranded=0")
+
+  // The reply isn't lost behind a body that the server never reads.
+  check(
+    client.supply("x".repeat(20_000_000)),
+    "ERR bad_request the body is over the limit of 16 MiB",
+  )
+  _ = exec.stop(server, :kill, 10s)
+}
+
 fn main() {
   port = settings.port("PORT") else panic("PORT isn't set")
+  check_crowded_chunk(port)
+
   chunks = make_chunks()
   plan = chunks.map((id, body) => plan_line(id, body)).join("")
 
