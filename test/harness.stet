@@ -4,6 +4,7 @@ import exec
 import net
 import sha256
 import streams { LineReader }
+import tasks
 
 pub unique type Client { socket: net.Conn, lines: LineReader }
 
@@ -56,3 +57,44 @@ pub fn start(port: net.Port, folder: Str = "data") -> exec.Child {
 }
 
 pub fn plan_line(id: Str, body: Str) -> Text { "{id} {codec.hex(sha256.sha256(body))}\n" }
+
+// `id` is "TABLE FIRST LAST".
+pub data Chunk { id: Text, body: Text }
+
+// Returns a table with keys from 0, in chunks of `size`. `fields` gives what follows a line's key.
+pub fn table_of(name: Str, count: Size, size: Size, fields: fn(Int) -> Text) -> List<Chunk> {
+  List.filled_by(count / size, at => {
+    first = at * size
+    lines = List.filled_by(size, offset => "{first + offset}\t{fields(first + offset)}\n")
+    Chunk { id: "{name} {first} {first + size - 1}", body: lines.join("") }
+  })
+}
+
+pub fn sites() -> List<Chunk> { table_of("sites", 1_000, 1_000, _ => "\tx") }
+
+pub fn permits(count: Size, size: Size) -> List<Chunk> {
+  table_of("permits", count, size, key => "sites:{key % 1_000}\t{"x".repeat(80)}")
+}
+
+pub fn notes() -> List<Chunk> { table_of("n", 2_000, 1, _ => "\tnote") }
+
+pub fn Client.plan(edit self, chunks: [Chunk]) {
+  body = chunks.map(chunk => plan_line(chunk.id, chunk.body)).join("")
+  check(@send("PLAN", body), "OK {chunks.size}")
+}
+
+pub fn Client.deliver(edit self, chunks: [Chunk]) {
+  for chunk in chunks { check(@send("CHUNK {chunk.id}", chunk.body), "OK accepted") }
+}
+
+// Sends the notes in turn, pausing after each, until this record is admitted. Returns how many.
+pub fn send_notes_until(port: net.Port, id: Str) -> Int {
+  var client = Client.connect(port)
+  for sent, note in notes() {
+    if client.ask("GET {id}").starts_with("OK ") { return sent }
+    client.deliver([note])
+    _ = tasks.sleep(2s)
+  }
+
+  panic("the record was never admitted")
+}
