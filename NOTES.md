@@ -25,6 +25,10 @@ too.
     chunk's checksum.
 11. A refused plan changes nothing, and no plan changes a position in the feed.
 12. No chunk or plan ever mends a reference to an `absent` key. Only a supply does.
+13. A good request gets `down` only if the disk or memory is full or failing, whoever else is
+    sending.
+14. A sender who was told `OK accepted` finds all of that change after a kill, and no reader ever
+    sees part of one.
 
 ## Other rules that a user would notice
 - Until the first chunk or supply is accepted, a new plan replaces the old one completely.

@@ -10,8 +10,12 @@ import server/config
 import server/listener
 import server/saved_state
 import ./latest_ranking { Gaps, Slot, Wants }
+import ./saving
 import ./state { database }
 import ./talk
+
+// A change that skipped the line could make the store drop a long one again and again.
+claim never uses saved_state.Database.change except [saving.save]
 
 // One chunk may set every other record free, and refusing it would hold them forever.
 const store_options = saved_state.Options { max_change_bytes: system.no_limit }
@@ -40,7 +44,10 @@ fn main() {
   options = cli.read<Options>("relatives")
   tokens = config.tokens_from_env("TOKENS")
   folder: Path = options.data?.path() else "data"
-  with saved_state.Store = database.open_in(folder, store_options), Wants = Slot(), Gaps = Slot() {
+  with saved_state.Store = database.open_in(folder, store_options),
+      saving.Line = saving.Rounds(),
+      Wants = Slot(),
+      Gaps = Slot() {
     database.upkeep().run(() => run_listener(options.listen, tokens))
   }
 }

@@ -223,6 +223,34 @@ test "when senders race, each chunk is accepted once and the circle still closes
   })
 }
 
+test "senders that line up for a slow disk are all served, even if one hangs up or is refused" {
+  chunks = List.filled_by(4, key => sample("n {key} {key}", ["{key}||note"]))
+  with_server(() => {
+    for name in ["quitter", "bungler", "0", "1"] { sign_in(name) }
+    expect send_plan("0", chunks + [sites()]) == "OK 5"
+    set_disk_fault(:slow(500ms))
+    _ = simulate(
+      only: [],
+      () => tasks.all(
+        () => {
+          _ = write_bytes("quitter", "CHUNK sites 1 9 {sites().body.size}\n{sites().body}", 10ms)
+          close("quitter")
+        },
+        () => {
+          expect send_chunk("bungler", permits()).starts_with("ERR unknown_chunk ")
+        },
+        () => tasks.map_index(2, at => {
+          for chunk in chunks[2 * at..2 * at + 2] {
+            expect send_chunk("{at}", chunk) == "OK accepted"
+          }
+        }),
+      ),
+    )
+
+    expect ask("0", "WANT 9 n") == "OK 0"
+  })
+}
+
 test "when a new plan races with the first chunk, only one of them wins" {
   with_server(() => {
     sign_in("planner")

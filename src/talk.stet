@@ -2,16 +2,16 @@
 // what's on disk.
 import error
 import net
+import tasks
 import server/auth_throttle
 import server/config { Tokens }
 import server/listener
-import server/rules
 import server/saved_state
-import ./commands
 import ./latest_ranking
 import ./protocol { Request }
 import ./queries
 import ./rejection { Rejection }
+import ./saving
 import ./state { database, State }
 
 const bad_request = "ERR bad_request the command is unknown, or its arguments are wrong\n"
@@ -22,6 +22,8 @@ const too_large =
 const busy = "ERR busy try again later\n"
 
 pub const options: listener.Options = listener.Options {
+  // The store saves a change without pausing, which takes as long as the change is large.
+  limits: tasks.Limits { cpu: :per_slice(forever) },
   files_per_connection: 0,
   idle_timeout: 5m,
   read_timeout: 30s,
@@ -82,10 +84,7 @@ fn respond(edit connection: listener.Connection, sender: Str, request: Request) 
     :command(command, size) => {
       body = connection.read_exact(size)
       connection.flush()  // Earlier replies shouldn't wait for a long change.
-      database.change(
-        rules.no_caller(),
-        (state, _) => commands.run(edit state, sender, command, body),
-      )
+      saving.save(sender, command, body)
     }
     :want(count, table) => {
       queries.check_want(database.state(), table)
