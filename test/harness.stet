@@ -46,11 +46,11 @@ pub fn check(got: Str, wanted: Str) {
   panic("a wrong reply")
 }
 
-pub fn start(port: net.Port, folder: Str = "data") -> exec.Child {
+pub fn start(port: net.Port, folder: Str = "data", settings: [exec.EnvVar] = []) -> exec.Child {
   program = Env.get("PROGRAM") else panic("PROGRAM isn't set")
   tokens = exec.EnvVar { name: "TOKENS", value: "test:a-token-only-for-this-test" }
   command = exec.any_program(program, ["--listen", "127.0.0.1:{port}", "--data", folder])
-  options = exec.Start { output: :pipe, error: :inherit, settings: [tokens] }
+  options = exec.Start { output: :pipe, error: :inherit, settings: settings + [tokens] }
   :started(server) = exec.start(command, options) else panic("the server didn't start")
   if Exec.stream(server, :output)?.next() is none { panic("the server didn't start") }
   server
