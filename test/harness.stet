@@ -78,9 +78,12 @@ pub fn permits(count: Size, size: Size) -> List<Chunk> {
 
 pub fn notes() -> List<Chunk> { table_of("n", 2_000, 1, _ => "\tnote") }
 
+pub fn plan_body(chunks: [Chunk]) -> Text {
+  chunks.map(chunk => plan_line(chunk.id, chunk.body)).join("")
+}
+
 pub fn Client.plan(edit self, chunks: [Chunk]) {
-  body = chunks.map(chunk => plan_line(chunk.id, chunk.body)).join("")
-  check(@send("PLAN", body), "OK {chunks.size}")
+  check(@send("PLAN", plan_body(chunks)), "OK {chunks.size}")
 }
 
 pub fn Client.deliver(edit self, chunks: [Chunk]) {

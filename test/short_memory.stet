@@ -2,7 +2,7 @@
 import exec
 import net
 import settings
-import ./harness { check, Chunk, Client, permits, sites, start }
+import ./harness { check, Chunk, Client, permits, plan_body, sites, start }
 
 fn start_small(port: net.Port, folder: Str) -> exec.Child {
   start(port, folder, [exec.EnvVar { name: "STET_MEMORY", value: "200M" }])
@@ -21,6 +21,11 @@ fn fill(edit client: Client, chunks: [Chunk]) -> Int {
 
 fn blames_memory(reply: Str) -> Bool { reply.starts_with("ERR down ") and reply.contains("memory") }
 
+// For a change to every record, which can't fit.
+fn check_down(reply: Str) {
+  if not blames_memory(reply) { check(reply, "ERR down, for want of memory") }
+}
+
 fn check_answer_or_down(port: net.Port, request: Str, answer: [Text]) {
   var client = Client.connect(port)
   reply = client.ask(request)
@@ -34,6 +39,8 @@ fn check_ranking(port: net.Port, chunks: [Chunk], are_held: Bool) {
   folder = "data-{are_held}"
   var server = start_small(port, folder), client = Client.connect(port)
   client.plan(if are_held { sites() + chunks } else { copy chunks })
+  large = "large:0\t\t{"x".repeat(15 << 20)}"
+  check(client.supply(large), "OK accepted")
   count = 5_000 * fill(edit client, chunks)
   status = client.ask("STATUS")
 
@@ -43,10 +50,18 @@ fn check_ranking(port: net.Port, chunks: [Chunk], are_held: Bool) {
       server = start_small(port, folder)
     }
 
+    check_answer_or_down(port, "GET large:0", ["OK {large}"])
+    check_answer_or_down(port, "SHOW large:0", ["OK admitted\t{large}"])
+    check_answer_or_down(port, "FEED 0", ["OK 1", "1\t1\t{large}"])
+
+    client = Client.connect(port)
     if are_held {
       check_answer_or_down(port, "WANT", ["OK 1", "sites 0 999 {count}"])
+      check_down(client.send("CHUNK sites 0 999", sites()[0].body))
     } else {
       check_answer_or_down(port, "GAPS", ["OK 1", "sites:0 unplanned {count / 1_000}"])
+      check_down(client.supply(List.filled_by(1_000, key => "sites:{key}\t\tx\n").join("")))
+      check_down(client.send("PLAN", plan_body(sites() + chunks)))
     }
 
     client = Client.connect(port)
