@@ -94,7 +94,7 @@ only a supply mends a reference to an `absent` one.
 The errors `no_plan`, `plan_fixed`, `unknown_table`, `unknown_chunk`, `checksum`, `malformed`,
 `not_gap`, `not_admitted` and `no_record` change nothing. After `denied`, `bad_request` or `busy`,
 the connection is closed. After `down` (the disk or memory is full, or failing) or no reply, it's
-safe to send the same request again.
+safe to send the same request again. Any request that runs out of memory gets a `down` that says so.
 
 ## Filling gaps
 
@@ -272,8 +272,8 @@ ones.
   time.
 - All that a chunk sets free or strands is saved in one step, which holds up other chunks but not
   reads. For a million records at once, that took 20 to 110 s and about 1 GB, and for four million,
-  4 minutes and 3.5 GB. Without that much memory (`STET_MEMORY`), the connection is reset and the
-  chunk stays missing, so restart with more. Senders that follow `WANT` tend to leave fewer records
+  4 minutes and 3.5 GB. Without that much memory (`STET_MEMORY`), the chunk gets `down` and
+  stays missing, so restart with more. Senders that follow `WANT` tend to leave fewer records
   held.
 - With 338,506 records, of which 10,597 were stranded behind 527 gaps, 500 supplies of one record
   took 0.3 s in all. A supply searches until it finds another gap, so where each had to go down a

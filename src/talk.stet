@@ -19,6 +19,7 @@ const bad_request = "ERR bad_request the command is unknown, or its arguments ar
 const too_large =
   "ERR bad_request the body is over the limit of {protocol.max_body_size >> 20} MiB\n"
 
+const out_of_memory = "ERR down the server hasn't enough memory for this request\n"
 const busy = "ERR busy try again later\n"
 
 pub const options: listener.Options = listener.Options {
@@ -59,7 +60,17 @@ fn serve_requests(edit connection: listener.Connection, sender: Str) {
     // A body may follow a bad line, and it mustn't be run as commands, so the connection ends here.
     parsed = protocol.parse(line) catch _ { return connection.send(too_large) }
     request = parsed else return connection.send(bad_request)
-    reply = respond(edit connection, sender, request) catch e {
+    body = if request is :command(_, size) { connection.read_exact(size) } else { List<u8>() }
+    if request is not :query(_) { connection.flush() }  // Earlier replies shouldn't wait for this.
+    connection.send(reply_to(sender, request, body))
+  }
+}
+
+// The request has a task of its own, so that running out of memory ends that and not the
+// connection.
+fn reply_to(sender: Str, request: Request, body: [u8]) -> Text fails listener.EndReason {
+  tasks.isolated(() => {
+    reply = respond(sender, request, body) catch e {
       match e {
         Rejection(reason) => "ERR {reason.message()}"
         error.Error(failure) => {
@@ -70,30 +81,27 @@ fn serve_requests(edit connection: listener.Connection, sender: Str) {
       }
     }
 
-    connection.send("{reply}\n")
+    "{reply}\n"
+  }) catch tasks.StopReport(report) {
+    if report.reason is not :memory { fail listener.EndReason.aborted }
+    out_of_memory
   }
 }
 
-fn respond(edit connection: listener.Connection, sender: Str, request: Request) -> Text {
+fn respond(sender: Str, request: Request, body: [u8]) -> Text {
   // A command's reply is the one from a change that the store has saved.
   claim if succeeds and request is :command(_, _) {
     any saved_state.Database<State>.change<Text>(_, _) returned saved { saved == result }
   }
 
   match request {
-    :command(command, size) => {
-      body = connection.read_exact(size)
-      connection.flush()  // Earlier replies shouldn't wait for a long change.
-      saving.save(sender, command, body)
-    }
+    :command(command, _) => saving.save(sender, command, body)
     :want(count, table) => {
       queries.check_want(database.state(), table)
-      connection.flush()
       queries.want(latest_ranking.wants().items, count, table)
     }
     :gaps(count, table) => {
       database.state().check_has_plan()
-      connection.flush()
       queries.gaps(latest_ranking.gaps().items, count, table)
     }
     :query(query) => queries.run(database.state(), query)
