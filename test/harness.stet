@@ -101,3 +101,15 @@ pub fn send_notes_until(port: net.Port, id: Str) -> Int {
 
   panic("the record was never admitted")
 }
+
+pub fn time_of<E>(work: fn() fails E) -> Duration fails E {
+  started = Clock.monotonic()
+  work()
+  Clock.monotonic() - started
+}
+
+// Take the limit from other work on the same machine, so that its speed doesn't matter.
+pub fn check_time(what: Str, taken: Duration, limit: Duration) {
+  Log.line("{what} took {taken}, and may take {limit}")
+  if taken > limit { panic("it was too slow") }
+}
