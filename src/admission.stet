@@ -119,7 +119,8 @@ fn admit_group(
   state.admit(group)
   for done, member in group {
     invariant every id: RecordId {
-      if is_held(before, id) and group[..done].any(target => refers_to(before, id, target)) {
+      if guarantees.is_indexed(before, id)
+          and group[..done].any(target => refers_to(before, id, target)) {
         suspects.items().has(id)
       }
     }
@@ -191,7 +192,7 @@ fn Search.next_group(edit self, state: State, edit blocked: Set<RecordId>) -> Li
 
     match state.status(target) {
       some(:admitted(_, _)) => {}
-      some(:held) if not blocked.has(target) => @enter(state, target)
+      some(status) if status.is_held() and not blocked.has(target) => @enter(state, target)
       else => {
         proof dead_end(self, state, target)
         blocked.extend(@open)                          // Every open record leads here.

@@ -4,8 +4,8 @@ import ./admission
 import ./chunk { Line }
 import ./guarantees {
   adds_chunk, adds_supply, has_one_plan, has_true_leads, has_whole_feed, holds_none_in_vain,
-  is_absent, is_admitted, is_gap, is_missing, is_prompt, is_sound, is_stranded, is_supplied,
-  walks_miss_nothing,
+  is_absent, is_admitted, is_at_rest, is_gap, is_missing, is_prompt, is_sound, is_stranded,
+  is_supplied, walks_miss_nothing,
 }
 import ./ids { ChunkId, RecordId }
 import ./plan { Checksum, Plan }
@@ -50,7 +50,7 @@ pub fn run(edit state: State, sender: Str, command: Command, body: [u8]) -> Text
   }
 
   claim if has_true_leads(old state) { has_true_leads(state) }
-  claim if is_sound(old state) and has_true_leads(old state) and is_prompt(old state) {
+  claim if is_at_rest(old state) and has_true_leads(old state) and is_prompt(old state) {
     is_prompt(state)
   }
 
@@ -87,8 +87,8 @@ fn adopt(edit state: State, new_plan: Plan) fails Rejection {
 
   claim if is_prompt(old state) { is_prompt(state) }
 
-  claim if has_one_plan(old state) and is_sound(old state) { is_sound(state) }
-  claim if has_one_plan(old state) and is_sound(old state) and holds_none_in_vain(old state) {
+  claim if has_one_plan(old state) and is_at_rest(old state) { is_at_rest(state) }
+  claim if has_one_plan(old state) and is_at_rest(old state) and holds_none_in_vain(old state) {
     holds_none_in_vain(state)
   }
 
@@ -101,10 +101,10 @@ fn adopt(edit state: State, new_plan: Plan) fails Rejection {
 // An added chunk may cover gaps. The records that this rescues wait for that chunk, so there's
 // nothing to admit.
 fn rescue_covered(edit state: State, before: State) {
-  spec follows = is_sound(before) and guarantees.only_covers_gaps(before, old state)
+  spec follows = is_at_rest(before) and guarantees.only_covers_gaps(before, old state)
   claim guarantees.only_changes_statuses(old state, state)
   claim guarantees.have_same_feed(old state, state) and identical(state.leads, old state.leads)
-  claim if follows and state.is_plan_fixed() { is_sound(state) }
+  claim if follows and state.is_plan_fixed() { is_at_rest(state) }
   claim if follows and holds_none_in_vain(before) { holds_none_in_vain(state) }
 
   covered = rescue.covered_gaps(state, before)
@@ -114,7 +114,7 @@ fn rescue_covered(edit state: State, before: State) {
   state.hold_again(rescued)
   proof guarantees.ways_to_gaps_remain(planned, state)
   prove if follows and holds_none_in_vain(before) { stranding.has_all_held_in_vain(rescued, state) }
-  stranding.strand_from(edit state, rescued)
+  stranding.strand_from(edit state, before, [], rescued)
 }
 
 fn receive(edit state: State, id: ChunkId, body: [u8]) -> Text fails Rejection {
@@ -138,12 +138,15 @@ fn receive(edit state: State, id: ChunkId, body: [u8]) -> Text fails Rejection {
     succeeds and result == "OK accepted"
   }
 
-  claim if is_sound(old state) and holds_none_in_vain(old state) and walks_miss_nothing(old state) {
+  claim if is_at_rest(old state)
+      and holds_none_in_vain(old state)
+      and walks_miss_nothing(old state) {
     holds_none_in_vain(state)
   }
 
+  claim if is_at_rest(old state) { is_at_rest(state) }
   claim if has_true_leads(old state) { has_true_leads(state) }
-  claim if is_sound(old state) and has_true_leads(old state) and is_prompt(old state) {
+  claim if is_at_rest(old state) and has_true_leads(old state) and is_prompt(old state) {
     is_prompt(state)
   }
 
@@ -163,6 +166,7 @@ fn receive(edit state: State, id: ChunkId, body: [u8]) -> Text fails Rejection {
   stranding.strand_records(edit state, before, id, arrived)
   proof guarantees.leads_stay_true(before, state)
   admission.admit_freed_records(edit state, before, arrived)
+  state.settle(arrived)
   "OK accepted"
 }
 
@@ -206,19 +210,20 @@ fn fill_gaps(edit state: State, sender: Str, lines: [Line]) {
     if is_admitted(old state, id) { state.records.row(id) == (old state).records.row(id) }
   }
 
-  claim if is_sound(old state) { is_sound(state) }
+  claim if is_at_rest(old state) { is_at_rest(state) }
   claim if has_whole_feed(old state) { has_whole_feed(state) }
   claim if has_true_leads(old state) { has_true_leads(state) }
-  claim if holds_none_in_vain(old state) { holds_none_in_vain(state) }
-  claim if is_sound(old state) and has_true_leads(old state) and is_prompt(old state) {
+  claim if is_at_rest(old state) and holds_none_in_vain(old state) { holds_none_in_vain(state) }
+  claim if is_at_rest(old state) and has_true_leads(old state) and is_prompt(old state) {
     is_prompt(state)
   }
 
   before = copy state
   unsettled = add_and_rescue(edit state, before, sender, lines)
-  stranding.strand_from(edit state, unsettled)
+  stranding.strand_from(edit state, before, lines.map(line => line.id), unsettled)
   proof guarantees.leads_stay_true(before, state)
   admission.admit_freed_records(edit state, before, unsettled)
+  state.settle(unsettled)
 }
 
 // Returns the supplied records and the rescued ones, all of which it leaves held.
@@ -233,16 +238,16 @@ fn add_and_rescue(edit state: State, before: State, sender: Str, lines: [Line]) 
       or (result.has(id) and guarantees.is_held(state, id))
   }
 
-  claim if is_sound(before) { is_sound(state) }
+  claim if is_at_rest(before) { is_sound(state) }
   claim if holds_none_in_vain(before) { stranding.has_all_held_in_vain(result, state) }
 
   supplied = lines.map(line => line.id)
   state.add_supply(lines, sender)
 
-  prove if is_sound(before) { rescue.follows(before, state, supplied) }
+  prove if is_at_rest(before) { rescue.follows(before, state, supplied) }
   spec added = state
   rescued = rescue.find_rescued(state, before, supplied)
-  state.hold_again(rescued)
+  state.hold_again(rescued, may_admit: true)
   proof guarantees.ways_to_gaps_remain(added, state)
   supplied + rescued
 }

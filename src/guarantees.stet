@@ -55,19 +55,32 @@ pub spec fn refers_to(state: State, id: RecordId, target: RecordId) -> Bool {
 }
 
 pub spec fn is_held(state: State, id: RecordId) -> Bool {
-  state.records.row(id)?.status is some(:held)
+  state.records.row(id)?.status is some(:held | :arriving | :rescued)
+}
+
+pub spec fn is_unsettled(state: State, id: RecordId) -> Bool {
+  state.records.row(id)?.status is some(:arriving | :rescued)
+}
+
+pub spec fn is_settled(state: State) -> Bool {
+  every id: RecordId { not is_unsettled(state, id) }
+}
+
+// Whether the index has the record's references.
+pub spec fn is_indexed(state: State, id: RecordId) -> Bool {
+  state.records.row(id)?.status is some(:held | :stranded(_) | :rescued)
 }
 
 pub spec fn is_stuck(state: State, id: RecordId, stuck: Stuck) -> Bool {
   match stuck {
-    :held => is_held(state, id)
+    :held => is_held(state, id) and not is_unsettled(state, id)
     :stranded => is_stranded(state, id)
   }
 }
 
 pub spec fn deserves_status(state: State, id: RecordId, record: Record) -> Bool {
   match record.status {
-    :held => true
+    :held | :arriving | :rescued => true
     // An admitted record never points to one that hasn't been admitted.
     :admitted(_, _) => every target in record.references { is_admitted(state, target) }
     :stranded(_) => leads_to_gap(state, id)
@@ -82,8 +95,11 @@ pub spec fn is_sound(state: State) -> Bool {
   }
 }
 
+// A state is sound even partway through a change, and is at rest between changes.
+pub spec fn is_at_rest(state: State) -> Bool { is_sound(state) and is_settled(state) }
+
 pub proof fn a_new_state_is_sound() {
-  claim is_sound(State.new()) and has_one_plan(State.new()) and has_whole_feed(State.new())
+  claim is_at_rest(State.new()) and has_one_plan(State.new()) and has_whole_feed(State.new())
   claim is_prompt(State.new()) and holds_none_in_vain(State.new())
   claim has_true_leads(State.new())
 }
@@ -167,7 +183,8 @@ pub spec fn only_changes_statuses(before: State, after: State) -> Bool {
 // Nothing changes but the statuses of records that were held.
 pub spec fn only_settles(before: State, after: State) -> Bool {
   only_changes_statuses(before, after) and every id: RecordId {
-    is_held(before, id) or after.records.row(id) == before.records.row(id)
+    (is_held(before, id) and not is_unsettled(after, id))
+      or after.records.row(id) == before.records.row(id)
   }
 }
 
@@ -183,6 +200,20 @@ pub spec fn holds_again(before: State, after: State, ids: [RecordId]) -> Bool {
     and every id: RecordId {
       if ids.has(id) and is_stranded(before, id) {
         is_held(after, id)
+      } else {
+        after.records.row(id) == before.records.row(id)
+      }
+    }
+}
+
+// Nothing changes, except that those of these records that were unsettled are just held.
+pub spec fn settles(before: State, after: State, ids: [RecordId]) -> Bool {
+  only_changes_statuses(before, after)
+    and before.admitted_count == after.admitted_count
+    and identical(before.leads, after.leads)
+    and every id: RecordId {
+      if ids.has(id) and is_unsettled(before, id) {
+        is_stuck(after, id, :held)
       } else {
         after.records.row(id) == before.records.row(id)
       }

@@ -3,7 +3,8 @@
 part rescue/proofs
 
 import ./guarantees {
-  is_admitted, is_gap, is_sound, is_stranded, leads_to_gap, leads_to_gap_within, refers_to,
+  is_admitted, is_gap, is_indexed, is_sound, is_stranded, leads_to_gap, leads_to_gap_within,
+  refers_to,
 }
 import ./ids { RecordId }
 import ./reach { Steps }
@@ -16,7 +17,7 @@ pub fn covered_gaps(state: State, before: State) -> List<RecordId> {
   claim every id: RecordId {
     every target: RecordId {
       if refers_to(before, id, target) and is_newly_planned(before, state, target) {
-        is_admitted(before, id) or result.has(target)
+        is_admitted(before, id) or guarantees.is_unsettled(before, id) or result.has(target)
       }
     }
   }

@@ -118,6 +118,8 @@ fn Server.respond(edit self, request: protocol.Request, body: Str) -> Text {
       reply = commands.run(edit draft, @sender, command, body)
       saved_state.run_rules(@state, draft, edit tx)
       expect tx.broken_rule is none
+      expect draft.admitted_count + draft.held_count() + draft.stranded_count()
+        == draft.records.size()
       @state = draft
       reply
     }

@@ -3,8 +3,8 @@ import server/saved_state
 import server/store
 import ./chunk { Line }
 import ./guarantees {
-  has_one_plan, has_true_leads, has_whole_feed, holds_none_in_vain, is_awaited, is_gap, is_missing,
-  is_prompt, is_sound,
+  has_one_plan, has_true_leads, has_whole_feed, holds_none_in_vain, is_at_rest, is_awaited, is_gap,
+  is_missing, is_prompt, is_sound,
 }
 import ./ids { ChunkId, RecordId, TableName }
 import ./plan { Checksum, Plan, Ranges }
@@ -21,6 +21,13 @@ pub type Status =
   // gap's is 0, so records can't be stranded just by blaming one another. A supply or a plan may
   // close that gap and leave it stranded by another, and the distance then stays as it was.
   | stranded(distance: Size)
+  // These two count as held, and last only until the end of the change that adds or rescues the
+  // record. They put off adding index keys until its status is settled, since the store takes
+  // quadratic time over keys that one change adds and then removes.
+  | arriving
+  | rescued
+
+pub fn Status.is_held(self) -> Bool { self is :held | :arriving | :rescued }
 
 // The two ways for a record not to be admitted.
 pub type Stuck = held | stranded
@@ -65,7 +72,7 @@ pub RecordIndexes is store.Indexes<RecordId, Record> {
     claim every target: RecordId {
       @target.has(target)
         == ((old @target).has(target)
-          or (record.status is not :admitted(_, _) and record.references.has(target)))
+          or (not (record.status is :admitted(_, _) | :arriving) and record.references.has(target)))
     }
 
     claim every word: Text {
@@ -79,6 +86,8 @@ pub RecordIndexes is store.Indexes<RecordId, Record> {
       :held => @status.add("held")
       :admitted(position, _) => return @position.add_unique(position)
       :stranded(_) => @status.add("stranded")
+      :arriving => return
+      :rescued => {}  // It keeps the targets that it had.
     }
 
     for target in record.references { @target.add(target) }
@@ -142,7 +151,7 @@ pub State is saved_state.Stored {
       after.suppliers.size() > before.suppliers.size() or after.chunk_count() > before.chunk_count()
     outcomes_are_final = after.records.all_changes(before.records, (_, was, now) => {
       earlier = was else return true
-      may_change = earlier.status is :held or (earlier.status is :stranded(_) and may_rescue)
+      may_change = earlier.status.is_held() or (earlier.status is :stranded(_) and may_rescue)
       may_change and now is some(later) and later.references == earlier.references
     })
 
@@ -188,14 +197,14 @@ pub State is saved_state.Stored {
 
     if not tx.skips_proof {
       proved require if has_one_plan(before) { has_one_plan(after) and plan_is_fixed }
-      proved require if has_one_plan(before) and is_sound(before) { is_sound(after) }
+      proved require if has_one_plan(before) and is_at_rest(before) { is_at_rest(after) }
       proved require if has_whole_feed(before) { has_whole_feed(after) }
       proved require if has_true_leads(before) { has_true_leads(after) }
-      proved require if is_sound(before) and has_true_leads(before) and is_prompt(before) {
+      proved require if is_at_rest(before) and has_true_leads(before) and is_prompt(before) {
         is_prompt(after)
       }
 
-      proved require if is_sound(before)
+      proved require if is_at_rest(before)
           and has_one_plan(before)
           and holds_none_in_vain(before)
           and guarantees.walks_miss_nothing(before) {
@@ -364,7 +373,9 @@ pub fn State.record(self, id: RecordId) -> Record {
 
 pub fn State.status(self, id: RecordId) -> Status? { @records.read(id, record => record.status) }
 
-pub fn State.is_held(self, id: RecordId) -> Bool { @status(id) is some(:held) }
+pub fn State.is_held(self, id: RecordId) -> Bool {
+  @status(id) is some(status) and status.is_held()
+}
 
 pub fn State.is_admitted(self, id: RecordId) -> Bool { @status(id) is some(:admitted(_, _)) }
 
@@ -388,7 +399,7 @@ pub fn State.standing(self, id: RecordId) -> Standing {
 
   match @status(id) {
     some(:admitted(_, _)) => :admitted
-    some(:held) => :held
+    some(:held | :arriving | :rescued) => :held
     some(:stranded(_)) => :stranded
     none => {
       chunk = @chunk_covering(id) else return :unplanned
@@ -408,8 +419,8 @@ pub fn State.is_gap(self, id: RecordId) -> Bool {
 fn State.distance_to_gap(self, id: RecordId) -> Size? {
   match @status(id) {
     some(:stranded(distance)) => distance
-    some(:admitted(_, _)) | some(:held) => none
-    none => if @standing(id).is_broken() { 0 } else { none }
+    some(_) => none
+    none => if @awaited_chunk(id) is none { 0 } else { none }
   }
 }
 
@@ -427,11 +438,10 @@ pub fn State.stuck_ids(self, stuck: Stuck) -> List<RecordId> {
   }
 }
 
-// Leaves out those that are admitted.
+// Leaves out those that are admitted or arriving.
 pub fn State.referrers(self, target: RecordId) -> List<RecordId> {
   claim every id: RecordId {
-    result.has(id)
-      == (not guarantees.is_admitted(self, id) and guarantees.refers_to(self, id, target))
+    result.has(id) == (guarantees.is_indexed(self, id) and guarantees.refers_to(self, id, target))
   }
 
   @records.all_with_key(it => it.target, target).keys()
@@ -444,7 +454,7 @@ pub fn State.referrers_in(self, span: ChunkId) -> List<RecordId> {
   @records.all_by(it => it.target).from(span.first_id()).through(span.last_id()).keys()
 }
 
-// The new records start out held.
+// The new records start out arriving, so the caller has to `settle` them.
 pub fn State.add_chunk(edit self, id: ChunkId, lines: [Line]) {
   require @awaited_chunk(id.first_id()) == id
   require lines.all(line => id.covers(line.id))
@@ -482,15 +492,15 @@ pub fn State.add_chunk(edit self, id: ChunkId, lines: [Line]) {
       @records.row(other) == marked.records.row(other)
         or (id.covers(other)
           and marked.records.row(other) is none
-          and @records.row(other)?.status is some(:held))
+          and @records.row(other)?.status is some(:arriving))
     }
 
-    @records.insert(line.id, Record { references: line.references })
+    @records.insert(line.id, Record { references: line.references, status: :arriving })
     @contents.insert(line.id, line.data)
   }
 }
 
-// The new records start out held, as a chunk's do.
+// The new records start out arriving, as a chunk's do.
 pub fn State.add_supply(edit self, lines: [Line], sender: Str) {
   require lines.all(line => @is_gap(line.id))
   claim guarantees.adds_supply(old self, self, lines, sender)
@@ -507,7 +517,7 @@ pub fn State.add_supply(edit self, lines: [Line], sender: Str) {
     invariant guarantees.adds_supply(old self, self, lines[..done], sender)
     invariant @suppliers.size() == old @suppliers.size() + done
 
-    @records.insert(line.id, Record { references: line.references })
+    @records.insert(line.id, Record { references: line.references, status: :arriving })
     @contents.insert(line.id, line.data)
     @suppliers.insert(line.id, sender)
   }
@@ -522,12 +532,45 @@ pub fn State.was_supplied(self, line: Line) -> Bool {
     and @contents.get(line.id) == line.data
 }
 
-// Those of these records that are stranded are held again.
-pub fn State.hold_again(edit self, ids: [RecordId]) {
+// Those of these records that are stranded are held again. If the caller may go on to admit them,
+// it has to `settle` them too.
+pub fn State.hold_again(edit self, ids: [RecordId], may_admit: Bool = false) {
   claim guarantees.holds_again(old self, self, ids)
+  claim if not may_admit and guarantees.is_settled(old self) { guarantees.is_settled(self) }
 
   for id in ids {
     if @status(id) is some(:stranded(_)) {
+      @records.put(id, Record { ..@record(id), status: if may_admit { :rescued } else { :held } })
+    }
+  }
+}
+
+// Ends a change that added or rescued these records. Those that it hasn't admitted or stranded stay
+// held.
+pub fn State.settle(edit self, ids: [RecordId]) {
+  claim guarantees.settles(old self, self, ids)
+  claim if is_sound(old self) { is_sound(self) } by {
+    guarantees.ways_to_gaps_remain(old self, self)
+  }
+
+  claim if is_prompt(old self) { is_prompt(self) } by {
+    guarantees.statuses_do_not_matter(old self, self)
+  }
+
+  claim if has_true_leads(old self) { has_true_leads(self) } by {
+    guarantees.leads_stay_true(old self, self)
+  }
+
+  claim if has_whole_feed(old self) { has_whole_feed(self) } by {
+    guarantees.same_feed_stays_whole(old self, self)
+  }
+
+  claim if holds_none_in_vain(old self) { holds_none_in_vain(self) }
+
+  for done, id in ids {
+    invariant guarantees.settles(old self, self, ids[..done])
+
+    if @status(id) is some(:arriving | :rescued) {
       @records.put(id, Record { ..@record(id), status: :held })
     }
   }
@@ -549,7 +592,7 @@ pub fn State.admit(edit self, group: [RecordId]) {
   members = Set.of(group)
   is_ready = members.size == group.size and group.all(id => {
     @records.get(id) is some(record)
-      and record.status is :held
+      and record.status.is_held()
       and record.references.all(target => members.has(target) or @is_admitted(target))
   })
 
@@ -583,16 +626,24 @@ pub fn State.strand_if_broken(edit self, id: RecordId) -> Bool {
 
   claim if has_whole_feed(old self) { has_whole_feed(self) }
 
-  if not @is_held(id) { return false }
-  record = @record(id)
+  some(some(distance)) = @records.read(id, record => @distance_from_cause(record)) else return false
+  prove if is_sound(self) { guarantees.leads_to_gap(self, id) }
+  @records.put(id, Record { ..@record(id), status: :stranded(distance + 1) })
+  true
+}
+
+// If the record is held and has a broken reference, returns the first one's distance to a gap.
+fn State.distance_from_cause(self, record: Record) -> Size? {
+  claim (result is not none)
+    == (record.status.is_held()
+      and any target in record.references { guarantees.is_hopeless(self, target) })
+
+  if not record.status.is_held() { return none }
   for target in record.references {
-    if @distance_to_gap(target) is some(distance) {
-      @records.put(id, Record { ..record, status: :stranded(distance + 1) })
-      return true
-    }
+    if @distance_to_gap(target) is some(distance) { return distance }
   }
 
-  false
+  none
 }
 
 // ## Leads

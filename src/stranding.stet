@@ -1,4 +1,6 @@
 // Finds the held records that a new chunk or supply shows to lead to a gap.
+part stranding/proofs
+
 import ./guarantees {
   has_whole_feed, holds_none_in_vain, is_gap, is_held, is_held_in_vain, is_sound, is_stranded,
   only_strands, refers_to, walks_miss_nothing,
@@ -16,40 +18,83 @@ pub fn strand_records(edit state: State, before: State, chunk: ChunkId, arrived:
   claim only_strands(old state, state)
   claim if follows(before, old state, chunk, arrived) { holds_none_in_vain(state) }
 
-  strand_from(edit state, referrers_to_gaps(before, chunk, arrived) + arrived)
+  strand_from(edit state, before, arrived, referrers_to_gaps(before, chunk, arrived) + arrived)
 }
 
 // Strands each suspect that has a broken reference, which breaks the references to it in turn.
-pub fn strand_from(edit state: State, take suspects: List<RecordId>) {
+pub fn strand_from(edit state: State, before: State, arrived: [RecordId], suspects: [RecordId]) {
+  spec misses_none =
+    has_all_held_in_vain(suspects, old state) and knows_referrers(before, old state, arrived)
   claim if is_sound(old state) { is_sound(state) }
   claim if has_whole_feed(old state) { has_whole_feed(state) }
   claim only_strands(old state, state)
-  claim if has_all_held_in_vain(old suspects, old state) { holds_none_in_vain(state) }
+  claim if misses_none { holds_none_in_vain(state) }
 
-  while suspects.pop() is some(id) {
+  var stranded = List<RecordId>()
+  strand_each(edit state, suspects, edit stranded)
+  if stranded.is_empty() { return }
+
+  new_referrers = referrers_among(state, arrived)
+  while stranded.pop() is some(id) {
+    invariant only_strands(old state, state) and has_referrers(new_referrers, state, arrived)
+    invariant every other in stranded { is_stranded(state, other) }
+    invariant if misses_none { has_all_causes(stranded, state) }
+
+    var referrers = before.referrers(id)
+    if new_referrers.get(id) is some(others) { referrers.extend(others) }
+    prove every other: RecordId {
+      if misses_none and is_held(state, other) and refers_to(state, other, id) {
+        referrers.has(other)
+      }
+    }
+
+    strand_each(edit state, referrers, edit stranded)
+  }
+}
+
+fn strand_each(edit state: State, suspects: [RecordId], edit stranded: List<RecordId>) {
+  claim if is_sound(old state) { is_sound(state) }
+  claim if has_whole_feed(old state) { has_whole_feed(state) }
+  claim only_strands(old state, state)
+  claim every id in suspects { not is_held_in_vain(old state, id) or not is_held(state, id) }
+  claim notes_strandings(old state, state, old stranded, stranded)
+
+  for done, id in suspects {
     invariant only_strands(old state, state)
-    invariant if has_all_held_in_vain(old suspects, old state) {
-      has_all_held_in_vain(suspects, state)
+    invariant every other in suspects[..done] {
+      not is_held_in_vain(old state, other) or not is_held(state, other)
     }
 
-    if state.strand_if_broken(id) { suspects.append(state.referrers(id)) }
+    invariant notes_strandings(old state, state, old stranded, stranded)
+
+    if state.strand_if_broken(id) { stranded.push(id) }
   }
 }
 
-pub spec fn has_all_held_in_vain(suspects: [RecordId], state: State) -> Bool {
-  every id: RecordId { not is_held_in_vain(state, id) or suspects.has(id) }
-}
+// The index doesn't have the records that are arriving. So for each record that isn't admitted,
+// this returns those of them that are held and refer to it.
+fn referrers_among(state: State, arrived: [RecordId]) -> Map<RecordId, List<RecordId>> {
+  claim has_referrers(result, state, arrived)
 
-// `state` is `before` with these records added and held, and with the rest of the chunk as gaps.
-spec fn follows(before: State, state: State, chunk: ChunkId, arrived: [RecordId]) -> Bool {
-  holds_none_in_vain(before) and walks_miss_nothing(before) and every id: RecordId {
-    if arrived.has(id) {
-      is_held(state, id)
-    } else {
-      state.records.row(id) == before.records.row(id)
-        and (chunk.covers(id) or is_gap(state, id) == is_gap(before, id))
+  var referrers = Map<RecordId, List<RecordId>>()
+  for done, id in arrived {
+    invariant has_referrers(referrers, state, arrived[..done])
+
+    if not state.is_held(id) { continue }
+    targets = state.record(id).references
+    for at, target in targets {
+      invariant has_referrers(referrers, state, arrived[..done])
+      invariant every other in targets[..at] {
+        not is_unadmitted(state, other) or lists(referrers, other, id)
+      }
+
+      if state.status(target) is some(status) and status is not :admitted(_, _) {
+        referrers.get_or_insert(target, []).push(id)
+      }
     }
   }
+
+  referrers
 }
 
 // Returns the held and stranded records that refer to a key which this chunk covers but left out.
@@ -75,23 +120,4 @@ fn referrers_to_gaps(state: State, chunk: ChunkId, arrived: [RecordId]) -> List<
   }
 
   referrers + state.referrers_in(ChunkId { ..chunk, first: next })
-}
-
-spec fn has_referrers_to_gaps(
-  found: [RecordId],
-  state: State,
-  chunk: ChunkId,
-  arrived: [RecordId],
-  last: Int,
-) -> Bool {
-  every id: RecordId {
-    every target: RecordId {
-      if is_held(state, id)
-          and refers_to(state, id, target)
-          and chunk.covers(target)
-          and target.key <= last {
-        arrived.has(target) or found.has(id)
-      }
-    }
-  }
 }

@@ -3,7 +3,7 @@ part of admission
 
 // `state` is `before` with these records added, and with none admitted yet.
 pub spec fn follows(before: State, state: State, arrived: [RecordId]) -> Bool {
-  is_sound(before)
+  guarantees.is_at_rest(before)
     and is_prompt(before)
     and is_sound(state)
     and has_true_leads(state)

@@ -27,7 +27,7 @@ pub spec fn holds_none_in_vain(state: State) -> Bool {
 pub spec fn has_referrers_in(found: [RecordId], state: State, span: ChunkId) -> Bool {
   every id: RecordId {
     every target: RecordId {
-      if is_held(state, id) and refers_to(state, id, target) and span.covers(target) {
+      if is_stuck(state, id, :held) and refers_to(state, id, target) and span.covers(target) {
         found.has(id)
       }
     }

@@ -110,7 +110,7 @@ pub spec fn keeps_records(before: State, after: State) -> Bool {
 
 // It was held before, and nothing that it refers to has been admitted since.
 pub spec fn is_untouched(before: State, after: State, id: RecordId) -> Bool {
-  is_held(before, id) and every target: RecordId {
+  is_stuck(before, id, :held) and every target: RecordId {
     if refers_to(before, id, target) and is_admitted(after, target) { is_admitted(before, target) }
   }
 }

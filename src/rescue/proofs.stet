@@ -3,7 +3,7 @@ part of rescue
 
 // `state` has every record of `before`, and of the gaps that they refer to, all but these.
 pub spec fn follows(before: State, state: State, closed: [RecordId]) -> Bool {
-  is_sound(before) and guarantees.keeps_records(before, state) and every id: RecordId {
+  guarantees.is_at_rest(before) and guarantees.keeps_records(before, state) and every id: RecordId {
     every target: RecordId {
       if refers_to(before, id, target) and is_gap(before, target) {
         is_gap(state, target) or closed.has(target)
@@ -47,7 +47,7 @@ spec fn has_referrers(suspects: [RecordId], state: State, targets: [RecordId]) -
   every id: RecordId {
     every target: RecordId {
       if targets.has(target) and refers_to(state, id, target) {
-        is_admitted(state, id) or suspects.has(id)
+        not is_indexed(state, id) or suspects.has(id)
       }
     }
   }
@@ -63,7 +63,7 @@ spec fn misses_none(
   every id: RecordId {
     every target: RecordId {
       if (closed.has(target) or verdicts.rescued.has(target)) and refers_to(before, id, target) {
-        is_admitted(before, id) or suspects.has(id) or verdicts.has(id)
+        not is_indexed(before, id) or suspects.has(id) or verdicts.has(id)
       }
     }
   }
