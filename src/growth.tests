@@ -7,6 +7,7 @@ import server/rules
 import server/saved_state
 import ./commands
 import ./protocol
+import ./ranking
 import ./samples { checksum_of, plan_body, Sample, sample }
 import ./state { database }
 
@@ -177,4 +178,36 @@ fn work_of_adding_a_chunk(admitted: Size) -> Int {
 
 test "adding a chunk takes no more work for the records that have been admitted" {
   expect work_of_adding_a_chunk(2_000) < 2 * work_of_adding_a_chunk(100)
+}
+
+// Each record has a hole of its own, which is a missing chunk if they're held and otherwise a gap.
+// They're linked only within families of four, whose keys may be adjacent or far apart.
+fn ranking_work_per_record(count: Size, are_held: Bool, link: Relative, is_spread: Bool) -> Int {
+  var rng = random.new(1)
+  stride = if is_spread { count / 4 } else { 1 }
+  lines = List.filled_by(count, key => {
+    place = key / stride % 4
+    "{key}|x:{key} a:{key + (link.of(place, 4, edit rng) - place) * stride}|"
+  })
+
+  chunk = sample("a 0 {count}", lines)
+  missing = List.filled_by(if are_held { count } else { 0 }, key => sample("x {key} {key}", []))
+  with saved_state.Store = database.open_in("data-{count}") {
+    _ = work_of("PLAN", plan_body([chunk] + missing))
+    _ = work_of("CHUNK {chunk.id}", chunk.body)
+    state = database.state()
+    work = sim.bytes_allocated(() => {
+      holes = if are_held { ranking.rank(state).size } else { ranking.rank_gaps(state).size }
+      expect holes == count
+    })
+
+    work / count
+  }
+}
+
+test "where each hole has few records behind it, a ranking's work grows in step with the records" {
+  set_time_limit(120s)
+  (are_held, link, is_spread) = (each(true, false), each(Relative.all), each(true, false))
+  expect ranking_work_per_record(16_000, are_held, link, is_spread)
+    < 3 * ranking_work_per_record(500, are_held, link, is_spread) / 2
 }
