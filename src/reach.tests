@@ -27,6 +27,30 @@ test "counts agree with a plain search, over several batches of goals" {
   expect count_leading_to(links, goals) == goals.map(goal => plain_count(node_count, edges, goal))
 }
 
+test "counts agree with a search for each goal, in graphs that a pass mostly skips" (seed: u32) {
+  var rng = random.new(seed)
+  (node_count, spread) = (1 + rng.below(1_500), 1 << rng.below(11))
+  edges = List.filled_by(rng.below(2 * node_count), _ => {
+    from = rng.below(node_count)
+    (from, (from + rng.below(2 * spread + 1) - spread).floor_mod(node_count))
+  })
+
+  goals = List.filled_by(
+    150,
+    at => List.filled_by(rng.below(3), _ => (at + rng.below(spread)) % node_count),
+  )
+  links = graph_of(node_count, edges)
+  referrers = links.reversed()
+  expect count_leading_to(links, goals) == goals.map(goal => referrers.reachable(goal).size)
+}
+
+test "each node of a chain counts for every goal that's ahead of it" {
+  count = each(63, 64, 65, 128, 300)
+  links = graph_of(count, List.filled_by(count - 1, node => (node + 1, node)))
+  goals = List.filled_by(count, node => List.filled(1, node))
+  expect count_leading_to(links, goals) == List.filled_by(count, node => count - node)
+}
+
 // The proof of the counts supposes this, as `are_components`.
 test "the graph library's groups are circles, numbered so that no edge goes up" (seed: u32) {
   var rng = random.new(seed)

@@ -343,6 +343,55 @@ proof fn after_group(
   }
 }
 
+spec fn has_all_marked(blocks: BitSet, masks: [u64]) -> Bool {
+  every group, mask in masks { mask == 0 or blocks.has(group / block_size) }
+}
+
+// The first `done` groups have passed on their masks, and are in the tally.
+spec fn has_counted(
+  links: Graph,
+  groups: Components,
+  batch: [List<Int>],
+  masks: [u64],
+  tally: Tally,
+  done: Int,
+) -> Bool {
+  every bit in 0..batch.size {
+    has_spread(links, groups, batch[bit], masks, bit, done)
+      and tally.sum(bit) == count_below(links, groups, batch[bit], done)
+  }
+}
+
+// Groups with empty masks have nothing to pass on or to count.
+proof fn skips(
+  links: Graph,
+  groups: Components,
+  referrers: Graph,
+  batch: [List<Int>],
+  masks: [u64],
+  tally: Tally,
+  from: Int,
+  to: Int,
+) {
+  require masks.size == groups.count, 0 <= from <= to <= masks.size, batch.size <= batch_size
+  require every group in from..to { masks[group] == 0 }
+  require if condenses(links, groups, referrers) {
+    has_counted(links, groups, batch, masks, tally, from)
+  }
+
+  claim if condenses(links, groups, referrers) {
+    has_counted(links, groups, batch, masks, tally, to)
+  }
+
+  decreases to
+
+  if from < to {
+    skips(links, groups, referrers, batch, masks, tally, from, to - 1)
+    zero_has_no_bits()
+    after_group(links, groups, referrers, batch, masks, masks, to - 1)
+  }
+}
+
 spec fn share(amounts: [Int; 256], byte: Int, bit: Int) -> Int {
   if 0 <= byte < 256 and 0 <= bit and ((byte >> (bit % 8)) & 1) == 1 { amounts[byte] } else { 0 }
 }
@@ -350,7 +399,7 @@ spec fn share(amounts: [Int; 256], byte: Int, bit: Int) -> Int {
 spec fn Tally.sum(self, bit: Int) -> Int {
   opaque
   if 0 <= bit < 64 {
-    range_list(0, 256).sum(byte => share(@by_byte[bit / 8], byte, bit))
+    @for_all + range_list(0, 256).sum(byte => share(@by_byte[bit / 8], byte, bit))
   } else {
     0
   }
