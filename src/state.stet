@@ -570,8 +570,9 @@ pub fn State.settle(edit self, ids: [RecordId]) {
   for done, id in ids {
     invariant guarantees.settles(old self, self, ids[..done])
 
-    if @status(id) is some(:arriving | :rescued) {
-      @records.put(id, Record { ..@record(id), status: :held })
+    record = @record(id)
+    if record.status is :arriving | :rescued {
+      @records.put(id, Record { ..record, status: :held })
     }
   }
 }
