@@ -51,6 +51,7 @@ too.
   between references don't matter. A line that repeats a chunk's record isn't skipped, and gets
   `not_gap`.
 - A `SUPPLY` whose checksum isn't 64 hex digits is a `bad_request`, as one with a bad size is.
+- A request whose size is over the limit is told so only if the rest of its first line is good.
 - A connection is closed after 5 minutes of silence between requests, or 30 s within one. A request
   has 10 minutes to arrive.
 

@@ -257,7 +257,12 @@ records and ordering chunks, the work of taking a chunk less than doubles when t
 eight times as large. A supply's work doesn't grow with the records that stay stranded behind it,
 nor a plan's with those admitted. Other tests cover checksums, sign-in, paging, the time limits,
 racing senders, crashes, disk faults, the largest plan, chunk and supply, and the refusal of larger
-ones.
+ones. A ranking's work grows in step with the records where each gap or missing chunk has few behind
+it. The scripts in test/ also time large changes, and check the replies when memory is short.
+
+That a change gets in however long it takes, and whoever else is sending, is tested only by the
+scripts in slow/, which also try millions of records. They take about ten minutes, so `stet test`
+leaves them out. Run them with `stet build && slow/run`.
 
 ## Limits
 
@@ -270,25 +275,34 @@ ones.
   million held, or about 25 s if they lead through one another to 90,000 missing chunks. With
   nothing held, 100,000 missing chunks take 45 ms. So in a large migration, ask for many chunks at a
   time.
-- All that a chunk sets free or strands is saved in one step, which holds up other chunks but not
-  reads. For a million records at once, that took 20 to 110 s and about 1 GB, and for four million,
-  4 minutes and 3.5 GB. Without that much memory (`STET_MEMORY`), the chunk gets `down` and
-  stays missing, so restart with more. Senders that follow `WANT` tend to leave fewer records
-  held.
+- All that a chunk sets free or strands is saved in one step, however long that takes. Other
+  senders wait for it and are then served, and reads wait only while it's written. A step that takes
+  over two minutes is sometimes worked out twice, before its one reply.
+- Setting a million records free at once took 20 to 110 s and about 1 GB, and four million took
+  4 minutes and 4 GB. Without that much memory (`STET_MEMORY`), the chunk gets `down` and stays
+  missing, so restart with more. Senders that follow `WANT` tend to leave fewer records held.
+- A chunk of 100,000 records with 20 references each took 3 s after the records that it refers to,
+  and 17 s in all before them.
 - With 338,506 records, of which 10,597 were stranded behind 527 gaps, 500 supplies of one record
   took 0.3 s in all. A supply searches until it finds another gap, so where each had to go down a
   chain of 10,000 stranded records, they took 7 s. All that a supply rescues is saved in one step,
-  as above: a million took 75 s and 1.1 GB.
+  as above: a million took 26 s and 1 GB.
 - Adding a chunk to a migration of that size took 10 ms, or 0.2 s if it rescued all of the 10,600
   stranded records. A plan of 100,000 lines adds 0.1 to 0.3 s. Each addition reads the records that
   aren't admitted, which took 0.2 s where that was all of them.
 - Each record that a plan rescues is saved again, so a plan that rescues more than about 60,000 can
   take over a second. All 338,506 took 3 to 6 s, and a million took 8 s and 850 MB.
 - The first `GAPS` after each chunk, plan or supply ranks everything again. That took 10 ms for the
-  migration above, 0.5 s for a million stranded behind one gap, and 3 s for 1.5 million gaps.
+  migration above, 0.5 s for a million stranded behind one gap, and 4 s for two million with a gap
+  each. Where each gap has few records behind it, the time grows in step with the records.
+- Where many records lead through one another to many gaps, the time of `GAPS` grows with the records
+  times the gaps. A chain of a million, each with a gap of its own, takes about a minute, and one
+  twice as long takes four times that.
+- A ranking needs 100 to 300 MB for each million records, besides what holds them. Without it,
+  `WANT` or `GAPS` gets `down`, so restart with more memory.
 - A stranded record's references stay in an index, as a held one's do. With 3% of the records
-  stranded, that has no measurable cost. Where half or all were stranded as they arrived, loading
-  took 20 to 80% longer than without the index, and up to 40% more memory.
+  stranded, that has no measurable cost. Where half or all were stranded as they arrived, it took up
+  to 40% more memory.
 - Data from before supplies or added chunks existed opens as it is. Once a supply has been accepted,
   builds from before supplies refuse the folder.
 - If the end of the store's file is cut off, the server logs that and starts without those plans,
