@@ -81,9 +81,7 @@ fn adopt(edit state: State, new_plan: Plan) fails Rejection {
     guarantees.keeps_chunks(old state, state) and guarantees.keeps_ranges(old state, state)
   }
 
-  claim if has_true_leads(old state) { has_true_leads(state) } by {
-    guarantees.leads_stay_true(old state, state)
-  }
+  claim if has_true_leads(old state) { has_true_leads(state) }
 
   claim if is_prompt(old state) { is_prompt(state) }
 

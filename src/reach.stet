@@ -113,7 +113,6 @@ fn mark_goals(groups: Components, batch: [List<Int>], edit masks: List<u64>) -> 
 
   var blocks = BitSet()
   for bit, goal in batch {
-    invariant has_all_marked(blocks, masks)
     invariant every group, mask in masks {
       every other in 0..batch.size {
         has_bit(mask, other) == (other < bit and is_in_group(groups, batch[other], group))

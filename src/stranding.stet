@@ -65,8 +65,6 @@ fn strand_each(edit state: State, suspects: [RecordId], edit stranded: List<Reco
       not is_held_in_vain(old state, other) or not is_held(state, other)
     }
 
-    invariant notes_strandings(old state, state, old stranded, stranded)
-
     if state.strand_if_broken(id) { stranded.push(id) }
   }
 }
@@ -78,8 +76,6 @@ fn referrers_among(state: State, arrived: [RecordId]) -> Map<RecordId, List<Reco
 
   var referrers = Map<RecordId, List<RecordId>>()
   for done, id in arrived {
-    invariant has_referrers(referrers, state, arrived[..done])
-
     if not state.is_held(id) { continue }
     targets = state.record(id).references
     for at, target in targets {

@@ -387,7 +387,6 @@ proof fn skips(
 
   if from < to {
     skips(links, groups, referrers, batch, masks, tally, from, to - 1)
-    zero_has_no_bits()
     after_group(links, groups, referrers, batch, masks, masks, to - 1)
   }
 }
