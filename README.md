@@ -295,9 +295,9 @@ leaves them out. Run them with `stet build && slow/run`.
 - The first `GAPS` after each chunk, plan or supply ranks everything again. That took 10 ms for the
   migration above, 0.5 s for a million stranded behind one gap, and 4 s for two million with a gap
   each. Where each gap has few records behind it, the time grows in step with the records.
-- Where many records lead through one another to many gaps, the time of `GAPS` grows with the records
-  times the gaps. A chain of a million, each with a gap of its own, takes about a minute, and one
-  twice as long takes four times that.
+- Where many records lead through one another to many gaps, the time of `GAPS` grows with the
+  records times the gaps. A chain of a million, each with a gap of its own, takes about a minute,
+  and one twice as long takes four times that.
 - A ranking needs 100 to 300 MB for each million records, besides what holds them. Without it,
   `WANT` or `GAPS` gets `down`, so restart with more memory.
 - A stranded record's references stay in an index, as a held one's do. With 3% of the records
