@@ -3,8 +3,9 @@ import exec
 import net
 import settings
 import tasks
+import /test/bodies { Chunk }
 import /test/harness {
-  check, check_time, Chunk, Client, notes, send_notes_until, start, table_of, time_of,
+  check, check_time, Client, notes, send_notes_until, start, table_of, time_of,
 }
 
 fn fields(key: Int, references: Size) -> Text {

@@ -1,13 +1,12 @@
-import ./samples {
-  additions, checksum_of, department, example, inspections, permits, sample, Server, sites,
-}
+import /test/bodies { checksum_of, Chunk }
+import ./samples { additions, department, example, inspections, permits, sample, Server, sites }
 
 test "a chunk has to be in the plan, and to match its checksum" {
   var server = Server {}
   expect server.send_chunk(sites()).starts_with("ERR no_plan ")
   expect server.send_plan(department()) == "OK 3"
   for id in ["sites 1 8", "sites 2 9", "Sites 1 9", "owners 1 9"] {
-    expect server.send_chunk(samples.Sample { ..sites(), id }).starts_with("ERR unknown_chunk ")
+    expect server.send_chunk(Chunk { ..sites(), id }).starts_with("ERR unknown_chunk ")
   }
 
   expect server.send_chunk(sample("sites 1 9", ["1||Mill Lane"])).starts_with("ERR checksum ")
@@ -35,7 +34,7 @@ test "a chunk that was exported badly can be corrected by a new plan" {
 test "once a chunk has arrived, a plan can't change any range, or that chunk's checksum" {
   var server = Server.planned(department())
   expect server.send_chunk(permits()) == "OK accepted"
-  chunks: List<samples.Sample> = each(
+  chunks: List<Chunk> = each(
     [sites(), permits()],
     [sites(), permits(), sample("inspections 20 30", [])],
     [sites(), sample("permits 10 19", []), inspections()],
@@ -44,7 +43,7 @@ test "once a chunk has arrived, a plan can't change any range, or that chunk's c
 }
 
 test "a chunk whose lines end in CR alone isn't taken for one record, and can be corrected" {
-  bad_sites = samples.Sample { ..sites(), body: sites().body.replace("\n", "\r") }
+  bad_sites = Chunk { ..sites(), body: sites().body.replace("\n", "\r") }
   var server = Server.planned([bad_sites, permits(), inspections()])
   server.deliver([permits(), inspections()])
   expect server.send_chunk(bad_sites) == "ERR malformed line 1: it has a CR with no LF after it"
@@ -129,7 +128,7 @@ test "a later plan is taken whole or not at all, and is told which chunk is at f
   expect server.send_plan(all.reversed()) == "OK 4"
   expect server.send_plan(all + [sample("sites 9 15", [])]).starts_with("ERR malformed ")
   expect server.send_plan(example() + [sample("sites 9 15", [])]).starts_with("ERR malformed ")
-  expect server.send_plan(but_sites + [samples.Sample { ..example()[1], id: "sites 1 15" }])
+  expect server.send_plan(but_sites + [Chunk { ..example()[1], id: "sites 1 15" }])
     == "{fixed} the plan must still list sites 1 9"
   expect server.send_plan(but_sites + [sample("sites 10 19", []), sample("sites 1 9", [])])
     == "{fixed} sites 1 9, which is one of them, must keep its checksum"

@@ -5,10 +5,11 @@ import sim
 import system { FakeDisk }
 import server/rules
 import server/saved_state
+import /test/bodies { checksum_of, Chunk, plan_body }
 import ./commands
 import ./protocol
 import ./ranking
-import ./samples { checksum_of, plan_body, Sample, sample }
+import ./samples { sample }
 import ./state { database }
 
 with Fs, Disk, FileInfo, FileControl = FakeDisk.new()
@@ -27,7 +28,7 @@ fn work_of(line: Str, body: Str) -> Int {
 
 // Sends the chunks in this order, after which every record has to be admitted. It uses the real
 // store, since a State that's outside one is copied whole for each chunk.
-fn work_per_chunk(chunks: [Sample]) -> Int {
+fn work_per_chunk(chunks: [Chunk]) -> Int {
   with saved_state.Store = database.open_in("data-{chunks.size}") {
     _ = work_of("PLAN", plan_body(chunks))
     var work = 0
@@ -38,7 +39,7 @@ fn work_per_chunk(chunks: [Sample]) -> Int {
 }
 
 // Each record refers to the one before it, and the first chunk comes last.
-fn late_chain(count: Size) -> List<Sample> {
+fn late_chain(count: Size) -> List<Chunk> {
   chunks = List.filled_by(count, at => {
     keys = List.filled_by(10, i => 10 * at + i)
     sample("a {keys[0]} {keys[9]}", keys.map(key => "{key}|a:{max(key - 1, 0)}|"))
@@ -101,8 +102,8 @@ fn random_layouts(edit rng: random.Rng) -> List<Layout> {
 }
 
 // Returns `count` chunks of each table, in their order of arrival.
-fn chunks_of(layouts: [Layout], count: Size, edit rng: random.Rng) -> List<Sample> {
-  var timed = List<(Int, Sample)>()
+fn chunks_of(layouts: [Layout], count: Size, edit rng: random.Rng) -> List<Chunk> {
+  var timed = List<(Int, Chunk)>()
   for layout in layouts {
     for turn, number in layout.order.arrange(count, edit rng) {
       first = number * chunk_size

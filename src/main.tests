@@ -3,10 +3,8 @@ import tasks
 import server/scenarios {
   set_disk_fault, checkpoint, close, power_loss, send_sigterm, start, wait, write_bytes,
 }
-import ./samples {
-  additions, body_of, checksum_of, department, example, inspections, permits, plan_body, Sample,
-  sample, sites,
-}
+import /test/bodies { checksum_of, Chunk, plan_body }
+import ./samples { additions, body_of, department, example, inspections, permits, sample, sites }
 
 with scenarios
 
@@ -28,12 +26,12 @@ fn ask(connection: Str, command: Str) -> Text { send(connection, "{command}\n") 
 
 fn sign_in(connection: Str) { expect ask(connection, "AUTH {token}") == "OK ann" }
 
-fn send_plan(connection: Str, chunks: [Sample]) -> Text {
+fn send_plan(connection: Str, chunks: [Chunk]) -> Text {
   body = plan_body(chunks)
   send(connection, "PLAN {body.size}\n{body}")
 }
 
-fn send_chunk(connection: Str, chunk: Sample) -> Text {
+fn send_chunk(connection: Str, chunk: Chunk) -> Text {
   send(connection, "CHUNK {chunk.id} {chunk.body.size}\n{chunk.body}")
 }
 

@@ -2,7 +2,8 @@
 // everything out again from the plans, chunks and supplies that have arrived. It calls none of the
 // server's code.
 import random
-import ./samples { Sample, sample, Server }
+import /test/bodies { Chunk }
+import ./samples { sample, Server }
 
 type Place { table: Text, key: Int }
 type Row { place: Place, targets: List<Place> }
@@ -25,7 +26,7 @@ fn Part.covers(self, place: Place) -> Bool {
 
 fn Row.references(self) -> Text { @targets.map(to => to.word()).join(" ") }
 
-fn Part.sample(self) -> Sample {
+fn Part.sample(self) -> Chunk {
   sample(@name(), @rows.map(row => "{row.place.key}|{row.references()}|"))
 }
 

@@ -1,44 +1,34 @@
 // Chunks for tests, written as a sender would write them, and a server to send them to.
-import codec
-import sha256
 import server/saved_state
+import /test/bodies { checksum_of, Chunk, plan_body }
 import ./commands
 import ./protocol
 import ./queries
 import ./ranking
 import ./state { State }
 
-// `id` is "TABLE FIRST LAST".
-pub data Sample { id: Text, body: Text }
-
 // Each line's fields are separated by "|" in place of a tab, to be easier to read.
 pub fn body_of(lines: [Text]) -> Text { lines.map(line => "{line.replace("|", "\t")}\n").join("") }
 
-pub fn sample(id: Str, lines: [Text]) -> Sample { Sample { id, body: body_of(lines) } }
+pub fn sample(id: Str, lines: [Text]) -> Chunk { Chunk { id, body: body_of(lines) } }
 
-pub fn checksum_of(body: Str) -> Text { codec.hex(sha256.sha256(body)) }
-
-pub fn plan_body(chunks: [Sample]) -> Text {
-  chunks.map(chunk => "{chunk.id} {checksum_of(chunk.body)}\n").join("")
-}
-
-pub fn sites() -> Sample {
+pub fn sites() -> Chunk {
   sample("sites 1 9", ["1||Mill Lane", "2|inspections:20|Old Quarry"])
 }
 
-pub fn permits() -> Sample {
+pub fn permits() -> Chunk {
   sample("permits 10 19", ["10|sites:1|Fence", "11|sites:2|Blasting"])
 }
 
-pub fn inspections() -> Sample {
+pub fn inspections() -> Chunk {
   sample("inspections 20 29", ["20|permits:11|Failed", "21|permits:10|Passed"])
 }
 
 // Site 2, permit 11 and inspection 20 refer to one another in a circle.
-pub fn department() -> List<Sample> { [sites(), permits(), inspections()] }
+pub fn department() -> List<Chunk> { [sites(), permits(), inspections()] }
 
 // README.md's example, in which permit 12 refers to a site that doesn't exist.
-pub fn example() -> List<Sample> {
+pub fn example() -> List<Chunk> {
   [
     sample("permits 10 19", ["10|sites:1|Fence", "11|sites:2|Blasting", "12|sites:7|Shed"]),
     sample("sites 1 9", ["1||Mill Lane", "2|permits:11|Old Quarry"]),
@@ -46,7 +36,7 @@ pub fn example() -> List<Sample> {
 }
 
 // Two chunks for a later plan to add to that example.
-pub fn additions() -> List<Sample> {
+pub fn additions() -> List<Chunk> {
   [
     sample("inspections 1 9", ["1|permits:20|Passed", "2|permits:10|Failed", "3|permits:12|Due"]),
     sample("permits 20 29", ["20|sites:1|Porch"]),
@@ -56,18 +46,18 @@ pub fn additions() -> List<Sample> {
 // Handles requests as talk.stet does, but with no network and no disk.
 pub data Server { state: State = State.new(), sender: Text = "ann" }
 
-pub fn Server.planned(chunks: [Sample]) -> Server {
+pub fn Server.planned(chunks: [Chunk]) -> Server {
   var server = Server {}
   expect server.send_plan(chunks) == "OK {chunks.size}"
   server
 }
 
-pub fn Server.send_plan(edit self, chunks: [Sample]) -> Text {
+pub fn Server.send_plan(edit self, chunks: [Chunk]) -> Text {
   body = plan_body(chunks)
   @ask("PLAN {body.size}", body)
 }
 
-pub fn Server.send_chunk(edit self, chunk: Sample) -> Text {
+pub fn Server.send_chunk(edit self, chunk: Chunk) -> Text {
   @ask("CHUNK {chunk.id} {chunk.body.size}", chunk.body)
 }
 
@@ -76,7 +66,7 @@ pub fn Server.supply(edit self, lines: [Text]) -> Text {
   @ask("SUPPLY {checksum_of(body)} {body.size}", body)
 }
 
-pub fn Server.deliver(edit self, chunks: [Sample]) {
+pub fn Server.deliver(edit self, chunks: [Chunk]) {
   for chunk in chunks { expect @send_chunk(chunk) == "OK accepted" }
 }
 

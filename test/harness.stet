@@ -1,10 +1,9 @@
 // Starts the built server for a script, and talks to it. The program's path is in PROGRAM.
-import codec
 import exec
 import net
-import sha256
 import streams { LineReader }
 import tasks
+import ./bodies { checksum_of, Chunk, plan_body }
 
 pub unique type Client { socket: net.Conn, lines: LineReader }
 
@@ -24,14 +23,16 @@ pub fn Client.ask(edit self, request: Str) -> Text {
   @read()
 }
 
-pub fn Client.send(edit self, command: Str, body: Str) -> Text {
+fn Client.send(edit self, command: Str, body: Str) -> Text {
   @socket.add("{command} {body.size}\n{body}")
   @read()
 }
 
-pub fn Client.supply(edit self, body: Str) -> Text {
-  @send("SUPPLY {codec.hex(sha256.sha256(body))}", body)
-}
+pub fn Client.send_plan(edit self, chunks: [Chunk]) -> Text { @send("PLAN", plan_body(chunks)) }
+
+pub fn Client.send_chunk(edit self, chunk: Chunk) -> Text { @send("CHUNK {chunk.id}", chunk.body) }
+
+pub fn Client.supply(edit self, body: Str) -> Text { @send("SUPPLY {checksum_of(body)}", body) }
 
 pub fn Client.list(edit self, request: Str) -> List<Text> {
   count = @ask(request).strip_prefix("OK ")?.to_int() else panic("a listing was refused")
@@ -56,11 +57,6 @@ pub fn start(port: net.Port, folder: Str = "data", settings: [exec.EnvVar] = [])
   server
 }
 
-pub fn plan_line(id: Str, body: Str) -> Text { "{id} {codec.hex(sha256.sha256(body))}\n" }
-
-// `id` is "TABLE FIRST LAST".
-pub data Chunk { id: Text, body: Text }
-
 // Returns a table with keys from 0, in chunks of `size`. `fields` gives what follows a line's key.
 pub fn table_of(name: Str, count: Size, size: Size, fields: fn(Int) -> Text) -> List<Chunk> {
   List.filled_by(count / size, at => {
@@ -78,16 +74,10 @@ pub fn permits(count: Size, size: Size) -> List<Chunk> {
 
 pub fn notes() -> List<Chunk> { table_of("n", 2_000, 1, _ => "\tnote") }
 
-pub fn plan_body(chunks: [Chunk]) -> Text {
-  chunks.map(chunk => plan_line(chunk.id, chunk.body)).join("")
-}
-
-pub fn Client.plan(edit self, chunks: [Chunk]) {
-  check(@send("PLAN", plan_body(chunks)), "OK {chunks.size}")
-}
+pub fn Client.plan(edit self, chunks: [Chunk]) { check(@send_plan(chunks), "OK {chunks.size}") }
 
 pub fn Client.deliver(edit self, chunks: [Chunk]) {
-  for chunk in chunks { check(@send("CHUNK {chunk.id}", chunk.body), "OK accepted") }
+  for chunk in chunks { check(@send_chunk(chunk), "OK accepted") }
 }
 
 // Sends the notes in turn, pausing after each, until this record is admitted. Returns how many.

@@ -4,33 +4,31 @@ import exec
 import net
 import settings
 import tasks
-import ./harness { check, Client, plan_line, start }
+import ./bodies { Chunk }
+import ./harness { check, Client, start, table_of }
 
 const circle_size = 120_000
 const circle_chunk_size = 1_000
 
 // The most records in the most bytes. Each refers into the circle, and the first to a gap as well.
-fn largest_chunk() -> Text {
+fn largest_chunk() -> Chunk {
   var body = "0\tcircle:0 empty:0\t"
   for key in 1..100_000 { body.add("\n{key}\tcircle:{key}\t{"x".repeat(140)}") }
-  body + "x".repeat((16 << 20) - body.size)
+  Chunk { id: "large 0 99999", body: body + "x".repeat((16 << 20) - body.size) }
 }
 
-// Returns each chunk's body by its id. There are as many as a plan may have.
-fn make_chunks() -> Map<Text, Text> {
-  var chunks = Map<Text, Text>()
-  chunks["large 0 99999"] = largest_chunk()
-  for first in 0..circle_size by circle_chunk_size {
-    var body = ""
-    for key in first..first + circle_chunk_size {
-      body.add("{key}\tcircle:{(key + 1) % circle_size}\tlink {key}\n")
-    }
+fn circle() -> List<Chunk> {
+  table_of("circle", circle_size, circle_chunk_size, key => {
+    "circle:{(key + 1) % circle_size}\tlink {key}"
+  })
+}
 
-    chunks["circle {first} {first + circle_chunk_size - 1}"] = body
-  }
+fn empty_chunk(table: Str, key: Int) -> Chunk { Chunk { id: "{table} {key} {key}", body: "" } }
 
-  for key in 0..100_000 - chunks.size { chunks["empty {key} {key}"] = "" }
-  chunks
+// As many chunks as a plan may have.
+fn largest_plan() -> List<Chunk> {
+  filled = [largest_chunk()] + circle()
+  filled + List.filled_by(100_000 - filled.size, key => empty_chunk("empty", key))
 }
 
 // Reads the whole feed, and checks that it has the circle as one group, and then the rest singly.
@@ -52,12 +50,12 @@ fn check_feed(edit client: Client) {
 }
 
 // One record or chunk over the limit is refused, and leaves no trace.
-fn check_refusals(edit client: Client, largest_plan: Str) {
-  crowded = List.filled_by(100_001, key => "{key}\t\t\n").join("")
-  line = plan_line("crowded 0 100000", crowded)
-  check(client.send("PLAN", line), "OK 1")
-  check(client.send("CHUNK crowded 0 100000", crowded), "ERR malformed it has over 100000 records")
-  check(client.send("PLAN", largest_plan + line), "ERR malformed it has over 100000 chunks")
+fn check_refusals(edit client: Client, plan: [Chunk]) {
+  body = List.filled_by(100_001, key => "{key}\t\t\n").join("")
+  crowded = Chunk { id: "crowded 0 100000", body }
+  client.plan([crowded])
+  check(client.send_chunk(crowded), "ERR malformed it has over 100000 records")
+  check(client.send_plan(plan + [crowded]), "ERR malformed it has over 100000 chunks")
   check(client.ask("STATUS"), "OK missing=1 arrived=0 admitted=0 held=0 stranded=0")
 }
 
@@ -86,15 +84,15 @@ fn check_small_supplies(edit client: Client) {
 }
 
 // Fixes a plan of two chunks, which strands all of the largest, and then adds the rest.
-fn check_largest_addition(edit client: Client, chunks: Map<Text, Text>, largest_plan: Str) {
-  first: List<Text> = ["large 0 99999", "empty 0 0"]
-  check(client.send("PLAN", first.map(id => plan_line(id, chunks[id])).join("")), "OK 2")
-  for id in first { check(client.send("CHUNK {id}", chunks[id]), "OK accepted") }
+fn check_largest_addition(edit client: Client, plan: [Chunk]) {
+  first = [largest_chunk(), empty_chunk("empty", 0)]
+  client.plan(first)
+  client.deliver(first)
 
-  too_large = largest_plan + plan_line("extra 0 0", "")
-  check(client.send("PLAN", too_large), "ERR malformed it has over 100000 chunks")
+  too_large = plan + [empty_chunk("extra", 0)]
+  check(client.send_plan(too_large), "ERR malformed it has over 100000 chunks")
   check(client.ask("STATUS"), "OK missing=0 arrived=2 admitted=0 held=0 stranded=100000")
-  check(client.send("PLAN", largest_plan), "OK 100000")
+  check(client.send_plan(plan), "OK 100000")
   check(client.ask("STATUS"), "OK missing=99998 arrived=2 admitted=0 held=99999 stranded=1")
 }
 
@@ -103,22 +101,24 @@ fn check_crowded_chunk(port: net.Port) {
   server = start(port, "crowded")
   var client = Client.connect(port)
   most = List.filled_by(100_000, key => "{key}\t\tx\n").join("")
-  (rest, permit) = ("100000\t\tx\n", "1\tsites:100000\tx\n")
-  permits = plan_line("p 1 9", permit)
-  check(client.send("PLAN", permits + plan_line("sites 0 199999", most + rest)), "OK 2")
-  check(client.send("CHUNK p 1 9", permit), "OK accepted")
+  rest = "100000\t\tx\n"
+  permits = Chunk { id: "p 1 9", body: "1\tsites:100000\tx\n" }
+  crowded = Chunk { id: "sites 0 199999", body: most + rest }
+  client.plan([permits, crowded])
+  client.deliver([permits])
+  check(client.send_chunk(crowded), "ERR malformed it has over 100000 records")
+  split = [
+    Chunk { id: "sites 0 99999", body: most },
+    Chunk { id: "sites 100000 199999", body: rest },
+  ]
   check(
-    client.send("CHUNK sites 0 199999", most + rest),
-    "ERR malformed it has over 100000 records",
-  )
-  split = permits + plan_line("sites 0 99999", most) + plan_line("sites 100000 199999", rest)
-  check(
-    client.send("PLAN", split),
+    client.send_plan([permits] + split),
     "ERR plan_fixed chunks have arrived, so the plan must still list sites 0 199999",
   )
 
-  check(client.send("PLAN", permits + plan_line("sites 0 199999", most)), "OK 2")
-  check(client.send("CHUNK sites 0 199999", most), "OK accepted")
+  trimmed = Chunk { ..crowded, body: most }
+  client.plan([permits, trimmed])
+  client.deliver([trimmed])
   check(client.list("BROKEN").join(""), "p:1 sites:100000 absent")
   check(client.supply("sites:{rest}"), "OK accepted")
   check(client.ask("STATUS"), "OK missing=0 arrived=2 admitted=100002 held=0 stranded=0")
@@ -135,31 +135,30 @@ fn main() {
   port = settings.port("PORT") else panic("PORT isn't set")
   check_crowded_chunk(port)
 
-  chunks = make_chunks()
-  plan = chunks.map((id, body) => plan_line(id, body)).join("")
-
+  plan = largest_plan()
   first_server = start(port)
   var client = Client.connect(port)
   check_refusals(edit client, plan)
-  check(client.send("PLAN", plan), "OK 100000")
-  check_largest_addition(edit client, chunks, plan)
+  check(client.send_plan(plan), "OK 100000")
+  check_largest_addition(edit client, plan)
   check(client.list("WANT").join(""), "circle 1000 1999 1000")
 
   // Many senders bring all of the circle but its first chunk at once, and then the server is
   // killed.
-  late = "circle 0 999"
-  early = chunks.keys().filter(id => id.starts_with("circle ") and id != late)
-  _ = tasks.map(early, id => {
+  _ = tasks.map(circle()[1..], chunk => {
     var sender = Client.connect(port)
-    check(sender.send("CHUNK {id}", chunks[id]), "OK accepted")
+    sender.deliver([chunk])
   })
 
   _ = exec.stop(first_server, :kill, 10s)
 
   second_server = start(port)
   client = Client.connect(port)
-  check(client.list("WANT 2").join(", "), "{late} {circle_size - 1_000 + 99_999}, empty 1 1 0")
-  check(client.send("CHUNK {late}", chunks[late]), "OK accepted")
+  check(
+    client.list("WANT 2").join(", "),
+    "circle 0 999 {circle_size - 1_000 + 99_999}, empty 1 1 0",
+  )
+  client.deliver(circle()[..1])
   check(client.ask("STATUS"), "OK missing=99878 arrived=122 admitted=219999 held=0 stranded=1")
   check(client.list("BROKEN").join(""), "large:0 empty:0 absent")
   check_feed(edit client)

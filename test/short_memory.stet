@@ -2,7 +2,8 @@
 import exec
 import net
 import settings
-import ./harness { check, Chunk, Client, permits, plan_body, sites, start }
+import ./bodies { Chunk }
+import ./harness { check, Client, permits, sites, start }
 
 fn start_small(port: net.Port, folder: Str) -> exec.Child {
   start(port, folder, [exec.EnvVar { name: "STET_MEMORY", value: "200M" }])
@@ -11,7 +12,7 @@ fn start_small(port: net.Port, folder: Str) -> exec.Child {
 // Sends chunks until one gets `down`, and returns how many were accepted.
 fn fill(edit client: Client, chunks: [Chunk]) -> Int {
   for accepted, chunk in chunks {
-    reply = client.send("CHUNK {chunk.id}", chunk.body)
+    reply = client.send_chunk(chunk)
     if reply.starts_with("ERR down ") { return accepted }
     check(reply, "OK accepted")
   }
@@ -57,11 +58,11 @@ fn check_ranking(port: net.Port, chunks: [Chunk], are_held: Bool) {
     client = Client.connect(port)
     if are_held {
       check_answer_or_down(port, "WANT", ["OK 1", "sites 0 999 {count}"])
-      check_down(client.send("CHUNK sites 0 999", sites()[0].body))
+      check_down(client.send_chunk(sites()[0]))
     } else {
       check_answer_or_down(port, "GAPS", ["OK 1", "sites:0 unplanned {count / 1_000}"])
       check_down(client.supply(List.filled_by(1_000, key => "sites:{key}\t\tx\n").join("")))
-      check_down(client.send("PLAN", plan_body(sites() + chunks)))
+      check_down(client.send_plan(sites() + chunks))
     }
 
     client = Client.connect(port)
