@@ -1,17 +1,59 @@
-// Starts the built server for a script, and talks to it. The program's path is in PROGRAM.
+// Starts the built server for a script, and talks to it. The program's path is in PROGRAM, and the
+// first of a few free ports is in PORT.
 import exec
 import net
+import settings
 import streams { LineReader }
 import tasks
 import ./bodies { checksum_of, Chunk, plan_body }
 
-pub unique type Client { socket: net.Conn, lines: LineReader }
+const token: Literal = "a-token-only-for-this-test"
 
-pub fn Client.connect(port: net.Port) -> Client {
-  var client = Client { socket: net.connect("127.0.0.1", port), lines: LineReader.new(32 << 20) }
-  check(client.ask("AUTH a-token-only-for-this-test"), "OK test")
+// ## The server
+
+// Servers that run at the same time need different values of `port_offset`.
+pub data Setup { folder: Text = "data", port_offset: Size = 0, settings: List<exec.EnvVar> = [] }
+
+fn Setup.port(self) -> net.Port {
+  first = settings.port("PORT") else panic("PORT isn't set")
+  net.Port(Int(first) + @port_offset)
+}
+
+fn Setup.start(self) -> exec.Child {
+  program = Env.get("PROGRAM") else panic("PROGRAM isn't set")
+  tokens = exec.EnvVar { name: "TOKENS", value: "test:{token}" }
+  command = exec.any_program(program, ["--listen", "127.0.0.1:{@port()}", "--data", @folder])
+  options = exec.Start { output: :pipe, error: :inherit, settings: @settings + [tokens] }
+  :started(process) = exec.start(command, options) else panic("the server didn't start")
+  process
+}
+
+pub unique type Server { pub readonly process: exec.Child, port: net.Port }
+
+// Starts a server, connects a client to it, and kills it once the work is done. To restart it, call
+// this again with the same folder.
+pub fn with_server<R: Owned, E>(setup: Setup, work: fn(Server, edit Client) -> R fails E) -> R {
+  server = Server { process: setup.start(), port: setup.port() }
+  if Exec.stream(server.process, :output)?.next() is none { panic("the server didn't start") }
+  var client = server.connect()
+  outcome = work(server, edit client)
+  _ = exec.stop(server.process, :kill, 10s)
+  outcome
+}
+
+pub fn Server.stop_cleanly(self) {
+  if exec.stop(@process, :term, 30s) is not :exited(0) { panic("it didn't stop cleanly") }
+}
+
+pub fn Server.connect(self) -> Client {
+  var client = Client { socket: net.connect("127.0.0.1", @port), lines: LineReader.new(32 << 20) }
+  check(client.ask("AUTH {token}"), "OK test")
   client
 }
+
+// ## Requests
+
+pub unique type Client { socket: net.Conn, lines: LineReader }
 
 pub fn Client.read(edit self) -> Text {
   if not @socket.next_line(edit @lines) { panic("the server closed the connection") }
@@ -41,21 +83,13 @@ pub fn Client.list(edit self, request: Str) -> List<Text> {
   lines
 }
 
-pub fn check(got: Str, wanted: Str) {
-  if got == wanted { return }
-  Log.line("wanted {wanted}, but got {got.first_bytes(200)}")
-  panic("a wrong reply")
+pub fn Client.plan(edit self, chunks: [Chunk]) { check(@send_plan(chunks), "OK {chunks.size}") }
+
+pub fn Client.deliver(edit self, chunks: [Chunk]) {
+  for chunk in chunks { check(@send_chunk(chunk), "OK accepted") }
 }
 
-pub fn start(port: net.Port, folder: Str = "data", settings: [exec.EnvVar] = []) -> exec.Child {
-  program = Env.get("PROGRAM") else panic("PROGRAM isn't set")
-  tokens = exec.EnvVar { name: "TOKENS", value: "test:a-token-only-for-this-test" }
-  command = exec.any_program(program, ["--listen", "127.0.0.1:{port}", "--data", folder])
-  options = exec.Start { output: :pipe, error: :inherit, settings: settings + [tokens] }
-  :started(server) = exec.start(command, options) else panic("the server didn't start")
-  if Exec.stream(server, :output)?.next() is none { panic("the server didn't start") }
-  server
-}
+// ## Large tables
 
 // Returns a table with keys from 0, in chunks of `size`. `fields` gives what follows a line's key.
 pub fn table_of(name: Str, count: Size, size: Size, fields: fn(Int) -> Text) -> List<Chunk> {
@@ -74,15 +108,9 @@ pub fn permits(count: Size, size: Size) -> List<Chunk> {
 
 pub fn notes() -> List<Chunk> { table_of("n", 2_000, 1, _ => "\tnote") }
 
-pub fn Client.plan(edit self, chunks: [Chunk]) { check(@send_plan(chunks), "OK {chunks.size}") }
-
-pub fn Client.deliver(edit self, chunks: [Chunk]) {
-  for chunk in chunks { check(@send_chunk(chunk), "OK accepted") }
-}
-
 // Sends the notes in turn, pausing after each, until this record is admitted. Returns how many.
-pub fn send_notes_until(port: net.Port, id: Str) -> Int {
-  var client = Client.connect(port)
+pub fn Server.send_notes_until(self, id: Str) -> Int {
+  var client = @connect()
   for sent, note in notes() {
     if client.ask("GET {id}").starts_with("OK ") { return sent }
     client.deliver([note])
@@ -90,6 +118,18 @@ pub fn send_notes_until(port: net.Port, id: Str) -> Int {
   }
 
   panic("the record was never admitted")
+}
+
+// ## Checks
+
+pub fn check(got: Str, wanted: Str) {
+  if got != wanted { reject_reply(got, wanted) }
+}
+
+// Ends the script. `wanted` describes a right reply.
+pub fn reject_reply(got: Str, wanted: Str) {
+  Log.line("wanted {wanted}, but got {got.first_bytes(200)}")
+  panic("a wrong reply")
 }
 
 pub fn time_of<E>(work: fn() fails E) -> Duration fails E {

@@ -1,11 +1,7 @@
-// Runs the built server at its largest sizes, with real sockets and a real kill. This starts in an
-// empty folder, with the program's path in PROGRAM and a free port in PORT.
-import exec
-import net
-import settings
+// Runs the built server at its largest sizes, with real sockets and a real kill.
 import tasks
 import ./bodies { Chunk }
-import ./harness { check, Client, start, table_of }
+import ./harness { check, Client, Setup, table_of, with_server }
 
 const circle_size = 120_000
 const circle_chunk_size = 1_000
@@ -97,9 +93,7 @@ fn check_largest_addition(edit client: Client, plan: [Chunk]) {
 }
 
 // README.md's way out for a fixed plan's chunk that has one record too many.
-fn check_crowded_chunk(port: net.Port) {
-  server = start(port, "crowded")
-  var client = Client.connect(port)
+fn check_crowded_chunk(edit client: Client) {
   most = List.filled_by(100_000, key => "{key}\t\tx\n").join("")
   rest = "100000\t\tx\n"
   permits = Chunk { id: "p 1 9", body: "1\tsites:100000\tx\n" }
@@ -128,53 +122,48 @@ fn check_crowded_chunk(port: net.Port) {
     client.supply("x".repeat(20_000_000)),
     "ERR bad_request the body is over the limit of 16 MiB",
   )
-  _ = exec.stop(server, :kill, 10s)
 }
 
 fn main() {
-  port = settings.port("PORT") else panic("PORT isn't set")
-  check_crowded_chunk(port)
+  with_server(Setup { folder: "crowded" }, (_, client) => check_crowded_chunk(edit client))
 
   plan = largest_plan()
-  first_server = start(port)
-  var client = Client.connect(port)
-  check_refusals(edit client, plan)
-  check(client.send_plan(plan), "OK 100000")
-  check_largest_addition(edit client, plan)
-  check(client.list("WANT").join(""), "circle 1000 1999 1000")
+  with_server(Setup {}, (server, client) => {
+    check_refusals(edit client, plan)
+    check(client.send_plan(plan), "OK 100000")
+    check_largest_addition(edit client, plan)
+    check(client.list("WANT").join(""), "circle 1000 1999 1000")
 
-  // Many senders bring all of the circle but its first chunk at once, and then the server is
-  // killed.
-  _ = tasks.map(circle()[1..], chunk => {
-    var sender = Client.connect(port)
-    sender.deliver([chunk])
+    // Many senders bring all of the circle but its first chunk at once, and then the server is
+    // killed.
+    _ = tasks.map(circle()[1..], chunk => {
+      var sender = server.connect()
+      sender.deliver([chunk])
+    })
   })
 
-  _ = exec.stop(first_server, :kill, 10s)
+  with_server(Setup {}, (_, client) => {
+    check(
+      client.list("WANT 2").join(", "),
+      "circle 0 999 {circle_size - 1_000 + 99_999}, empty 1 1 0",
+    )
+    client.deliver(circle()[..1])
+    check(client.ask("STATUS"), "OK missing=99878 arrived=122 admitted=219999 held=0 stranded=1")
+    check(client.list("BROKEN").join(""), "large:0 empty:0 absent")
+    check_feed(edit client)
 
-  second_server = start(port)
-  client = Client.connect(port)
-  check(
-    client.list("WANT 2").join(", "),
-    "circle 0 999 {circle_size - 1_000 + 99_999}, empty 1 1 0",
-  )
-  client.deliver(circle()[..1])
-  check(client.ask("STATUS"), "OK missing=99878 arrived=122 admitted=219999 held=0 stranded=1")
-  check(client.list("BROKEN").join(""), "large:0 empty:0 absent")
-  check_feed(edit client)
+    crowded = List.filled_by(100_001, key => "found:{key}\t\t\n").join("")
+    check(client.supply(crowded), "ERR malformed it has over 100000 records")
+    check(client.supply(largest_supply()), "OK accepted")
+  })
 
-  crowded = List.filled_by(100_001, key => "found:{key}\t\t\n").join("")
-  check(client.supply(crowded), "ERR malformed it has over 100000 records")
-  check(client.supply(largest_supply()), "OK accepted")
-  _ = exec.stop(second_server, :kill, 10s)
+  with_server(Setup {}, (server, client) => {
+    check(client.supply(largest_supply()), "OK duplicate")
+    check(client.list("GAPS 1000").join(""), "found:100000 unplanned 100001")
+    check(client.supply("found:100000\t\t\n"), "OK accepted")
+    check(client.list("SUPPLIED found:99999").join(""), "found:100000 admitted test")
+    check_small_supplies(edit client)
 
-  third_server = start(port)
-  client = Client.connect(port)
-  check(client.supply(largest_supply()), "OK duplicate")
-  check(client.list("GAPS 1000").join(""), "found:100000 unplanned 100001")
-  check(client.supply("found:100000\t\t\n"), "OK accepted")
-  check(client.list("SUPPLIED found:99999").join(""), "found:100000 admitted test")
-  check_small_supplies(edit client)
-
-  if exec.stop(third_server, :term, 30s) is not :exited(0) { panic("it didn't stop cleanly") }
+    server.stop_cleanly()
+  })
 }
