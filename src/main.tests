@@ -4,7 +4,9 @@ import server/scenarios {
   set_disk_fault, checkpoint, close, power_loss, send_sigterm, start, wait, write_bytes,
 }
 import /test/bodies { checksum_of, Chunk, plan_body }
-import ./samples { additions, body_of, department, example, inspections, permits, sample, sites }
+import ./samples {
+  additions, body_of, department, example, inspections, permits, sample, Server, sites,
+}
 
 with scenarios
 
@@ -592,5 +594,24 @@ test "whatever fails, a plan and its rescues take effect together, and an accept
     expect ask("later", "STATUS") == extended
     for chunk in [sites(), inspections()] { expect send_chunk("later", chunk) == "OK accepted" }
     expect ask("later", "STATUS") == all_admitted
+  })
+}
+
+test "the other tests' server answers every read as this one does, with or without a plan" {
+  has_plan = each(true, false)
+  rankings: List<Text> = ["WANT", "WANT 9 sites", "WANT 9 x", "GAPS", "GAPS 9 sites", "GAPS 9 x"]
+  lookups: List<Text> = ["GET permits:10", "SHOW permits:10", "WHY permits:10"]
+  with_server(() => {
+    sign_in("a")
+    var stand_in = Server {}
+    if has_plan {
+      chunks = [sites(), permits()]
+      expect send_plan("a", chunks) == stand_in.send_plan(chunks)
+      expect send_chunk("a", sites()) == stand_in.send_chunk(sites())
+    }
+
+    for request in rankings + lookups + ["STATUS", "FEED 0", "BROKEN", "SUPPLIED"] {
+      expect ask("a", request) == stand_in.ask(request)
+    }
   })
 }

@@ -31,6 +31,9 @@ pub fn check_want(state: State, table: TableName?) fails Rejection {
   if table is some(name) and not state.ranges.has(name) { fail Rejection.unknown_table }
 }
 
+// A gap's table needn't be planned.
+pub fn check_gaps(state: State) fails Rejection { state.check_has_plan() }
+
 pub fn want(ranked: [Want], count: Count, table: TableName?) -> Text {
   var lines = Listing()
   for each in ranked {

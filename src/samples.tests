@@ -43,7 +43,8 @@ pub fn additions() -> List<Chunk> {
   ]
 }
 
-// Handles requests as talk.stet does, but with no network and no disk.
+// Handles requests as talk.stet does, but with no network and no disk. A test in main.tests
+// compares their replies.
 pub data Server { state: State = State.new(), sender: Text = "ann" }
 
 pub fn Server.planned(chunks: [Chunk]) -> Server {
@@ -113,8 +114,14 @@ fn Server.respond(edit self, request: protocol.Request, body: Str) -> Text {
       @state = draft
       reply
     }
-    :want(count, table) => queries.want(ranking.rank(@state), count, table)
-    :gaps(count, table) => queries.gaps(ranking.rank_gaps(@state), count, table)
+    :want(count, table) => {
+      queries.check_want(@state, table)
+      queries.want(ranking.rank(@state), count, table)
+    }
+    :gaps(count, table) => {
+      queries.check_gaps(@state)
+      queries.gaps(ranking.rank_gaps(@state), count, table)
+    }
     :query(query) => queries.run(@state, query)
   }
 }

@@ -101,7 +101,7 @@ fn respond(sender: Str, request: Request, body: [u8]) -> Text {
       queries.want(latest_ranking.wants().items, count, table)
     }
     :gaps(count, table) => {
-      database.state().check_has_plan()
+      queries.check_gaps(database.state())
       queries.gaps(latest_ranking.gaps().items, count, table)
     }
     :query(query) => queries.run(database.state(), query)
