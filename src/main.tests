@@ -13,6 +13,10 @@ with scenarios
 const token = "0123456789abcdef0123456789abcdef"
 const bobs_token = "fedcba9876543210fedcba9876543210"
 
+const all_admitted = "OK missing=0 arrived=3 admitted=6 held=0 stranded=0"
+const unrescued = "OK missing=0 arrived=2 admitted=4 held=0 stranded=1"
+const rescued = "OK missing=0 arrived=2 admitted=6 held=0 stranded=0"
+
 fn with_server(scenario: fn()) {
   tokens = "TOKENS=ann:{token},bob:{bobs_token}"
   scenarios.run(main, settings: [tokens, "--listen", "127.0.0.1:8090"], scenario)
@@ -26,7 +30,18 @@ fn send(connection: Str, text: Str) -> Text {
 
 fn ask(connection: Str, command: Str) -> Text { send(connection, "{command}\n") }
 
+// Sends part of a request, which gets no reply.
+fn send_part(connection: Str, text: Str) {
+  reply = write_bytes(connection, text, 100ms)
+  expect reply.bytes().is_empty() and not reply.is_closed()
+}
+
+// Listens for a moment, and sends nothing.
+fn is_closed(connection: Str) -> Bool { write_bytes(connection, "", 100ms).is_closed() }
+
 fn sign_in(connection: Str) { expect ask(connection, "AUTH {token}") == "OK ann" }
+
+fn sign_in_as_bob(connection: Str) { expect ask(connection, "AUTH {bobs_token}") == "OK bob" }
 
 fn send_plan(connection: Str, chunks: [Chunk]) -> Text {
   body = plan_body(chunks)
@@ -36,6 +51,27 @@ fn send_plan(connection: Str, chunks: [Chunk]) -> Text {
 fn send_chunk(connection: Str, chunk: Chunk) -> Text {
   send(connection, "CHUNK {chunk.id} {chunk.body.size}\n{chunk.body}")
 }
+
+fn supply(connection: Str, lines: [Text]) -> Text {
+  body = body_of(lines)
+  send(connection, "SUPPLY {checksum_of(body)} {body.size}\n{body}")
+}
+
+fn load_example(connection: Str) {
+  sign_in(connection)
+  expect send_plan(connection, example()) == "OK 2"
+  for chunk in example() { expect send_chunk(connection, chunk) == "OK accepted" }
+}
+
+// Leaves both permits stranded, since the plan has no sites.
+fn load_permits(connection: Str) {
+  sign_in(connection)
+  expect send_plan(connection, [permits()]) == "OK 1"
+  expect send_chunk(connection, permits()) == "OK accepted"
+  expect ask(connection, "GAPS") == "OK 1\nsites:1 unplanned 1"
+}
+
+// ## Signing in
 
 test "nothing is run for a client without a token" {
   first_line = each("STATUS", "AUTH", "AUTH ", "AUTH ann", "AUTH {token}0")
@@ -67,33 +103,7 @@ test "a refusal says the same whatever is saved, and however near the token was"
   })
 }
 
-test "a plan replaces the one before it, and survives a power failure" {
-  with_server(() => {
-    sign_in("a")
-    expect ask("a", "STATUS") == "ERR no_plan send a PLAN first"
-    expect send_plan("a", department()) == "OK 3"
-    expect send_plan("a", [sites()]) == "OK 1"
-    expect send("a", "PLAN 0\n") == "ERR malformed it has no chunks"
-
-    power_loss()
-    start([])
-    sign_in("b")
-    expect ask("b", "STATUS") == "OK missing=1 arrived=0 admitted=0 held=0 stranded=0"
-  })
-}
-
-test "a chunk that's cut off leaves no trace, and a rejected one leaves the connection usable" {
-  with_server(() => {
-    sign_in("a")
-    expect send_plan("a", department()) == "OK 3"
-    expect send("a", "CHUNK sites 1 9 {sites().body.size}\n{sites().body[..20]}") == ""
-    close("a")
-
-    sign_in("b")
-    expect send("b", "CHUNK sites 1 9 7\nSTATUS\n").starts_with("ERR checksum ")
-    expect send_chunk("b", sites()) == "OK accepted"
-  })
-}
+// ## Bad requests
 
 test "a bad line closes the connection, and what follows it isn't run" {
   line = each(
@@ -135,25 +145,30 @@ test "a size over the limit closes the connection, and the sender is told the li
   })
 }
 
-test "a shutdown doesn't wait for an idle client" {
+test "a chunk that's cut off leaves no trace, and a rejected one leaves the connection usable" {
   with_server(() => {
     sign_in("a")
     expect send_plan("a", department()) == "OK 3"
-    since = checkpoint()
-    send_sigterm()
-    expect since.exit_codes() == [0]
-    expect checkpoint().at - since.at < 1_000
+    expect send("a", "CHUNK sites 1 9 {sites().body.size}\n{sites().body[..20]}") == ""
+    close("a")
+
+    sign_in("b")
+    expect send("b", "CHUNK sites 1 9 7\nSTATUS\n").starts_with("ERR checksum ")
+    expect send_chunk("b", sites()) == "OK accepted"
   })
 }
 
-// Listens for a moment, and sends nothing.
-fn is_closed(connection: Str) -> Bool { write_bytes(connection, "", 100ms).is_closed() }
-
-// Sends part of a request, which gets no reply.
-fn send_part(connection: Str, text: Str) {
-  reply = write_bytes(connection, text, 100ms)
-  expect reply.bytes().is_empty() and not reply.is_closed()
+test "before a plan, gaps can't be listed or filled, and the connection stays usable" {
+  with_server(() => {
+    sign_in("a")
+    expect supply("a", ["x:1||Early"]).starts_with("ERR no_plan ")
+    for request in ["GAPS", "GAPS 9 x", "SHOW x:1", "SUPPLIED", "SUPPLIED x:1"] {
+      expect ask("a", request).starts_with("ERR no_plan ")
+    }
+  })
 }
+
+// ## Time limits and shutdown
 
 test "a connection is closed after 5 minutes of silence between requests, and no sooner" {
   with_server(() => {
@@ -209,7 +224,94 @@ test "a request has 10 minutes to arrive, however steadily it's sent" {
   })
 }
 
-const all_admitted = "OK missing=0 arrived=3 admitted=6 held=0 stranded=0"
+test "a shutdown doesn't wait for an idle client" {
+  with_server(() => {
+    sign_in("a")
+    expect send_plan("a", department()) == "OK 3"
+    since = checkpoint()
+    send_sigterm()
+    expect since.exit_codes() == [0]
+    expect checkpoint().at - since.at < 1_000
+  })
+}
+
+// ## Reads that follow changes
+
+test "what's wanted follows each new plan and each chunk" {
+  with_server(() => {
+    sign_in("a")
+    expect ask("a", "WANT").starts_with("ERR no_plan ")
+    expect send_plan("a", [sites()]) == "OK 1"
+    expect ask("a", "WANT") == "OK 1\nsites 1 9 0"
+    expect ask("a", "WANT 1 site").starts_with("ERR unknown_table ")
+    expect send_plan("a", department()) == "OK 3"
+    expect ask("a", "WANT") == "OK 1\ninspections 20 29 0"
+    expect send_chunk("a", permits()) == "OK accepted"
+    expect ask("a", "WANT") == "OK 1\nsites 1 9 2"
+  })
+}
+
+test "an added table is wanted at once, and can't be dropped again" {
+  (a, b, c) = (sample("a 1 9", []), sample("b 1 9", []), sample("c 1 9", []))
+  with_server(() => {
+    sign_in("a")
+    expect send_plan("a", [a]) == "OK 1" and send_chunk("a", a) == "OK accepted"
+    expect ask("a", "WANT") == "OK 0" and ask("a", "WANT 9 b").starts_with("ERR unknown_table ")
+    expect send_plan("a", [a, b]) == "OK 2"
+    expect ask("a", "WANT 9 b") == "OK 1\nb 1 9 0"
+    expect send_plan("a", [a, c]).starts_with("ERR plan_fixed ")
+    expect send_plan("a", [a, b, c]) == "OK 3"
+  })
+}
+
+test "the gaps follow each chunk, whenever what's wanted was last asked" {
+  with_server(() => {
+    sign_in("a")
+    expect ask("a", "GAPS").starts_with("ERR no_plan ")
+    no_sites = sample("sites 1 9", [])
+    expect send_plan("a", [no_sites, permits()]) == "OK 2"
+    expect send_chunk("a", permits()) == "OK accepted"
+    expect ask("a", "GAPS") == "OK 0"
+    expect send_chunk("a", no_sites) == "OK accepted"
+    expect ask("a", "WANT") == "OK 0"
+    expect ask("a", "GAPS 9") == "OK 2\nsites:1 absent 1\nsites:2 absent 1"
+  })
+}
+
+test "the gaps and what's wanted follow each supply" {
+  chunks = [sample("a 1 9", ["1|x:1|"]), sample("b 1 9", []), sample("c 1 9", [])]
+  with_server(() => {
+    sign_in("a")
+    expect send_plan("a", chunks) == "OK 3"
+    expect send_chunk("a", chunks[0]) == "OK accepted"
+    expect ask("a", "WANT") == "OK 1\nb 1 9 0" and ask("a", "GAPS") == "OK 1\nx:1 unplanned 1"
+    expect supply("a", ["x:1|x:2|"]) == "OK accepted"
+    expect ask("a", "GAPS") == "OK 1\nx:2 unplanned 2"
+    expect supply("a", ["x:2|c:1|"]) == "OK accepted"
+    expect ask("a", "WANT") == "OK 1\nc 1 9 3" and ask("a", "GAPS") == "OK 0"
+  })
+}
+
+test "the other tests' server answers every read as this one does, with or without a plan" {
+  has_plan = each(true, false)
+  rankings: List<Text> = ["WANT", "WANT 9 sites", "WANT 9 x", "GAPS", "GAPS 9 sites", "GAPS 9 x"]
+  lookups: List<Text> = ["GET permits:10", "SHOW permits:10", "WHY permits:10"]
+  with_server(() => {
+    sign_in("a")
+    var stand_in = Server {}
+    if has_plan {
+      chunks = [sites(), permits()]
+      expect send_plan("a", chunks) == stand_in.send_plan(chunks)
+      expect send_chunk("a", sites()) == stand_in.send_chunk(sites())
+    }
+
+    for request in rankings + lookups + ["STATUS", "FEED 0", "BROKEN", "SUPPLIED"] {
+      expect ask("a", request) == stand_in.ask(request)
+    }
+  })
+}
+
+// ## Races
 
 test "when senders race, each chunk is accepted once and the circle still closes" {
   with_server(() => {
@@ -251,6 +353,59 @@ test "senders that line up for a slow disk are all served, even if one hangs up 
   })
 }
 
+test "senders that ask at once are never asked for what they've just sent" {
+  with_server(() => {
+    chunks = department()
+    for chunk in chunks { sign_in(chunk.id) }
+    expect send_plan(sites().id, chunks) == "OK 3"
+    _ = simulate(only: [], () => tasks.map(chunks, chunk => {
+      expect ask(chunk.id, "WANT 3").contains(chunk.id)
+      expect send_chunk(chunk.id, chunk) == "OK accepted"
+      wanted = ask(chunk.id, "WANT 3")
+      expect wanted.starts_with("OK ") and not wanted.contains(chunk.id)
+    }))
+
+    expect ask(sites().id, "WANT 3") == "OK 0"
+  })
+}
+
+test "when senders race to fill a gap, the one who is told so has filled it" {
+  with_server(() => {
+    load_example("ann")
+    sign_in_as_bob("bob")
+    sign_in("auditor")
+    names: List<Text> = ["ann", "bob"]
+    (replies, gaps) = simulate(
+      only: [],
+      () => tasks.all(
+        () => tasks.map(names, name => supply(name, ["sites:7||From {name}"])),
+        () => ask("auditor", "GAPS"),
+      ),
+    )
+
+    expect replies.sorted() == ["ERR not_gap sites:7 admitted", "OK accepted"]
+    expect gaps == "OK 0" or gaps == "OK 1\nsites:7 absent 1"
+    winner = if replies[0] == "OK accepted" { "ann" } else { "bob" }
+    expect ask("auditor", "SUPPLIED") == "OK 1\nsites:7 admitted {winner}"
+    expect ask("auditor", "GET sites:7") == "OK sites:7\t\tFrom {winner}"
+    expect ask("auditor", "GAPS") == "OK 0"
+  })
+}
+
+test "when plans race to add different chunks, only one is added" {
+  added = [sites(), inspections()]
+  with_server(() => {
+    load_permits("a")
+    for chunk in added { sign_in(chunk.id) }
+    replies =
+      simulate(only: [], () => tasks.map(added, chunk => send_plan(chunk.id, [permits(), chunk])))
+    (winner, waiting) = if replies[0] == "OK 2" { (sites().id, 2) } else { (inspections().id, 0) }
+    expect replies.sorted()
+      == ["ERR plan_fixed chunks have arrived, so the plan must still list {winner}", "OK 2"]
+    expect ask("a", "WANT 9") == "OK 1\n{winner} {waiting}"
+  })
+}
+
 test "when a new plan races with the first chunk, only one of them wins" {
   with_server(() => {
     sign_in("planner")
@@ -265,6 +420,115 @@ test "when a new plan races with the first chunk, only one of them wins" {
     expect plan_won or chunk_won
   })
 }
+
+test "when a supply races with a plan that would cover its key, only one of them wins" {
+  with_server(() => {
+    sign_in("planner")
+    expect send_plan("planner", [permits()]) == "OK 1"
+    sign_in("sender")
+    (planned, supplied) = simulate(only: [], () => {
+      tasks.all(() => send_plan("planner", department()), () => supply("sender", ["sites:1||"]))
+    })
+
+    plan_won = planned == "OK 3" and supplied == "ERR not_gap sites:1 awaited sites 1 9"
+    supply_won = planned.starts_with("ERR plan_fixed ") and supplied == "OK accepted"
+    expect plan_won or supply_won
+  })
+}
+
+test "when a supply races with an added chunk for the same gap, only one of them closes it" {
+  with_server(() => {
+    load_permits("planner")
+    sign_in("sender")
+    (planned, supplied) = simulate(only: [], () => {
+      tasks.all(() => send_plan("planner", department()), () => supply("sender", ["sites:1||"]))
+    })
+
+    plan_won = planned == "OK 3" and supplied == "ERR not_gap sites:1 awaited sites 1 9"
+    supply_won = planned.starts_with("ERR plan_fixed ") and supplied == "OK accepted"
+    expect plan_won or supply_won
+    expect ask("planner", "GAPS") == if plan_won { "OK 0" } else { "OK 1\nsites:2 unplanned 1" }
+  })
+}
+
+// ## Restarts
+
+test "a plan replaces the one before it, and survives a power failure" {
+  with_server(() => {
+    sign_in("a")
+    expect ask("a", "STATUS") == "ERR no_plan send a PLAN first"
+    expect send_plan("a", department()) == "OK 3"
+    expect send_plan("a", [sites()]) == "OK 1"
+    expect send("a", "PLAN 0\n") == "ERR malformed it has no chunks"
+
+    power_loss()
+    start([])
+    sign_in("b")
+    expect ask("b", "STATUS") == "OK missing=1 arrived=0 admitted=0 held=0 stranded=0"
+  })
+}
+
+test "added chunks outlast a power failure, and their records join the end of the feed" {
+  with_server(() => {
+    load_example("a")
+    expect send_plan("a", example() + additions()) == "OK 4"
+    expect send_chunk("a", additions()[0]) == "OK accepted"
+
+    power_loss()
+    start([])
+    sign_in("b")
+    expect ask("b", "STATUS") == "OK missing=1 arrived=3 admitted=5 held=1 stranded=2"
+    expect ask("b", "WANT") == "OK 1\npermits 20 29 1"
+    expect ask("b", "GAPS") == "OK 1\nsites:7 absent 2"
+    expect send_chunk("b", additions()[1]) == "OK accepted"
+    expect ask("b", "FEED 4").lines() == [
+      "OK 3",
+      "5\t5\tinspections:2\tpermits:10\tFailed",
+      "6\t6\tpermits:20\tsites:1\tPorch",
+      "7\t7\tinspections:1\tpermits:20\tPassed",
+    ]
+    expect ask("b", "WANT") == "OK 0"
+  })
+}
+
+test "a supply outlasts a power failure, another sender, and its chunk being sent again" {
+  with_server(() => {
+    load_example("a")
+    expect supply("a", ["sites:7||Unknown site"]) == "OK accepted"
+
+    power_loss()
+    start([])
+    sign_in_as_bob("b")
+    expect supply("b", ["sites:7||Unknown site"]) == "OK duplicate"
+    expect ask("b", "SUPPLIED") == "OK 1\nsites:7 admitted ann"
+    expect send_chunk("b", example()[1]) == "OK duplicate"
+    expect ask("b", "GET sites:7") == "OK sites:7\t\tUnknown site"
+    expect supply("b", ["sites:7||Other"]) == "ERR not_gap sites:7 admitted"
+    expect supply("b", ["sites:7||Unknown site", "sites:8||New"]) == "OK accepted"
+    expect ask("b", "SUPPLIED sites:7") == "OK 1\nsites:8 admitted bob"
+  })
+}
+
+test "a circle that a long search has been round goes in whole, with or without a restart" {
+  restarts = each(true, false)
+  links = List.filled_by(100, key => "{key}|a:{key + 1} a:{max(key - 1, 0)}|")
+  (most, rest) = (sample("a 0 99", links.reversed()), sample("a 100 100", ["100|a:99|"]))
+  with_server(() => {
+    sign_in("a")
+    expect send_plan("a", [most, rest]) == "OK 2"
+    expect send_chunk("a", most) == "OK accepted"
+    if restarts {
+      power_loss()
+      start([])
+    }
+
+    sign_in("b")
+    expect send_chunk("b", rest) == "OK accepted"
+    expect ask("b", "FEED 0").starts_with("OK 101\n1\t101\ta:0\t")
+  })
+}
+
+// ## Disk faults and crashes
 
 test "a chunk that can't be saved is still wanted, and can be sent again" {
   with_server(() => {
@@ -295,26 +559,8 @@ test "a long search misleads no later one if its chunk isn't saved" {
   })
 }
 
-test "a circle that a long search has been round goes in whole, with or without a restart" {
-  restarts = each(true, false)
-  links = List.filled_by(100, key => "{key}|a:{key + 1} a:{max(key - 1, 0)}|")
-  (most, rest) = (sample("a 0 99", links.reversed()), sample("a 100 100", ["100|a:99|"]))
-  with_server(() => {
-    sign_in("a")
-    expect send_plan("a", [most, rest]) == "OK 2"
-    expect send_chunk("a", most) == "OK accepted"
-    if restarts {
-      power_loss()
-      start([])
-    }
-
-    sign_in("b")
-    expect send_chunk("b", rest) == "OK accepted"
-    expect ask("b", "FEED 0").starts_with("OK 101\n1\t101\ta:0\t")
-  })
-}
-
-// This runs many times, with a crash, a power loss or a bad disk at each write and sync in turn.
+// The tests from here on run many times, with a crash, a power loss or a bad disk at each write and
+// sync in turn.
 test "whatever fails, a chunk takes effect whole or not at all, and an accepted one is kept" {
   set_time_limit(120s)
   with_server(() => {
@@ -340,146 +586,6 @@ test "whatever fails, a chunk takes effect whole or not at all, and an accepted 
   })
 }
 
-test "what's wanted follows each new plan and each chunk" {
-  with_server(() => {
-    sign_in("a")
-    expect ask("a", "WANT").starts_with("ERR no_plan ")
-    expect send_plan("a", [sites()]) == "OK 1"
-    expect ask("a", "WANT") == "OK 1\nsites 1 9 0"
-    expect ask("a", "WANT 1 site").starts_with("ERR unknown_table ")
-    expect send_plan("a", department()) == "OK 3"
-    expect ask("a", "WANT") == "OK 1\ninspections 20 29 0"
-    expect send_chunk("a", permits()) == "OK accepted"
-    expect ask("a", "WANT") == "OK 1\nsites 1 9 2"
-  })
-}
-
-test "the gaps follow each chunk, whenever what's wanted was last asked" {
-  with_server(() => {
-    sign_in("a")
-    expect ask("a", "GAPS").starts_with("ERR no_plan ")
-    no_sites = sample("sites 1 9", [])
-    expect send_plan("a", [no_sites, permits()]) == "OK 2"
-    expect send_chunk("a", permits()) == "OK accepted"
-    expect ask("a", "GAPS") == "OK 0"
-    expect send_chunk("a", no_sites) == "OK accepted"
-    expect ask("a", "WANT") == "OK 0"
-    expect ask("a", "GAPS 9") == "OK 2\nsites:1 absent 1\nsites:2 absent 1"
-  })
-}
-
-test "senders that ask at once are never asked for what they've just sent" {
-  with_server(() => {
-    chunks = department()
-    for chunk in chunks { sign_in(chunk.id) }
-    expect send_plan(sites().id, chunks) == "OK 3"
-    _ = simulate(only: [], () => tasks.map(chunks, chunk => {
-      expect ask(chunk.id, "WANT 3").contains(chunk.id)
-      expect send_chunk(chunk.id, chunk) == "OK accepted"
-      wanted = ask(chunk.id, "WANT 3")
-      expect wanted.starts_with("OK ") and not wanted.contains(chunk.id)
-    }))
-
-    expect ask(sites().id, "WANT 3") == "OK 0"
-  })
-}
-
-fn supply(connection: Str, lines: [Text]) -> Text {
-  body = body_of(lines)
-  send(connection, "SUPPLY {checksum_of(body)} {body.size}\n{body}")
-}
-
-fn sign_in_as_bob(connection: Str) { expect ask(connection, "AUTH {bobs_token}") == "OK bob" }
-
-fn load_example(connection: Str) {
-  sign_in(connection)
-  expect send_plan(connection, example()) == "OK 2"
-  for chunk in example() { expect send_chunk(connection, chunk) == "OK accepted" }
-}
-
-const unrescued = "OK missing=0 arrived=2 admitted=4 held=0 stranded=1"
-const rescued = "OK missing=0 arrived=2 admitted=6 held=0 stranded=0"
-
-test "before a plan, gaps can't be listed or filled, and the connection stays usable" {
-  with_server(() => {
-    sign_in("a")
-    expect supply("a", ["x:1||Early"]).starts_with("ERR no_plan ")
-    for request in ["GAPS", "GAPS 9 x", "SHOW x:1", "SUPPLIED", "SUPPLIED x:1"] {
-      expect ask("a", request).starts_with("ERR no_plan ")
-    }
-  })
-}
-
-test "a supply outlasts a power failure, another sender, and its chunk being sent again" {
-  with_server(() => {
-    load_example("a")
-    expect supply("a", ["sites:7||Unknown site"]) == "OK accepted"
-
-    power_loss()
-    start([])
-    sign_in_as_bob("b")
-    expect supply("b", ["sites:7||Unknown site"]) == "OK duplicate"
-    expect ask("b", "SUPPLIED") == "OK 1\nsites:7 admitted ann"
-    expect send_chunk("b", example()[1]) == "OK duplicate"
-    expect ask("b", "GET sites:7") == "OK sites:7\t\tUnknown site"
-    expect supply("b", ["sites:7||Other"]) == "ERR not_gap sites:7 admitted"
-    expect supply("b", ["sites:7||Unknown site", "sites:8||New"]) == "OK accepted"
-    expect ask("b", "SUPPLIED sites:7") == "OK 1\nsites:8 admitted bob"
-  })
-}
-
-test "the gaps and what's wanted follow each supply" {
-  chunks = [sample("a 1 9", ["1|x:1|"]), sample("b 1 9", []), sample("c 1 9", [])]
-  with_server(() => {
-    sign_in("a")
-    expect send_plan("a", chunks) == "OK 3"
-    expect send_chunk("a", chunks[0]) == "OK accepted"
-    expect ask("a", "WANT") == "OK 1\nb 1 9 0" and ask("a", "GAPS") == "OK 1\nx:1 unplanned 1"
-    expect supply("a", ["x:1|x:2|"]) == "OK accepted"
-    expect ask("a", "GAPS") == "OK 1\nx:2 unplanned 2"
-    expect supply("a", ["x:2|c:1|"]) == "OK accepted"
-    expect ask("a", "WANT") == "OK 1\nc 1 9 3" and ask("a", "GAPS") == "OK 0"
-  })
-}
-
-test "when senders race to fill a gap, the one who is told so has filled it" {
-  with_server(() => {
-    load_example("ann")
-    sign_in_as_bob("bob")
-    sign_in("auditor")
-    names: List<Text> = ["ann", "bob"]
-    (replies, gaps) = simulate(
-      only: [],
-      () => tasks.all(
-        () => tasks.map(names, name => supply(name, ["sites:7||From {name}"])),
-        () => ask("auditor", "GAPS"),
-      ),
-    )
-
-    expect replies.sorted() == ["ERR not_gap sites:7 admitted", "OK accepted"]
-    expect gaps == "OK 0" or gaps == "OK 1\nsites:7 absent 1"
-    winner = if replies[0] == "OK accepted" { "ann" } else { "bob" }
-    expect ask("auditor", "SUPPLIED") == "OK 1\nsites:7 admitted {winner}"
-    expect ask("auditor", "GET sites:7") == "OK sites:7\t\tFrom {winner}"
-    expect ask("auditor", "GAPS") == "OK 0"
-  })
-}
-
-test "when a supply races with a plan that would cover its key, only one of them wins" {
-  with_server(() => {
-    sign_in("planner")
-    expect send_plan("planner", [permits()]) == "OK 1"
-    sign_in("sender")
-    (planned, supplied) = simulate(only: [], () => {
-      tasks.all(() => send_plan("planner", department()), () => supply("sender", ["sites:1||"]))
-    })
-
-    plan_won = planned == "OK 3" and supplied == "ERR not_gap sites:1 awaited sites 1 9"
-    supply_won = planned.starts_with("ERR plan_fixed ") and supplied == "OK accepted"
-    expect plan_won or supply_won
-  })
-}
-
 test "whatever fails, a supply and its rescues take effect together, and an accepted one is kept" {
   set_time_limit(120s)
   with_server(() => {
@@ -502,79 +608,6 @@ test "whatever fails, a supply and its rescues take effect together, and an acce
   })
 }
 
-test "added chunks outlast a power failure, and their records join the end of the feed" {
-  with_server(() => {
-    load_example("a")
-    expect send_plan("a", example() + additions()) == "OK 4"
-    expect send_chunk("a", additions()[0]) == "OK accepted"
-
-    power_loss()
-    start([])
-    sign_in("b")
-    expect ask("b", "STATUS") == "OK missing=1 arrived=3 admitted=5 held=1 stranded=2"
-    expect ask("b", "WANT") == "OK 1\npermits 20 29 1"
-    expect ask("b", "GAPS") == "OK 1\nsites:7 absent 2"
-    expect send_chunk("b", additions()[1]) == "OK accepted"
-    expect ask("b", "FEED 4").lines() == [
-      "OK 3",
-      "5\t5\tinspections:2\tpermits:10\tFailed",
-      "6\t6\tpermits:20\tsites:1\tPorch",
-      "7\t7\tinspections:1\tpermits:20\tPassed",
-    ]
-    expect ask("b", "WANT") == "OK 0"
-  })
-}
-
-test "an added table is wanted at once, and can't be dropped again" {
-  (a, b, c) = (sample("a 1 9", []), sample("b 1 9", []), sample("c 1 9", []))
-  with_server(() => {
-    sign_in("a")
-    expect send_plan("a", [a]) == "OK 1" and send_chunk("a", a) == "OK accepted"
-    expect ask("a", "WANT") == "OK 0" and ask("a", "WANT 9 b").starts_with("ERR unknown_table ")
-    expect send_plan("a", [a, b]) == "OK 2"
-    expect ask("a", "WANT 9 b") == "OK 1\nb 1 9 0"
-    expect send_plan("a", [a, c]).starts_with("ERR plan_fixed ")
-    expect send_plan("a", [a, b, c]) == "OK 3"
-  })
-}
-
-// Leaves both permits stranded, since the plan has no sites.
-fn load_permits(connection: Str) {
-  sign_in(connection)
-  expect send_plan(connection, [permits()]) == "OK 1"
-  expect send_chunk(connection, permits()) == "OK accepted"
-  expect ask(connection, "GAPS") == "OK 1\nsites:1 unplanned 1"
-}
-
-test "when plans race to add different chunks, only one is added" {
-  added = [sites(), inspections()]
-  with_server(() => {
-    load_permits("a")
-    for chunk in added { sign_in(chunk.id) }
-    replies =
-      simulate(only: [], () => tasks.map(added, chunk => send_plan(chunk.id, [permits(), chunk])))
-    (winner, waiting) = if replies[0] == "OK 2" { (sites().id, 2) } else { (inspections().id, 0) }
-    expect replies.sorted()
-      == ["ERR plan_fixed chunks have arrived, so the plan must still list {winner}", "OK 2"]
-    expect ask("a", "WANT 9") == "OK 1\n{winner} {waiting}"
-  })
-}
-
-test "when a supply races with an added chunk for the same gap, only one of them closes it" {
-  with_server(() => {
-    load_permits("planner")
-    sign_in("sender")
-    (planned, supplied) = simulate(only: [], () => {
-      tasks.all(() => send_plan("planner", department()), () => supply("sender", ["sites:1||"]))
-    })
-
-    plan_won = planned == "OK 3" and supplied == "ERR not_gap sites:1 awaited sites 1 9"
-    supply_won = planned.starts_with("ERR plan_fixed ") and supplied == "OK accepted"
-    expect plan_won or supply_won
-    expect ask("planner", "GAPS") == if plan_won { "OK 0" } else { "OK 1\nsites:2 unplanned 1" }
-  })
-}
-
 test "whatever fails, a plan and its rescues take effect together, and an accepted one is kept" {
   set_time_limit(120s)
   extended = "OK missing=2 arrived=1 admitted=0 held=2 stranded=0"
@@ -594,24 +627,5 @@ test "whatever fails, a plan and its rescues take effect together, and an accept
     expect ask("later", "STATUS") == extended
     for chunk in [sites(), inspections()] { expect send_chunk("later", chunk) == "OK accepted" }
     expect ask("later", "STATUS") == all_admitted
-  })
-}
-
-test "the other tests' server answers every read as this one does, with or without a plan" {
-  has_plan = each(true, false)
-  rankings: List<Text> = ["WANT", "WANT 9 sites", "WANT 9 x", "GAPS", "GAPS 9 sites", "GAPS 9 x"]
-  lookups: List<Text> = ["GET permits:10", "SHOW permits:10", "WHY permits:10"]
-  with_server(() => {
-    sign_in("a")
-    var stand_in = Server {}
-    if has_plan {
-      chunks = [sites(), permits()]
-      expect send_plan("a", chunks) == stand_in.send_plan(chunks)
-      expect send_chunk("a", sites()) == stand_in.send_chunk(sites())
-    }
-
-    for request in rankings + lookups + ["STATUS", "FEED 0", "BROKEN", "SUPPLIED"] {
-      expect ask("a", request) == stand_in.ask(request)
-    }
   })
 }
