@@ -31,6 +31,20 @@ test "a chunk that was exported badly can be corrected by a new plan" {
   expect server.send_chunk(permits()) == "OK duplicate"
 }
 
+test "the last plan wins, whoever sends it, even if it undoes a corrected checksum" {
+  first = sample("a 1 9", ["1||x"])
+  (stale, good) = (sample("a 10 19", ["10||stale"]), sample("a 10 19", ["10||good"]))
+  var server = Server.planned([first, stale])
+  server.deliver([first])
+  expect server.send_plan([first, good]) == "OK 2"
+  server.sender = "bob"
+  expect server.send_plan([first, stale]) == "OK 2"
+  server.sender = "ann"
+  expect server.send_chunk(good).starts_with("ERR checksum ")
+  expect server.send_chunk(stale) == "OK accepted"
+  expect server.ask("GET a:10") == "OK a:10\t\tstale"
+}
+
 test "once a chunk has arrived, a plan can't change any range, or that chunk's checksum" {
   var server = Server.planned(department())
   expect server.send_chunk(permits()) == "OK accepted"

@@ -1,7 +1,7 @@
 // These tests run the real main on a simulated network, disk and clock.
 import tasks
 import server/scenarios {
-  set_disk_fault, checkpoint, close, power_loss, send_sigterm, start, wait, write_bytes,
+  set_disk_fault, checkpoint, close, kill, power_loss, send_sigterm, start, wait, write_bytes,
 }
 import /test/bodies { checksum_of, Chunk, plan_body }
 import ./samples {
@@ -103,7 +103,7 @@ test "a refusal says the same whatever is saved, and however near the token was"
   })
 }
 
-// ## Bad requests
+// ## Bad and odd requests
 
 test "a bad line closes the connection, and what follows it isn't run" {
   line = each(
@@ -165,6 +165,37 @@ test "before a plan, gaps can't be listed or filled, and the connection stays us
     for request in ["GAPS", "GAPS 9 x", "SHOW x:1", "SUPPLIED", "SUPPLIED x:1"] {
       expect ask("a", request).starts_with("ERR no_plan ")
     }
+  })
+}
+
+test "a bad first line is refused before its size is, and a wrong body is told what it should match" {
+  with_server(() => {
+    for line in ["SUPPLY abcd 16777217", "CHUNK a 9 1 16777217"] {
+      sign_in(line)
+      reply = write_bytes(line, "{line}\n", 1s)
+      expect reply.bytes() == "ERR bad_request the command is unknown, or its arguments are wrong\n"
+      expect reply.is_closed()
+    }
+
+    sign_in("a")
+    expect send_plan("a", [sample("a 1 9", [])]) == "OK 1"
+    mismatch = "ERR checksum the body doesn't have the SHA-256 that the"
+    expect send("a", "SUPPLY {checksum_of("")} 6\nx:1\t\t\n") == "{mismatch} request gives"
+    expect send_chunk("a", sample("a 1 9", ["1||"])) == "{mismatch} plan gives"
+    expect ask("a", "WANT 1 x") == "ERR unknown_table the plan has no such table"
+    expect ask("a", "GAPS 1 x") == "OK 0"
+  })
+}
+
+test "line ends, a checksum's case and a key's spelling are loose, and a record's data is exact" {
+  chunk = Chunk { id: "a 1 9", body: "\u{feff}+1\ta:01  a:1\t x \r\n" }
+  plan = "a\t1\t9\t{checksum_of(chunk.body).upper_ascii()}\r\n"
+  with_server(() => {
+    sign_in("a")
+    expect send("a", "PLAN {plan.size}\n{plan}") == "OK 1"
+    expect send_chunk("a", chunk) == "OK accepted"
+    expect send("a", "GET a:001\r\n") == "OK a:1\ta:1 a:1\t x "
+    expect ask("a", "WHY a:1") == "OK 3\na:1 admitted\na:1 admitted\na:1 admitted"
   })
 }
 
@@ -506,6 +537,34 @@ test "a supply outlasts a power failure, another sender, and its chunk being sen
     expect supply("b", ["sites:7||Other"]) == "ERR not_gap sites:7 admitted"
     expect supply("b", ["sites:7||Unknown site", "sites:8||New"]) == "OK accepted"
     expect ask("b", "SUPPLIED sites:7") == "OK 1\nsites:8 admitted bob"
+  })
+}
+
+test "records that a supply has rescued are still held after a kill, and go in with their chunk" {
+  a = sample("a 1 9", ["1|x:1|one", "2|a:1 a:3|two", "3|a:2|three", "4|a:1 a:9|four"])
+  b = sample("b 1 9", ["1||late"])
+  with_server(() => {
+    sign_in("a")
+    expect send_plan("a", [a, b]) == "OK 2" and send_chunk("a", a) == "OK accepted"
+    expect supply("a", ["x:1|b:1|found"]) == "OK accepted"
+
+    kill()
+    start([])
+    sign_in("b")
+    expect ask("b", "STATUS") == "OK missing=1 arrived=1 admitted=0 held=4 stranded=1"
+    expect ask("b", "WANT") == "OK 1\nb 1 9 4"
+    expect ask("b", "GAPS 9") == "OK 1\na:9 absent 1"
+    expect ask("b", "SUPPLIED") == "OK 1\nx:1 held ann"
+    expect send_chunk("b", b) == "OK accepted"
+    expect ask("b", "FEED 0").lines() == [
+      "OK 5",
+      "1\t1\tb:1\t\tlate",
+      "2\t2\tx:1\tb:1\tfound",
+      "3\t3\ta:1\tx:1\tone",
+      "4\t5\ta:2\ta:1 a:3\ttwo",
+      "5\t5\ta:3\ta:2\tthree",
+    ]
+    expect ask("b", "BROKEN") == "OK 1\na:4 a:9 absent"
   })
 }
 

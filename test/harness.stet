@@ -12,7 +12,12 @@ const token: Literal = "a-token-only-for-this-test"
 // ## The server
 
 // Servers that run at the same time need different values of `port_offset`.
-pub data Setup { folder: Text = "data", port_offset: Size = 0, settings: List<exec.EnvVar> = [] }
+pub data Setup {
+  folder: Text = "data",
+  port_offset: Size = 0,
+  has_tokens: Bool = true,
+  settings: List<exec.EnvVar> = [],
+}
 
 fn Setup.port(self) -> net.Port {
   first = settings.port("PORT") else panic("PORT isn't set")
@@ -21,11 +26,23 @@ fn Setup.port(self) -> net.Port {
 
 fn Setup.start(self) -> exec.Child {
   program = Env.get("PROGRAM") else panic("PROGRAM isn't set")
-  tokens = exec.EnvVar { name: "TOKENS", value: "test:{token}" }
+  tokens = if @has_tokens {
+    exec.EnvVar { name: "TOKENS", value: "test:{token}" }
+  } else {
+    exec.unset("TOKENS")
+  }
+
   command = exec.any_program(program, ["--listen", "127.0.0.1:{@port()}", "--data", @folder])
   options = exec.Start { output: :pipe, error: :inherit, settings: @settings + [tokens] }
   :started(process) = exec.start(command, options) else panic("the server didn't start")
   process
+}
+
+pub fn check_refuses_to_start(setup: Setup, exit_code: Int) {
+  process = setup.start()
+  if Exec.stream(process, :output)?.next() is not none { panic("the server started") }
+  :exited(code) = exec.wait_for_end(process) else panic("the server didn't exit")
+  check("exit code {code}", "exit code {exit_code}")
 }
 
 pub unique type Server { pub readonly process: exec.Child, port: net.Port }
