@@ -3,8 +3,8 @@
 part admission/proofs
 
 import ./guarantees {
-  has_true_leads, has_whole_feed, holds_none_in_vain, is_admitted, is_blocked, is_held, is_prompt,
-  is_sound, is_untouched, needs, only_settles, refers_to,
+  has_true_leads, has_whole_feed, has_none_to_strand, is_admitted, is_blocked, is_undecided,
+  is_prompt, is_sound, is_untouched, needs, only_decides, refers_to,
 }
 import ./ids { RecordId }
 import ./state { State }
@@ -27,12 +27,12 @@ pub fn admit_freed_records(edit state: State, before: State, arrived: [RecordId]
   push_all(edit suspects, arrived)
 
   while suspects.pop_front() is some(id) {
-    // When no suspect is left, every held record has a reason to wait.
+    // When no suspect is left, every undecided record has a reason to wait.
     invariant if follows(before, start, arrived) {
       every other: RecordId { is_accounted_for(before, state, suspects, blocked, other) }
     }
 
-    if blocked.has(id) or not state.is_held(id) { continue }
+    if blocked.has(id) or not state.is_undecided(id) { continue }
     search_from(edit state, id, before, edit suspects, edit blocked)
   }
 
@@ -66,7 +66,7 @@ fn search_from(
   var search = Search {}
   search.enter(state, root)
   while search.next_group(state, edit blocked) is some(group) {
-    invariant search.open.has(root) or not is_held(state, root)
+    invariant search.open.has(root) or not is_undecided(state, root)
     invariant every id: RecordId {
       if is_accounted_for(before, old state, old suspects, old blocked, id) {
         is_accounted_for(before, state, suspects, blocked, id)
@@ -81,17 +81,17 @@ fn search_from(
   if search.followed >= long_search { search.leave_leads(edit state) }
 }
 
-// Leads skip some members of a circle, so this adds the held records that the others lead to.
+// Leads skip some members of a circle, so this adds the undecided records that the others lead to.
 fn whole_group(state: State, take unvisited: List<RecordId>) -> List<RecordId> {
-  claim every id in old unvisited { result.has(id) or not is_held(state, id) }
+  claim every id in old unvisited { result.has(id) or not is_undecided(state, id) }
 
   var members = Set<RecordId>()
   while unvisited.pop() is some(id) {
     invariant every other in old unvisited {
-      unvisited.has(other) or members.has(other) or not is_held(state, other)
+      unvisited.has(other) or members.has(other) or not is_undecided(state, other)
     }
 
-    if state.is_held(id) and members.add(id) { unvisited.append(state.record(id).references) }
+    if state.is_undecided(id) and members.add(id) { unvisited.append(state.record(id).references) }
   }
 
   members.keys().sorted()  // The store is much faster at rows that come in order.
@@ -106,7 +106,7 @@ fn admit_group(
   claim only_admits(old state, state) by { guarantees.leads_stay_true(old state, state) }
   claim identical(state.leads, old state.leads)
   claim every id: RecordId {
-    is_held(state, id) == (is_held(old state, id) and not group.has(id))
+    is_undecided(state, id) == (is_undecided(old state, id) and not group.has(id))
   }
 
   claim every id: RecordId {
@@ -192,7 +192,7 @@ fn Search.next_group(edit self, state: State, edit blocked: Set<RecordId>) -> Li
 
     match state.status(target) {
       some(:admitted(_, _)) => {}
-      some(status) if status.is_held() and not blocked.has(target) => @enter(state, target)
+      some(status) if status.is_undecided() and not blocked.has(target) => @enter(state, target)
       else => {
         proof dead_end(self, state, target)
         blocked.extend(@open)                          // Every open record leads here.

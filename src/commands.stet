@@ -3,7 +3,7 @@ import sha256
 import ./admission
 import ./chunk { Line }
 import ./guarantees {
-  adds_chunk, adds_supply, has_one_plan, has_true_leads, has_whole_feed, holds_none_in_vain,
+  adds_chunk, adds_supply, has_one_plan, has_true_leads, has_whole_feed, has_none_to_strand,
   is_absent, is_admitted, is_at_rest, is_gap, is_missing, is_prompt, is_sound, is_stranded,
   is_supplied, walks_miss_nothing,
 }
@@ -86,8 +86,8 @@ fn adopt(edit state: State, new_plan: Plan) fails Rejection {
   claim if is_prompt(old state) { is_prompt(state) }
 
   claim if has_one_plan(old state) and is_at_rest(old state) { is_at_rest(state) }
-  claim if has_one_plan(old state) and is_at_rest(old state) and holds_none_in_vain(old state) {
-    holds_none_in_vain(state)
+  claim if has_one_plan(old state) and is_at_rest(old state) and has_none_to_strand(old state) {
+    has_none_to_strand(state)
   }
 
   before = copy state
@@ -103,7 +103,7 @@ fn rescue_covered(edit state: State, before: State) {
   claim guarantees.only_changes_statuses(old state, state)
   claim guarantees.have_same_feed(old state, state) and identical(state.leads, old state.leads)
   claim if follows and state.is_plan_fixed() { is_at_rest(state) }
-  claim if follows and holds_none_in_vain(before) { holds_none_in_vain(state) }
+  claim if follows and has_none_to_strand(before) { has_none_to_strand(state) }
 
   covered = rescue.covered_gaps(state, before)
   prove if follows { rescue.follows(before, state, covered) }
@@ -111,7 +111,7 @@ fn rescue_covered(edit state: State, before: State) {
   rescued = rescue.find_rescued(state, before, covered)
   state.hold_again(rescued)
   proof guarantees.ways_to_gaps_remain(planned, state)
-  prove if follows and holds_none_in_vain(before) { stranding.has_all_held_in_vain(rescued, state) }
+  prove if follows and has_none_to_strand(before) { stranding.has_all_to_strand(rescued, state) }
   stranding.strand_from(edit state, before, [], rescued)
 }
 
@@ -137,9 +137,9 @@ fn receive(edit state: State, id: ChunkId, body: [u8]) -> Text fails Rejection {
   }
 
   claim if is_at_rest(old state)
-      and holds_none_in_vain(old state)
+      and has_none_to_strand(old state)
       and walks_miss_nothing(old state) {
-    holds_none_in_vain(state)
+    has_none_to_strand(state)
   }
 
   claim if is_at_rest(old state) { is_at_rest(state) }
@@ -164,7 +164,7 @@ fn receive(edit state: State, id: ChunkId, body: [u8]) -> Text fails Rejection {
   stranding.strand_records(edit state, before, id, arrived)
   proof guarantees.leads_stay_true(before, state)
   admission.admit_freed_records(edit state, before, arrived)
-  state.settle(arrived)
+  state.hold_pending(arrived)
   "OK accepted"
 }
 
@@ -211,20 +211,20 @@ fn fill_gaps(edit state: State, sender: Str, lines: [Line]) {
   claim if is_at_rest(old state) { is_at_rest(state) }
   claim if has_whole_feed(old state) { has_whole_feed(state) }
   claim if has_true_leads(old state) { has_true_leads(state) }
-  claim if is_at_rest(old state) and holds_none_in_vain(old state) { holds_none_in_vain(state) }
+  claim if is_at_rest(old state) and has_none_to_strand(old state) { has_none_to_strand(state) }
   claim if is_at_rest(old state) and has_true_leads(old state) and is_prompt(old state) {
     is_prompt(state)
   }
 
   before = copy state
-  unsettled = add_and_rescue(edit state, before, sender, lines)
-  stranding.strand_from(edit state, before, lines.map(line => line.id), unsettled)
+  pending = add_and_rescue(edit state, before, sender, lines)
+  stranding.strand_from(edit state, before, lines.map(line => line.id), pending)
   proof guarantees.leads_stay_true(before, state)
-  admission.admit_freed_records(edit state, before, unsettled)
-  state.settle(unsettled)
+  admission.admit_freed_records(edit state, before, pending)
+  state.hold_pending(pending)
 }
 
-// Returns the supplied records and the rescued ones, all of which it leaves held.
+// Returns the supplied records and the rescued ones, all of which it leaves pending.
 fn add_and_rescue(edit state: State, before: State, sender: Str, lines: [Line]) -> List<RecordId> {
   proved require identical(state, before), every line in lines { is_gap(state, line.id) }
   claim adds_supply(before, state, lines, sender) and state.revision > before.revision
@@ -233,11 +233,11 @@ fn add_and_rescue(edit state: State, before: State, sender: Str, lines: [Line]) 
   claim guarantees.keeps_records(before, state)
   claim every id: RecordId {
     state.records.row(id) == before.records.row(id)
-      or (result.has(id) and guarantees.is_held(state, id))
+      or (result.has(id) and guarantees.is_undecided(state, id))
   }
 
   claim if is_at_rest(before) { is_sound(state) }
-  claim if holds_none_in_vain(before) { stranding.has_all_held_in_vain(result, state) }
+  claim if has_none_to_strand(before) { stranding.has_all_to_strand(result, state) }
 
   supplied = lines.map(line => line.id)
   state.add_supply(lines, sender)

@@ -55,15 +55,19 @@ pub spec fn refers_to(state: State, id: RecordId, target: RecordId) -> Bool {
 }
 
 pub spec fn is_held(state: State, id: RecordId) -> Bool {
-  state.records.row(id)?.status is some(:held | :arriving | :rescued)
+  state.records.row(id)?.status is some(:held)
 }
 
-pub spec fn is_unsettled(state: State, id: RecordId) -> Bool {
+pub spec fn is_pending(state: State, id: RecordId) -> Bool {
   state.records.row(id)?.status is some(:arriving | :rescued)
 }
 
-pub spec fn is_settled(state: State) -> Bool {
-  every id: RecordId { not is_unsettled(state, id) }
+pub spec fn is_undecided(state: State, id: RecordId) -> Bool {
+  state.records.row(id)?.status is some(:held | :arriving | :rescued)
+}
+
+pub spec fn has_none_pending(state: State) -> Bool {
+  every id: RecordId { not is_pending(state, id) }
 }
 
 // Whether the index has the record's references.
@@ -73,7 +77,7 @@ pub spec fn is_indexed(state: State, id: RecordId) -> Bool {
 
 pub spec fn is_stuck(state: State, id: RecordId, stuck: Stuck) -> Bool {
   match stuck {
-    :held => is_held(state, id) and not is_unsettled(state, id)
+    :held => is_held(state, id)
     :stranded => is_stranded(state, id)
   }
 }
@@ -96,11 +100,11 @@ pub spec fn is_sound(state: State) -> Bool {
 }
 
 // A state is sound even partway through a change, and is at rest between changes.
-pub spec fn is_at_rest(state: State) -> Bool { is_sound(state) and is_settled(state) }
+pub spec fn is_at_rest(state: State) -> Bool { is_sound(state) and has_none_pending(state) }
 
 pub proof fn a_new_state_is_sound() {
   claim is_at_rest(State.new()) and has_one_plan(State.new()) and has_whole_feed(State.new())
-  claim is_prompt(State.new()) and holds_none_in_vain(State.new())
+  claim is_prompt(State.new()) and has_none_to_strand(State.new())
   claim has_true_leads(State.new())
 }
 
@@ -180,16 +184,16 @@ pub spec fn only_changes_statuses(before: State, after: State) -> Bool {
     and have_same_records(before, after)
 }
 
-// Nothing changes but the statuses of records that were held.
-pub spec fn only_settles(before: State, after: State) -> Bool {
+// Nothing changes but the statuses of records that were undecided, and none becomes pending.
+pub spec fn only_decides(before: State, after: State) -> Bool {
   only_changes_statuses(before, after) and every id: RecordId {
-    (is_held(before, id) and not is_unsettled(after, id))
+    (is_undecided(before, id) and not is_pending(after, id))
       or after.records.row(id) == before.records.row(id)
   }
 }
 
 pub spec fn only_strands(before: State, after: State) -> Bool {
-  only_settles(before, after) and have_same_feed(before, after)
+  only_decides(before, after) and have_same_feed(before, after)
 }
 
 // Nothing changes, except that those of these records that were stranded are held.
@@ -199,21 +203,21 @@ pub spec fn holds_again(before: State, after: State, ids: [RecordId]) -> Bool {
     and identical(before.leads, after.leads)
     and every id: RecordId {
       if ids.has(id) and is_stranded(before, id) {
-        is_held(after, id)
+        is_undecided(after, id)
       } else {
         after.records.row(id) == before.records.row(id)
       }
     }
 }
 
-// Nothing changes, except that those of these records that were unsettled are just held.
-pub spec fn settles(before: State, after: State, ids: [RecordId]) -> Bool {
+// Nothing changes, except that those of these records that were pending are held.
+pub spec fn holds_pending(before: State, after: State, ids: [RecordId]) -> Bool {
   only_changes_statuses(before, after)
     and before.admitted_count == after.admitted_count
     and identical(before.leads, after.leads)
     and every id: RecordId {
-      if ids.has(id) and is_unsettled(before, id) {
-        is_stuck(after, id, :held)
+      if ids.has(id) and is_pending(before, id) {
+        is_held(after, id)
       } else {
         after.records.row(id) == before.records.row(id)
       }

@@ -17,7 +17,7 @@ pub fn covered_gaps(state: State, before: State) -> List<RecordId> {
   claim every id: RecordId {
     every target: RecordId {
       if refers_to(before, id, target) and is_newly_planned(before, state, target) {
-        is_admitted(before, id) or guarantees.is_unsettled(before, id) or result.has(target)
+        is_admitted(before, id) or guarantees.is_pending(before, id) or result.has(target)
       }
     }
   }

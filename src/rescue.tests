@@ -76,7 +76,7 @@ test "the search rescues no record that still leads to a gap" (seed: u32) {
   }
 }
 
-test "a plan that covers a gap holds the records behind it, until the added chunk settles them" {
+test "a plan that covers a gap holds the records behind it, until the added chunk decides them" {
   first = sample("a 1 9", ["1|a:2|", "2|a:1 x:1|", "3|x:2|", "4|a:1 a:9|", "5|x:1 x:10|"])
   added = sample("x 1 9", ["1|a:1|"])
   var server = Server.planned([first])

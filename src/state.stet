@@ -5,7 +5,7 @@ import server/saved_state
 import server/store
 import ./chunk { Line }
 import ./guarantees {
-  has_one_plan, has_true_leads, has_whole_feed, holds_none_in_vain, is_at_rest, is_awaited, is_gap,
+  has_one_plan, has_true_leads, has_whole_feed, has_none_to_strand, is_at_rest, is_awaited, is_gap,
   is_missing, is_prompt, is_sound,
 }
 import ./ids { ChunkId, RecordId, TableName }
@@ -31,7 +31,7 @@ pub type State {
   // Who first supplied each record that didn't come in a chunk.
   pub readonly suppliers: store.Table<RecordId, Text> = store.Table(),
 
-  // What long searches have left for later ones to follow, in place of a held record's references.
+  // What long searches have left for later ones to follow, in place of a record's references.
   // Searches admit the same groups without these, so they aren't saved.
   pub readonly leads: store.Table<RecordId, List<RecordId>, store.Unsaved> = store.Table(),
 }

@@ -1,9 +1,9 @@
-// Finds the held records that a new chunk or supply shows to lead to a gap.
+// Finds the undecided records that a change shows to lead to a gap.
 part stranding/proofs
 
 import ./guarantees {
-  has_whole_feed, holds_none_in_vain, is_gap, is_held, is_held_in_vain, is_sound, is_stranded,
-  only_strands, refers_to, walks_miss_nothing,
+  has_whole_feed, has_none_to_strand, is_gap, is_undecided, is_left_to_strand, is_sound,
+  is_stranded, only_strands, refers_to, walks_miss_nothing,
 }
 import ./ids { ChunkId, RecordId }
 import ./state { State }
@@ -16,7 +16,7 @@ pub fn strand_records(edit state: State, before: State, chunk: ChunkId, arrived:
   claim if is_sound(old state) { is_sound(state) }
   claim if has_whole_feed(old state) { has_whole_feed(state) }
   claim only_strands(old state, state)
-  claim if follows(before, old state, chunk, arrived) { holds_none_in_vain(state) }
+  claim if follows(before, old state, chunk, arrived) { has_none_to_strand(state) }
 
   strand_from(edit state, before, arrived, referrers_to_gaps(before, chunk, arrived) + arrived)
 }
@@ -24,11 +24,11 @@ pub fn strand_records(edit state: State, before: State, chunk: ChunkId, arrived:
 // Strands each suspect that has a broken reference, which breaks the references to it in turn.
 pub fn strand_from(edit state: State, before: State, arrived: [RecordId], suspects: [RecordId]) {
   spec misses_none =
-    has_all_held_in_vain(suspects, old state) and knows_referrers(before, old state, arrived)
+    has_all_to_strand(suspects, old state) and knows_referrers(before, old state, arrived)
   claim if is_sound(old state) { is_sound(state) }
   claim if has_whole_feed(old state) { has_whole_feed(state) }
   claim only_strands(old state, state)
-  claim if misses_none { holds_none_in_vain(state) }
+  claim if misses_none { has_none_to_strand(state) }
 
   var stranded = List<RecordId>()
   strand_each(edit state, suspects, edit stranded)
@@ -43,7 +43,7 @@ pub fn strand_from(edit state: State, before: State, arrived: [RecordId], suspec
     var referrers = before.referrers(id)
     if new_referrers.get(id) is some(others) { referrers.extend(others) }
     prove every other: RecordId {
-      if misses_none and is_held(state, other) and refers_to(state, other, id) {
+      if misses_none and is_undecided(state, other) and refers_to(state, other, id) {
         referrers.has(other)
       }
     }
@@ -56,13 +56,16 @@ fn strand_each(edit state: State, suspects: [RecordId], edit stranded: List<Reco
   claim if is_sound(old state) { is_sound(state) }
   claim if has_whole_feed(old state) { has_whole_feed(state) }
   claim only_strands(old state, state)
-  claim every id in suspects { not is_held_in_vain(old state, id) or not is_held(state, id) }
+  claim every id in suspects {
+    not is_left_to_strand(old state, id) or not is_undecided(state, id)
+  }
+
   claim notes_strandings(old state, state, old stranded, stranded)
 
   for done, id in suspects {
     invariant only_strands(old state, state)
     invariant every other in suspects[..done] {
-      not is_held_in_vain(old state, other) or not is_held(state, other)
+      not is_left_to_strand(old state, other) or not is_undecided(state, other)
     }
 
     if state.strand_if_broken(id) { stranded.push(id) }
@@ -70,13 +73,13 @@ fn strand_each(edit state: State, suspects: [RecordId], edit stranded: List<Reco
 }
 
 // The index doesn't have the records that are arriving. So for each record that isn't admitted,
-// this returns those of them that are held and refer to it.
+// this returns those of them that are undecided and refer to it.
 fn referrers_among(state: State, arrived: [RecordId]) -> Map<RecordId, List<RecordId>> {
   claim has_referrers(result, state, arrived)
 
   var referrers = Map<RecordId, List<RecordId>>()
   for done, id in arrived {
-    if not state.is_held(id) { continue }
+    if not state.is_undecided(id) { continue }
     targets = state.record(id).references
     for at, target in targets {
       invariant has_referrers(referrers, state, arrived[..done])

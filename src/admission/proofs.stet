@@ -10,15 +10,15 @@ pub spec fn follows(before: State, state: State, arrived: [RecordId]) -> Bool {
     and guarantees.keeps_records(before, state)
     and guarantees.have_same_feed(before, state)
     and every id: RecordId {
-      if is_held(state, id) { is_held(before, id) or arrived.has(id) }
+      if is_undecided(state, id) { is_undecided(before, id) or arrived.has(id) }
     }
 }
 
 pub spec fn only_admits(start: State, state: State) -> Bool {
-  only_settles(start, state)
+  only_decides(start, state)
     and (not is_sound(start) or is_sound(state))
     and (not has_whole_feed(start) or has_whole_feed(state))
-    and (not holds_none_in_vain(start) or holds_none_in_vain(state))
+    and (not has_none_to_strand(start) or has_none_to_strand(state))
     and (not has_true_leads(start) or has_true_leads(state))
 }
 
@@ -35,7 +35,7 @@ spec fn are_blocked(state: State, ids: Set<RecordId>) -> Bool {
   every id: RecordId { not ids.has(id) or is_blocked(state, id) }
 }
 
-// If the record is held, it's still to be looked at, or else it has a reason to wait.
+// If the record is undecided, it's still to be looked at, or else it has a reason to wait.
 spec fn is_accounted_for(
   before: State,
   state: State,
@@ -43,7 +43,7 @@ spec fn is_accounted_for(
   blocked: Set<RecordId>,
   id: RecordId,
 ) -> Bool {
-  not is_held(state, id)
+  not is_undecided(state, id)
     or suspects.items().has(id)
     or blocked.has(id)
     or is_untouched(before, state, id)
@@ -131,7 +131,9 @@ proof fn dead_end(search: Search, state: State, target: RecordId) {
   require search.is_valid(state), search.can_follow(state, target)
   claim if has_true_leads(state)
       and (is_blocked(state, target)
-        or (is_sound(state) and not is_held(state, target) and not is_admitted(state, target))) {
+        or (is_sound(state)
+          and not is_undecided(state, target)
+          and not is_admitted(state, target))) {
     every id in search.open { is_blocked(state, id) }
   }
 

@@ -15,26 +15,27 @@ pub spec fn is_hopeless(state: State, id: RecordId) -> Bool {
   is_gap(state, id) or is_stranded(state, id)
 }
 
-pub spec fn is_held_in_vain(state: State, id: RecordId) -> Bool {
-  is_held(state, id)
+// The record has a broken reference, and is still undecided.
+pub spec fn is_left_to_strand(state: State, id: RecordId) -> Bool {
+  is_undecided(state, id)
     and any target: RecordId { refers_to(state, id, target) and is_hopeless(state, target) }
 }
 
-pub spec fn holds_none_in_vain(state: State) -> Bool {
-  every id: RecordId { not is_held_in_vain(state, id) }
+pub spec fn has_none_to_strand(state: State) -> Bool {
+  every id: RecordId { not is_left_to_strand(state, id) }
 }
 
 pub spec fn has_referrers_in(found: [RecordId], state: State, span: ChunkId) -> Bool {
   every id: RecordId {
     every target: RecordId {
-      if is_stuck(state, id, :held) and refers_to(state, id, target) and span.covers(target) {
+      if is_held(state, id) and refers_to(state, id, target) and span.covers(target) {
         found.has(id)
       }
     }
   }
 }
 
-// The proof that every change keeps `holds_none_in_vain` supposes this. It's what the store's
+// The proof that every change keeps `has_none_to_strand` supposes this. It's what the store's
 // `all_by` is documented to do, but a proof doesn't know it of an index with many keys to a row.
 pub spec fn walks_miss_nothing(state: State) -> Bool {
   every span: ChunkId {
@@ -44,15 +45,15 @@ pub spec fn walks_miss_nothing(state: State) -> Bool {
 
 // `BROKEN` only reads the stranded records, and so misses nothing.
 pub proof fn only_stranded_have_broken_references(state: State, id: RecordId, target: RecordId) {
-  require is_sound(state), holds_none_in_vain(state), refers_to(state, id, target)
+  require is_sound(state), has_none_to_strand(state), refers_to(state, id, target)
   claim if state.standing(target).is_broken() { is_stranded(state, id) }
 }
 
 // Once no chunk is missing, every record is either admitted or stranded.
 pub proof fn nothing_is_held_at_the_end(state: State, id: RecordId) {
-  require is_sound(state), has_one_plan(state), is_prompt(state), holds_none_in_vain(state)
+  require is_sound(state), has_one_plan(state), is_prompt(state), has_none_to_strand(state)
   require every chunk: ChunkId { not is_missing(state, chunk) }
-  claim not is_held(state, id)
+  claim not is_undecided(state, id)
 
   // The records that aren't stranded are a complete family, so none of them is blocked.
   family = Family {

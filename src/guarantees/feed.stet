@@ -110,7 +110,7 @@ proof fn paths_lead_backward(state: State, path: [RecordId], from: Int, to: Int)
 
 // The group's records take the next positions, in order, and no other record changes.
 pub spec fn admits(before: State, after: State, group: [RecordId], end: Int) -> Bool {
-  only_settles(before, after)
+  only_decides(before, after)
     and after.admitted_count == before.admitted_count + group.size
     and (every at, id in group {
       is_admitted(after, id)
@@ -124,7 +124,7 @@ pub spec fn admits(before: State, after: State, group: [RecordId], end: Int) -> 
 
 pub spec fn is_ready(state: State, group: [RecordId]) -> Bool {
   every id in group {
-    is_held(state, id) and every target: RecordId {
+    is_undecided(state, id) and every target: RecordId {
       if refers_to(state, id, target) { group.has(target) or is_admitted(state, target) }
     }
   }

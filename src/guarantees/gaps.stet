@@ -17,7 +17,7 @@ pub spec fn leads_to_gap(state: State, id: RecordId) -> Bool {
 }
 
 pub proof fn stranded_just_while_it_leads_to_a_gap(state: State, id: RecordId) {
-  require is_sound(state), holds_none_in_vain(state)
+  require is_sound(state), has_none_to_strand(state)
   claim is_stranded(state, id) == leads_to_gap(state, id)
 
   prove every steps: Steps {
@@ -30,7 +30,7 @@ pub proof fn stranded_just_while_it_leads_to_a_gap(state: State, id: RecordId) {
 pub proof fn only_stranded_lead_to_gaps(state: State, id: RecordId, steps: Int) {
   require is_sound(state)
   claim if leads_to_gap_within(state, id, steps) {
-    not is_admitted(state, id) and (is_stranded(state, id) or not holds_none_in_vain(state))
+    not is_admitted(state, id) and (is_stranded(state, id) or not has_none_to_strand(state))
   }
 
   decreases steps
@@ -39,7 +39,7 @@ pub proof fn only_stranded_lead_to_gaps(state: State, id: RecordId, steps: Int) 
     prove every target: RecordId {
       if leads_to_gap_within(state, target, steps - 1) {
         not is_admitted(state, target)
-          and (is_stranded(state, target) or not holds_none_in_vain(state))
+          and (is_stranded(state, target) or not has_none_to_strand(state))
       }
     } by {
       only_stranded_lead_to_gaps(state, target, steps - 1)

@@ -67,7 +67,7 @@ pub proof fn statuses_do_not_matter(a: State, b: State) {
 }
 
 pub proof fn the_rest_are_blocked(state: State, id: RecordId) {
-  claim if is_sound(state) and not is_held(state, id) and not is_admitted(state, id) {
+  claim if is_sound(state) and not is_undecided(state, id) and not is_admitted(state, id) {
     is_blocked(state, id)
   }
 
@@ -110,7 +110,7 @@ pub spec fn keeps_records(before: State, after: State) -> Bool {
 
 // It was held before, and nothing that it refers to has been admitted since.
 pub spec fn is_untouched(before: State, after: State, id: RecordId) -> Bool {
-  is_stuck(before, id, :held) and every target: RecordId {
+  is_held(before, id) and every target: RecordId {
     if refers_to(before, id, target) and is_admitted(after, target) { is_admitted(before, target) }
   }
 }
@@ -120,26 +120,26 @@ pub spec fn is_untouched(before: State, after: State, id: RecordId) -> Bool {
 pub proof fn untouched_stay_blocked(before: State, after: State) {
   require is_sound(before), is_prompt(before), is_sound(after), keeps_records(before, after)
   require every id: RecordId {
-    if is_held(after, id) { is_blocked(after, id) or is_untouched(before, after, id) }
+    if is_undecided(after, id) { is_blocked(after, id) or is_untouched(before, after, id) }
   }
 
   claim is_prompt(after)
 
   prove every id: RecordId {
-    is_held(after, id) or is_admitted(after, id) or is_blocked(after, id)
+    is_undecided(after, id) or is_admitted(after, id) or is_blocked(after, id)
   } by {
     the_rest_are_blocked(after, id)
   }
 
   prove every family: Family {
     if is_complete(after, family) {
-      every id in family.ids { not is_held(after, id) }
+      every id in family.ids { not is_undecided(after, id) }
     }
   } by {
     if is_complete(after, family) {
       prove every id in family.ids { not is_blocked(after, id) }
       earlier = Family {
-        ids: family.ids.filter(id => is_held(after, id) or is_admitted(before, id)),
+        ids: family.ids.filter(id => is_undecided(after, id) or is_admitted(before, id)),
       }
 
       prove is_complete(before, earlier)

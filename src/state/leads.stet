@@ -19,8 +19,8 @@ pub fn State.set_leads(edit self, id: RecordId, take leads: List<RecordId>) {
   if leads != @leads_of(id) { @leads.put(id, leads) }
 }
 
-// Only held records' leads are of use, so all are dropped once most are for others. Dropping just
-// some could cut the way to a member of a circle.
+// Only undecided records' leads are of use, so all are dropped once most are for others. Dropping
+// just some could cut the way to a member of a circle.
 pub fn State.drop_leads_if_stale(edit self) {
   claim guarantees.only_changes_leads(old self, self)
   claim if has_true_leads(old self) { has_true_leads(self) }

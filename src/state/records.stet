@@ -1,7 +1,7 @@
-// Adds records, and changes their statuses.
+// Adds records, and takes them through the steps that status.stet describes.
 part of state
 
-// The new records start out arriving, so the caller has to `settle` them.
+// The new records are pending.
 pub fn State.add_chunk(edit self, id: ChunkId, lines: [Line]) {
   require @awaited_chunk(id.first_id()) == id
   require lines.all(line => id.covers(line.id))
@@ -15,7 +15,7 @@ pub fn State.add_chunk(edit self, id: ChunkId, lines: [Line]) {
     is_awaited(self, other) == (is_awaited(old self, other) and not id.covers(other))
   }
 
-  claim every line in lines { guarantees.is_held(self, line.id) }
+  claim every line in lines { guarantees.is_pending(self, line.id) }
   claim @revision > old @revision
   claim every other: RecordId {
     (old @records).row(other) is none or @records.row(other) == (old @records).row(other)
@@ -47,11 +47,11 @@ pub fn State.add_chunk(edit self, id: ChunkId, lines: [Line]) {
   }
 }
 
-// The new records start out arriving, as a chunk's do.
+// The new records are pending.
 pub fn State.add_supply(edit self, lines: [Line], sender: Str) {
   require lines.all(line => @is_gap(line.id))
   claim guarantees.adds_supply(old self, self, lines, sender)
-  claim every line in lines { guarantees.is_held(self, line.id) }
+  claim every line in lines { guarantees.is_pending(self, line.id) }
   claim every other: RecordId {
     (old @records).row(other) is none or @records.row(other) == (old @records).row(other)
   }
@@ -80,10 +80,12 @@ pub fn State.was_supplied(self, line: Line) -> Bool {
 }
 
 // Those of these records that are stranded are held again. If the caller may go on to admit them,
-// it has to `settle` them too.
+// it has to `hold_pending` too.
 pub fn State.hold_again(edit self, ids: [RecordId], may_admit: Bool = false) {
   claim guarantees.holds_again(old self, self, ids)
-  claim if not may_admit and guarantees.is_settled(old self) { guarantees.is_settled(self) }
+  claim if not may_admit and guarantees.has_none_pending(old self) {
+    guarantees.has_none_pending(self)
+  }
 
   for id in ids {
     if @status(id) is some(:stranded(_)) {
@@ -92,10 +94,9 @@ pub fn State.hold_again(edit self, ids: [RecordId], may_admit: Bool = false) {
   }
 }
 
-// Ends a change that added or rescued these records. Those that it hasn't admitted or stranded stay
-// held.
-pub fn State.settle(edit self, ids: [RecordId]) {
-  claim guarantees.settles(old self, self, ids)
+// Holds those of these records that are still pending.
+pub fn State.hold_pending(edit self, ids: [RecordId]) {
+  claim guarantees.holds_pending(old self, self, ids)
   claim if is_sound(old self) { is_sound(self) } by {
     guarantees.ways_to_gaps_remain(old self, self)
   }
@@ -112,10 +113,10 @@ pub fn State.settle(edit self, ids: [RecordId]) {
     guarantees.same_feed_stays_whole(old self, self)
   }
 
-  claim if holds_none_in_vain(old self) { holds_none_in_vain(self) }
+  claim if has_none_to_strand(old self) { has_none_to_strand(self) }
 
   for done, id in ids {
-    invariant guarantees.settles(old self, self, ids[..done])
+    invariant guarantees.holds_pending(old self, self, ids[..done])
 
     record = @record(id)
     if record.status is :arriving | :rescued {
@@ -124,8 +125,8 @@ pub fn State.settle(edit self, ids: [RecordId]) {
   }
 }
 
-// Admits a group of distinct held records, whose references all have to be to one another or to
-// admitted ones.
+// Admits a group of distinct undecided records, whose references all have to be to one another or
+// to admitted ones.
 pub fn State.admit(edit self, group: [RecordId]) {
   claim if is_sound(old self) { is_sound(self) } by {
     guarantees.ways_to_gaps_remain(old self, self)
@@ -140,7 +141,7 @@ pub fn State.admit(edit self, group: [RecordId]) {
   members = Set.of(group)
   is_ready = members.size == group.size and group.all(id => {
     @records.get(id) is some(record)
-      and record.status.is_held()
+      and record.status.is_undecided()
       and record.references.all(target => members.has(target) or @is_admitted(target))
   })
 
@@ -158,14 +159,14 @@ pub fn State.admit(edit self, group: [RecordId]) {
   }
 }
 
-// Strands a record if it's held and has a broken reference, and returns whether it did.
+// Strands a record if it's undecided and has a broken reference, and returns whether it did.
 pub fn State.strand_if_broken(edit self, id: RecordId) -> Bool {
   claim if is_sound(old self) { is_sound(self) } by {
     guarantees.ways_to_gaps_remain(old self, self)
   }
 
   claim guarantees.only_strands(old self, self)
-  claim result == guarantees.is_held_in_vain(old self, id)
+  claim result == guarantees.is_left_to_strand(old self, id)
   claim if result {
     guarantees.is_stranded(self, id) and @records.differs_only_at(old @records, id)
   } else {
@@ -180,13 +181,13 @@ pub fn State.strand_if_broken(edit self, id: RecordId) -> Bool {
   true
 }
 
-// If the record is held and has a broken reference, returns the first one's distance to a gap.
+// If the record is undecided and has a broken reference, returns the first one's distance to a gap.
 fn State.distance_from_cause(self, record: Record) -> Size? {
   claim (result is not none)
-    == (record.status.is_held()
+    == (record.status.is_undecided()
       and any target in record.references { guarantees.is_hopeless(self, target) })
 
-  if not record.status.is_held() { return none }
+  if not record.status.is_undecided() { return none }
   for target in record.references {
     if @distance_to_gap(target) is some(distance) { return distance }
   }

@@ -55,9 +55,9 @@ pub State is saved_state.Stored {
 
       proved require if is_at_rest(before)
           and has_one_plan(before)
-          and holds_none_in_vain(before)
+          and has_none_to_strand(before)
           and guarantees.walks_miss_nothing(before) {
-        holds_none_in_vain(after)
+        has_none_to_strand(after)
       }
     }
   }
@@ -92,7 +92,7 @@ inline fn outcomes_are_final(before: State, after: State) -> Bool {
     after.suppliers.size() > before.suppliers.size() or after.chunk_count() > before.chunk_count()
   after.records.all_changes(before.records, (_, was, now) => {
     earlier = was else return true
-    may_change = earlier.status.is_held() or (earlier.status is :stranded(_) and may_rescue)
+    may_change = earlier.status.is_undecided() or (earlier.status is :stranded(_) and may_rescue)
     may_change and now is some(later) and later.references == earlier.references
   })
 }

@@ -1,4 +1,13 @@
 // Where a record stands, and where a key does.
+//
+// A record's life within one change has three steps:
+// 1. A record that the change adds or rescues is *pending*, and one that an earlier change left
+//    waiting is *held*. Both kinds are *undecided*.
+// 2. The searches *decide* all that they can, by stranding or admitting them.
+// 3. The records that are still pending are then held, so a saved record is never pending.
+//
+// Pending records aren't held from the start, since the store takes quadratic time over index keys
+// that one change adds and then removes.
 part of state
 
 pub type Status =
@@ -10,15 +19,13 @@ pub type Status =
   // gap's is 0, so records can't be stranded just by blaming one another. A supply or a plan may
   // close that gap and leave it stranded by another, and the distance then stays as it was.
   | stranded(distance: Size)
-  // These two count as held, and last only until the end of the change that adds or rescues the
-  // record. They put off adding index keys until its status is settled, since the store takes
-  // quadratic time over keys that one change adds and then removes.
+  // These two are pending. They differ only in that a rescued record's references are indexed.
   | arriving
   | rescued
 
-pub fn Status.is_held(self) -> Bool { self is :held | :arriving | :rescued }
+pub fn Status.is_undecided(self) -> Bool { self is :held | :arriving | :rescued }
 
-// The two ways for a record not to be admitted.
+// The two ways for a saved record not to be admitted.
 pub type Stuck = held | stranded
 
 // Where the target of a reference stands.
@@ -55,8 +62,8 @@ pub fn State.record(self, id: RecordId) -> Record {
 
 pub fn State.status(self, id: RecordId) -> Status? { @records.read(id, record => record.status) }
 
-pub fn State.is_held(self, id: RecordId) -> Bool {
-  @status(id) is some(status) and status.is_held()
+pub fn State.is_undecided(self, id: RecordId) -> Bool {
+  @status(id) is some(status) and status.is_undecided()
 }
 
 pub fn State.is_admitted(self, id: RecordId) -> Bool { @status(id) is some(:admitted(_, _)) }
@@ -81,7 +88,8 @@ pub fn State.standing(self, id: RecordId) -> Standing {
 
   match @status(id) {
     some(:admitted(_, _)) => :admitted
-    some(:held | :arriving | :rescued) => :held
+    some(:held) => :held
+    some(:arriving | :rescued) => :held  // No reader sees a pending record.
     some(:stranded(_)) => :stranded
     none => {
       chunk = @chunk_covering(id) else return :unplanned

@@ -1,15 +1,16 @@
-// Why no record is left held with a broken reference. None of this runs.
+// Why no record is left undecided with a broken reference. None of this runs.
 part of stranding
 
 spec fn is_unadmitted(state: State, id: RecordId) -> Bool {
-  is_held(state, id) or is_stranded(state, id)
+  is_undecided(state, id) or is_stranded(state, id)
 }
 
 spec fn lists(referrers: Map<RecordId, List<RecordId>>, target: RecordId, id: RecordId) -> Bool {
   referrers.get(target) is some(ids) and ids.has(id)
 }
 
-// `referrers` has each reference from one of these that's held to a record that isn't admitted.
+// `referrers` has each reference from one of these that's undecided to a record that isn't
+// admitted.
 spec fn has_referrers(
   referrers: Map<RecordId, List<RecordId>>,
   state: State,
@@ -17,25 +18,25 @@ spec fn has_referrers(
 ) -> Bool {
   every id in ids {
     every target: RecordId {
-      if is_held(state, id) and refers_to(state, id, target) and is_unadmitted(state, target) {
+      if is_undecided(state, id) and refers_to(state, id, target) and is_unadmitted(state, target) {
         lists(referrers, target, id)
       }
     }
   }
 }
 
-// Each held record is new, or else the index of `before` has its references.
+// Each undecided record is new, or else the index of `before` has its references.
 spec fn knows_referrers(before: State, state: State, arrived: [RecordId]) -> Bool {
   guarantees.keeps_records(before, state) and every id: RecordId {
-    if is_held(state, id) { arrived.has(id) or guarantees.is_indexed(before, id) }
+    if is_undecided(state, id) { arrived.has(id) or guarantees.is_indexed(before, id) }
   }
 }
 
-// Whether every broken reference of a held record is to one of these.
+// Whether every broken reference of an undecided record is to one of these.
 spec fn has_all_causes(causes: [RecordId], state: State) -> Bool {
   every id: RecordId {
     every target: RecordId {
-      if is_held(state, id)
+      if is_undecided(state, id)
           and refers_to(state, id, target)
           and guarantees.is_hopeless(state, target) {
         causes.has(target)
@@ -46,23 +47,24 @@ spec fn has_all_causes(causes: [RecordId], state: State) -> Bool {
 
 spec fn notes_strandings(start: State, state: State, was: [RecordId], now: [RecordId]) -> Bool {
   every id: RecordId {
-    now.has(id) == (was.has(id) or (is_held(start, id) and is_stranded(state, id)))
+    now.has(id) == (was.has(id) or (is_undecided(start, id) and is_stranded(state, id)))
   }
 }
 
-pub spec fn has_all_held_in_vain(suspects: [RecordId], state: State) -> Bool {
-  every id: RecordId { not is_held_in_vain(state, id) or suspects.has(id) }
+pub spec fn has_all_to_strand(suspects: [RecordId], state: State) -> Bool {
+  every id: RecordId { not is_left_to_strand(state, id) or suspects.has(id) }
 }
 
-// `state` is `before` with these records added and held, and with the rest of the chunk as gaps.
+// `state` is `before` with these records added and undecided, and with the rest of the chunk as
+// gaps.
 spec fn follows(before: State, state: State, chunk: ChunkId, arrived: [RecordId]) -> Bool {
-  guarantees.is_settled(before)
+  guarantees.has_none_pending(before)
     and guarantees.keeps_records(before, state)
-    and holds_none_in_vain(before)
+    and has_none_to_strand(before)
     and walks_miss_nothing(before)
     and every id: RecordId {
       if arrived.has(id) {
-        is_held(state, id)
+        is_undecided(state, id)
       } else {
         state.records.row(id) == before.records.row(id)
           and (chunk.covers(id) or is_gap(state, id) == is_gap(before, id))
@@ -79,7 +81,7 @@ spec fn has_referrers_to_gaps(
 ) -> Bool {
   every id: RecordId {
     every target: RecordId {
-      if guarantees.is_stuck(state, id, :held)
+      if guarantees.is_held(state, id)
           and refers_to(state, id, target)
           and chunk.covers(target)
           and target.key <= last {
