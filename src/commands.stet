@@ -99,19 +99,19 @@ fn adopt(edit state: State, new_plan: Plan) fails Rejection {
 // An added chunk may cover gaps. The records that this rescues wait for that chunk, so there's
 // nothing to admit.
 fn rescue_covered(edit state: State, before: State) {
-  spec follows = is_at_rest(before) and guarantees.only_covers_gaps(before, old state)
+  spec covers_gaps = is_at_rest(before) and guarantees.only_covers_gaps(before, old state)
   claim guarantees.only_changes_statuses(old state, state)
   claim guarantees.have_same_feed(old state, state) and identical(state.leads, old state.leads)
-  claim if follows and state.is_plan_fixed() { is_at_rest(state) }
-  claim if follows and has_none_to_strand(before) { has_none_to_strand(state) }
+  claim if covers_gaps and state.is_plan_fixed() { is_at_rest(state) }
+  claim if covers_gaps and has_none_to_strand(before) { has_none_to_strand(state) }
 
   covered = rescue.covered_gaps(state, before)
-  prove if follows { rescue.follows(before, state, covered) }
-  spec planned = state
-  rescued = rescue.find_rescued(state, before, covered)
-  state.hold_again(rescued)
-  proof guarantees.ways_to_gaps_remain(planned, state)
-  prove if follows and has_none_to_strand(before) { stranding.has_all_to_strand(rescued, state) }
+  prove if covers_gaps { rescue.closes_only(before, state, covered) }
+  rescued = rescue.rescue_records(edit state, before, covered, :held)
+  prove if covers_gaps and has_none_to_strand(before) {
+    stranding.has_all_to_strand(rescued, state)
+  }
+
   stranding.strand_from(edit state, before, [], rescued)
 }
 
@@ -242,10 +242,6 @@ fn add_and_rescue(edit state: State, before: State, sender: Str, lines: [Line]) 
   supplied = lines.map(line => line.id)
   state.add_supply(lines, sender)
 
-  prove if is_at_rest(before) { rescue.follows(before, state, supplied) }
-  spec added = state
-  rescued = rescue.find_rescued(state, before, supplied)
-  state.hold_again(rescued, may_admit: true)
-  proof guarantees.ways_to_gaps_remain(added, state)
-  supplied + rescued
+  prove if is_at_rest(before) { rescue.closes_only(before, state, supplied) }
+  supplied + rescue.rescue_records(edit state, before, supplied, :rescued)
 }

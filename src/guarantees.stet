@@ -6,7 +6,7 @@ import ./ids { ChunkId, RecordId, TableName }
 import ./plan { Plan }
 import ./reach { Steps }
 import ./rejection { Conflict }
-import ./state { Record, State, Stuck }
+import ./state { Record, State, Status, Stuck }
 
 pub spec fn is_in_ranges(state: State, chunk: ChunkId) -> Bool {
   state.ranges.row(chunk.table) is some(ranges) and plan.has_range(ranges.items, chunk)
@@ -196,14 +196,14 @@ pub spec fn only_strands(before: State, after: State) -> Bool {
   only_decides(before, after) and have_same_feed(before, after)
 }
 
-// Nothing changes, except that those of these records that were stranded are held.
-pub spec fn holds_again(before: State, after: State, ids: [RecordId]) -> Bool {
+// Nothing changes, except that those of these records that were stranded have this status.
+pub spec fn rescues(before: State, after: State, ids: [RecordId], status: Status) -> Bool {
   only_changes_statuses(before, after)
     and before.admitted_count == after.admitted_count
     and identical(before.leads, after.leads)
     and every id: RecordId {
       if ids.has(id) and is_stranded(before, id) {
-        is_undecided(after, id)
+        after.records.row(id)?.status == status
       } else {
         after.records.row(id) == before.records.row(id)
       }

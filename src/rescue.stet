@@ -1,5 +1,5 @@
-// Finds the stranded records that a supply or a plan leaves with no way to a gap. A supply *closes*
-// a gap by filling it, and a plan does by adding a chunk that covers it.
+// Rescues the stranded records that a supply or a plan leaves with no way to a gap. A
+// supply *closes* a gap by filling it, and a plan does by adding a chunk that covers it.
 part rescue/proofs
 
 import ./guarantees {
@@ -8,7 +8,7 @@ import ./guarantees {
 }
 import ./ids { RecordId }
 import ./reach { Steps }
-import ./state { State }
+import ./state { State, Status }
 
 // Returns the gaps of `before` that records refer to, and that the new plan of `state` covers.
 // It reads each record that isn't admitted, as the rankings do. `referrers_in` would read fewer,
@@ -34,13 +34,33 @@ pub fn covered_gaps(state: State, before: State) -> List<RecordId> {
   covered.keys()
 }
 
+// Gives this status to each stranded record that no longer leads to a gap, and returns those. The
+// result may have supplied records too. `before` is `state` with the closed gaps still open.
+pub fn rescue_records(
+  edit state: State,
+  before: State,
+  closed: [RecordId],
+  status: Status,
+) -> List<RecordId> {
+  proved require status.is_undecided()
+  claim guarantees.rescues(old state, state, result, status)
+  claim if closes_only(before, old state, closed) {
+    every id: RecordId {
+      if is_stranded(before, id) { result.has(id) or leads_to_gap(state, id) }
+    }
+  }
+
+  rescued = find_rescued(state, before, closed)
+  state.rescue(rescued, status)
+  proof guarantees.ways_to_gaps_remain(old state, state)
+  rescued
+}
+
 // A record can only have been rescued if it refers to a closed gap or a rescued record. So the
 // searches start from those, and nothing behind a record that stays stranded is looked at. Together
 // they enter no record twice.
-//
-// `before` is `state` with those gaps still open. The result may have supplied records too.
-pub fn find_rescued(state: State, before: State, closed: [RecordId]) -> List<RecordId> {
-  claim if follows(before, state, closed) {
+fn find_rescued(state: State, before: State, closed: [RecordId]) -> List<RecordId> {
+  claim if closes_only(before, state, closed) {
     every id: RecordId {
       if is_stranded(before, id) { result.has(id) or leads_to_gap(state, id) }
     }

@@ -65,7 +65,7 @@ test "a supply is final and fixes the plan, and a stranding isn't taken back for
     == "once the plan is fixed, it keeps each chunk, and each arrived one's checksum"
 
   changes = "a record only changes by ceasing to be held, or by being rescued by a supply or a plan"
-  expect rule_broken_after(before, state => state.hold_again([id("x:1")])) == changes
+  expect rule_broken_after(before, state => state.rescue([id("x:1")], :held)) == changes
   expect rule_broken_after(before, state => {
     state.add_supply([Line { id: id("x:2"), references: [], data: "" }], "ann")
     set_status(edit state, "x:3", :held)

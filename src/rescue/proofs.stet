@@ -2,7 +2,7 @@
 part of rescue
 
 // `state` has every record of `before`, and of the gaps that they refer to, all but these.
-pub spec fn follows(before: State, state: State, closed: [RecordId]) -> Bool {
+pub spec fn closes_only(before: State, state: State, closed: [RecordId]) -> Bool {
   guarantees.is_at_rest(before) and guarantees.keeps_records(before, state) and every id: RecordId {
     every target: RecordId {
       if refers_to(before, id, target) and is_gap(before, target) {
@@ -79,13 +79,13 @@ proof fn finish(
   require suspects.size == 0,
     verdicts.are_true(state),
     misses_none(before, closed, verdicts, suspects)
-  claim if follows(before, state, closed) {
+  claim if closes_only(before, state, closed) {
     every id: RecordId {
       if is_stranded(before, id) { verdicts.rescued.has(id) or leads_to_gap(state, id) }
     }
   }
 
-  if follows(before, state, closed) {
+  if closes_only(before, state, closed) {
     prove every id: RecordId {
       every steps: Steps {
         not leads_to_gap_within(before, id, steps.count)
@@ -107,7 +107,7 @@ proof fn retrace(
   id: RecordId,
   steps: Int,
 ) {
-  require follows(before, state, closed), verdicts.are_true(state)
+  require closes_only(before, state, closed), verdicts.are_true(state)
   require misses_none(before, closed, verdicts, [])
   claim not leads_to_gap_within(before, id, steps)
     or verdicts.rescued.has(id)

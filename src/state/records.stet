@@ -79,17 +79,14 @@ pub fn State.was_supplied(self, line: Line) -> Bool {
     and @contents.get(line.id) == line.data
 }
 
-// Those of these records that are stranded are held again. If the caller may go on to admit them,
-// it has to `hold_pending` too.
-pub fn State.hold_again(edit self, ids: [RecordId], may_admit: Bool = false) {
-  claim guarantees.holds_again(old self, self, ids)
-  claim if not may_admit and guarantees.has_none_pending(old self) {
-    guarantees.has_none_pending(self)
-  }
+// Gives this status to those of these records that are stranded.
+pub fn State.rescue(edit self, ids: [RecordId], status: Status) {
+  proved require status.is_undecided()
+  claim guarantees.rescues(old self, self, ids, status)
 
   for id in ids {
-    if @status(id) is some(:stranded(_)) {
-      @records.put(id, Record { ..@record(id), status: if may_admit { :rescued } else { :held } })
+    if @records.get(id) is some(record) and record.status is :stranded(_) {
+      @records.put(id, Record { ..record, status })
     }
   }
 }

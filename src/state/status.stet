@@ -7,7 +7,8 @@
 // 3. The records that are still pending are then held, so a saved record is never pending.
 //
 // Pending records aren't held from the start, since the store takes quadratic time over index keys
-// that one change adds and then removes.
+// that one change adds and then removes. But a plan admits nothing, so it holds its rescues at
+// once.
 part of state
 
 pub type Status =
