@@ -20,7 +20,7 @@ const min_shortcut = 8  // A shorter one would save too little to be worth its m
 // than one that's being edited.
 pub fn admit_freed_records(edit state: State, before: State, arrived: [RecordId]) {
   claim only_admits(old state, state)
-  claim if follows(before, old state, arrived) { is_prompt(state) }
+  claim if is_before_admissions(before, old state, arrived) { is_prompt(state) }
 
   spec start = state
   var suspects = Deque<RecordId>(), blocked = Set<RecordId>()
@@ -28,7 +28,7 @@ pub fn admit_freed_records(edit state: State, before: State, arrived: [RecordId]
 
   while suspects.pop_front() is some(id) {
     // When no suspect is left, every undecided record has a reason to wait.
-    invariant if follows(before, start, arrived) {
+    invariant if is_before_admissions(before, start, arrived) {
       every other: RecordId { is_accounted_for(before, state, suspects, blocked, other) }
     }
 

@@ -3,9 +3,9 @@ import sha256
 import ./admission
 import ./chunk { Line }
 import ./guarantees {
-  adds_chunk, adds_supply, has_one_plan, has_true_leads, has_whole_feed, has_none_to_strand,
-  is_absent, is_admitted, is_at_rest, is_gap, is_missing, is_prompt, is_sound, is_stranded,
-  is_supplied, walks_miss_nothing,
+  adds_chunk, adds_supply, admits_on_time, has_one_plan, has_none_to_strand, is_absent, is_admitted,
+  is_at_rest, is_gap, is_missing, is_prompt, is_sound, is_stranded, is_supplied, strands_on_time,
+  walks_miss_nothing,
 }
 import ./ids { ChunkId, RecordId }
 import ./plan { Checksum, Plan }
@@ -49,10 +49,7 @@ pub fn run(edit state: State, sender: Str, command: Command, body: [u8]) -> Text
     every id: RecordId { not is_absent(old state, id) or is_absent(state, id) }
   }
 
-  claim if has_true_leads(old state) { has_true_leads(state) }
-  claim if is_at_rest(old state) and has_true_leads(old state) and is_prompt(old state) {
-    is_prompt(state)
-  }
+  claim admits_on_time(old state, state)
 
   match command {
     :plan => {
@@ -81,13 +78,10 @@ fn adopt(edit state: State, new_plan: Plan) fails Rejection {
     guarantees.keeps_chunks(old state, state) and guarantees.keeps_ranges(old state, state)
   }
 
-  claim if has_true_leads(old state) { has_true_leads(state) }
-
+  claim admits_on_time(old state, state)
   claim if is_prompt(old state) { is_prompt(state) }
-
-  claim if has_one_plan(old state) and is_at_rest(old state) { is_at_rest(state) }
-  claim if has_one_plan(old state) and is_at_rest(old state) and has_none_to_strand(old state) {
-    has_none_to_strand(state)
+  claim if has_one_plan(old state) and is_at_rest(old state) {
+    is_at_rest(state) and strands_on_time(old state, state)
   }
 
   before = copy state
@@ -136,17 +130,9 @@ fn receive(edit state: State, id: ChunkId, body: [u8]) -> Text fails Rejection {
     succeeds and result == "OK accepted"
   }
 
-  claim if is_at_rest(old state)
-      and has_none_to_strand(old state)
-      and walks_miss_nothing(old state) {
-    has_none_to_strand(state)
-  }
-
+  claim if walks_miss_nothing(old state) { strands_on_time(old state, state) }
   claim if is_at_rest(old state) { is_at_rest(state) }
-  claim if has_true_leads(old state) { has_true_leads(state) }
-  claim if is_at_rest(old state) and has_true_leads(old state) and is_prompt(old state) {
-    is_prompt(state)
-  }
+  claim admits_on_time(old state, state)
 
   state.check_has_plan()
   checksum = state.checksums.get(id) else fail Rejection.unknown_chunk
@@ -209,12 +195,7 @@ fn fill_gaps(edit state: State, sender: Str, lines: [Line]) {
   }
 
   claim if is_at_rest(old state) { is_at_rest(state) }
-  claim if has_whole_feed(old state) { has_whole_feed(state) }
-  claim if has_true_leads(old state) { has_true_leads(state) }
-  claim if is_at_rest(old state) and has_none_to_strand(old state) { has_none_to_strand(state) }
-  claim if is_at_rest(old state) and has_true_leads(old state) and is_prompt(old state) {
-    is_prompt(state)
-  }
+  claim admits_on_time(old state, state) and strands_on_time(old state, state)
 
   before = copy state
   pending = add_and_rescue(edit state, before, sender, lines)

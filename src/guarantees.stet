@@ -102,6 +102,18 @@ pub spec fn is_sound(state: State) -> Bool {
 // A state is sound even partway through a change, and is at rest between changes.
 pub spec fn is_at_rest(state: State) -> Bool { is_sound(state) and has_none_pending(state) }
 
+// The change keeps the feed whole and the leads true, and admits all that it sets free.
+pub spec fn admits_on_time(before: State, after: State) -> Bool {
+  (if has_whole_feed(before) { has_whole_feed(after) })
+    and (if has_true_leads(before) { has_true_leads(after) })
+    and if is_at_rest(before) and has_true_leads(before) and is_prompt(before) { is_prompt(after) }
+}
+
+// The change strands each record that it leaves with a broken reference.
+pub spec fn strands_on_time(before: State, after: State) -> Bool {
+  if is_at_rest(before) and has_none_to_strand(before) { has_none_to_strand(after) }
+}
+
 pub proof fn a_new_state_is_sound() {
   claim is_at_rest(State.new()) and has_one_plan(State.new()) and has_whole_feed(State.new())
   claim is_prompt(State.new()) and has_none_to_strand(State.new())

@@ -16,7 +16,7 @@ pub fn strand_records(edit state: State, before: State, chunk: ChunkId, arrived:
   claim if is_sound(old state) { is_sound(state) }
   claim if has_whole_feed(old state) { has_whole_feed(state) }
   claim only_strands(old state, state)
-  claim if follows(before, old state, chunk, arrived) { has_none_to_strand(state) }
+  claim if is_after_chunk(before, old state, chunk, arrived) { has_none_to_strand(state) }
 
   strand_from(edit state, before, arrived, referrers_to_gaps(before, chunk, arrived) + arrived)
 }

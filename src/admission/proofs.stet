@@ -2,7 +2,7 @@
 part of admission
 
 // `state` is `before` with these records added, and with none admitted yet.
-pub spec fn follows(before: State, state: State, arrived: [RecordId]) -> Bool {
+pub spec fn is_before_admissions(before: State, state: State, arrived: [RecordId]) -> Bool {
   guarantees.is_at_rest(before)
     and is_prompt(before)
     and is_sound(state)
@@ -58,14 +58,16 @@ proof fn finish(
   blocked: Set<RecordId>,
 ) {
   require only_admits(start, state), suspects.items().size == 0
-  require if follows(before, start, arrived) {
+  require if is_before_admissions(before, start, arrived) {
     are_blocked(state, blocked)
       and every id: RecordId { is_accounted_for(before, state, suspects, blocked, id) }
   }
 
-  claim if follows(before, start, arrived) { is_prompt(state) }
+  claim if is_before_admissions(before, start, arrived) { is_prompt(state) }
 
-  if follows(before, start, arrived) { guarantees.untouched_stay_blocked(before, state) }
+  if is_before_admissions(before, start, arrived) {
+    guarantees.untouched_stay_blocked(before, state)
+  }
 }
 
 // The record whose leads are being followed.

@@ -47,17 +47,9 @@ pub State is saved_state.Stored {
       }
 
       proved require if has_one_plan(before) and is_at_rest(before) { is_at_rest(after) }
-      proved require if has_whole_feed(before) { has_whole_feed(after) }
-      proved require if has_true_leads(before) { has_true_leads(after) }
-      proved require if is_at_rest(before) and has_true_leads(before) and is_prompt(before) {
-        is_prompt(after)
-      }
-
-      proved require if is_at_rest(before)
-          and has_one_plan(before)
-          and has_none_to_strand(before)
-          and guarantees.walks_miss_nothing(before) {
-        has_none_to_strand(after)
+      proved require admits_on_time(before, after)
+      proved require if has_one_plan(before) and walks_miss_nothing(before) {
+        strands_on_time(before, after)
       }
     }
   }

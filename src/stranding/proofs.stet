@@ -57,7 +57,7 @@ pub spec fn has_all_to_strand(suspects: [RecordId], state: State) -> Bool {
 
 // `state` is `before` with these records added and undecided, and with the rest of the chunk as
 // gaps.
-spec fn follows(before: State, state: State, chunk: ChunkId, arrived: [RecordId]) -> Bool {
+spec fn is_after_chunk(before: State, state: State, chunk: ChunkId, arrived: [RecordId]) -> Bool {
   guarantees.has_none_pending(before)
     and guarantees.keeps_records(before, state)
     and has_none_to_strand(before)
