@@ -12,23 +12,23 @@ import ./state { State }
 const long_search = 32  // One that follows fewer leads than this is cheap enough to repeat.
 const min_shortcut = 8  // A shorter one would save too little to be worth its memory.
 
-// A record can only have been set free if it's new, or if its group refers to one that has just
+// A record can only have been set free if it's pending, or if its group refers to one that has just
 // been admitted. So the searches start from those, and together they enter no record twice.
 //
-// A rescued record counts as new. `before` is the state before the change. The new records are all
+// `before` is the state before the change. The pending records are all
 // suspects already, so it has every referrer that matters, and its index is much faster to walk
 // than one that's being edited.
-pub fn admit_freed_records(edit state: State, before: State, arrived: [RecordId]) {
+pub fn admit_freed_records(edit state: State, before: State, pending: [RecordId]) {
   claim only_admits(old state, state)
-  claim if is_before_admissions(before, old state, arrived) { is_prompt(state) }
+  claim if is_before_admissions(before, old state, pending) { is_prompt(state) }
 
   spec start = state
   var suspects = Deque<RecordId>(), blocked = Set<RecordId>()
-  push_all(edit suspects, arrived)
+  push_all(edit suspects, pending)
 
   while suspects.pop_front() is some(id) {
     // When no suspect is left, every undecided record has a reason to wait.
-    invariant if is_before_admissions(before, start, arrived) {
+    invariant if is_before_admissions(before, start, pending) {
       every other: RecordId { is_accounted_for(before, state, suspects, blocked, other) }
     }
 
@@ -36,7 +36,7 @@ pub fn admit_freed_records(edit state: State, before: State, arrived: [RecordId]
     search_from(edit state, id, before, edit suspects, edit blocked)
   }
 
-  proof finish(before, start, state, arrived, suspects, blocked)
+  proof finish(before, start, state, pending, suspects, blocked)
   spec searched = state
   state.drop_leads_if_stale()
   proof leads_do_not_matter(searched, state)

@@ -116,6 +116,7 @@ fn receive(edit state: State, id: ChunkId, body: [u8]) -> Text fails Rejection {
       and (old state).checksums.row(id) == sha256.sha256(body)
       and chunk.parse(id, body) returns lines
       and adds_chunk(old state, state, id, lines)
+      and state.revision > old state.revision
   }
 
   claim if fails or result != "OK accepted" { identical(state, old state) }
@@ -147,10 +148,8 @@ fn receive(edit state: State, id: ChunkId, body: [u8]) -> Text fails Rejection {
     arrived.has(other) == any line in lines { line.id == other }
   }
 
-  stranding.strand_records(edit state, before, id, arrived)
-  proof guarantees.leads_stay_true(before, state)
-  admission.admit_freed_records(edit state, before, arrived)
-  state.hold_pending(arrived)
+  exposed = stranding.referrers_to_gaps(before, id, arrived)
+  settle(edit state, before, arrived, rescued: [], exposed: exposed)
   "OK accepted"
 }
 
@@ -197,32 +196,46 @@ fn fill_gaps(edit state: State, sender: Str, lines: [Line]) {
   claim if is_at_rest(old state) { is_at_rest(state) }
   claim admits_on_time(old state, state) and strands_on_time(old state, state)
 
+  supplied = lines.map(line => line.id)
   before = copy state
-  pending = add_and_rescue(edit state, before, sender, lines)
-  stranding.strand_from(edit state, before, lines.map(line => line.id), pending)
+  state.add_supply(lines, sender)
+  prove if is_at_rest(before) { rescue.closes_only(before, state, supplied) }
+  rescued = rescue.rescue_records(edit state, before, supplied, :rescued)
+  settle(edit state, before, supplied, rescued, exposed: [])
+}
+
+// Ends a chunk or a supply, by deciding all the records that it can and holding the rest. `exposed`
+// has the earlier records that refer to a gap which this change has made.
+fn settle(
+  edit state: State,
+  before: State,
+  arrived: [RecordId],
+  take rescued: List<RecordId>,
+  exposed: [RecordId],
+) {
+  proved require guarantees.has_pending(before, state, arrived, rescued)
+  claim guarantees.only_changes_statuses(old state, state)
+  claim every id: RecordId {
+    guarantees.is_undecided(old state, id) or state.records.row(id) == (old state).records.row(id)
+  }
+
+  claim if is_at_rest(before) { is_at_rest(state) }
+  claim admits_on_time(before, state)
+  spec misses_none = every id: RecordId {
+    if guarantees.is_left_to_strand(old state, id) {
+      exposed.has(id) or arrived.has(id) or (old rescued).has(id)
+    }
+  }
+
+  claim if is_at_rest(before) and misses_none { has_none_to_strand(state) }
+
+  pending = arrived + rescued
+
+  // Stranding comes first, so that admission's searches stop at a record that leads to a gap, and
+  // don't follow its references. Only after both is it known which records are left to hold.
+  stranding.strand_from(edit state, before, arrived, exposed + pending)
+  prove if is_at_rest(before) and misses_none { has_none_to_strand(state) }
   proof guarantees.leads_stay_true(before, state)
   admission.admit_freed_records(edit state, before, pending)
   state.hold_pending(pending)
-}
-
-// Returns the supplied records and the rescued ones, all of which it leaves pending.
-fn add_and_rescue(edit state: State, before: State, sender: Str, lines: [Line]) -> List<RecordId> {
-  proved require identical(state, before), every line in lines { is_gap(state, line.id) }
-  claim adds_supply(before, state, lines, sender) and state.revision > before.revision
-  claim state.suppliers.size() == before.suppliers.size() + lines.size
-  claim guarantees.have_same_feed(before, state) and identical(state.leads, before.leads)
-  claim guarantees.keeps_records(before, state)
-  claim every id: RecordId {
-    state.records.row(id) == before.records.row(id)
-      or (result.has(id) and guarantees.is_undecided(state, id))
-  }
-
-  claim if is_at_rest(before) { is_sound(state) }
-  claim if has_none_to_strand(before) { stranding.has_all_to_strand(result, state) }
-
-  supplied = lines.map(line => line.id)
-  state.add_supply(lines, sender)
-
-  prove if is_at_rest(before) { rescue.closes_only(before, state, supplied) }
-  supplied + rescue.rescue_records(edit state, before, supplied, :rescued)
 }

@@ -236,6 +236,24 @@ pub spec fn holds_pending(before: State, after: State, ids: [RecordId]) -> Bool 
     }
 }
 
+// `state` is `before` partway through a change, in which just these records have become pending.
+pub spec fn has_pending(
+  before: State,
+  state: State,
+  arrived: [RecordId],
+  rescued: [RecordId],
+) -> Bool {
+  keeps_records(before, state)
+    and have_same_feed(before, state)
+    and identical(before.leads, state.leads)
+    and (if is_at_rest(before) { is_sound(state) })
+    and every id: RecordId {
+      state.records.row(id) == before.records.row(id)
+        or (is_pending(state, id)
+          and (arrived.has(id) or (rescued.has(id) and is_stranded(before, id))))
+    }
+}
+
 pub spec fn only_changes_leads(before: State, after: State) -> Bool {
   have_same_plan(before, after)
     and identical(before.arrivals, after.arrivals)

@@ -8,20 +8,9 @@ import ./guarantees {
 import ./ids { ChunkId, RecordId }
 import ./state { State }
 
-// The chunk's own records may have broken references, and it breaks any reference to a key that it
-// covers but doesn't have.
-//
-// `before` is the state before the chunk, as for `admission.admit_freed_records`.
-pub fn strand_records(edit state: State, before: State, chunk: ChunkId, arrived: [RecordId]) {
-  claim if is_sound(old state) { is_sound(state) }
-  claim if has_whole_feed(old state) { has_whole_feed(state) }
-  claim only_strands(old state, state)
-  claim if is_after_chunk(before, old state, chunk, arrived) { has_none_to_strand(state) }
-
-  strand_from(edit state, before, arrived, referrers_to_gaps(before, chunk, arrived) + arrived)
-}
-
 // Strands each suspect that has a broken reference, which breaks the references to it in turn.
+//
+// `before` is the state before the change, as for `admission.admit_freed_records`.
 pub fn strand_from(edit state: State, before: State, arrived: [RecordId], suspects: [RecordId]) {
   spec misses_none =
     has_all_to_strand(suspects, old state) and knows_referrers(before, old state, arrived)
@@ -97,7 +86,7 @@ fn referrers_among(state: State, arrived: [RecordId]) -> Map<RecordId, List<Reco
 }
 
 // Returns the held and stranded records that refer to a key which this chunk covers but left out.
-fn referrers_to_gaps(state: State, chunk: ChunkId, arrived: [RecordId]) -> List<RecordId> {
+pub fn referrers_to_gaps(state: State, chunk: ChunkId, arrived: [RecordId]) -> List<RecordId> {
   require arrived.all(id => chunk.covers(id))
   claim if walks_miss_nothing(state) {
     has_referrers_to_gaps(result, state, chunk, arrived, chunk.last)

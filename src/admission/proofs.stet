@@ -1,8 +1,8 @@
 // Why the search leaves no record waiting. None of this runs.
 part of admission
 
-// `state` is `before` with these records added, and with none admitted yet.
-pub spec fn is_before_admissions(before: State, state: State, arrived: [RecordId]) -> Bool {
+// `state` is `before` with these records added or rescued, and with none admitted yet.
+pub spec fn is_before_admissions(before: State, state: State, pending: [RecordId]) -> Bool {
   guarantees.is_at_rest(before)
     and is_prompt(before)
     and is_sound(state)
@@ -10,7 +10,7 @@ pub spec fn is_before_admissions(before: State, state: State, arrived: [RecordId
     and guarantees.keeps_records(before, state)
     and guarantees.have_same_feed(before, state)
     and every id: RecordId {
-      if is_undecided(state, id) { is_undecided(before, id) or arrived.has(id) }
+      if is_undecided(state, id) { is_undecided(before, id) or pending.has(id) }
     }
 }
 
@@ -53,19 +53,19 @@ proof fn finish(
   before: State,
   start: State,
   state: State,
-  arrived: [RecordId],
+  pending: [RecordId],
   suspects: Deque<RecordId>,
   blocked: Set<RecordId>,
 ) {
   require only_admits(start, state), suspects.items().size == 0
-  require if is_before_admissions(before, start, arrived) {
+  require if is_before_admissions(before, start, pending) {
     are_blocked(state, blocked)
       and every id: RecordId { is_accounted_for(before, state, suspects, blocked, id) }
   }
 
-  claim if is_before_admissions(before, start, arrived) { is_prompt(state) }
+  claim if is_before_admissions(before, start, pending) { is_prompt(state) }
 
-  if is_before_admissions(before, start, arrived) {
+  if is_before_admissions(before, start, pending) {
     guarantees.untouched_stay_blocked(before, state)
   }
 }

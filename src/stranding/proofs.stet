@@ -55,23 +55,6 @@ pub spec fn has_all_to_strand(suspects: [RecordId], state: State) -> Bool {
   every id: RecordId { not is_left_to_strand(state, id) or suspects.has(id) }
 }
 
-// `state` is `before` with these records added and undecided, and with the rest of the chunk as
-// gaps.
-spec fn is_after_chunk(before: State, state: State, chunk: ChunkId, arrived: [RecordId]) -> Bool {
-  guarantees.has_none_pending(before)
-    and guarantees.keeps_records(before, state)
-    and has_none_to_strand(before)
-    and walks_miss_nothing(before)
-    and every id: RecordId {
-      if arrived.has(id) {
-        is_undecided(state, id)
-      } else {
-        state.records.row(id) == before.records.row(id)
-          and (chunk.covers(id) or is_gap(state, id) == is_gap(before, id))
-      }
-    }
-}
-
 spec fn has_referrers_to_gaps(
   found: [RecordId],
   state: State,
