@@ -2,7 +2,7 @@
 part guarantees/broken, guarantees/feed, guarantees/gaps, guarantees/plans, guarantees/waiting
 
 import ./chunk { Line }
-import ./ids { ChunkId, RecordId, TableName }
+import ./ids { ChunkId, RecordId, Span, TableName }
 import ./plan { Plan }
 import ./reach { Steps }
 import ./rejection { Conflict }

@@ -1,4 +1,4 @@
-// The names of tables, records and chunks, and how they're written in the protocol.
+// The names of tables, records, chunks and spans of keys, and how they're written in the protocol.
 import bytes { Bytes }
 
 pub type TableName = Text where is_table_name(it)
@@ -47,9 +47,18 @@ pub fn ChunkId.covers(self, id: RecordId) -> Bool {
   id.table == @table and @first <= id.key <= @last
 }
 
+// The keys from `first` to `last` of one table, whether or not a chunk has just those.
+pub data Span { table: TableName, first: Int, last: Int }
+
+pub fn ChunkId.span(self) -> Span { Span { table: @table, first: @first, last: @last } }
+
 // The span that covers just this key.
-pub fn RecordId.span(self) -> ChunkId { ChunkId { table: @table, first: @key, last: @key } }
+pub fn RecordId.span(self) -> Span { Span { table: @table, first: @key, last: @key } }
 
-pub fn ChunkId.first_id(self) -> RecordId { RecordId { table: @table, key: @first } }
+pub fn Span.first_id(self) -> RecordId { RecordId { table: @table, key: @first } }
 
-pub fn ChunkId.last_id(self) -> RecordId { RecordId { table: @table, key: @last } }
+pub fn Span.last_id(self) -> RecordId { RecordId { table: @table, key: @last } }
+
+pub spec fn Span.covers(self, id: RecordId) -> Bool {
+  id.table == @table and @first <= id.key <= @last
+}

@@ -7,7 +7,7 @@ import graph { Graph }
 import ./guarantees {
   has_one_plan, is_awaited_in, is_gap, is_missing, is_sound, is_stranded, is_stuck, refers_to,
 }
-import ./ids { ChunkId, RecordId }
+import ./ids { ChunkId, RecordId, Span }
 import ./reach { leads_to, leads_within, links_to, Steps }
 import ./state { Standing, State, Stuck }
 
@@ -28,20 +28,24 @@ pub fn rank(state: State) -> List<Want> {
 
   // Each count is exact, so none has more records waiting on it than the first.
   claim if can_count(state, :held) {
-    every want in result { want.waiting == number_behind(state, :held, want.chunk) }
+    every want in result {
+      want.waiting == number_behind(state, :held, want.chunk.span())
+    }
   }
 
   claim if can_count(state, :held) {
     every chunk: ChunkId {
       if is_missing(state, chunk) {
         result.first() is some(first)
-          and number_behind(state, :held, chunk) <= number_behind(state, :held, first.chunk)
+          and number_behind(state, :held, chunk.span())
+            <= number_behind(state, :held, first.chunk.span())
       }
     }
   }
 
   waiting = count_behind(state, :held)
-  wants = state.missing_chunks().map(chunk => Want { chunk, waiting: waiting.get(chunk) else 0 })
+  wants =
+    state.missing_chunks().map(chunk => Want { chunk, waiting: waiting.get(chunk.span()) else 0 })
   wants.sorted_by(want => -want.waiting)
 }
 
@@ -93,15 +97,15 @@ pub fn rank_gaps(state: State) -> List<Gap> {
 }
 
 // Leaves out the holes that nothing is stuck behind.
-fn count_behind(state: State, stuck: Stuck) -> Map<ChunkId, Int> {
-  claim every hole: ChunkId {
+fn count_behind(state: State, stuck: Stuck) -> Map<Span, Int> {
+  claim every hole: Span {
     result.has(hole) == any id: RecordId {
       is_stuck(state, id, stuck) and refers_into(state, stuck, id, hole)
     }
   }
 
   claim if can_count(state, stuck) {
-    every hole: ChunkId {
+    every hole: Span {
       if is_hole(state, stuck, hole) {
         (result.get(hole) else 0) == number_behind(state, stuck, hole)
       }
@@ -110,16 +114,16 @@ fn count_behind(state: State, stuck: Stuck) -> Map<ChunkId, Int> {
 
   backlog = backlog_of(state, stuck)
   counts = reach.count_leading_to(backlog.links, backlog.referrers.values())
-  var behind = Map<ChunkId, Int>()
+  var behind = Map<Span, Int>()
   holes = backlog.referrers.keys()
   for index, hole in holes {
     invariant every at in 0..index { behind.get(holes[at]) == counts[at] }
-    invariant every other: ChunkId { not behind.has(other) or backlog.referrers.has(other) }
+    invariant every other: Span { not behind.has(other) or backlog.referrers.has(other) }
 
     behind[hole] = counts[index]
   }
 
-  prove every hole: ChunkId {
+  prove every hole: Span {
     if can_count(state, stuck) and is_hole(state, stuck, hole) {
       (behind.get(hole) else 0) == number_behind(state, stuck, hole)
     }
@@ -129,7 +133,7 @@ fn count_behind(state: State, stuck: Stuck) -> Map<ChunkId, Int> {
     }
   }
 
-  prove every hole: ChunkId {
+  prove every hole: Span {
     if behind.has(hole) {
       any id: RecordId {
         is_stuck(state, id, stuck) and refers_into(state, stuck, id, hole)
@@ -146,14 +150,14 @@ fn count_behind(state: State, stuck: Stuck) -> Map<ChunkId, Int> {
 
 // A graph with a node for each record that's stuck in one way, and for each hole, the nodes that
 // refer straight into it.
-type Backlog { ids: ProofOnly<List<RecordId>>, links: Graph, referrers: Map<ChunkId, List<Int>> }
+type Backlog { ids: ProofOnly<List<RecordId>>, links: Graph, referrers: Map<Span, List<Int>> }
 
 fn backlog_of(state: State, stuck: Stuck) -> Backlog {
   claim describes(result, state, stuck) and has_no_empty_goal(result.referrers)
 
   ids = state.stuck_ids(stuck)
   nodes = number(ids)
-  var edges = List<(Int, Int)>(), referrers = Map<ChunkId, List<Int>>()
+  var edges = List<(Int, Int)>(), referrers = Map<Span, List<Int>>()
   for node, id in ids {
     invariant every from in 0..ids.size {
       every to in 0..ids.size {
@@ -161,7 +165,7 @@ fn backlog_of(state: State, stuck: Stuck) -> Backlog {
       }
     }
 
-    invariant every hole: ChunkId {
+    invariant every hole: Span {
       every from: Int {
         goal_of(referrers, hole).has(from)
           == (0 <= from < node and refers_into(state, stuck, ids[from], hole))
@@ -187,7 +191,7 @@ fn number(ids: [RecordId]) -> Map<RecordId, Int> {
 
 fn add_references(
   edit edges: List<(Int, Int)>,
-  edit referrers: Map<ChunkId, List<Int>>,
+  edit referrers: Map<Span, List<Int>>,
   state: State,
   stuck: Stuck,
   nodes: Map<RecordId, Int>,
@@ -211,11 +215,11 @@ fn add_references(
   }
 }
 
-fn hole_at(state: State, stuck: Stuck, id: RecordId) -> ChunkId? {
-  claim every hole: ChunkId { (result == hole) == is_in_hole(state, stuck, id, hole) }
+fn hole_at(state: State, stuck: Stuck, id: RecordId) -> Span? {
+  claim every hole: Span { (result == hole) == is_in_hole(state, stuck, id, hole) }
 
   match stuck {
-    :held => state.awaited_chunk(id)
+    :held => state.awaited_chunk(id)?.span()
     :stranded => if state.is_gap(id) { id.span() } else { none }
   }
 }

@@ -8,7 +8,7 @@ import ./guarantees {
   admits_on_time, has_one_plan, has_true_leads, has_whole_feed, has_none_to_strand, is_at_rest,
   is_awaited, is_gap, is_missing, is_prompt, is_sound, strands_on_time, walks_miss_nothing,
 }
-import ./ids { ChunkId, RecordId, TableName }
+import ./ids { ChunkId, RecordId, Span, TableName }
 import ./plan { Checksum, Plan, Ranges }
 import ./rejection { Conflict, Rejection }
 

@@ -139,7 +139,7 @@ test "the index finds just the held records that refer into a span, whatever its
   for at, table in tables {
     for last in 0..10 {
       for first in 0..=last {
-        found = server.state.referrers_in(ChunkId { table, first: keys[first], last: keys[last] })
+        found = server.state.referrers_in(Span { table, first: keys[first], last: keys[last] })
         expect found == List.filled_by(last - first + 1, i => id("a:{10 * at + first + i}"))
       }
     }

@@ -5,7 +5,7 @@ import ./guarantees {
   has_whole_feed, has_none_to_strand, is_gap, is_undecided, is_left_to_strand, is_sound,
   is_stranded, only_strands, refers_to, walks_miss_nothing,
 }
-import ./ids { ChunkId, RecordId }
+import ./ids { ChunkId, RecordId, Span }
 import ./state { State }
 
 // Strands each suspect that has a broken reference, which breaks the references to it in turn.
@@ -100,12 +100,12 @@ pub fn referrers_to_gaps(state: State, chunk: ChunkId, arrived: [RecordId]) -> L
 
     prove arrived.has(RecordId { table: chunk.table, key })
     if next < key {
-      referrers.append(state.referrers_in(ChunkId { ..chunk, first: next, last: key - 1 }))
+      referrers.append(state.referrers_in(Span { ..chunk.span(), first: next, last: key - 1 }))
     }
 
     if key == chunk.last { return referrers }  // There may be no integer after it.
     next = key + 1
   }
 
-  referrers + state.referrers_in(ChunkId { ..chunk, first: next })
+  referrers + state.referrers_in(Span { ..chunk.span(), first: next })
 }

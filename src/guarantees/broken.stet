@@ -25,7 +25,7 @@ pub spec fn has_none_to_strand(state: State) -> Bool {
   every id: RecordId { not is_left_to_strand(state, id) }
 }
 
-pub spec fn has_referrers_in(found: [RecordId], state: State, span: ChunkId) -> Bool {
+pub spec fn has_referrers_in(found: [RecordId], state: State, span: Span) -> Bool {
   every id: RecordId {
     every target: RecordId {
       if is_held(state, id) and refers_to(state, id, target) and span.covers(target) {
@@ -38,7 +38,7 @@ pub spec fn has_referrers_in(found: [RecordId], state: State, span: ChunkId) -> 
 // The proof that every change keeps `has_none_to_strand` supposes this. It's what the store's
 // `all_by` is documented to do, but a proof doesn't know it of an index with many keys to a row.
 pub spec fn walks_miss_nothing(state: State) -> Bool {
-  every span: ChunkId {
+  every span: Span {
     if state.referrers_in(span) returns found { has_referrers_in(found, state, span) }
   }
 }

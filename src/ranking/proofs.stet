@@ -1,29 +1,27 @@
 // What it is to be stuck behind a hole, and why the backlog's graph counts that. None of this runs.
 part of ranking
 
-spec fn is_hole(state: State, stuck: Stuck, hole: ChunkId) -> Bool {
+spec fn chunk_for(span: Span) -> ChunkId {
+  ChunkId { table: span.table, first: span.first, last: span.last }
+}
+
+spec fn is_hole(state: State, stuck: Stuck, hole: Span) -> Bool {
   match stuck {
-    :held => is_missing(state, hole)
+    :held => is_missing(state, chunk_for(hole))
     :stranded => hole.first == hole.last and is_gap(state, hole.first_id())
   }
 }
 
-spec fn is_in_hole(state: State, stuck: Stuck, id: RecordId, hole: ChunkId) -> Bool {
+spec fn is_in_hole(state: State, stuck: Stuck, id: RecordId, hole: Span) -> Bool {
   match stuck {
-    :held => is_awaited_in(state, id, hole)
+    :held => is_awaited_in(state, id, chunk_for(hole))
     :stranded => is_gap(state, id) and hole == id.span()
   }
 }
 
 // The record is stuck, and refers into the hole directly or through at most `steps` others that are
 // stuck in the same way.
-spec fn is_behind_within(
-  state: State,
-  stuck: Stuck,
-  id: RecordId,
-  hole: ChunkId,
-  steps: Int,
-) -> Bool {
+spec fn is_behind_within(state: State, stuck: Stuck, id: RecordId, hole: Span, steps: Int) -> Bool {
   decreases steps
 
   is_stuck(state, id, stuck) and any target: RecordId {
@@ -33,12 +31,12 @@ spec fn is_behind_within(
   }
 }
 
-spec fn is_behind(state: State, stuck: Stuck, id: RecordId, hole: ChunkId) -> Bool {
+spec fn is_behind(state: State, stuck: Stuck, id: RecordId, hole: Span) -> Bool {
   opaque
   any steps: Steps { is_behind_within(state, stuck, id, hole, steps.count) }
 }
 
-pub spec fn number_behind(state: State, stuck: Stuck, hole: ChunkId) -> Int {
+pub spec fn number_behind(state: State, stuck: Stuck, hole: Span) -> Int {
   opaque
   state.records.contents().keys().count(id => is_behind(state, stuck, id, hole))
 }
@@ -50,15 +48,15 @@ pub spec fn can_count(state: State, stuck: Stuck) -> Bool {
     and if backlog_of(state, stuck) returns backlog { reach.library_is_right(backlog.links) }
 }
 
-spec fn goal_of(referrers: Map<ChunkId, List<Int>>, hole: ChunkId) -> [Int] {
+spec fn goal_of(referrers: Map<Span, List<Int>>, hole: Span) -> [Int] {
   if referrers.get(hole) is some(nodes) { nodes } else { [] }
 }
 
-spec fn has_no_empty_goal(referrers: Map<ChunkId, List<Int>>) -> Bool {
-  every hole: ChunkId { not referrers.has(hole) or goal_of(referrers, hole).size > 0 }
+spec fn has_no_empty_goal(referrers: Map<Span, List<Int>>) -> Bool {
+  every hole: Span { not referrers.has(hole) or goal_of(referrers, hole).size > 0 }
 }
 
-spec fn refers_into(state: State, stuck: Stuck, id: RecordId, hole: ChunkId) -> Bool {
+spec fn refers_into(state: State, stuck: Stuck, id: RecordId, hole: Span) -> Bool {
   any target: RecordId {
     refers_to(state, id, target)
       and not is_stuck(state, target, stuck)
@@ -76,7 +74,7 @@ spec fn describes(backlog: Backlog, state: State, stuck: Stuck) -> Bool {
         links_to(backlog.links, from, to) == refers_to(state, ids[from], ids[to])
       }
     })
-    and every hole: ChunkId {
+    and every hole: Span {
       every node: Int {
         goal_of(backlog.referrers, hole).has(node)
           == (0 <= node < ids.size and refers_into(state, stuck, ids[node], hole))
@@ -101,15 +99,15 @@ spec fn adds_edges(
 }
 
 spec fn adds_referrers(
-  was: Map<ChunkId, List<Int>>,
-  now: Map<ChunkId, List<Int>>,
+  was: Map<Span, List<Int>>,
+  now: Map<Span, List<Int>>,
   state: State,
   stuck: Stuck,
   nodes: Map<RecordId, Int>,
   node: Int,
   targets: [RecordId],
 ) -> Bool {
-  every hole: ChunkId {
+  every hole: Span {
     every from: Int {
       goal_of(now, hole).has(from)
         == (goal_of(was, hole).has(from)
@@ -124,7 +122,7 @@ proof fn leading_is_being_behind(
   state: State,
   stuck: Stuck,
   backlog: Backlog,
-  hole: ChunkId,
+  hole: Span,
   node: Int,
   steps: Int,
 ) {
@@ -152,7 +150,7 @@ proof fn leading_is_being_behind(
   }
 }
 
-proof fn nodes_count_records(state: State, stuck: Stuck, backlog: Backlog, hole: ChunkId) {
+proof fn nodes_count_records(state: State, stuck: Stuck, backlog: Backlog, hole: Span) {
   require is_sound(state),
     has_one_plan(state),
     is_hole(state, stuck, hole),

@@ -58,7 +58,7 @@ pub fn State.referrers(self, target: RecordId) -> List<RecordId> {
 }
 
 // Returns the held and stranded records that refer into this span of keys, once for each key.
-pub fn State.referrers_in(self, span: ChunkId) -> List<RecordId> {
+pub fn State.referrers_in(self, span: Span) -> List<RecordId> {
   tested claim guarantees.has_referrers_in(result, self, span)
 
   @records.all_by(it => it.target).from(span.first_id()).through(span.last_id()).keys()

@@ -94,7 +94,7 @@ fn State.conflict_with(self, plan: Plan) -> Conflict? {
 
   // A record that's outside every planned chunk can only have been supplied.
   for chunk, _ in plan.checksums {
-    if not @checksums.has(chunk) and @first_record_in(chunk) is some(id) {
+    if not @checksums.has(chunk) and @first_record_in(chunk.span()) is some(id) {
       return :covers_supplied(chunk, id)
     }
   }
@@ -102,7 +102,7 @@ fn State.conflict_with(self, plan: Plan) -> Conflict? {
   none
 }
 
-fn State.first_record_in(self, span: ChunkId) -> RecordId? {
+fn State.first_record_in(self, span: Span) -> RecordId? {
   claim if result is some(id) {
     span.covers(id) and @records.row(id) is not none
   } else {

@@ -3,7 +3,7 @@ part of state
 
 // The new records are pending.
 pub fn State.add_chunk(edit self, id: ChunkId, lines: [Line]) {
-  require @awaited_chunk(id.first_id()) == id
+  require @awaited_chunk(id.span().first_id()) == id
   require lines.all(line => id.covers(line.id))
   claim if is_sound(old self) { is_sound(self) } by {
     guarantees.ways_to_gaps_remain(old self, self)
