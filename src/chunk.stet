@@ -6,28 +6,38 @@ import ./rejection { malformed_line, Rejection }
 pub const max_records = 100_000
 pub const max_references = 10_000
 
-pub data Line { id: RecordId, references: List<RecordId>, data: Text }
+pub data RecordLine { id: RecordId, references: List<RecordId>, data: Text }
 
-pub fn parse_supply(body: [u8]) -> List<Line> fails Rejection {
+// What a body was sent as.
+type Source = chunk(ChunkId) | supply
+
+pub fn parse_chunk(id: ChunkId, body: [u8]) -> List<RecordLine> fails Rejection {
   claim if succeeds {
-    result.size > 0 and parse(none, body) returns lines and result == lines
+    parse_lines(:chunk(id), body) returns lines and result == lines
   }
 
-  lines = parse(none, body)
+  parse_lines(:chunk(id), body)
+}
+
+pub fn parse_supply(body: [u8]) -> List<RecordLine> fails Rejection {
+  claim if succeeds {
+    result.size > 0 and parse_lines(:supply, body) returns lines and result == lines
+  }
+
+  lines = parse_lines(:supply, body)
   if lines.is_empty() { fail Rejection.malformed("it has no records") }
   lines
 }
 
-// `chunk` is none for a supply.
-pub fn parse(chunk: ChunkId?, body: [u8]) -> List<Line> fails Rejection {
+fn parse_lines(source: Source, body: [u8]) -> List<RecordLine> fails Rejection {
   // Each line gives one record, and none is skipped.
   claim if succeeds {
     body.utf8() is some(text)
       and result.size == text.lines().size
-      and every index, line in result { spells(chunk, text.lines()[index], line) }
+      and every index, line in result { spells(source, text.lines()[index], line) }
   }
 
-  claim if succeeds and chunk is some(span) { result.all(line => line.id.table == span.table) }
+  claim if succeeds and source is :chunk(chunk) { result.all(line => line.id.table == chunk.table) }
 
   // No record is hidden in another's data, and none takes more than one line of a reply.
   claim if succeeds {
@@ -35,14 +45,14 @@ pub fn parse(chunk: ChunkId?, body: [u8]) -> List<Line> fails Rejection {
   }
 
   text = body.utf8() else fail Rejection.malformed("it isn't UTF-8")
-  var lines = List<Line>(), seen = Set<RecordId>()
+  var lines = List<RecordLine>(), seen = Set<RecordId>()
   for index, line_text in text.lines() {
     if index == max_records {
       fail Rejection.malformed("it has over {max_records} records")
     }
 
-    line = parse_line(chunk, index, line_text)
-    if chunk is some(span) and not span.covers(line.id) {
+    line = parse_line(source, index, line_text)
+    if source is :chunk(chunk) and not chunk.covers(line.id) {
       fail malformed_line(index, "the key is out of range")
     }
 
@@ -54,22 +64,22 @@ pub fn parse(chunk: ChunkId?, body: [u8]) -> List<Line> fails Rejection {
 }
 
 // Whether the record has this line's key, each of its references in order, and all of its data.
-spec fn spells(chunk: ChunkId?, text: Str, line: Line) -> Bool {
+spec fn spells(source: Source, text: Str, line: RecordLine) -> Bool {
   text.cut('\t') is (key, some(rest))
     and rest.cut('\t') is (words, some(data))
-    and spells_id(chunk, key, line.id)
+    and spells_id(source, key, line.id)
     and words.word_list().size == line.references.size
     and (every at, word in words.word_list() { ids.spells(word, line.references[at]) })
     and data == line.data
 }
 
-spec fn spells_id(chunk: ChunkId?, word: [u8], id: RecordId) -> Bool {
-  span = chunk else return ids.spells(word, id)
-  id.table == span.table and parsed_int(word) == id.key
+spec fn spells_id(source: Source, word: [u8], id: RecordId) -> Bool {
+  :chunk(chunk) = source else return ids.spells(word, id)
+  id.table == chunk.table and parsed_int(word) == id.key
 }
 
-fn parse_line(chunk: ChunkId?, index: Int, text: Str) -> Line fails Rejection {
-  claim if succeeds { spells(chunk, text, result) }
+fn parse_line(source: Source, index: Int, text: Str) -> RecordLine fails Rejection {
+  claim if succeeds { spells(source, text, result) }
   claim if succeeds and not text.has('\n') {
     not result.data.has('\n') and not result.data.has('\r')
   }
@@ -81,7 +91,7 @@ fn parse_line(chunk: ChunkId?, index: Int, text: Str) -> Line fails Rejection {
 
   (key_text, some(rest)) = text.cut('\t') else fail malformed_line(index, "it needs two tabs")
   (words, some(data)) = rest.cut('\t') else fail malformed_line(index, "it needs two tabs")
-  id = parse_id(chunk, index, key_text)
+  id = parse_id(source, index, key_text)
 
   var references = List<RecordId>()
   for word in words.words() {
@@ -97,15 +107,15 @@ fn parse_line(chunk: ChunkId?, index: Int, text: Str) -> Line fails Rejection {
     references.push(reference)
   }
 
-  Line { id, references, data }
+  RecordLine { id, references, data }
 }
 
-fn parse_id(chunk: ChunkId?, index: Int, word: Str) -> RecordId fails Rejection {
-  claim if succeeds { spells_id(chunk, word, result) }
+fn parse_id(source: Source, index: Int, word: Str) -> RecordId fails Rejection {
+  claim if succeeds { spells_id(source, word, result) }
 
-  if chunk is some(span) {
+  if source is :chunk(chunk) {
     key = word.to_int() else fail malformed_line(index, "the key isn't a 64-bit integer")
-    RecordId { table: span.table, key }
+    RecordId { table: chunk.table, key }
   } else {
     ids.parse_record_id(word) else fail malformed_line(index, "the ID isn't TABLE:KEY")
   }

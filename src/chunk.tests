@@ -1,12 +1,12 @@
 fn sites() -> ChunkId { ChunkId { table: "sites", first: 1, last: 9 } }
 
 fn outcome(body: [u8]) -> Text {
-  lines = parse(sites(), body) catch e { return e.message() }
+  lines = parse_chunk(sites(), body) catch e { return e.message() }
   "{lines.size} records"
 }
 
 test "a record's references keep their order, and its data may be any text" {
-  lines = parse(sites(), "9\tb:2 a:-1 b:2\t Mühle\tLane \r\n1\t\t")
+  lines = parse_chunk(sites(), "9\tb:2 a:-1 b:2\t Mühle\tLane \r\n1\t\t")
   expect lines.map(line => "{line.id} {line.references.map(id => "{id}").join(",")} <{line.data}>")
     == ["sites:9 b:2,a:-1,b:2 < Mühle\tLane >", "sites:1  <>"]
 }

@@ -1,7 +1,7 @@
 // The commands that write. Each edits a draft of the State, which is discarded if it's rejected.
 import sha256
 import ./admission
-import ./chunk { Line }
+import ./chunk { RecordLine }
 import ./guarantees {
   adds_chunk, adds_supply, admits_on_time, has_one_plan, has_none_to_strand, is_absent, is_admitted,
   is_at_rest, is_gap, is_missing, is_prompt, is_sound, is_stranded, is_supplied, strands_on_time,
@@ -20,7 +20,7 @@ pub fn run(edit state: State, sender: Str, command: Command, body: [u8]) -> Text
   // Records come only from the lines of an accepted chunk or supply, whatever commands are added
   // here.
   claim if succeeds and command is :chunk(id) and result == "OK accepted" {
-    chunk.parse(id, body) returns lines and adds_chunk(old state, state, id, lines)
+    chunk.parse_chunk(id, body) returns lines and adds_chunk(old state, state, id, lines)
   } else if succeeds and command is :supply(_) and result == "OK accepted" {
     chunk.parse_supply(body) returns lines and adds_supply(old state, state, lines, sender)
   } else {
@@ -114,7 +114,7 @@ fn receive(edit state: State, id: ChunkId, body: [u8]) -> Text fails Rejection {
   claim if succeeds and result == "OK accepted" {
     is_missing(old state, id)
       and (old state).checksums.row(id) == sha256.sha256(body)
-      and chunk.parse(id, body) returns lines
+      and chunk.parse_chunk(id, body) returns lines
       and adds_chunk(old state, state, id, lines)
       and state.revision > old state.revision
   }
@@ -127,7 +127,7 @@ fn receive(edit state: State, id: ChunkId, body: [u8]) -> Text fails Rejection {
   // No good chunk is turned away.
   claim if is_missing(old state, id)
       and (old state).checksums.row(id) == sha256.sha256(body)
-      and chunk.parse(id, body) returns _ {
+      and chunk.parse_chunk(id, body) returns _ {
     succeeds and result == "OK accepted"
   }
 
@@ -140,7 +140,7 @@ fn receive(edit state: State, id: ChunkId, body: [u8]) -> Text fails Rejection {
   if sha256.sha256(body) != checksum { fail Rejection.checksum }
   if state.arrivals.has(id) { return "OK duplicate" }
 
-  lines = chunk.parse(id, body)
+  lines = chunk.parse_chunk(id, body)
   arrived = lines.map(line => line.id)
   before = copy state
   state.add_chunk(id, lines)
@@ -185,7 +185,7 @@ fn supply(edit state: State, sender: Str, checksum: Checksum, body: [u8]) -> Tex
   "OK accepted"
 }
 
-fn fill_gaps(edit state: State, sender: Str, lines: [Line]) {
+fn fill_gaps(edit state: State, sender: Str, lines: [RecordLine]) {
   proved require every line in lines { is_gap(state, line.id) }
   claim adds_supply(old state, state, lines, sender) and state.revision > old state.revision
   claim state.suppliers.size() == old state.suppliers.size() + lines.size

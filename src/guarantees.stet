@@ -1,7 +1,7 @@
 // What every saved state is proved to satisfy, and what follows from that. None of this runs.
 part guarantees/broken, guarantees/feed, guarantees/gaps, guarantees/plans, guarantees/waiting
 
-import ./chunk { Line }
+import ./chunk { RecordLine }
 import ./ids { ChunkId, RecordId, Span, TableName }
 import ./plan { Plan }
 import ./reach { Steps }
@@ -138,13 +138,13 @@ pub spec fn have_same_plan(a: State, b: State) -> Bool {
   identical(a.ranges, b.ranges) and identical(a.checksums, b.checksums)
 }
 
-spec fn is_saved(state: State, line: Line) -> Bool {
+spec fn is_saved(state: State, line: RecordLine) -> Bool {
   state.records.row(line.id)?.references == line.references
     and state.contents.row(line.id) == line.data
 }
 
 // The chunk has arrived, each of its lines is saved whole, and no other record is added or altered.
-pub spec fn adds_chunk(before: State, after: State, chunk: ChunkId, lines: [Line]) -> Bool {
+pub spec fn adds_chunk(before: State, after: State, chunk: ChunkId, lines: [RecordLine]) -> Bool {
   have_same_plan(before, after)
     and identical(before.suppliers, after.suppliers)
     and before.arrivals.row(chunk) is none
@@ -162,13 +162,13 @@ pub spec fn adds_chunk(before: State, after: State, chunk: ChunkId, lines: [Line
     }
 }
 
-pub spec fn is_supplied(state: State, line: Line) -> Bool {
+pub spec fn is_supplied(state: State, line: RecordLine) -> Bool {
   state.suppliers.row(line.id) is not none and is_saved(state, line)
 }
 
 // Each line had been supplied already, or else it fills a gap and is saved whole, with its sender's
 // name. No other record is added or altered.
-pub spec fn adds_supply(before: State, after: State, lines: [Line], sender: Str) -> Bool {
+pub spec fn adds_supply(before: State, after: State, lines: [RecordLine], sender: Str) -> Bool {
   have_same_plan(before, after)
     and identical(before.arrivals, after.arrivals)
     and (every line in lines {
@@ -271,7 +271,7 @@ pub spec fn have_same_records(a: State, b: State) -> Bool {
 }
 
 // Whether the saved records are just these lines.
-spec fn has_received(state: State, lines: [Line]) -> Bool {
+spec fn has_received(state: State, lines: [RecordLine]) -> Bool {
   (every line in lines { is_saved(state, line) }) and every id: RecordId {
     state.records.row(id) is none or any line in lines { line.id == id }
   }
@@ -284,9 +284,9 @@ pub proof fn a_new_state_has_received_nothing() { claim has_received(State.new()
 pub proof fn chunks_add_up(
   before: State,
   after: State,
-  earlier: [Line],
+  earlier: [RecordLine],
   chunk: ChunkId,
-  lines: [Line],
+  lines: [RecordLine],
 ) {
   require has_received(before, earlier), adds_chunk(before, after, chunk, lines)
   claim has_received(after, earlier + lines)
@@ -295,8 +295,8 @@ pub proof fn chunks_add_up(
 pub proof fn supplies_add_up(
   before: State,
   after: State,
-  earlier: [Line],
-  lines: [Line],
+  earlier: [RecordLine],
+  lines: [RecordLine],
   sender: Str,
 ) {
   require has_received(before, earlier), adds_supply(before, after, lines, sender)
@@ -305,7 +305,13 @@ pub proof fn supplies_add_up(
 
 // The admitted set is the same in any arrival order, and not only at the end: two servers that have
 // received the same lines, however often, have admitted the same ones.
-pub proof fn order_does_not_matter(a: State, b: State, to_a: [Line], to_b: [Line], id: RecordId) {
+pub proof fn order_does_not_matter(
+  a: State,
+  b: State,
+  to_a: [RecordLine],
+  to_b: [RecordLine],
+  id: RecordId,
+) {
   require has_received(a, to_a), has_received(b, to_b)
   require every line in to_a { to_b.has(line) }, every line in to_b { to_a.has(line) }
   require is_sound(a), is_sound(b), is_prompt(a), is_prompt(b)

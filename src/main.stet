@@ -14,7 +14,7 @@ import ./saving
 import ./state { database }
 import ./talk
 
-// A change that skipped the line could make the store drop a long one again and again.
+// A change that skipped the queue could make the store drop a long one again and again.
 claim never uses saved_state.Database.change except [saving.save]
 
 // One chunk may set every other record free, and refusing it would hold them forever.
@@ -45,7 +45,7 @@ fn main() {
   tokens = config.tokens_from_env("TOKENS")
   folder: Path = options.data?.path() else "data"
   with saved_state.Store = database.open_in(folder, store_options),
-      saving.Line = saving.Rounds(),
+      saving.Queue = saving.Rounds(),
       Wants = Slot(),
       Gaps = Slot() {
     database.upkeep().run(() => run_listener(options.listen, tokens))

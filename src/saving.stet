@@ -14,7 +14,7 @@ import ./commands
 import ./protocol { Command }
 import ./state { database, State }
 
-pub shared port Line = Rounds { handle_turn, number, wake_key, start_next, join, leave }
+pub shared port Queue = Rounds { handle_turn, round_number, wake_key, start_next, join, leave }
 
 pub type Rounds { front: Semaphore, ended: tasks.Notify, started: Size = 0, members: Size = 0 }
 
@@ -22,13 +22,14 @@ pub fn Rounds.new() -> Rounds {
   Rounds { front: Semaphore.new(1), ended: tasks.Notify.new() }
 }
 
-unique type Member {} cleanup Line.leave()
+// A round is over once each of its members has been dropped, however that sender's task ended.
+unique type Member {} cleanup Queue.leave()
 
 fn Rounds.handle_turn(edit self, request: semaphore.Request) -> semaphore.Response {
   @front.handle(request)
 }
 
-fn Rounds.number(self) -> Size { @started }
+fn Rounds.round_number(self) -> Size { @started }
 
 fn Rounds.wake_key(self) -> tasks.Notify { @ended }
 
@@ -75,10 +76,15 @@ fn try_change(sender: Str, command: Command, body: [u8]) -> Text? {
 }
 
 fn in_next_round<E>(change: fn() -> Text? fails E) -> Text? {
-  came_in = Line.number()
+  came_during = Queue.round_number()
+
+  // This is kept for its cleanup, which leaves the round when the change has ended.
   _member = at_front(() => {
-    if Line.number() == came_in { start_round() }
-    Line.join()
+    // A sender never joins the round that it came during, or a steady stream could keep that one
+    // going forever. If the number has moved on, one ahead of it has started the next round
+    // already.
+    if Queue.round_number() == came_during { start_round() }
+    Queue.join()
   })
 
   change()
@@ -92,13 +98,13 @@ fn alone<E>(change: fn() -> Text? fails E) -> Text? {
 }
 
 fn start_round() {
-  if not Line.wake_key().wait_until(() => Line.start_next()) { fail listener.EndReason.aborted }
+  if not Queue.wake_key().wait_until(() => Queue.start_next()) { fail listener.EndReason.aborted }
 }
 
-// Senders come to the front of the line one at a time, in order.
+// Senders come to the front of the queue one at a time, in order.
 fn at_front<R: Any, E>(step: fn() -> R fails E) -> R {
   semaphore.with_permit_from(
-    request => Line.handle_turn(request),
+    request => Queue.handle_turn(request),
     step,
   ) catch tasks.CancelReason(_) {
     fail listener.EndReason.aborted

@@ -3,7 +3,7 @@ part state/index, state/leads, state/plan, state/records, state/rules, state/sta
 
 import server/saved_state
 import server/store
-import ./chunk { Line }
+import ./chunk { RecordLine }
 import ./guarantees {
   admits_on_time, has_one_plan, has_true_leads, has_whole_feed, has_none_to_strand, is_at_rest,
   is_awaited, is_gap, is_missing, is_prompt, is_sound, strands_on_time, walks_miss_nothing,

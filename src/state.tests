@@ -67,7 +67,7 @@ test "a supply is final and fixes the plan, and a stranding isn't taken back for
   changes = "a record only changes by ceasing to be held, or by being rescued by a supply or a plan"
   expect rule_broken_after(before, state => state.rescue([id("x:1")], :held)) == changes
   expect rule_broken_after(before, state => {
-    state.add_supply([Line { id: id("x:2"), references: [], data: "" }], "ann")
+    state.add_supply([RecordLine { id: id("x:2"), references: [], data: "" }], "ann")
     set_status(edit state, "x:3", :held)
   }) == changes
 }
@@ -108,7 +108,7 @@ test "a group is refused if it isn't ready, or would leave a position empty" {
   var server = Server.planned(department())
   server.deliver([sites(), permits()])
   server.state.add_chunk(ChunkId { table: "inspections", first: 20, last: 29 }, [
-    Line { id: id("inspections:20"), references: [], data: "" },
+    RecordLine { id: id("inspections:20"), references: [], data: "" },
   ])
   words: List<Text> = each(["sites:2"], ["sites:1"], ["inspections:20", "inspections:20"])
   sim.allow_panics(1)

@@ -2,7 +2,7 @@
 part of state
 
 // The new records are pending.
-pub fn State.add_chunk(edit self, id: ChunkId, lines: [Line]) {
+pub fn State.add_chunk(edit self, id: ChunkId, lines: [RecordLine]) {
   require @awaited_chunk(id.span().first_id()) == id
   require lines.all(line => id.covers(line.id))
   claim if is_sound(old self) { is_sound(self) } by {
@@ -48,7 +48,7 @@ pub fn State.add_chunk(edit self, id: ChunkId, lines: [Line]) {
 }
 
 // The new records are pending.
-pub fn State.add_supply(edit self, lines: [Line], sender: Str) {
+pub fn State.add_supply(edit self, lines: [RecordLine], sender: Str) {
   require lines.all(line => @is_gap(line.id))
   claim guarantees.adds_supply(old self, self, lines, sender)
   claim every line in lines { guarantees.is_pending(self, line.id) }
@@ -71,7 +71,7 @@ pub fn State.add_supply(edit self, lines: [Line], sender: Str) {
 }
 
 // Whether just this record has been supplied already.
-pub fn State.was_supplied(self, line: Line) -> Bool {
+pub fn State.was_supplied(self, line: RecordLine) -> Bool {
   claim result == guarantees.is_supplied(self, line)
 
   @suppliers.has(line.id)
