@@ -70,41 +70,54 @@ spec fn condenses(links: Graph, groups: Components, referrers: Graph) -> Bool {
   }
 }
 
+spec fn Merged.node_count(self) -> Int { @links.node_count }
+
+spec fn Merged.label(self, node: Int) -> Int { label(@groups, node) }
+
+spec fn Merged.size_of(self, group: Int) -> Int {
+  range_list(0, @node_count()).count(node => @label(node) == group)
+}
+
+spec fn Merged.is_right(self) -> Bool {
+  condenses(@links, @groups, @referrers)
+    and @sizes.size == @groups.count
+    and every group, size in @sizes { size == @size_of(group) }
+}
+
 spec fn is_in_group(groups: Components, nodes: [Int], group: Int) -> Bool {
   any node in nodes { label(groups, node) == group }
 }
 
-spec fn is_marked(groups: Components, masks: [u64], bit: Int, node: Int) -> Bool {
-  masks.get(label(groups, node)) is some(mask) and has_bit(mask, bit)
+spec fn marks_goals(masks: [u64], groups: Components, batch: [List<Int>]) -> Bool {
+  every group, mask in masks {
+    every bit, goal in batch { has_bit(mask, bit) == is_in_group(groups, goal, group) }
+  }
+}
+
+spec fn is_marked(merged: Merged, masks: [u64], bit: Int, node: Int) -> Bool {
+  masks.get(merged.label(node)) is some(mask) and has_bit(mask, bit)
 }
 
 // Only nodes that lead to the goal have its bit, and those of the first `done` groups have passed
 // it on to their referrers.
-spec fn has_spread(
-  links: Graph,
-  groups: Components,
-  goal: [Int],
-  masks: [u64],
-  bit: Int,
-  done: Int,
-) -> Bool {
+spec fn has_spread(merged: Merged, goal: [Int], masks: [u64], bit: Int, done: Int) -> Bool {
   opaque
-  every node in 0..links.node_count {
-    if is_marked(groups, masks, bit, node) {
-      leads_to(links, goal, node)
+  every node in 0..merged.node_count() {
+    if is_marked(merged, masks, bit, node) {
+      leads_to(merged.links, goal, node)
     } else {
-      not goal.has(node) and every next in 0..links.node_count {
-        not (links_to(links, node, next)
-          and label(groups, next) < done
-          and is_marked(groups, masks, bit, next))
+      not goal.has(node) and every next in 0..merged.node_count() {
+        not (links_to(merged.links, node, next)
+          and merged.label(next) < done
+          and is_marked(merged, masks, bit, next))
       }
     }
   }
 }
 
-spec fn count_below(links: Graph, groups: Components, goal: [Int], done: Int) -> Int {
-  range_list(0, links.node_count)
-    .count(node => label(groups, node) < done and leads_to(links, goal, node))
+spec fn count_below(merged: Merged, goal: [Int], done: Int) -> Int {
+  range_list(0, merged.node_count())
+    .count(node => merged.label(node) < done and leads_to(merged.links, goal, node))
 }
 
 proof fn leads_from_goal(links: Graph, goal: [Int], node: Int) {
@@ -151,49 +164,42 @@ proof fn leads_by_path(links: Graph, goal: [Int], node: Int, via: Int, steps: In
 }
 
 // If one node of a group leads to the goal, they all do.
-proof fn group_leads(links: Graph, groups: Components, goal: [Int], via: Int) {
-  require are_components(links, groups), 0 <= via < links.node_count, leads_to(links, goal, via)
-  claim every node in 0..links.node_count {
-    if label(groups, node) == label(groups, via) { leads_to(links, goal, node) }
+proof fn group_leads(merged: Merged, goal: [Int], via: Int) {
+  require merged.is_right(), 0 <= via < merged.node_count(), leads_to(merged.links, goal, via)
+  claim every node in 0..merged.node_count() {
+    if merged.label(node) == merged.label(via) { leads_to(merged.links, goal, node) }
   } by {
-    if label(groups, node) == label(groups, via) {
+    if merged.label(node) == merged.label(via) {
       prove every steps: Steps {
-        if leads_within(links, [via], node, steps.count) { leads_to(links, goal, node) }
+        if leads_within(merged.links, [via], node, steps.count) {
+          leads_to(merged.links, goal, node)
+        }
       } by {
-        if leads_within(links, [via], node, steps.count) {
-          leads_by_path(links, goal, node, via, steps.count)
+        if leads_within(merged.links, [via], node, steps.count) {
+          leads_by_path(merged.links, goal, node, via, steps.count)
         }
       }
     }
   }
 }
 
-proof fn spreading_starts(
-  links: Graph,
-  groups: Components,
-  referrers: Graph,
-  batch: [List<Int>],
-  masks: [u64],
-) {
-  require masks.size == groups.count, batch.size <= batch_size
-  require every group, mask in masks {
-    every bit, goal in batch { has_bit(mask, bit) == is_in_group(groups, goal, group) }
+proof fn spreading_starts(merged: Merged, batch: [List<Int>], masks: [u64]) {
+  require masks.size == merged.groups.count, batch.size <= batch_size
+  require marks_goals(masks, merged.groups, batch)
+  claim if merged.is_right() {
+    every bit in 0..batch.size { has_spread(merged, batch[bit], masks, bit, 0) }
   }
 
-  claim if condenses(links, groups, referrers) {
-    every bit in 0..batch.size { has_spread(links, groups, batch[bit], masks, bit, 0) }
-  }
-
-  if condenses(links, groups, referrers) {
-    prove every bit in 0..batch.size { has_spread(links, groups, batch[bit], masks, bit, 0) } by {
+  if merged.is_right() {
+    prove every bit in 0..batch.size { has_spread(merged, batch[bit], masks, bit, 0) } by {
       prove every via in batch[bit] {
-        every node in 0..links.node_count {
-          if label(groups, node) == label(groups, via) { leads_to(links, batch[bit], node) }
+        every node in 0..merged.node_count() {
+          if merged.label(node) == merged.label(via) { leads_to(merged.links, batch[bit], node) }
         }
       } by {
-        if 0 <= via < links.node_count {
-          leads_from_goal(links, batch[bit], via)
-          group_leads(links, groups, batch[bit], via)
+        if 0 <= via < merged.node_count() {
+          leads_from_goal(merged.links, batch[bit], via)
+          group_leads(merged, batch[bit], via)
         }
       }
     }
@@ -202,8 +208,7 @@ proof fn spreading_starts(
 
 // By a group's turn, it has the bit of every goal that it leads to.
 proof fn mask_is_complete(
-  links: Graph,
-  groups: Components,
+  merged: Merged,
   goal: [Int],
   masks: [u64],
   bit: Int,
@@ -211,54 +216,43 @@ proof fn mask_is_complete(
   node: Int,
   steps: Int,
 ) {
-  require are_components(links, groups), has_spread(links, groups, goal, masks, bit, group)
-  require 0 <= node < links.node_count,
-    label(groups, node) <= group,
-    leads_within(links, goal, node, steps)
-  claim is_marked(groups, masks, bit, node)
+  require merged.is_right(), has_spread(merged, goal, masks, bit, group)
+  require 0 <= node < merged.node_count(),
+    merged.label(node) <= group,
+    leads_within(merged.links, goal, node, steps)
+  claim is_marked(merged, masks, bit, node)
   decreases steps
 
   if not goal.has(node) {
-    prove every next in 0..links.node_count {
-      if links_to(links, node, next) and leads_within(links, goal, next, steps - 1) {
-        is_marked(groups, masks, bit, node)
+    prove every next in 0..merged.node_count() {
+      if links_to(merged.links, node, next) and leads_within(merged.links, goal, next, steps - 1) {
+        is_marked(merged, masks, bit, node)
       }
     } by {
-      if links_to(links, node, next) and leads_within(links, goal, next, steps - 1) {
-        mask_is_complete(links, groups, goal, masks, bit, group, next, steps - 1)
+      if links_to(merged.links, node, next) and leads_within(merged.links, goal, next, steps - 1) {
+        mask_is_complete(merged, goal, masks, bit, group, next, steps - 1)
       }
     }
   }
 }
 
-proof fn group_counts(
-  links: Graph,
-  groups: Components,
-  goal: [Int],
-  masks: [u64],
-  bit: Int,
-  group: Int,
-) {
-  require are_components(links, groups),
-    has_spread(links, groups, goal, masks, bit, group),
-    0 <= group < masks.size
-  claim count_below(links, groups, goal, group + 1)
-    == count_below(links, groups, goal, group)
-      + if has_bit(masks[group], bit) {
-        range_list(0, links.node_count).count(node => label(groups, node) == group)
-      } else {
-        0
-      }
+proof fn group_counts(merged: Merged, goal: [Int], masks: [u64], bit: Int, group: Int) {
+  require merged.is_right(), has_spread(merged, goal, masks, bit, group), 0 <= group < masks.size
+  claim count_below(merged, goal, group + 1)
+    == count_below(merged, goal, group)
+      + if has_bit(masks[group], bit) { merged.size_of(group) } else { 0 }
 
-  prove every node in 0..links.node_count {
-    if label(groups, node) == group { leads_to(links, goal, node) == has_bit(masks[group], bit) }
+  prove every node in 0..merged.node_count() {
+    if merged.label(node) == group {
+      leads_to(merged.links, goal, node) == has_bit(masks[group], bit)
+    }
   } by {
-    if label(groups, node) == group {
+    if merged.label(node) == group {
       prove every steps: Steps {
-        if leads_within(links, goal, node, steps.count) { has_bit(masks[group], bit) }
+        if leads_within(merged.links, goal, node, steps.count) { has_bit(masks[group], bit) }
       } by {
-        if leads_within(links, goal, node, steps.count) {
-          mask_is_complete(links, groups, goal, masks, bit, group, node, steps.count)
+        if leads_within(merged.links, goal, node, steps.count) {
+          mask_is_complete(merged, goal, masks, bit, group, node, steps.count)
         }
       }
     }
@@ -273,121 +267,82 @@ spec fn passes_on(referrers: Graph, earlier: [u64], masks: [u64], bit: Int, grou
   }
 }
 
-proof fn spreads(
-  links: Graph,
-  groups: Components,
-  referrers: Graph,
-  goal: [Int],
-  earlier: [u64],
-  masks: [u64],
-  bit: Int,
-  group: Int,
-) {
-  require condenses(links, groups, referrers), has_spread(links, groups, goal, earlier, bit, group)
-  require masks.size == groups.count, passes_on(referrers, earlier, masks, bit, group)
-  claim has_spread(links, groups, goal, masks, bit, group + 1)
+proof fn spreads(merged: Merged, goal: [Int], earlier: [u64], masks: [u64], bit: Int, group: Int) {
+  require merged.is_right(), has_spread(merged, goal, earlier, bit, group)
+  require masks.size == merged.groups.count, passes_on(merged.referrers, earlier, masks, bit, group)
+  claim has_spread(merged, goal, masks, bit, group + 1)
 
-  prove every a in 0..links.node_count {
-    every b in 0..links.node_count {
-      if links_to(links, a, b) and is_marked(groups, earlier, bit, b) {
-        every node in 0..links.node_count {
-          if label(groups, node) == label(groups, a) { leads_to(links, goal, node) }
+  prove every a in 0..merged.node_count() {
+    every b in 0..merged.node_count() {
+      if links_to(merged.links, a, b) and is_marked(merged, earlier, bit, b) {
+        every node in 0..merged.node_count() {
+          if merged.label(node) == merged.label(a) { leads_to(merged.links, goal, node) }
         }
       }
     }
   } by {
-    if links_to(links, a, b) and is_marked(groups, earlier, bit, b) {
-      leads_by_link(links, goal, a, b)
-      group_leads(links, groups, goal, a)
+    if links_to(merged.links, a, b) and is_marked(merged, earlier, bit, b) {
+      leads_by_link(merged.links, goal, a, b)
+      group_leads(merged, goal, a)
     }
   }
 
-  prove every node in 0..links.node_count {
-    if label(groups, node) <= group {
-      is_marked(groups, masks, bit, node) == is_marked(groups, earlier, bit, node)
+  prove every node in 0..merged.node_count() {
+    if merged.label(node) <= group {
+      is_marked(merged, masks, bit, node) == is_marked(merged, earlier, bit, node)
     }
   }
 }
 
-proof fn after_group(
-  links: Graph,
-  groups: Components,
-  referrers: Graph,
-  batch: [List<Int>],
-  earlier: [u64],
-  masks: [u64],
-  group: Int,
-) {
-  require masks.size == groups.count, 0 <= group < earlier.size, batch.size <= batch_size
-  require every bit in 0..batch.size { passes_on(referrers, earlier, masks, bit, group) }
-  require if condenses(links, groups, referrers) {
-    every bit in 0..batch.size { has_spread(links, groups, batch[bit], earlier, bit, group) }
+proof fn after_group(merged: Merged, batch: [List<Int>], earlier: [u64], masks: [u64], group: Int) {
+  require masks.size == merged.groups.count, 0 <= group < earlier.size, batch.size <= batch_size
+  require every bit in 0..batch.size { passes_on(merged.referrers, earlier, masks, bit, group) }
+  require if merged.is_right() {
+    every bit in 0..batch.size { has_spread(merged, batch[bit], earlier, bit, group) }
   }
 
   claim every bit in 0..batch.size {
-    if condenses(links, groups, referrers) {
-      has_spread(links, groups, batch[bit], masks, bit, group + 1)
-        and count_below(links, groups, batch[bit], group + 1)
-          == count_below(links, groups, batch[bit], group)
-            + if has_bit(earlier[group], bit) {
-              range_list(0, links.node_count).count(node => label(groups, node) == group)
-            } else {
-              0
-            }
+    if merged.is_right() {
+      has_spread(merged, batch[bit], masks, bit, group + 1)
+        and count_below(merged, batch[bit], group + 1)
+          == count_below(merged, batch[bit], group)
+            + if has_bit(earlier[group], bit) { merged.size_of(group) } else { 0 }
     }
   } by {
-    if condenses(links, groups, referrers) {
-      spreads(links, groups, referrers, batch[bit], earlier, masks, bit, group)
-      group_counts(links, groups, batch[bit], earlier, bit, group)
+    if merged.is_right() {
+      spreads(merged, batch[bit], earlier, masks, bit, group)
+      group_counts(merged, batch[bit], earlier, bit, group)
     }
   }
-}
-
-spec fn has_all_marked(blocks: BitSet, masks: [u64]) -> Bool {
-  every group, mask in masks { mask == 0 or blocks.has(group / block_size) }
 }
 
 // The first `done` groups have passed on their masks, and are in the tally.
 spec fn has_counted(
-  links: Graph,
-  groups: Components,
+  merged: Merged,
   batch: [List<Int>],
   masks: [u64],
   tally: Tally,
   done: Int,
 ) -> Bool {
   every bit in 0..batch.size {
-    has_spread(links, groups, batch[bit], masks, bit, done)
-      and tally.sum(bit) == count_below(links, groups, batch[bit], done)
+    has_spread(merged, batch[bit], masks, bit, done)
+      and tally.sum(bit) == count_below(merged, batch[bit], done)
   }
 }
 
 // Groups with empty masks have nothing to pass on or to count.
-proof fn skips(
-  links: Graph,
-  groups: Components,
-  referrers: Graph,
-  batch: [List<Int>],
-  masks: [u64],
-  tally: Tally,
-  from: Int,
-  to: Int,
-) {
-  require masks.size == groups.count, 0 <= from <= to <= masks.size, batch.size <= batch_size
+proof fn skips(merged: Merged, batch: [List<Int>], masks: [u64], tally: Tally, from: Int, to: Int) {
+  require masks.size == merged.groups.count, 0 <= from <= to <= masks.size, batch.size <= batch_size
   require every group in from..to { masks[group] == 0 }
-  require if condenses(links, groups, referrers) {
-    has_counted(links, groups, batch, masks, tally, from)
-  }
+  require if merged.is_right() { has_counted(merged, batch, masks, tally, from) }
 
-  claim if condenses(links, groups, referrers) {
-    has_counted(links, groups, batch, masks, tally, to)
-  }
+  claim if merged.is_right() { has_counted(merged, batch, masks, tally, to) }
 
   decreases to
 
   if from < to {
-    skips(links, groups, referrers, batch, masks, tally, from, to - 1)
-    after_group(links, groups, referrers, batch, masks, masks, to - 1)
+    skips(merged, batch, masks, tally, from, to - 1)
+    after_group(merged, batch, masks, masks, to - 1)
   }
 }
 
