@@ -37,8 +37,10 @@ A *gap* is a key that's `absent` or `unplanned`.
 - `WANT` reserves nothing, so senders that ask at the same time are told the same chunks.
 - A chunk may be empty, and its records may come in any order. One bad line rejects all of it, as a
   repeated key does, or one that's outside the chunk's range.
-- Lines may end in LF or CR LF, and a CR anywhere else rejects the chunk. Table names are
-  case-sensitive, and checksums aren't. A key may have a sign or leading zeros, so `a:+07` is `a:7`.
+- Lines may end in LF or CR LF, and a CR anywhere else rejects the chunk. A byte order mark at the
+  start of a body is ignored.
+- Table names are case-sensitive, and checksums aren't. A key may have a sign or leading zeros, so
+  `a:+07` is `a:7`.
 - A record may refer to itself. Its references keep their order and their repeats, but `BROKEN`
   lists each only once.
 - The feed's order depends on the order of arrival.
@@ -51,5 +53,3 @@ A *gap* is a key that's `absent` or `unplanned`.
   isn't skipped, and gets `not_gap`.
 - A `SUPPLY` whose checksum isn't 64 hex digits is a `bad_request`, as one with a bad size is.
 - A request whose size is over the limit is told so only if the rest of its first line is good.
-- A connection is closed after 5 minutes of silence between requests, or 30 s within one. A request
-  has 10 minutes to arrive.

@@ -1,19 +1,28 @@
 # Records Waiting for Relatives
 
-A TCP server that receives linked tables in unordered chunks. It holds each record until everything
-that it refers to has arrived, admits circular groups together, and tells senders which missing
-chunk has the most records waiting on it. The result is a growing dataset with no dangling
-references, and a list of the references that no planned chunk can satisfy. The keys that those lack
-can then be supplied, which rescues the records that were stranded behind them. A later plan can add
-chunks for new keys and tables.
+This is a TCP server for migrating tables whose records refer to one another, such as a department's
+permits, sites and inspections. A sender first declares a *plan*, which divides each table into
+*chunks* by ranges of keys. Any number of senders then deliver those chunks, in any order.
 
-## Running it
+The server *holds* each record until everything that it leads to has arrived, and then *admits* it
+to a *feed*, from which a loader can fill the new database with no dangling references. Records that
+refer to one another in a circle are admitted together. Senders can ask which missing chunk has the
+most records waiting on it.
+
+A record that leads to a key which no planned chunk will bring is *stranded*, and its broken
+references are listed. You can rescue it by supplying that key, or by planning a chunk for it if
+there was none.
+
+## Running a migration
+
+Build the server and start it:
 
     stet build
     TOKENS=ann:replace-this-with-a-random-token tmp/main --listen 127.0.0.1:7000 --data data
 
-`TOKENS` has comma-separated `name:token` pairs. One data folder holds one migration. Try it from
-bash, in an empty folder:
+`TOKENS` has comma-separated `name:token` pairs, for those who may connect. One data folder holds
+one migration. Leave the server running, and run this in bash in another terminal, in an empty
+folder. It plans two chunks, sends them, and reads the results:
 
 ```bash
 printf '1\t\tMill Lane\n2\tpermits:11\tOld Quarry\n' > sites
@@ -54,12 +63,24 @@ OK 1
 permits:12 sites:7 absent
 ```
 
+In a real migration, each sender asks `WANT` and sends what it lists, until the reply is `OK 0`.
+Meanwhile a loader follows `FEED`. At the end, `BROKEN` and `GAPS` say what's still lacking.
+
+### Exit codes
+
+| Code | Meaning |
+|-|-|
+| 0 | The server was stopped cleanly, as by SIGTERM. |
+| 1 | It failed for a reason that isn't below, such as a port that's in use. |
+| 2 | A setting is missing or wrong, such as `TOKENS` or `--listen`. |
+| 3 | Another server is using the data folder. |
+| 4 | The data is damaged. See [Warnings](#warnings). |
+
 ## The protocol
 
 A request is a line of words. `PLAN`, `CHUNK` and `SUPPLY` are followed by a body of exactly `SIZE`
 bytes of UTF-8. A reply is `OK …` or `ERR word explanation`, and a listing is `OK n` followed by n
-lines. A record's `ID` is `TABLE:KEY`. Keys are 64-bit integers, and a range includes both of its
-ends.
+lines. A record's `ID` is `TABLE:KEY`. A range of keys includes both of its ends.
 
 | Request | What it does |
 |-|-|
@@ -88,18 +109,22 @@ To get the next page, pass the last line's first field, until the reply is `OK 0
 | `unplanned` | No chunk covers it. | yes |
 | `stranded` | It has a broken reference of its own, so it leads to a gap. | yes |
 
-No planned chunk can mend a broken reference. A plan may add a chunk for an `unplanned` key, but
-only a supply mends a reference to an `absent` one.
+No planned chunk can mend a broken reference, and only a supply mends one to an `absent` key. A plan
+may add a chunk for an `unplanned` key, so those lines of `BROKEN` are final only once the last plan
+is in.
 
 The errors `no_plan`, `plan_fixed`, `unknown_table`, `unknown_chunk`, `checksum`, `malformed`,
 `not_gap`, `not_admitted` and `no_record` change nothing. After `denied`, `bad_request` or `busy`,
 the connection is closed. After `down` (the disk or memory is full, or failing) or no reply, it's
-safe to send the same request again. Any request that runs out of memory gets a `down` that says so.
+safe to send the same request again. A request that runs out of memory gets a `down` that says so.
+But when the store itself refuses a change for lack of memory, the `down` has the general wording
+("it may not have been saved"), and the server's log names memory.
 
 ## Filling gaps
 
 `GAPS` says which keys strand the most records, `SHOW` reads those records, and `SUPPLY` fills the
-gaps with recovered records or stand-ins. To go on from the example:
+gaps with recovered records or stand-ins. To go on from the example, in the same shell and before
+its connection has been silent for 5 minutes:
 
 ```bash
 printf 'sites:7\t\tUnknown site\n' > found
@@ -250,15 +275,20 @@ plan is fixed, or fail to mark the rankings as old.
 
 ## What's tested
 
-After every chunk, supply and later plan of thousands of small migrations, and of some with 100 to
-200 records, the groups, the feed's order, the broken references, the supplied records and both
-rankings are compared with a plain model. Some have keys of every size. For 60 ways of linking
-records and ordering chunks, the work of taking a chunk less than doubles when the migration is
-eight times as large. A supply's work doesn't grow with the records that stay stranded behind it,
-nor a plan's with those admitted. Other tests cover checksums, sign-in, paging, the time limits,
-racing senders, crashes, disk faults, the largest plan, chunk and supply, and the refusal of larger
-ones. A ranking's work grows in step with the records where each gap or missing chunk has few behind
-it. The scripts in test/ also time large changes, and check the replies when memory is short.
+- The server is compared with a plain model after every chunk, supply and later plan of thousands of
+  small migrations, and of some with 100 to 200 records and keys of every size. That covers the
+  groups, the feed's order, the broken references, the supplied records and both rankings.
+- For 60 ways of linking records and ordering chunks, the work of taking a chunk less than doubles
+  when the migration is eight times as large. A supply's work doesn't grow with the records that
+  stay stranded behind it, nor a plan's with those admitted. A ranking's work grows in step with the
+  records where each gap or missing chunk has few behind it.
+- Other tests cover checksums, sign-in, paging, the time limits, racing senders, crashes and disk
+  faults.
+- The scripts in test/ send the built server the largest plan, chunk and supply, and larger ones
+  that it has to refuse. They also time large changes, and check the replies when memory is short,
+  exit codes 0, 2, 3 and 4, and a store whose file is cut off.
+
+`stet prove --thorough` checks the proofs, and `stet test --thorough --scripts` runs those tests.
 
 That a change gets in however long it takes, and whoever else is sending, is tested only by the
 scripts in slow/, which also try millions of records. They take about ten minutes, so `stet test`
@@ -266,47 +296,66 @@ leaves them out. Run them with `stet build && slow/run`.
 
 ## Limits
 
-- A body may have 16 MiB, a plan 100,000 chunks, a chunk or a supply 100,000 records, and a record
-  10,000 references. A table's name has 1 to 64 letters, digits and underscores. `COUNT` is at most
-  1,000.
-- Records are kept in memory. A million with 80 bytes of data each took about 40 s to load, 240 MB
-  and 4 s to restart.
-- The first `WANT` after each chunk or plan ranks everything again. That takes 1 to 2 s for each
-  million held, or about 25 s if they lead through one another to 90,000 missing chunks. With
-  nothing held, 100,000 missing chunks take 45 ms. So in a large migration, ask for many chunks at a
-  time.
-- All that a chunk sets free or strands is saved in one step, however long that takes. Other
-  senders wait for it and are then served, and reads wait only while it's written. A step that takes
-  over two minutes is sometimes worked out twice, before its one reply.
-- Setting a million records free at once took 20 to 110 s and about 1 GB, and four million took
-  4 minutes and 4 GB. Without that much memory (`STET_MEMORY`), the chunk gets `down` and stays
-  missing, so restart with more. Senders that follow `WANT` tend to leave fewer records held.
-- A chunk of 100,000 records with 20 references each took 3 s after the records that it refers to,
-  and 17 s in all before them.
-- With 338,506 records, of which 10,597 were stranded behind 527 gaps, 500 supplies of one record
-  took 0.3 s in all. A supply searches until it finds another gap, so where each had to go down a
-  chain of 10,000 stranded records, they took 7 s. All that a supply rescues is saved in one step,
-  as above: a million took 26 s and 1 GB.
-- Adding a chunk to a migration of that size took 10 ms, or 0.2 s if it rescued all of the 10,600
-  stranded records. A plan of 100,000 lines adds 0.1 to 0.3 s. Each addition reads the records that
-  aren't admitted, which took 0.2 s where that was all of them.
-- Each record that a plan rescues is saved again, so a plan that rescues more than about 60,000 can
-  take over a second. All 338,506 took 3 to 6 s, and a million took 8 s and 850 MB.
-- The first `GAPS` after each chunk, plan or supply ranks everything again. That took 10 ms for the
-  migration above, 0.5 s for a million stranded behind one gap, and 4 s for two million with a gap
-  each. Where each gap has few records behind it, the time grows in step with the records.
-- Where many records lead through one another to many gaps, the time of `GAPS` grows with the
-  records times the gaps. A chain of a million, each with a gap of its own, takes about a minute,
-  and one twice as long takes four times that.
-- A ranking needs 100 to 300 MB for each million records, besides what holds them. Without it,
-  `WANT` or `GAPS` gets `down`, so restart with more memory.
-- A stranded record's references stay in an index, as a held one's do. With 3% of the records
-  stranded, that has no measurable cost. Where half or all were stranded as they arrived, it took up
-  to 40% more memory.
-- Data from before supplies or added chunks existed opens as it is. Once a supply has been accepted,
-  builds from before supplies refuse the folder.
-- If the end of the store's file is cut off, the server logs that and starts without those plans,
-  chunks and supplies. It asks for the chunks that are still planned, but not the plans or supplies,
-  and positions in the feed may then differ.
-- There's no TLS, and any token may use every command, including a `PLAN` that changes a missing
-  chunk's checksum. A `SUPPLY` can't be corrected afterward, and nor can an added chunk's range.
+### Hard limits
+
+| What | Limit |
+|-|-|
+| A request's body | 16 MiB |
+| The chunks in a plan | 100,000 |
+| The records in a chunk or a supply | 100,000 |
+| A record's references | 10,000 |
+| A key | A 64-bit integer, so records with text keys have to be numbered first |
+| A record's data | No CR or LF, so the sender has to escape any line breaks |
+| A table's name | 1 to 64 letters, digits and underscores |
+| `COUNT` | 1,000 |
+| Silence before a connection is closed | 5 minutes between requests, or 30 s within one |
+| The time for a request to arrive | 10 minutes |
+
+### Warnings
+
+- **There's no TLS, and any token may use every command,** including a `PLAN` that changes a missing
+  chunk's checksum.
+- **A supply can't be corrected,** so the real record can never replace a stand-in. Nor can an added
+  chunk's range be corrected.
+- **If the end of the store's file is cut off, the changes there are lost.** After a clean stop, the
+  server refuses to start on such a file, and exits with 4. After a kill, it logs the loss and
+  starts without those plans, chunks and supplies. It asks again for the chunks that are still
+  planned, but not for the plans or supplies. Positions in the feed may then differ, and nothing in
+  the protocol says so. So after such a loss, a loader must read the feed again from 0.
+- **Once a supply has been accepted, builds from before supplies refuse the folder.** A folder that
+  any earlier build wrote opens as it is.
+
+### Sizing a migration
+
+All records are kept in memory, and `STET_MEMORY` sets how much the server may use. A change or a
+ranking that doesn't fit gets `down`, and such a chunk stays missing, so restart with more. These
+figures are rough, and are for records with about 80 bytes of data.
+
+| For a million records | Time | Memory |
+|-|-|-|
+| Loading them | 40 s | 240 MB |
+| Restarting with them | 4 s | |
+| Setting them all free with one chunk | 20 to 110 s | 1 GB |
+| Rescuing them all with one supply | 26 s | 1 GB |
+| Rescuing them all with one plan | 8 s | 850 MB |
+| Ranking them, for `WANT` or `GAPS` | 0.5 to 2 s | 100 to 300 MB more |
+
+- Allow for the largest change, since all that one sets free, strands or rescues is saved in one
+  step. Setting four million free took 4 minutes and 4 GB. Senders that follow `WANT` tend to leave
+  fewer records held.
+- Other senders wait for that step and are then served, and reads wait only while it's written. A
+  step that takes over two minutes is sometimes worked out twice, before its one reply.
+- Records with many references load fastest after the ones that they refer to. A chunk of 100,000
+  with 20 references each took 3 s in that order, and 17 s in all in the other.
+- Stranded records take more memory than admitted ones. Where half or more were stranded as they
+  arrived, the server took up to 40% more.
+- The first `WANT` or `GAPS` after each change ranks everything again, so in a large migration, ask
+  for many chunks or gaps at a time.
+- A ranking is much slower where many records lead through one another to many missing chunks or
+  gaps, since its time then grows with the one number times the other. A million records that led to
+  90,000 missing chunks took 25 s. A chain of a million, each with a gap of its own, takes about a
+  minute, and one twice as long takes four times that.
+- A small supply usually takes under a millisecond, but it searches until it finds another gap. Down
+  a chain of 10,000 stranded records, each took 14 ms.
+- A plan that adds chunks reads every record that isn't admitted, which takes about 0.6 s for a
+  million. One that rescues more than about 60,000 can take over a second.
