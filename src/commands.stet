@@ -148,8 +148,8 @@ fn receive(edit state: State, id: ChunkId, body: [u8]) -> Text fails Rejection {
     arrived.has(other) == any line in lines { line.id == other }
   }
 
-  exposed = stranding.referrers_to_gaps(before, id, arrived)
-  settle(edit state, before, arrived, rescued: [], exposed: exposed)
+  suspects = stranding.referrers_to_gaps(before, id, arrived) + arrived
+  settle(edit state, before, arrived, pending: arrived, suspects: suspects)
   "OK accepted"
 }
 
@@ -200,20 +200,21 @@ fn fill_gaps(edit state: State, sender: Str, lines: [RecordLine]) {
   before = copy state
   state.add_supply(lines, sender)
   prove if is_at_rest(before) { rescue.closes_only(before, state, supplied) }
-  rescued = rescue.rescue_records(edit state, before, supplied, :rescued)
-  settle(edit state, before, supplied, rescued, exposed: [])
+  pending = supplied + rescue.rescue_records(edit state, before, supplied, :rescued)
+  settle(edit state, before, supplied, pending, suspects: pending)
 }
 
-// Ends a chunk or a supply, by deciding all the records that it can and holding the rest. `exposed`
-// has the earlier records that refer to a gap which this change has made.
+// Ends a chunk or a supply, by deciding all the records that it can and holding the rest. `pending`
+// has those that arrived in it or were rescued, and `suspects` those that it may have left with a
+// broken reference.
 fn settle(
   edit state: State,
   before: State,
   arrived: [RecordId],
-  take rescued: List<RecordId>,
-  exposed: [RecordId],
+  pending: [RecordId],
+  suspects: [RecordId],
 ) {
-  proved require guarantees.has_pending(before, state, arrived, rescued)
+  proved require guarantees.has_pending(before, state, arrived, pending)
   claim guarantees.only_changes_statuses(old state, state)
   claim every id: RecordId {
     guarantees.is_undecided(old state, id) or state.records.row(id) == (old state).records.row(id)
@@ -221,20 +222,13 @@ fn settle(
 
   claim if is_at_rest(before) { is_at_rest(state) }
   claim admits_on_time(before, state)
-  spec misses_none = every id: RecordId {
-    if guarantees.is_left_to_strand(old state, id) {
-      exposed.has(id) or arrived.has(id) or (old rescued).has(id)
-    }
+  claim if is_at_rest(before) and stranding.has_all_to_strand(suspects, old state) {
+    has_none_to_strand(state)
   }
-
-  claim if is_at_rest(before) and misses_none { has_none_to_strand(state) }
-
-  pending = arrived + rescued
 
   // Stranding comes first, so that admission's searches stop at a record that leads to a gap, and
   // don't follow its references. Only after both is it known which records are left to hold.
-  stranding.strand_from(edit state, before, arrived, exposed + pending)
-  prove if is_at_rest(before) and misses_none { has_none_to_strand(state) }
+  stranding.strand_from(edit state, before, arrived, suspects)
   proof guarantees.leads_stay_true(before, state)
   admission.admit_freed_records(edit state, before, pending)
   state.hold_pending(pending)

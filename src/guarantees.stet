@@ -236,12 +236,13 @@ pub spec fn holds_pending(before: State, after: State, ids: [RecordId]) -> Bool 
     }
 }
 
-// `state` is `before` partway through a change, in which just these records have become pending.
+// `state` is `before` partway through a change, and each record that differs is in `pending`.
+// Those that aren't in `arrived` too were rescued.
 pub spec fn has_pending(
   before: State,
   state: State,
   arrived: [RecordId],
-  rescued: [RecordId],
+  pending: [RecordId],
 ) -> Bool {
   keeps_records(before, state)
     and have_same_feed(before, state)
@@ -249,8 +250,9 @@ pub spec fn has_pending(
     and (if is_at_rest(before) { is_sound(state) })
     and every id: RecordId {
       state.records.row(id) == before.records.row(id)
-        or (is_pending(state, id)
-          and (arrived.has(id) or (rescued.has(id) and is_stranded(before, id))))
+        or (pending.has(id)
+          and is_pending(state, id)
+          and (arrived.has(id) or is_stranded(before, id)))
     }
 }
 
