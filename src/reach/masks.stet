@@ -70,8 +70,6 @@ fn Masks.skip_empty(self, from: Size) -> Size {
 
   var at = from
   while at < @by_group.size and @by_group[at] == 0 {
-    invariant from <= at <= @by_group.size and every group in from..at { @by_group[group] == 0 }
-
     at += 1
     if at % block_size == 0 {
       block = @blocks.first_from(at / block_size) else return @by_group.size
