@@ -15,9 +15,8 @@ const min_shortcut = 8  // A shorter one would save too little to be worth its m
 // A record can only have been set free if it's pending, or if its group refers to one that has just
 // been admitted. So the searches start from those, and together they enter no record twice.
 //
-// `before` is the state before the change. The pending records are all
-// suspects already, so it has every referrer that matters, and its index is much faster to walk
-// than one that's being edited.
+// `before` is the state before the change. The pending records are all suspects already, so it has
+// every referrer that matters, and its index is much faster to walk than one that's being edited.
 pub fn admit_freed_records(edit state: State, before: State, pending: [RecordId]) {
   claim only_admits(old state, state)
   claim if is_before_admissions(before, old state, pending) { is_prompt(state) }

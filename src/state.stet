@@ -5,7 +5,7 @@ import server/saved_state
 import server/store
 import ./chunk { RecordLine }
 import ./guarantees {
-  admits_on_time, has_one_plan, has_true_leads, has_whole_feed, has_none_to_strand, is_at_rest,
+  admits_on_time, has_none_to_strand, has_one_plan, has_true_leads, has_whole_feed, is_at_rest,
   is_awaited, is_gap, is_missing, is_prompt, is_sound, strands_on_time, walks_miss_nothing,
 }
 import ./ids { ChunkId, RecordId, Span, TableName }
